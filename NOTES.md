@@ -1,0 +1,22 @@
+# Notes
+
+## Open questions about the spec
+- **Are spares counted for each cable, or over all the cables between two cabinets?** For each
+  cable, since a spare in a power cable is no use to a track circuit. A cable that is already short
+  of spares gets a warning and no new circuits, and no cable is ordered just to make up for it.
+- **What if the existing wiring already breaks a rule?** It can't be moved, so a design whose wiring
+  breaks rule 1, 2 or 3 is refused. A pair that is already split only gets a warning.
+- **Which resistance does a limit apply to?** The worst loop, out on one of the circuit's wires and
+  back on another. A circuit of one wire counts that wire alone. Terminals and jumpers count as 0.
+- **Where may a new cable go?** Beside any existing cable, and on any stretch that the design lists.
+- **What makes one plan better than another?** The spec gives no prices. So it's the most circuits
+  routed, then the fewest metres of new cable, and then the least copper.
+
+## Rules that must always hold
+1. No core or terminal carries two circuits.
+2. Each wired circuit can be traced unbroken from end to end, within its resistance limit.
+3. Incompatible circuits never share a cable.
+4. Existing connections are never moved.
+5. New connections never use up a cable's required spares.
+6. A new circuit's pairs stay together: in the same cables, and on one twisted pair where there are any.
+7. No circuit is left out silently: it's wired in full, or named as not routed.
