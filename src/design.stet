@@ -1,0 +1,99 @@
+// A signaling design: the company's rules, what's beside the track, and the circuits it has to
+// carry.
+
+// Each id is a position in one of the Design's lists.
+pub type KindId = Size
+pub type CabinetId = Size
+pub type CableId = Size
+pub type CircuitId = Size
+
+// A number in a design has up to six digits before its point, which keeps the arithmetic exact.
+pub type Count = Int where 1 <= it <= 999_999
+pub type Thousandths = Decimal(3)
+pub type Measure = Thousandths where 0 < it < 1_000_000
+pub type Percent = Int where 0 <= it <= 100
+
+pub type Microohms = i128
+
+pub data Kind { name: Text, needs_twisted_pairs: Bool = false, needs_own_cable: Bool = false }
+
+// The spare cores that each cable has to keep: a share of its cores, and at least a minimum.
+pub data SpareRule { percent: Percent, minimum: Size }
+
+pub fn SpareRule.required(self, cores: Count) -> Int {
+  // It's the least number that meets both parts of the rule.
+  claim result >= @minimum and result * 100 >= cores * @percent
+  claim result == @minimum or (result - 1) * 100 < cores * @percent
+
+  max(@minimum, (cores * @percent).ceil_div(100))
+}
+
+// In a paired cable, cores 1 and 2 are twisted together, then 3 and 4, and so on.
+pub data CableSize {
+  name: Text,
+  cores: Count,
+  is_paired: Bool,
+  ohms_per_km: Measure,       // of one core
+  is_obsolete: Bool = false,  // It's in the ground, but can't be ordered.
+}
+
+pub fn CableSize.resistance(self, metres: Count) -> Microohms { @ohms_per_km.units * metres }
+
+// Terminals are numbered from 1. Reserved ones belong to other equipment.
+pub data Cabinet { name: Text, terminals: Count, reserved: Set<Int> = Set() }
+
+// A way between two cabinets along which new cable can be laid.
+pub data Stretch { from: CabinetId, to: CabinetId, metres: Count }
+
+// Every core has a terminal, even a spare one. Core 1 is on the first in the list.
+pub data CableEnd { cabinet: CabinetId, terminals: List<Int> }
+
+pub data Cable {
+  name: Text,
+  size: CableSize,
+  metres: Count,
+  ends: [CableEnd; 2],
+  faulty: Set<Int> = Set(),
+}
+
+// Cores are numbered from 1.
+pub data Core { cable: CableId, number: Count }
+
+// One conductor of a circuit: its cores in order, with a jumper from each to the next.
+pub type Wire = List<Core>
+
+// Wires 1 and 2 are a pair, then 3 and 4, and so on.
+pub data Circuit {
+  name: Text,
+  kind: KindId,
+  from: CabinetId,
+  to: CabinetId,
+  wire_count: Count,
+  limit_ohms: Measure,
+  wires: List<Wire> = [],
+}
+
+pub fn Circuit.is_wired(self) -> Bool { not @wires.is_empty() }
+
+pub fn Circuit.limit(self) -> Microohms { @limit_ohms.units * 1000 }
+
+pub data Design {
+  spares: SpareRule = SpareRule { percent: 0, minimum: 0 },
+  kinds: List<Kind> = [],
+  sharing: Set<(KindId, KindId)> = Set(),  // different kinds that may share, in both orders
+  sizes: List<CableSize> = [],
+  cabinets: List<Cabinet> = [],
+  stretches: List<Stretch> = [],
+  cables: List<Cable> = [],
+  circuits: List<Circuit> = [],
+}
+
+test "spares are rounded up, and never fewer than the minimum" {
+  rule = SpareRule { percent: 20, minimum: 2 }
+  expect rule.required(4) == 2 and rule.required(12) == 3 and rule.required(20) == 4
+}
+
+test "450 m of a 12.1 ohm/km core is 5.445 ohms" {
+  size = CableSize { name: "12C", cores: 12, is_paired: false, ohms_per_km: 12.1 }
+  expect size.resistance(450) == 5_445_000
+}
