@@ -45,6 +45,10 @@ pub data Cabinet { name: Text, terminals: Count, reserved: Set<Int> = Set() }
 // A way between two cabinets along which new cable can be laid.
 pub data Stretch { from: CabinetId, to: CabinetId, metres: Count }
 
+pub fn Stretch.joins(self, one: CabinetId, other: CabinetId) -> Bool {
+  (@from, @to) == (one, other) or (@from, @to) == (other, one)
+}
+
 // Every core has a terminal, even a spare one. Core 1 is on the first in the list.
 pub data CableEnd { cabinet: CabinetId, terminals: List<Int> }
 

@@ -1,0 +1,93 @@
+const sample = """
+  spares 20% min 2  # a comment
+  kind signal
+  kind track twisted
+  kind power alone
+  share signal track
+  size 2P 2 pairs 27.5 ohm/km obsolete
+
+  cabinet A 20 terminals
+  cabinet B 10 terminals
+  reserved A 19-20
+  stretch A B 400 m
+  cable C1 2P 450 m A:1-4 B:7-8,1-2
+  faulty C1 4
+  circuit T1 track B A 2 wires 30.5 ohm
+  wire T1 1 C1:1
+  """
+
+test "every statement is read" {
+  found = read_design(sample)
+  size = CableSize { name: "2P", cores: 4, is_paired: true, ohms_per_km: 27.5, is_obsolete: true }
+  expect found.spares == SpareRule { percent: 20, minimum: 2 }
+  expect found.kinds == [
+    Kind { name: "signal" },
+    Kind { name: "track", needs_twisted_pairs: true },
+    Kind { name: "power", needs_own_cable: true },
+  ]
+  expect found.sharing.keys() == [(0, 1), (1, 0)]
+  expect found.sizes == [size]
+  expect found.cabinets[0] == Cabinet { name: "A", terminals: 20, reserved: Set.of([19, 20]) }
+  expect found.stretches == [Stretch { from: 0, to: 1, metres: 400 }]
+  ends = [
+    CableEnd { cabinet: 0, terminals: [1, 2, 3, 4] },
+    CableEnd { cabinet: 1, terminals: [7, 8, 1, 2] },
+  ]
+  expect found.cables == [Cable { name: "C1", size, metres: 450, ends, faulty: Set.of([4]) }]
+  expect found.circuits == [
+    Circuit {
+      name: "T1",
+      kind: 1,
+      from: 1,
+      to: 0,
+      wire_count: 2,
+      limit_ohms: 30.5,
+      wires: [[Core { cable: 0, number: 1 }]],
+    },
+  ]
+}
+
+test "a file from Windows reads the same" {
+  expect read_design("\u{feff}" + sample.replace("\n", "\r\n")) == read_design(sample)
+}
+
+test "the rule for spares has no default" {
+  expect read_design("") fails fields.Mistake {
+    message: "a rule for spares is missing, such as: spares 20%",
+  }
+
+  expect read_design(each("spares 0%", "spares 0% min 0")) == Design {}
+}
+
+// What the reader says of this line, if it's added to the sample.
+fn complaint(line: Str) -> Text {
+  _ = read_design("{sample}\n{line}") catch e {
+    return e.message.strip_prefix("line 16: ") else "wrong line"
+  }
+
+  "accepted"
+}
+
+test "a mistake is reported with its line" {
+  expect complaint("cabnet C").starts_with("cabnet isn't one of: spares, kind,")
+  expect complaint("cabinet C 10") == "expected: cabinet NAME COUNT terminals"
+  expect complaint("cabinet A 10 terminals") == "there is already a cabinet named A"
+  expect complaint("spares 10%") == "there is already a rule for spares"
+  expect complaint("kind points twsted") == "expected: kind NAME [twisted] [alone]"
+  expect complaint("share signal power") == "power is declared alone, so it can't share"
+  expect complaint("share signal points") == "no kind named points is declared above this line"
+  expect complaint("size X 500000 pairs 1 ohm/km") == "a cable can't have more than 999999 cores"
+  expect complaint("stretch B A 9 m") == "there is already a stretch between B and A"
+  expect complaint("stretch A B 9 km") == "expected: stretch CABINET CABINET LENGTH m"
+  expect complaint("cable C2 2P 9 m A:5-7 B:3-6")
+    == "A:5-7 has to list 4 terminals, one for each core"
+  expect complaint("cable C2 2P 9 m A:5-8 B:8-11") == "there is no terminal 11: the last is 10"
+  expect complaint("cable C2 2P 9 m A:5-8 A:9-12")
+    == "the two ends have to be in different cabinets"
+  expect complaint("circuit S signal A A 1 wire 1 ohm")
+    == "the two ends have to be in different cabinets"
+  expect complaint("wire T1 1 C1:2") == "T1 already has a wire 1"
+  expect complaint("wire T1 3 C1:2") == "there is no wire 3: the last is 2"
+  expect complaint("wire T1 2 C1:5") == "there is no core 5: the last is 4"
+  expect complaint("wire T1 2 C1:2") == "accepted"
+}
