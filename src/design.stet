@@ -15,6 +15,12 @@ pub type Percent = Int where 0 <= it <= 100
 
 pub type Microohms = i128
 
+// Rounds up to a milliohm, so that a resistance over a limit never looks equal to it.
+pub fn ohms_text(resistance: Microohms) -> Text {
+  milliohms = (resistance + 999) / 1000
+  "{milliohms / 1000}.{Int(milliohms % 1000).zero_pad(3)} ohm"
+}
+
 pub data Kind { name: Text, needs_twisted_pairs: Bool = false, needs_own_cable: Bool = false }
 
 // The spare cores that each cable has to keep: a share of its cores, and at least a minimum.
@@ -60,6 +66,12 @@ pub data Cable {
   faulty: Set<Int> = Set(),
 }
 
+// The cabinet at the other end, or none if the cable doesn't end here.
+pub fn Cable.far_end(self, here: CabinetId) -> CabinetId? {
+  if here == @ends[0].cabinet { return @ends[1].cabinet }
+  if here == @ends[1].cabinet { @ends[0].cabinet } else { none }
+}
+
 // Cores are numbered from 1.
 pub data Core { cable: CableId, number: Count }
 
@@ -91,6 +103,15 @@ pub data Design {
   cables: List<Cable> = [],
   circuits: List<Circuit> = [],
 }
+
+// Whether two different circuits, of these kinds, may run in one cable.
+pub fn Design.may_share(self, one: KindId, other: KindId) -> Bool {
+  if one == other { not @kinds[one].needs_own_cable } else { @sharing.has((one, other)) }
+}
+
+pub fn Design.core_name(self, core: Core) -> Text { "{@cables[core.cable].name}:{core.number}" }
+
+expect ohms_text(5_000_000) == "5.000 ohm" and ohms_text(5_000_001) == "5.001 ohm"
 
 test "spares are rounded up, and never fewer than the minimum" {
   rule = SpareRule { percent: 20, minimum: 2 }

@@ -1,0 +1,284 @@
+// Checks that a design's wiring is safe. It runs on the existing wiring, and again on each plan.
+import ./design {
+  CabinetId, CableEnd, CableId, Circuit, CircuitId, Core, Design, Microohms, ohms_text,
+}
+import ./safety
+
+pub data Fault { message: Text }
+
+pub fn fault(message: Str) -> Fault { Fault { message } }
+
+pub fn check_wiring(design: Design) {
+  claim if succeeds { safety.is_safe(design) }
+
+  check_terminals(design)
+  check_cores(design)
+  for circuit in design.circuits {
+    check_continuity(design, circuit)
+    check_resistance(design, circuit)
+  }
+
+  check_sharing(design)
+}
+
+// One end of one core. `side` and `index` count from 0.
+data Landing { cable: CableId, side: Size, index: Size }
+
+// The first core that lands on each terminal of each cabinet.
+type Landings = Map<(CabinetId, Int), Landing>
+
+fn landings(design: Design) -> Landings {
+  var found: Landings = Map()
+  for id, cable in design.cables {
+    for side, end in cable.ends {
+      for index, terminal in end.terminals {
+        _ = found.get_or_insert((end.cabinet, terminal), Landing { cable: id, side, index })
+      }
+    }
+  }
+
+  found
+}
+
+fn check_terminals(design: Design) {
+  claim if succeeds { safety.no_terminal_is_shared(design) }
+
+  firsts = landings(design)
+  for id, cable in design.cables {
+    invariant every done in 0..id {
+      every side, end in design.cables[done].ends {
+        owns_terminals(design, firsts, done, side, end)
+      }
+    }
+
+    check_end(design, firsts, id, 0, cable.ends[0])
+    check_end(design, firsts, id, 1, cable.ends[1])
+  }
+}
+
+spec fn owns_terminals(
+  design: Design,
+  firsts: Landings,
+  cable: CableId,
+  side: Size,
+  end: CableEnd,
+) -> Bool {
+  every index, terminal in end.terminals {
+    not safety.is_reserved(design, end.cabinet, terminal)
+      and firsts.get((end.cabinet, terminal)) == Landing { cable, side, index }
+  }
+}
+
+fn check_end(design: Design, firsts: Landings, cable: CableId, side: Size, end: CableEnd) {
+  claim if succeeds { owns_terminals(design, firsts, cable, side, end) }
+
+  cabinet = design.cabinets[end.cabinet]
+  name = design.cables[cable].name
+  for index, terminal in end.terminals {
+    if cabinet.reserved.has(terminal) {
+      fail fault("terminal {cabinet.name}:{terminal} is reserved, but holds a core of {name}")
+    }
+
+    first = firsts.get((end.cabinet, terminal)) else panic("every landing is listed")
+    if first != (Landing { cable, side, index }) {
+      both = "{design.cables[first.cable].name} and {name}"
+      fail fault("terminal {cabinet.name}:{terminal} holds cores of both {both}")
+    }
+  }
+}
+
+// A core's place in a circuit. `wire` and `step` count from 0.
+pub data CoreUse { circuit: CircuitId, wire: Size, step: Size }
+
+// The first use of each core, which in safe wiring is its only one.
+pub type CoreUses = Map<Core, CoreUse>
+
+pub fn core_uses(design: Design) -> CoreUses {
+  var found: CoreUses = Map()
+  for id, circuit in design.circuits {
+    for wire, cores in circuit.wires {
+      for step, core in cores {
+        _ = found.get_or_insert(core, CoreUse { circuit: id, wire, step })
+      }
+    }
+  }
+
+  found
+}
+
+fn check_cores(design: Design) {
+  claim if succeeds { safety.no_core_is_shared(design) }
+
+  firsts = core_uses(design)
+  for id, circuit in design.circuits {
+    invariant every done in 0..id {
+      every wire, cores in design.circuits[done].wires { owns_cores(firsts, done, wire, cores) }
+    }
+
+    for wire, cores in circuit.wires {
+      invariant every done in 0..wire { owns_cores(firsts, id, done, circuit.wires[done]) }
+
+      check_wire_cores(design, firsts, id, wire, cores)
+    }
+  }
+}
+
+spec fn owns_cores(firsts: CoreUses, circuit: CircuitId, wire: Size, cores: [Core]) -> Bool {
+  every step, core in cores { firsts.get(core) == CoreUse { circuit, wire, step } }
+}
+
+fn check_wire_cores(
+  design: Design,
+  firsts: CoreUses,
+  circuit: CircuitId,
+  wire: Size,
+  cores: [Core],
+) {
+  claim if succeeds { owns_cores(firsts, circuit, wire, cores) }
+
+  for step, core in cores {
+    first = firsts.get(core) else panic("every use is listed")
+    if first != (CoreUse { circuit, wire, step }) {
+      one = "wire {first.wire + 1} of {design.circuits[first.circuit].name}"
+      other = "wire {wire + 1} of {design.circuits[circuit].name}"
+      fail fault("core {design.core_name(core)} carries both {one} and {other}")
+    }
+  }
+}
+
+fn check_continuity(design: Design, circuit: Circuit) {
+  claim if succeeds { safety.is_unbroken(design, circuit) }
+
+  if circuit.is_wired() and circuit.wires.size != circuit.wire_count {
+    fail fault(
+      "{circuit.name} has {circuit.wires.size} of its {circuit.wire_count} wires connected"
+    )
+  }
+
+  for index, wire in circuit.wires {
+    label = "wire {index + 1} of {circuit.name}"
+    end = follow(design, circuit.from, wire, label)
+    if end != circuit.to {
+      fail fault(
+        "{label} ends at {design.cabinets[end].name}, not {design.cabinets[circuit.to].name}"
+      )
+    }
+  }
+}
+
+// Returns the cabinet where the wire ends.
+fn follow(design: Design, start: CabinetId, wire: [Core], label: Str) -> CabinetId {
+  claim if succeeds { safety.leads_to(design.cables, start, wire) == result }
+
+  var here = start
+  for step, core in wire {
+    invariant safety.leads_to(design.cables, start, wire[..step]) == here
+
+    cable = design.cables[core.cable]
+    if core.number > cable.size.cores or cable.faulty.has(core.number) {
+      fail fault("{label} uses {design.core_name(core)}, which isn't a working core")
+    }
+
+    here = cable.far_end(here) else fail fault(
+      "{label} breaks at {design.cabinets[here].name}, where {cable.name} doesn't end"
+    )
+  }
+
+  here
+}
+
+fn check_resistance(design: Design, circuit: Circuit) {
+  claim if succeeds { safety.is_within_limit(design, circuit) }
+
+  found = resistance(design, circuit)
+  if found > circuit.limit() {
+    fail fault(
+      "{circuit.name} is {ohms_text(found)}, over its limit of {ohms_text(circuit.limit())}"
+    )
+  }
+}
+
+// The circuit's worst loop, which is its two highest wires together.
+pub fn resistance(design: Design, circuit: Circuit) -> Microohms {
+  claim safety.is_at_most(design.cables, circuit.wires, result)
+
+  var worst_wire: Microohms = 0, worst_loop: Microohms = 0
+  for index, wire in circuit.wires {
+    invariant worst_wire >= 0
+    invariant every v in 0..index {
+      safety.microohms(design.cables, circuit.wires[v]) <= worst_wire
+    }
+
+    invariant safety.is_at_most(design.cables, circuit.wires[..index], worst_loop)
+
+    one_way = wire_resistance(design, wire)
+    worst_loop = max(worst_loop, worst_wire + one_way)
+    worst_wire = max(worst_wire, one_way)
+  }
+
+  worst_loop
+}
+
+fn wire_resistance(design: Design, wire: [Core]) -> Microohms {
+  claim result == safety.microohms(design.cables, wire) and result >= 0
+
+  var total: Microohms = 0
+  for core in wire {
+    cable = design.cables[core.cable]
+    total += cable.size.resistance(cable.metres)
+  }
+
+  total
+}
+
+fn check_sharing(design: Design) {
+  claim if succeeds { safety.cables_are_compatible(design) }
+
+  for cable, circuits in circuits_by_cable(design) { check_may_share(design, cable, circuits) }
+}
+
+spec fn suits_all(design: Design, a: CircuitId, others: [CircuitId]) -> Bool {
+  every b in others {
+    if a != b and design.circuits.get(a) is some(one) and design.circuits.get(b) is some(other) {
+      safety.are_compatible(design, one, other)
+    }
+  }
+}
+
+fn check_may_share(design: Design, cable: CableId, circuits: [CircuitId]) {
+  claim if succeeds {
+    every a in circuits { suits_all(design, a, circuits) }
+  }
+
+  for i, a in circuits {
+    invariant every done in circuits[..i] { suits_all(design, done, circuits) }
+
+    for j, b in circuits {
+      invariant suits_all(design, a, circuits[..j])
+
+      one = design.circuits[a]
+      other = design.circuits[b]
+      if a != b and not design.may_share(one.kind, other.kind) {
+        fail fault("{one.name} and {other.name} may not share cable {design.cables[cable].name}")
+      }
+    }
+  }
+}
+
+fn circuits_by_cable(design: Design) -> List<List<CircuitId>> {
+  claim result.size == design.cables.size
+  claim every id, circuit in design.circuits {
+    every cable, circuits in result {
+      if safety.runs_in(circuit, cable) { circuits.has(id) }
+    }
+  }
+
+  var found = List.filled(design.cables.size, List<CircuitId>())
+  for id, circuit in design.circuits {
+    for wire in circuit.wires {
+      for core in wire { found[core.cable].push_unique(id) }
+    }
+  }
+
+  found
+}

@@ -1,0 +1,68 @@
+import ./samples { cable_ab, cable_bc, line_with }
+
+fn verdict(statements: [Str]) -> Text {
+  wiring = line_with([cable_ab, cable_bc, statements.join("\n")])
+  check_wiring(wiring) catch e { return e.message }
+  "safe"
+}
+
+const single = "circuit S signal A C 1 wire 99 ohm"
+
+test "a terminal holds one core" {
+  expect verdict(["cable X old4 9 m C:7-10 B:11-14"]) == "safe"
+  expect verdict(["cable X old4 9 m C:7-10 B:10-13"])
+    == "terminal B:10 holds cores of both BC and X"
+  expect verdict(["reserved C 6"]) == "terminal C:6 is reserved, but holds a core of BC"
+}
+
+test "a core carries one wire, once" {
+  expect verdict([
+    single,
+    "wire S 1 AB:1 BC:2",
+    "circuit T signal B C 1 wire 9 ohm",
+    "wire T 1 BC:2",
+  ]) == "core BC:2 carries both wire 1 of S and wire 1 of T"
+  expect verdict([single, "wire S 1 AB:1 AB:2 AB:1 BC:2"])
+    == "core AB:1 carries both wire 1 of S and wire 1 of S"
+}
+
+test "a wire is traced from end to end" {
+  expect verdict([single]) == "safe"
+  expect verdict([single, "wire S 1 AB:1 BC:1"]) == "safe"
+  expect verdict(["circuit S signal C A 1 wire 99 ohm", "wire S 1 BC:1 AB:1"]) == "safe"
+  expect verdict([single, "wire S 1 AB:1"]) == "wire 1 of S ends at B, not C"
+  expect verdict([single, "wire S 1 BC:1 AB:1"]) == "wire 1 of S breaks at A, where BC doesn't end"
+  expect verdict([single, "wire S 1 AB:1 BC:1", "faulty BC 1"])
+    == "wire 1 of S uses BC:1, which isn't a working core"
+  expect verdict(["circuit S signal A B 2 wires 9 ohm", "wire S 1 AB:1"])
+    == "S has 1 of its 2 wires connected"
+}
+
+test "the limit is on one wire, or else on the worst loop" {
+  expect verdict(["circuit S signal A C 1 wire 3 ohm", "wire S 1 AB:1 BC:1"]) == "safe"
+  expect verdict(["circuit S signal A C 1 wire 2.999 ohm", "wire S 1 AB:1 BC:1"])
+    == "S is 3.000 ohm, over its limit of 2.999 ohm"
+
+  long = "cable AC old4 500 m A:5-8 C:7-10"
+  wires = "wire S 1 AB:1 BC:1\nwire S 2 AB:2 BC:2\nwire S 3 AC:1"
+  expect verdict([long, "circuit S signal A C 3 wires 8 ohm", wires]) == "safe"
+  expect verdict([long, "circuit S signal A C 3 wires 7.999 ohm", wires])
+    == "S is 8.000 ohm, over its limit of 7.999 ohm"
+}
+
+fn verdict_on_sharing(one: Str, other: Str) -> Text {
+  verdict([
+    "circuit S {one} A C 1 wire 9 ohm",
+    "wire S 1 AB:1 BC:1",
+    "circuit T {other} B C 1 wire 9 ohm",
+    "wire T 1 BC:3",
+  ])
+}
+
+test "kinds share a cable only if the rules say so" {
+  refusal = "S and T may not share cable BC"
+  expect verdict_on_sharing("signal", each("signal", "points", "lamp")) == "safe"
+  expect verdict_on_sharing("points", "signal") == "safe"
+  expect verdict_on_sharing("points", each("lamp", "track", "power")) == refusal
+  expect verdict_on_sharing("power", "power") == refusal
+}
