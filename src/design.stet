@@ -73,7 +73,12 @@ pub fn Cable.far_end(self, here: CabinetId) -> CabinetId? {
 }
 
 // Cores are numbered from 1.
-pub data Core { cable: CableId, number: Count }
+pub data Core { cable: CableId, number: Int }
+
+// The core that this one is twisted with, if its cable is paired.
+pub fn Core.twin(self) -> Core {
+  Core { cable: @cable, number: if @number % 2 == 1 { @number + 1 } else { @number - 1 } }
+}
 
 // One conductor of a circuit: its cores in order, with a jumper from each to the next.
 pub type Wire = List<Core>
@@ -110,6 +115,22 @@ pub fn Design.may_share(self, one: KindId, other: KindId) -> Bool {
 }
 
 pub fn Design.core_name(self, core: Core) -> Text { "{@cables[core.cable].name}:{core.number}" }
+
+// Every cabinet that an unbroken wire visits, including its two ends.
+pub fn Design.cabinets_along(self, start: CabinetId, wire: [Core]) -> List<CabinetId> {
+  var visited: List<CabinetId> = [start]
+  for step, core in wire {
+    visited.push(@cables[core.cable].far_end(visited[step]) else panic("the wire is unbroken"))
+  }
+
+  visited
+}
+
+pub fn Design.terminal_of(self, core: Core, cabinet: CabinetId) -> Int {
+  end = @cables[core.cable].ends.first_where(end => end.cabinet == cabinet)
+    else panic("the core ends in this cabinet")
+  end.terminals[core.number - 1]
+}
 
 expect ohms_text(5_000_000) == "5.000 ohm" and ohms_text(5_000_001) == "5.001 ohm"
 
