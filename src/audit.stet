@@ -93,7 +93,17 @@ pub data CoreUse { circuit: CircuitId, wire: Size, step: Size }
 // The first use of each core, which in safe wiring is its only one.
 pub type CoreUses = Map<Core, CoreUse>
 
+pub spec fn lists_every_use(circuits: [Circuit], found: CoreUses) -> Bool {
+  every circuit in circuits {
+    every wire in circuit.wires {
+      every core in wire { found.has(core) }
+    }
+  }
+}
+
 pub fn core_uses(design: Design) -> CoreUses {
+  claim lists_every_use(design.circuits, result)
+
   var found: CoreUses = Map()
   for id, circuit in design.circuits {
     for wire, cores in circuit.wires {
@@ -265,7 +275,7 @@ fn check_may_share(design: Design, cable: CableId, circuits: [CircuitId]) {
   }
 }
 
-fn circuits_by_cable(design: Design) -> List<List<CircuitId>> {
+pub fn circuits_by_cable(design: Design) -> List<List<CircuitId>> {
   claim result.size == design.cables.size
   claim every id, circuit in design.circuits {
     every cable, circuits in result {

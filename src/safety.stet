@@ -109,3 +109,37 @@ pub spec fn microohms(cables: [Cable], wire: [Core]) -> Int {
     0
   })
 }
+
+// Every cable that a new circuit runs in is left with the spares that the company requires.
+pub spec fn keeps_spares(before: Design, after: Design) -> Bool {
+  every index, circuit in after.circuits {
+    every id, cable in after.cables {
+      if before.circuits.get(index) is some(was) and was.wires.size == 0 and runs_in(circuit, id) {
+        has_required_spares(after, id, cable)
+      }
+    }
+  }
+}
+
+pub spec fn has_required_spares(design: Design, id: Int, cable: Cable) -> Bool {
+  left = spare_count(design, id, cable)
+  left >= design.spares.minimum and left * 100 >= cable.size.cores * design.spares.percent
+}
+
+pub spec fn spare_count(design: Design, id: Int, cable: Cable) -> Int {
+  range_list(1, cable.size.cores + 1).count(number => is_spare(design, id, cable, number))
+}
+
+pub spec fn is_spare(design: Design, id: Int, cable: Cable, number: Int) -> Bool {
+  if not cable.size.is_paired { return is_free(design, id, cable, number) }
+  pair = (number + 1) / 2
+  is_free(design, id, cable, 2 * pair - 1) and is_free(design, id, cable, 2 * pair)
+}
+
+pub spec fn is_free(design: Design, id: Int, cable: Cable, number: Int) -> Bool {
+  not cable.faulty.has(number) and every circuit in design.circuits {
+    every wire in circuit.wires {
+      every core in wire { core.cable != id or core.number != number }
+    }
+  }
+}

@@ -1,0 +1,95 @@
+// A plan that has passed every check. Only this module can make one, and only a Plan is printed, so
+// a mistake in the search can't reach a schedule.
+import ./audit { fault }
+import ./design { CabinetId, Circuit, CircuitId, Core, Design, Microohms }
+import ./safety
+import ./spares
+
+// Why a circuit wasn't routed.
+pub type Obstacle =
+  | not_joined
+  | no_suitable_cable(from: CabinetId, to: CabinetId)
+  | no_terminals(CabinetId)
+  | over_limit(least: Microohms)
+
+pub type Plan {
+  pub readonly before: Design,
+  pub readonly after: Design,
+  pub readonly unrouted: Map<CircuitId, Obstacle>,
+}
+  claim safety.is_safe(@after)
+  claim keeps_existing(@before, @after)
+  claim safety.keeps_spares(@before, @after)
+  claim keeps_pairs_together(@before, @after)
+  claim accounts_for_all(@after, @unrouted)
+
+pub fn Plan.checked(
+  take before: Design,
+  take after: Design,
+  take unrouted: Map<CircuitId, Obstacle>,
+) -> Plan {
+  claim if succeeds { identical(result.before, old before) }
+
+  if not keeps_existing(before, after) { fail fault("something that exists was changed") }
+  if not accounts_for_all(after, unrouted) { fail fault("a circuit isn't accounted for") }
+  audit.check_wiring(after)
+  if not keeps_pairs_together(before, after) { fail fault("a new circuit's pair is split") }
+  check_spares(before, after)
+  Plan { before, after, unrouted }
+}
+
+// The only changes are more cables, and wires for circuits that had none.
+fn keeps_existing(before: Design, after: Design) -> Bool {
+  after == (Design { ..before, cables: after.cables, circuits: after.circuits })
+    and after.cables.size >= before.cables.size
+    and after.cables[..before.cables.size] == before.cables
+    and after.circuits.size == before.circuits.size
+    and every id, was in before.circuits {
+      now = after.circuits[id]
+      now == if was.is_wired() { was } else { Circuit { ..was, wires: now.wires } }
+    }
+}
+
+fn accounts_for_all(after: Design, unrouted: Map<CircuitId, Obstacle>) -> Bool {
+  every id, circuit in after.circuits { circuit.is_wired() != unrouted.has(id) }
+}
+
+fn keeps_pairs_together(before: Design, after: Design) -> Bool {
+  every id, circuit in after.circuits {
+    (before.circuits.get(id) is some(was) and was.is_wired()) or has_pairs_together(after, circuit)
+  }
+}
+
+// All the wires run in the same cables, and each one lies as it should in each of those.
+pub fn has_pairs_together(design: Design, circuit: Circuit) -> Bool {
+  every index, wire in circuit.wires {
+    first = circuit.wires[0]
+    leader = circuit.wires[index - index % 2]  // The first wire of this one's pair.
+    wire.size == first.size and wire.size == leader.size and every step, core in wire {
+      core.cable == first[step].cable and lies_with(design, circuit, core, leader[step])
+    }
+  }
+}
+
+fn lies_with(design: Design, circuit: Circuit, core: Core, leader: Core) -> Bool {
+  cable = design.cables.get(core.cable) else return false
+  kind = design.kinds.get(circuit.kind) else return false
+  if cable.size.is_paired {
+    core.number.ceil_div(2) == leader.number.ceil_div(2)
+  } else {
+    not kind.needs_twisted_pairs
+  }
+}
+
+fn check_spares(before: Design, after: Design) {
+  claim if succeeds { safety.keeps_spares(before, after) }
+
+  left = spares.spare_cores(after)
+  carried = audit.circuits_by_cable(after)
+  for id, cable in after.cables {
+    is_short = left[id].size < after.spares.required(cable.size.cores)
+    if is_short and carried[id].any(circuit => not before.circuits[circuit].is_wired()) {
+      fail fault("a new circuit uses the spares of {cable.name}")
+    }
+  }
+}

@@ -1,0 +1,66 @@
+import ./samples { cable_ab, cable_bc, line_with }
+
+const pair = "circuit S signal A C 2 wires 9 ohm"
+const good_wires = "wire S 1 AB:1 BC:1\nwire S 2 AB:2 BC:2"
+
+fn verdict(was: [Str], now: [Str], spare_rule: Str = "0%", unrouted: [CircuitId] = []) -> Text {
+  before = line_with([cable_ab, cable_bc, was.join("\n")], spare_rule)
+  after = line_with([cable_ab, cable_bc, now.join("\n")], spare_rule)
+  _ = Plan.checked(before, after, Map.of(unrouted, id => (id, Obstacle.not_joined))) catch e {
+    return e.message
+  }
+
+  "fair"
+}
+
+test "a plan may add wires and cables" {
+  expect verdict([pair], [pair, good_wires, "cable X old4 9 m A:5-8 C:7-10"]) == "fair"
+}
+
+test "a plan may change nothing else" {
+  changed = "something that exists was changed"
+  expect verdict([pair, good_wires], [pair, good_wires.replace("AB:2", "AB:3")]) == changed
+  expect verdict([pair, good_wires], [pair], unrouted: [0]) == changed
+  expect verdict([pair], [pair.replace("9", "99"), good_wires]) == changed
+  expect verdict([each(pair, "faulty AB 1", "reserved A 9", "cable X old4 9 m A:5-8 C:7-10")], [])
+    == changed
+  expect verdict([], ["share points lamp"]) == changed
+}
+
+test "a plan's wiring is audited" {
+  expect verdict([pair], [pair, "wire S 1 AB:1", "wire S 2 AB:2"]) == "wire 1 of S ends at B, not C"
+}
+
+test "a circuit is either wired or reported" {
+  expect verdict([pair], [pair], unrouted: [0]) == "fair"
+  expect verdict([pair], [pair]) == "a circuit isn't accounted for"
+  expect verdict([pair], [pair, good_wires], unrouted: [0]) == "a circuit isn't accounted for"
+}
+
+test "only an existing pair may be split" {
+  split = "a new circuit's pair is split"
+  across_pairs = "wire S 1 AB:1 BC:2\nwire S 2 AB:2 BC:3"
+  expect verdict([pair], [pair, across_pairs]) == split
+  expect verdict([pair, across_pairs], [pair, across_pairs]) == "fair"
+
+  second = "cable X old4 100 m A:5-8 B:11-14"
+  expect verdict([second, pair], [second, pair, good_wires.replace("AB:2", "X:2")]) == split
+
+  twisted = pair.replace("signal", "track")
+  expect verdict([twisted], [twisted, good_wires]) == split
+}
+
+test "only existing circuits may have used the spares" {
+  short = "a new circuit uses the spares of AB"
+  expect verdict([pair], [pair, good_wires], "50% min 2") == "fair"
+  expect verdict([pair], [pair, good_wires], each("51%", "0% min 3")) == short
+  expect verdict([pair, "faulty AB 4"], [pair, "faulty AB 4", good_wires], "50%") == short
+  expect verdict([pair, good_wires], [pair, good_wires], "100%") == "fair"
+}
+
+test "half a pair isn't a spare" {
+  single = "circuit S signal B C 1 wire 9 ohm"
+  expect verdict([single], [single, "wire S 1 BC:1"], "0% min 4") == "fair"
+  expect verdict([single], [single, "wire S 1 BC:1"], "0% min 5")
+    == "a new circuit uses the spares of BC"
+}
