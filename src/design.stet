@@ -45,6 +45,11 @@ pub data CableSize {
 
 pub fn CableSize.resistance(self, metres: Count) -> Microohms { @ohms_per_km.units * metres }
 
+// A circuit takes whole pairs of a paired cable.
+pub fn CableSize.cores_for(self, wires: Count) -> Int {
+  if @is_paired { wires.round_up(2) } else { wires }
+}
+
 // Terminals are numbered from 1. Reserved ones belong to other equipment.
 pub data Cabinet { name: Text, terminals: Count, reserved: Set<Int> = Set() }
 
@@ -53,6 +58,10 @@ pub data Stretch { from: CabinetId, to: CabinetId, metres: Count }
 
 pub fn Stretch.joins(self, one: CabinetId, other: CabinetId) -> Bool {
   (@from, @to) == (one, other) or (@from, @to) == (other, one)
+}
+
+pub fn Stretch.far_end(self, here: CabinetId) -> CabinetId {
+  if here == @from { @to } else { @from }
 }
 
 // Every core has a terminal, even a spare one. Core 1 is on the first in the list.
@@ -64,6 +73,10 @@ pub data Cable {
   metres: Count,
   ends: [CableEnd; 2],
   faulty: Set<Int> = Set(),
+}
+
+pub fn Cable.stretch(self) -> Stretch {
+  Stretch { from: @ends[0].cabinet, to: @ends[1].cabinet, metres: @metres }
 }
 
 // The cabinet at the other end, or none if the cable doesn't end here.
@@ -97,6 +110,11 @@ pub data Circuit {
 pub fn Circuit.is_wired(self) -> Bool { not @wires.is_empty() }
 
 pub fn Circuit.limit(self) -> Microohms { @limit_ohms.units * 1000 }
+
+// What a cable that carries all of the circuit's wires adds to its resistance.
+pub fn Circuit.resistance_in(self, size: CableSize, metres: Count) -> Microohms {
+  size.resistance(metres) * min(@wire_count, 2)
+}
 
 pub data Design {
   spares: SpareRule = SpareRule { percent: 0, minimum: 0 },

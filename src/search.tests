@@ -1,0 +1,37 @@
+import ./samples { cable_ab, cable_bc, line_with }
+
+type Outcome = through(List<CabinetId>) | blocked(Obstacle)
+
+// Routes the design's first circuit.
+fn outcome(statements: [Str], spares: Str = "0%") -> Outcome {
+  line = line_with(statements, spares)
+  room = Network(line)
+  hops = find_route(line, room, line.circuits[0])
+    else return :blocked(obstacle(line, room, line.circuits[0]))
+  :through(hops.map(hop => hop.to))
+}
+
+const thin_shortcut = "size thin 4 cores 40 ohm/km obsolete\ncable AC thin 250 m A:5-8 C:7-10"
+
+test "the shortest route is taken, unless it has too much resistance" {
+  cables = [cable_ab, cable_bc, thin_shortcut].join("\n")
+  expect outcome([cables, "circuit S signal A C 2 wires 20 ohm"]) == :through([2])
+  expect outcome([cables, "circuit S signal A C 2 wires 19.999 ohm"]) == :through([1, 2])
+  expect outcome([cables, "circuit S signal C A 2 wires 6 ohm"]) == :through([1, 0])
+  expect outcome([cables, "circuit S signal A C 2 wires 5.999 ohm"])
+    == :blocked(:over_limit(6_000_000))
+}
+
+test "a cable is passed over for its spares, its kinds or its lack of pairs" {
+  cables = [cable_ab, cable_bc].join("\n")
+  lamp = "circuit S lamp A C 2 wires 99 ohm"
+  no_way = Outcome.blocked(:no_suitable_cable(0, 1))
+  expect outcome([cables, lamp], "50%") == :through([1, 2])
+  expect outcome([cables, lamp], "51%") == no_way
+  expect outcome([cables, lamp, "circuit P points A B 1 wire 9 ohm", "wire P 1 AB:1"]) == no_way
+  expect outcome([cables, "circuit T track A C 2 wires 99 ohm"]) == no_way
+}
+
+test "cabinets may not be joined at all" {
+  expect outcome([cable_ab, "circuit S signal A C 1 wire 9 ohm"]) == :blocked(:not_joined)
+}
