@@ -5,9 +5,11 @@ import system
 import ./audit
 import ./design { Design }
 import ./fields
+import ./planner
 import ./reader
-import ./schedules
+import ./report
 
+const not_all_routed: u8 = 1
 const bad_design: u8 = 2
 const output_lost: u8 = 3
 
@@ -21,9 +23,7 @@ Options is cli.Cli { file as "DESIGN" }
 fn load(file: cli.FileOrDash) -> Design {
   contents = io.reader_or_stdin(file.path()).read_all()
   text = contents.utf8() else fail fields.mistake("the design isn't UTF-8 text")
-  found = reader.read_design(text)
-  audit.check_wiring(found)
-  found
+  reader.read_design(text)
 }
 
 fn complain(exit_code: u8, message: Str) -> u8 {
@@ -32,7 +32,7 @@ fn complain(exit_code: u8, message: Str) -> u8 {
 
 fn main() -> u8 {
   options = cli.read<Options>("coreplan") catch e { return cli.report(e) }
-  existing = load(options.file) catch e {
+  plan = planner.make_plan(load(options.file)) catch e {
     return complain(bad_design, match e {
       io.Error(reason) => "{reason}"
       fields.Mistake(mistake) => mistake.message
@@ -40,9 +40,13 @@ fn main() -> u8 {
     })
   }
 
-  io.write_stdout(schedules.schedules(existing).join("\n")) catch e {
+  io.write_stdout(report.report(plan)) catch e {
     return complain(output_lost, "the output is incomplete: {e}")
   }
 
-  0
+  if plan.unrouted.is_empty() { return 0 }
+  complain(
+    not_all_routed,
+    "{plan.unrouted.size.with_noun("circuit", "circuits")} couldn't be routed",
+  )
 }

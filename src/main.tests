@@ -29,6 +29,20 @@ test "a design that can't be used prints no plan" with scenarios {
   })
 }
 
+test "a circuit that can't be routed doesn't hold up the others" with scenarios {
+  with_tool(() => {
+    input = line_text([
+      cable_ab,
+      "circuit S signal A C 1 wire 9 ohm",
+      "circuit T signal A B 1 wire 9 ohm",
+    ])
+    outcome = run_command("-", input: input)
+    expect outcome.exit_code == 1 and outcome.stderr == "coreplan: 1 circuit couldn't be routed\n"
+    expect outcome.stdout.starts_with("NOT ROUTED\nS: no cables or stretches join A and C\n\n")
+    expect outcome.stdout.contains("A (AB) B")
+  })
+}
+
 test "lost output is reported" with scenarios {
   with_tool(() => {
     write_file("design", line_text([]))

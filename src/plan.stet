@@ -1,7 +1,7 @@
 // A plan that has passed every check. Only this module can make one, and only a Plan is printed, so
 // a mistake in the search can't reach a schedule.
 import ./audit { fault }
-import ./design { CabinetId, Circuit, CircuitId, Core, Design, Microohms }
+import ./design { CabinetId, CableId, Circuit, CircuitId, Core, Design, Microohms }
 import ./safety
 import ./spares
 
@@ -37,6 +37,10 @@ pub fn Plan.checked(
   check_spares(before, after)
   Plan { before, after, unrouted }
 }
+
+pub fn Plan.is_new_cable(self, id: CableId) -> Bool { id >= @before.cables.size }
+
+pub fn Plan.is_new_circuit(self, id: CircuitId) -> Bool { not @before.circuits[id].is_wired() }
 
 // The only changes are more cables, and wires for circuits that had none.
 fn keeps_existing(before: Design, after: Design) -> Bool {

@@ -1,7 +1,8 @@
 // Terminal schedules: what a wirer should find on each terminal of each cabinet.
 import unicode
-import ./audit { CoreUse, CoreUses }
-import ./design { Cabinet, CabinetId, Core, Design }
+import ./audit { CoreUses }
+import ./design { Cabinet, CabinetId, Cable, Core, Design }
+import ./plan { Plan }
 import ./spares
 
 // A terminal that holds a core, and the terminal at that core's other end.
@@ -10,13 +11,14 @@ data Termination { terminal: Int, core: Core, far_cabinet: CabinetId, far_termin
 // For a terminal of a cabinet, the terminal that its jumper leads to.
 type Jumpers = Map<(CabinetId, Int), Int>
 
-pub fn schedules(design: Design) -> List<Text> {
+pub fn schedules(plan: Plan) -> List<Text> {
+  design = plan.after
   carried = audit.core_uses(design)
   links = jumpers(design)
   var sheets = List<Text>()
   for cabinet, held in terminations(design) {
     rows = held.map(
-      end => (end.terminal, core_cells(design, end, carried, links.get((cabinet, end.terminal))))
+      end => (end.terminal, core_cells(plan, end, carried, links.get((cabinet, end.terminal))))
     )
     sheets.push(schedule(design.cabinets[cabinet], rows))
   }
@@ -30,29 +32,31 @@ fn schedule(cabinet: Cabinet, take rows: List<(Int, List<Text>)>) -> Text {
   if rows.is_empty() { return title }
 
   rows.sort_by_int(row => row.0)
-  var lines: List<List<Text>> = [["Terminal", "Core", "Far end", "Circuit", "Wire", "Link"]]
+  var lines: List<List<Text>> = [["Terminal", "Core", "Far end", "Circuit", "Wire", "Link", "Work"]]
   for (terminal, cells) in rows { lines.push(["{terminal}"] + cells) }
   title + unicode.format_table(lines, [:right])
 }
 
-fn core_cells(design: Design, held: Termination, carried: CoreUses, jumper: Int?) -> List<Text> {
+fn core_cells(plan: Plan, held: Termination, carried: CoreUses, jumper: Int?) -> List<Text> {
+  design = plan.after
   far_end = "{design.cabinets[held.far_cabinet].name}:{held.far_terminal}"
   var cells: List<Text> = [design.core_name(held.core), far_end]
-  cable = design.cables[held.core.cable]
+  var work = List<Text>()
+  if plan.is_new_cable(held.core.cable) { work.push("terminate") }
   if carried.get(held.core) is some(use) {
-    cells.append(circuit_cells(design, use, jumper))
-  } else if cable.faulty.has(held.core.number) {
-    cells.push("(faulty)")
+    link = if jumper is some(terminal) { "jumper to {terminal}" } else { "equipment" }
+    cells.append([design.circuits[use.circuit].name, "{use.wire + 1}", link])
+    if plan.is_new_circuit(use.circuit) { work.push("connect") }
   } else {
-    cells.push(if spares.is_spare(cable, held.core, carried) { "(spare)" } else { "(unpaired)" })
+    cells.append([unused_label(design.cables[held.core.cable], held.core, carried), "", ""])
   }
 
-  cells
+  cells + [work.join(", ")]
 }
 
-fn circuit_cells(design: Design, use: CoreUse, jumper: Int?) -> List<Text> {
-  link = if jumper is some(terminal) { "jumper to {terminal}" } else { "equipment" }
-  [design.circuits[use.circuit].name, "{use.wire + 1}", link]
+fn unused_label(cable: Cable, core: Core, carried: CoreUses) -> Text {
+  if cable.faulty.has(core.number) { return "(faulty)" }
+  if spares.is_spare(cable, core, carried) { "(spare)" } else { "(unpaired)" }
 }
 
 // The terminations in each cabinet.

@@ -1,3 +1,4 @@
+import ./planner { make_plan }
 import ./samples { cable_ab, cable_bc, line_with }
 
 test "a schedule shows every terminal that's taken" {
@@ -9,16 +10,15 @@ test "a schedule shows every terminal that's taken" {
     "circuit S signal C A 1 wire 9 ohm",
     "wire S 1 BC:1 AB:2",
     "circuit T points A B 2 wires 9 ohm",
-    "wire T 1 AB:3",
-    "wire T 2 AB:4",
+    "faulty AB 1",
   ])
-  expect schedules(wiring)[1] == """
+  expect schedules(make_plan(wiring))[1] == """
     CABINET B: 29 of 40 terminals free
-    Terminal  Core  Far end  Circuit     Wire  Link
-           1  AB:1  A:1      (spare)
+    Terminal  Core  Far end  Circuit     Wire  Link         Work
+           1  AB:1  A:1      (faulty)
            2  AB:2  A:2      S           1     jumper to 5
-           3  AB:3  A:3      T           1     equipment
-           4  AB:4  A:4      T           2     equipment
+           3  AB:3  A:3      T           1     equipment    connect
+           4  AB:4  A:4      T           2     equipment    connect
            5  BC:1  C:1      S           1     jumper to 2
            6  BC:2  C:2      (unpaired)
            7  BC:3  C:3      (spare)
@@ -31,5 +31,5 @@ test "a schedule shows every terminal that's taken" {
 }
 
 test "an empty cabinet has a schedule too" {
-  expect schedules(line_with([]))[2] == "CABINET C: 40 of 40 terminals free\n"
+  expect schedules(make_plan(line_with([])))[2] == "CABINET C: 40 of 40 terminals free\n"
 }

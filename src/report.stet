@@ -1,0 +1,143 @@
+// The printed plan. Whatever needs the designer's attention comes first.
+import unicode
+import ./audit
+import ./design { CabinetId, Cable, Circuit, Design, Wire, ohms_text }
+import ./plan { Obstacle, Plan, has_pairs_together }
+import ./schedules
+import ./spares
+
+pub fn report(plan: Plan) -> Text {
+  sections: List<Text> = [
+    list_section("NOT ROUTED", unrouted_lines(plan)),
+    list_section("WARNINGS", warnings(plan.before)),
+    circuit_section(plan),
+    cable_section(plan),
+  ]
+  (sections.filter(section => not section.is_empty()) + schedules.schedules(plan)).join("\n")
+}
+
+fn list_section(title: Str, lines: [Text]) -> Text {
+  if lines.is_empty() { "" } else { "{title}\n{lines.join("\n")}\n" }
+}
+
+pub fn unrouted_lines(plan: Plan) -> List<Text> {
+  var lines = List<Text>()
+  for id, circuit in plan.after.circuits {
+    obstacle = plan.unrouted.get(id) else continue
+    lines.push("{circuit.name}: {explain(plan.after, circuit, obstacle)}")
+  }
+
+  lines
+}
+
+fn explain(design: Design, circuit: Circuit, obstacle: Obstacle) -> Text {
+  match obstacle {
+    :not_joined => "no cables or stretches join {both(design, circuit.from, circuit.to)}"
+    :no_suitable_cable(from, to) =>
+      "no cable between {both(design, from, to)} can take it, and nor can any standard size"
+    :no_terminals(cabinet) =>
+      "{design.cabinets[cabinet].name} has too few free terminals for the cable that it needs"
+    :over_limit(least) =>
+      "its best route is at least {ohms_text(least)}, and its limit is {ohms_text(circuit.limit())}"
+  }
+}
+
+fn both(design: Design, one: CabinetId, other: CabinetId) -> Text {
+  "{design.cabinets[one].name} and {design.cabinets[other].name}"
+}
+
+// What the existing wiring does that new wiring may not.
+fn warnings(design: Design) -> List<Text> {
+  var lines = List<Text>()
+  spare = spares.spare_cores(design)
+  for id, cable in design.cables {
+    required = design.spares.required(cable.size.cores)
+    if spare[id].size < required {
+      lines.push(
+        "{cable.name} is already short of spares: it has {spare[id].size}, and needs {required}"
+      )
+    }
+  }
+
+  for circuit in design.circuits {
+    if not has_pairs_together(design, circuit) {
+      lines.push(
+        "{circuit.name} is already split between cables, or isn't on twisted pairs where it should be"
+      )
+    }
+  }
+
+  lines
+}
+
+fn status(is_new: Bool) -> Text {
+  if is_new { "new" } else { "existing" }
+}
+
+fn circuit_section(plan: Plan) -> Text {
+  design = plan.after
+  var rows: List<List<Text>> = [
+    ["Circuit", "Status", "Kind", "Wires", "Resistance", "Limit", "Path"],
+  ]
+  for id, circuit in design.circuits {
+    if not circuit.is_wired() { continue }
+    paths = Set.of(circuit.wires.map(wire => path_text(design, circuit.from, wire)))
+    rows.push([
+      circuit.name,
+      status(plan.is_new_circuit(id)),
+      design.kinds[circuit.kind].name,
+      "{circuit.wire_count}",
+      ohms_text(audit.resistance(design, circuit)),
+      ohms_text(circuit.limit()),
+      paths.keys().join(", and "),
+    ])
+  }
+
+  "CIRCUITS\n" + unicode.format_table(rows, [:left, :left, :left, :right, :right, :right])
+}
+
+fn path_text(design: Design, start: CabinetId, wire: Wire) -> Text {
+  cabinets = design.cabinets_along(start, wire)
+  var text = copy design.cabinets[start].name
+  for step, core in wire {
+    text.add(" ({design.cables[core.cable].name}) {design.cabinets[cabinets[step + 1]].name}")
+  }
+
+  text
+}
+
+fn cable_section(plan: Plan) -> Text {
+  design = plan.after
+  spare = spares.spare_cores(design)
+  var rows: List<List<Text>> = [
+    ["Cable", "Size", "From", "To", "Length", "Status", "Cores", "Spare", "Required"],
+  ]
+  for id, cable in design.cables {
+    rows.push(
+      cable_cells(design, cable) + [
+        status(plan.is_new_cable(id)),
+        "{cable.size.cores}",
+        "{spare[id].size}",
+        "{design.spares.required(cable.size.cores)}",
+      ]
+    )
+  }
+
+  "CABLES\n" + unicode.format_table(rows, [
+    :left,
+    :left,
+    :left,
+    :left,
+    :right,
+    :left,
+    :right,
+    :right,
+    :right,
+  ])
+}
+
+fn cable_cells(design: Design, cable: Cable) -> List<Text> {
+  from = design.cabinets[cable.ends[0].cabinet]
+  to = design.cabinets[cable.ends[1].cabinet]
+  [cable.name, cable.size.name, from.name, to.name, "{cable.metres} m"]
+}

@@ -1,0 +1,40 @@
+import ./planner { make_plan }
+import ./samples { cable_ab, cable_bc, line_with }
+
+test "problems come first, and then the circuits and cables" {
+  line = line_with(
+    [
+      cable_ab,
+      cable_bc,
+      "cable X old4 900 m A:5-8 B:11-14",
+      "faulty X 1-4",
+      "circuit split signal B C 2 wires 9 ohm",
+      "wire split 1 BC:2",
+      "wire split 2 BC:3",
+      "circuit S signal B A 1 wire 1.5 ohm",
+      "circuit far signal A C 1 wire 9 ohm",
+      "circuit tight signal A B 2 wires 1 ohm",
+    ],
+    "25%",
+  )
+  expect report(make_plan(line)).cut_text("\n\nCABINET").0 == """
+    NOT ROUTED
+    far: no cable between B and C can take it, and nor can any standard size
+    tight: its best route is at least 2.000 ohm, and its limit is 1.000 ohm
+
+    WARNINGS
+    X is already short of spares: it has 0, and needs 1
+    split is already split between cables, or isn't on twisted pairs where it should be
+
+    CIRCUITS
+    Circuit  Status    Kind    Wires  Resistance      Limit  Path
+    split    existing  signal      2   4.000 ohm  9.000 ohm  B (BC) C
+    S        new       signal      1   1.000 ohm  1.500 ohm  B (AB) A
+
+    CABLES
+    Cable  Size   From  To  Length  Status    Cores  Spare  Required
+    AB     old4   A     B    100 m  existing      4      3         1
+    BC     old3P  B     C    200 m  existing      6      2         2
+    X      old4   A     B    900 m  existing      4      0         1
+    """
+}
