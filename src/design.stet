@@ -3,6 +3,7 @@
 
 // Each id is a position in one of the Design's lists.
 pub type KindId = Size
+pub type SizeId = Size
 pub type CabinetId = Size
 pub type CableId = Size
 pub type CircuitId = Size
@@ -111,9 +112,11 @@ pub fn Circuit.is_wired(self) -> Bool { not @wires.is_empty() }
 
 pub fn Circuit.limit(self) -> Microohms { @limit_ohms.units * 1000 }
 
+pub fn Circuit.wires_in_loop(self) -> Int { min(@wire_count, 2) }
+
 // What a cable that carries all of the circuit's wires adds to its resistance.
 pub fn Circuit.resistance_in(self, size: CableSize, metres: Count) -> Microohms {
-  size.resistance(metres) * min(@wire_count, 2)
+  size.resistance(metres) * @wires_in_loop()
 }
 
 pub data Design {

@@ -1,12 +1,17 @@
 // The room that's left in the cables while circuits are being routed. It only counts cores, and
 // they get their numbers once every circuit has a route.
+import ./audit
 import ./design {
-  CabinetId, CableId, CableSize, Circuit, CircuitId, Design, KindId, Microohms, Stretch,
+  CabinetId, CableId, Circuit, CircuitId, Design, KindId, Microohms, SizeId, Stretch,
 }
+import ./sizing { Demand, copper }
 import ./spares
+import ./terminals
 
 // What a route costs. Each field only breaks ties in those above it.
 pub data Cost {
+  new_metres: Int = 0,
+  new_copper: i128 = 0,
   metres: Int = 0,
   narrowed: Int = 0,  // cables that get a kind they didn't carry, and so may be closed to others
 }
@@ -14,47 +19,83 @@ pub data Cost {
 pub Cost is Ordered
 
 pub fn Cost.plus(self, other: Cost) -> Cost {
-  Cost { metres: @metres + other.metres, narrowed: @narrowed + other.narrowed }
+  Cost {
+    new_metres: @new_metres + other.new_metres,
+    new_copper: @new_copper + other.new_copper,
+    metres: @metres + other.metres,
+    narrowed: @narrowed + other.narrowed,
+  }
 }
 
-// One way for a circuit to reach the next cabinet. The resistance is that of its loop.
-pub data Hop { to: CabinetId, cable: CableId, resistance: Microohms, cost: Cost }
+// Positions in the Network's lists.
+pub type SpanId = Size
+pub type ProposalId = Size
 
-type SpanId = Size
+// A circuit may join a cable that was proposed for another, and change its size.
+pub type Way = existing(CableId) | join(ProposalId, SizeId) | lay(SpanId, SizeId)
+
+// One way for a circuit to reach the next cabinet.
+pub data Hop {
+  to: CabinetId,
+  way: Way,
+  resistance: Microohms,  // of the circuit's loop
+  cost: Cost,
+  terminals: Int = 0,  // how many more it takes at each end
+}
 
 // A stretch, and the cables on it.
-data Span { stretch: Stretch, cables: List<CableId> = [] }
+data Span { stretch: Stretch, cables: List<CableId> = [], proposals: List<ProposalId> = [] }
 
 // The cores that an existing cable can give before it reaches its required spares, which is
 // negative if it's already short, and the kinds that it carries.
-data Room { cores: Int, kinds: List<KindId> }
+data Room { cores: Int, kinds: List<KindId> = [] }
+
+// A cable that has to be ordered.
+pub data Proposal {
+  stretch: Stretch,
+  size: SizeId,
+  demand: Demand = Demand {},
+  kinds: List<KindId> = [],
+}
 
 pub type Network {
   spans: List<Span> = [],
-  spans_at: List<List<SpanId>>,  // for each cabinet
-  rooms: List<Room> = [],        // for each existing cable
+  spans_at: List<List<SpanId>>,            // for each cabinet
+  pub readonly free_terminals: List<Int>,  // for each cabinet
+  rooms: List<Room>,                       // for each existing cable
+  pub readonly proposals: List<Proposal> = [],
+  // In a route, the proposals are numbered on from the existing cables.
   pub readonly routes: Map<CircuitId, List<CableId>> = Map(),
 }
 
 pub fn Network.new(design: Design) -> Network {
-  var network = Network { spans_at: List.filled(design.cabinets.size, List<SpanId>()) }
-  spare = spares.spare_cores(design)
-  for id, cable in design.cables {
-    span = network.span_for(cable.stretch())
-    network.spans[span].cables.push(id)
-    network.rooms.push(Room {
-      cores: spare[id].size - design.spares.required(cable.size.cores),
-      kinds: [],
-    })
+  var network = Network {
+    spans_at: List.filled(design.cabinets.size, List<SpanId>()),
+    free_terminals: terminals.free_runs(design).map(runs => runs.sum(run => run.size)),
+    rooms: existing_rooms(design),
   }
 
-  for circuit in design.circuits {
-    for wire in circuit.wires {
-      for core in wire { network.rooms[core.cable].kinds.push_unique(circuit.kind) }
-    }
+  // The first length that a span is given holds: a listed stretch's, or else its longest cable's.
+  laid = design.cables.map(cable => cable.stretch())
+  for stretch in design.stretches + laid.sorted_by(stretch => -stretch.metres) {
+    _ = network.span_for(stretch)
+  }
+
+  for id, stretch in laid {
+    span = network.span_for(stretch)
+    network.spans[span].cables.push(id)
   }
 
   network
+}
+
+fn existing_rooms(design: Design) -> List<Room> {
+  spare = spares.spare_cores(design)
+  carried = audit.circuits_by_cable(design)
+  List.filled_by(design.cables.size, id => Room {
+    cores: spare[id].size - design.spares.required(design.cables[id].size.cores),
+    kinds: Set.of(carried[id].map(circuit => design.circuits[circuit].kind)).keys(),
+  })
 }
 
 // Finds the span between this stretch's cabinets, or adds it.
@@ -80,42 +121,141 @@ pub fn Network.hops_from(self, design: Design, circuit: Circuit, cabinet: Cabine
   for id in @spans_at[cabinet] {
     span = @spans[id]
     to = span.stretch.far_end(cabinet)
-    for cable in span.cables {
-      if @existing_hop(design, circuit, cable, to) is some(hop) { hops.push(hop) }
-    }
+    for cable in span.cables { @offer_existing(design, circuit, cable, to, edit hops) }
+    for proposal in span.proposals { @offer_joining(design, circuit, proposal, to, edit hops) }
+    @offer_laying(design, circuit, id, to, edit hops)
   }
 
+  hops.retain(hop => hop.terminals <= min(@free_terminals[cabinet], @free_terminals[hop.to]))
   hops
 }
 
-fn Network.existing_hop(
+fn Network.offer_existing(
   self,
   design: Design,
   circuit: Circuit,
   id: CableId,
   to: CabinetId,
-) -> Hop? {
+  edit hops: List<Hop>,
+) {
   cable = design.cables[id]
   room = @rooms[id]
-  if design.kinds[circuit.kind].needs_twisted_pairs and not cable.size.is_paired { return none }
-  if cable.size.cores_for(circuit.wire_count) > room.cores { return none }
-  if not room.kinds.all(kind => design.may_share(kind, circuit.kind)) { return none }
+  if design.kinds[circuit.kind].needs_twisted_pairs and not cable.size.is_paired { return }
+  if cable.size.cores_for(circuit.wire_count) > room.cores { return }
 
-  Hop {
-    to,
-    cable: id,
-    resistance: circuit.resistance_in(cable.size, cable.metres),
-    cost: Cost { metres: cable.metres, narrowed: if room.kinds.has(circuit.kind) { 0 } else { 1 } },
+  cost = cost_of_sharing(design, circuit, room.kinds, cable.metres) else return
+  resistance = circuit.resistance_in(cable.size, cable.metres)
+  hops.push(Hop { to, way: :existing(id), resistance, cost })
+}
+
+fn Network.offer_joining(
+  self,
+  design: Design,
+  circuit: Circuit,
+  id: ProposalId,
+  to: CabinetId,
+  edit hops: List<Hop>,
+) {
+  proposal = @proposals[id]
+  metres = proposal.stretch.metres
+  cost = cost_of_sharing(design, circuit, proposal.kinds, metres) else return
+  demand = proposal.demand.plus(design, circuit)
+  current = design.sizes[proposal.size]
+  for size_id, size in design.sizes {
+    if not demand.is_met_by(size, design.spares) { continue }
+    hops.push(Hop {
+      to,
+      way: :join(id, size_id),
+      resistance: circuit.resistance_in(size, metres),
+      // A saving earns no credit, since the search can't take a negative cost.
+      cost: Cost { ..cost, new_copper: max(copper(size, metres) - copper(current, metres), 0) },
+      terminals: size.cores - current.cores,
+    })
   }
+}
+
+fn Network.offer_laying(
+  self,
+  design: Design,
+  circuit: Circuit,
+  id: SpanId,
+  to: CabinetId,
+  edit hops: List<Hop>,
+) {
+  metres = @spans[id].stretch.metres
+  demand = Demand {}.plus(design, circuit)
+  for size_id, size in design.sizes {
+    if not demand.is_met_by(size, design.spares) { continue }
+    hops.push(Hop {
+      to,
+      way: :lay(id, size_id),
+      resistance: circuit.resistance_in(size, metres),
+      cost: Cost { new_metres: metres, new_copper: copper(size, metres), metres },
+      terminals: size.cores,
+    })
+  }
+}
+
+// The cost of a cable that already carries these kinds, or none if the circuit may not join them.
+fn cost_of_sharing(design: Design, circuit: Circuit, kinds: [KindId], metres: Int) -> Cost? {
+  if not kinds.all(kind => design.may_share(kind, circuit.kind)) { return none }
+  Cost { metres, narrowed: if kinds.has(circuit.kind) { 0 } else { 1 } }
 }
 
 pub fn Network.add_route(edit self, design: Design, id: CircuitId, hops: [Hop]) {
   circuit = design.circuits[id]
+  var route = List<CableId>(), joined = List<ProposalId>()
   for hop in hops {
-    edit room = @rooms[hop.cable]
-    room.cores -= design.cables[hop.cable].size.cores_for(circuit.wire_count)
-    room.kinds.push_unique(circuit.kind)
+    proposal = match hop.way {
+      :existing(cable) => {
+        @rooms[cable].cores -= design.cables[cable].size.cores_for(circuit.wire_count)
+        @rooms[cable].kinds.push_unique(circuit.kind)
+        route.push(cable)
+        continue
+      }
+      :join(earlier, size) => {
+        @proposals[earlier].size = size
+        earlier
+      }
+      :lay(span, size) => @propose(span, size)
+    }
+
+    @take_terminals(@proposals[proposal].stretch, hop.terminals)
+    route.push(design.cables.size + proposal)
+    joined.push(proposal)
   }
 
-  @routes[id] = hops.map(hop => hop.cable)
+  @add_demand(design, circuit, joined, slack: circuit.limit() - hops.sum(hop => hop.resistance))
+  @routes[id] = route
+}
+
+fn Network.propose(edit self, span: SpanId, size: SizeId) -> ProposalId {
+  id = @proposals.size
+  @proposals.push(Proposal { stretch: @spans[span].stretch, size })
+  @spans[span].proposals.push(id)
+  id
+}
+
+fn Network.take_terminals(edit self, stretch: Stretch, count: Int) {
+  @free_terminals[stretch.from] -= count
+  @free_terminals[stretch.to] -= count
+}
+
+// Later circuits may change these proposals to thinner sizes. So the resistance that this circuit
+// has to spare is shared out by length, and it stays within its limit even if they all change.
+fn Network.add_demand(
+  edit self,
+  design: Design,
+  circuit: Circuit,
+  joined: [ProposalId],
+  slack: Microohms,
+) {
+  wire_metres = joined.sum(id => @proposals[id].stretch.metres * circuit.wires_in_loop())
+  for id in joined {
+    edit proposal = @proposals[id]
+    proposal.kinds.push_unique(circuit.kind)
+    proposal.demand = proposal.demand.plus(design, circuit)
+    allowance = Int(slack / wire_metres)
+    proposal.demand.limit_resistance(design.sizes[proposal.size].ohms_per_km.units + allowance)
+  }
 }

@@ -14,10 +14,8 @@ pub fn make_plan(design: Design) -> Plan {
   var network = Network(design), unrouted = Map<CircuitId, Obstacle>()
   for id, circuit in design.circuits {
     if circuit.is_wired() { continue }
-    if search.find_route(design, network, circuit) is some(hops) {
-      network.add_route(design, id, hops)
-    } else {
-      unrouted[id] = search.obstacle(design, network, circuit)
+    network.add_route(design, id, search.find_route(design, network, circuit)) catch obstacle {
+      unrouted[id] = obstacle
     }
   }
 

@@ -53,3 +53,54 @@ test "a new circuit has to suit every other in its cable" {
   ]))
   expect made.wires() == ["AB:1", "AB:2", ""]
 }
+
+fn Plan.ordered(self) -> List<Text> {
+  @after.cables[@before.cables.size..].map(
+    cable => "{cable.name} {cable.size.name} {cable.metres} m"
+  )
+}
+
+const catalog = """
+  size 12C 12 cores 10 ohm/km
+  size 4C 4 cores 10 ohm/km
+  size 4C-thick 4 cores 5 ohm/km
+  size 3P 3 pairs 10 ohm/km
+  """
+
+fn plan_with_catalog(statements: [Str]) -> Plan {
+  make_plan(line_with([catalog, statements.join("\n")], "25%"))
+}
+
+test "a new cable is as long as the longest beside it, unless its stretch is listed" {
+  cables = "{cable_ab}\ncable N1 old4 120 m A:5-8 B:5-8"
+  expect plan_with_catalog([cables, "circuit S signal A B 3 wires 9 ohm"]).ordered() == []
+  track = "circuit T track A B 2 wires 9 ohm"
+  expect plan_with_catalog([cables, track]).ordered() == ["N2 3P 120 m"]
+  expect plan_with_catalog([cables, track, "stretch B A 90 m"]).ordered() == ["N2 3P 90 m"]
+}
+
+test "compatible circuits share one larger cable" {
+  first = "stretch A B 100 m\ncircuit S points A B 3 wires 9 ohm"
+  expect plan_with_catalog([first]).ordered() == ["N1 4C 100 m"]
+  expect plan_with_catalog([first, "circuit T signal A B 1 wire 9 ohm"]).ordered()
+    == ["N1 12C 100 m"]
+  expect plan_with_catalog([first, "circuit T lamp A B 1 wire 9 ohm"]).ordered()
+    == ["N1 4C 100 m", "N2 4C 100 m"]
+}
+
+test "thick cable goes only where the limit needs it" {
+  stretches = "stretch A B 100 m\nstretch B C 300 m"
+  expect plan_with_catalog([stretches, "circuit S signal A C 2 wires 7 ohm"]).ordered()
+    == ["N1 4C-thick 100 m", "N2 4C 300 m"]
+  expect plan_with_catalog([stretches, "circuit S signal A C 2 wires 6 ohm"]).ordered()
+    == ["N1 4C 100 m", "N2 4C-thick 300 m"]
+}
+
+test "a cable doesn't grow into a size that's too thin for a circuit in it" {
+  made = plan_with_catalog([
+    "stretch A B 100 m",
+    "circuit S signal A B 2 wires 1.999 ohm",
+    "circuit T signal A B 2 wires 9 ohm",
+  ])
+  expect made.ordered() == ["N1 4C-thick 100 m", "N2 4C 100 m"]
+}

@@ -5,9 +5,7 @@ type Outcome = through(List<CabinetId>) | blocked(Obstacle)
 // Routes the design's first circuit.
 fn outcome(statements: [Str], spares: Str = "0%") -> Outcome {
   line = line_with(statements, spares)
-  room = Network(line)
-  hops = find_route(line, room, line.circuits[0])
-    else return :blocked(obstacle(line, room, line.circuits[0]))
+  hops = find_route(line, Network(line), line.circuits[0]) catch e { return :blocked(e) }
   :through(hops.map(hop => hop.to))
 }
 
@@ -34,4 +32,16 @@ test "a cable is passed over for its spares, its kinds or its lack of pairs" {
 
 test "cabinets may not be joined at all" {
   expect outcome([cable_ab, "circuit S signal A C 1 wire 9 ohm"]) == :blocked(:not_joined)
+}
+
+test "a new cable needs terminals at both ends, and two need them together" {
+  bare = "size 4C 4 cores 10 ohm/km\nstretch A B 100 m\nstretch B C 100 m\ncircuit S signal A C 2 wires 9 ohm"
+  expect outcome([bare, "reserved A 1-36", "reserved B 1-32"]) == :through([1, 2])
+  expect outcome([bare, "reserved A 1-37"]) == :blocked(:no_terminals(0))
+  expect outcome([bare, "reserved B 1-33"]) == :blocked(:no_terminals(1))
+  expect outcome([bare, "reserved C 1-37"]) == :blocked(:no_terminals(2))
+
+  // Going out to D and back doesn't make room in B.
+  spur = "cabinet D 4 terminals\ncable BD old4 1 m B:1-4 D:1-4"
+  expect outcome([bare, spur, "reserved B 5-33"]) == :blocked(:no_terminals(1))
 }

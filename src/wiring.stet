@@ -1,11 +1,13 @@
-// Turns routes into wiring, by choosing the numbered cores.
-import ./design { Core, Design, Wire }
+// Turns routes into wiring, by choosing the numbered terminals and cores.
+import ./design { Cable, CableEnd, Core, Design }
 import ./network { Network }
 import ./spares
+import ./terminals
 
 // Circuits take the lowest spare cores, in the order that they're listed.
 pub fn wire_up(before: Design, network: Network) -> Design {
   var after = copy before
+  after.cables.append(new_cables(before, network))
   spare = spares.spare_cores(after)
   var taken = List.filled(after.cables.size, 0)
   for id, circuit in before.circuits {
@@ -20,4 +22,27 @@ pub fn wire_up(before: Design, network: Network) -> Design {
   }
 
   after
+}
+
+// They're named N1, N2 and so on, apart from any of those names that's in use.
+fn new_cables(design: Design, network: Network) -> List<Cable> {
+  names = Set.of(design.cables.map(cable => cable.name))
+  var free = terminals.free_runs(design), cables = List<Cable>(), serial = 1
+  for proposal in network.proposals {
+    while names.has("N{serial}") { serial += 1 }
+    size = design.sizes[proposal.size]
+    (from, to) = (proposal.stretch.from, proposal.stretch.to)
+    start = CableEnd { cabinet: from, terminals: terminals.allocate(edit free[from], size.cores) }
+    end = CableEnd { cabinet: to, terminals: terminals.allocate(edit free[to], size.cores) }
+    cables.push(Cable {
+      name: "N{serial}",
+      size,
+      metres: proposal.stretch.metres,
+      ends: [start, end],
+    })
+
+    serial += 1
+  }
+
+  cables
 }
