@@ -1,7 +1,7 @@
 // A plan that has passed every check. Only this module can make one, and only a Plan is printed, so
 // a mistake in the search can't reach a schedule.
 import ./audit { fault }
-import ./design { CabinetId, CableId, Circuit, CircuitId, Core, Design, Microohms }
+import ./design { CabinetId, Cable, CableId, Circuit, CircuitId, Core, Design, Microohms }
 import ./safety
 import ./spares
 
@@ -37,6 +37,8 @@ pub fn Plan.checked(
   check_spares(before, after)
   Plan { before, after, unrouted }
 }
+
+pub fn Plan.new_cables(self) -> [Cable] { @after.cables[@before.cables.size..] }
 
 pub fn Plan.is_new_cable(self, id: CableId) -> Bool { id >= @before.cables.size }
 

@@ -55,9 +55,7 @@ test "a new circuit has to suit every other in its cable" {
 }
 
 fn Plan.ordered(self) -> List<Text> {
-  @after.cables[@before.cables.size..].map(
-    cable => "{cable.name} {cable.size.name} {cable.metres} m"
-  )
+  @new_cables().map(cable => "{cable.name} {cable.size.name} {cable.metres} m")
 }
 
 const catalog = """

@@ -10,6 +10,7 @@ pub fn report(plan: Plan) -> Text {
   sections: List<Text> = [
     list_section("NOT ROUTED", unrouted_lines(plan)),
     list_section("WARNINGS", warnings(plan.before)),
+    order_section(plan),
     circuit_section(plan),
     cable_section(plan),
   ]
@@ -68,6 +69,26 @@ fn warnings(design: Design) -> List<Text> {
   }
 
   lines
+}
+
+// Each new cable, and then the total for each size.
+fn order_section(plan: Plan) -> Text {
+  if plan.new_cables().is_empty() { return "CABLE ORDER\nNothing to order.\n" }
+
+  var lengths: List<List<Text>> = [["Cable", "Size", "From", "To", "Length"]]
+  for cable in plan.new_cables() { lengths.push(cable_cells(plan.after, cable)) }
+
+  var totals: List<List<Text>> = [["Size", "Cables", "Total"]]
+  for size in plan.after.sizes {
+    metres = plan.new_cables().filter(cable => cable.size == size).map(cable => cable.metres)
+    if not metres.is_empty() {
+      totals.push([size.name, "{metres.size}", "{metres.sum()} m"])
+    }
+  }
+
+  length_table = unicode.format_table(lengths, [:left, :left, :left, :left, :right])
+  total_table = unicode.format_table(totals, [:left, :right, :right])
+  "CABLE ORDER\n{length_table}\n{total_table}"
 }
 
 fn status(is_new: Bool) -> Text {

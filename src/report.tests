@@ -26,6 +26,9 @@ test "problems come first, and then the circuits and cables" {
     X is already short of spares: it has 0, and needs 1
     split is already split between cables, or isn't on twisted pairs where it should be
 
+    CABLE ORDER
+    Nothing to order.
+
     CIRCUITS
     Circuit  Status    Kind    Wires  Resistance      Limit  Path
     split    existing  signal      2   4.000 ohm  9.000 ohm  B (BC) C
@@ -36,5 +39,29 @@ test "problems come first, and then the circuits and cables" {
     AB     old4   A     B    100 m  existing      4      3         1
     BC     old3P  B     C    200 m  existing      6      2         2
     X      old4   A     B    900 m  existing      4      0         1
+    """
+}
+
+test "the order lists the new cables, and adds them up by size" {
+  line = line_with([
+    "size 1P 1 pair 9 ohm/km",
+    "size 2C 2 cores 10 ohm/km",
+    "size 9C 9 cores 10 ohm/km",
+    cable_ab,
+    "stretch B C 250 m",
+    "circuit S signal A C 2 wires 9 ohm",
+    "circuit T track A C 2 wires 9 ohm",
+  ])
+  expect order_section(make_plan(line)) == """
+    CABLE ORDER
+    Cable  Size  From  To  Length
+    N1     2C    B     C    250 m
+    N2     1P    A     B    100 m
+    N3     1P    B     C    250 m
+
+    Size  Cables  Total
+    1P         2  350 m
+    2C         1  250 m
+
     """
 }
