@@ -46,6 +46,18 @@ pub fn numbers(word: Str, noun: Str, highest: Count) -> List<Int> {
   found.keys()
 }
 
+// Writes a list as `numbers` reads it.
+pub fn numbers_text(list: [Int]) -> Text {
+  var ranges = List<Text>(), start = 0
+  for index, number in list {
+    if list.get(index + 1) == number + 1 { continue }
+    ranges.push(if start == index { "{number}" } else { "{list[start]}-{number}" })
+    start = index + 1
+  }
+
+  ranges.join(",")
+}
+
 pub fn number_up_to(word: Str, noun: Str, highest: Count) -> Count {
   number = count(word)
   if number > highest {

@@ -32,3 +32,13 @@ test "names are declared once, before they're used" {
   expect names.id("a") fails Mistake { .. }
   expect names.declare(each("A", "A:1", "A\u{1b}")) fails Mistake { .. }
 }
+
+expect numbers_text([1, 2, 3, 5, 8, 9]) == "1-3,5,8-9"
+
+type Digit = Int where 1 <= it <= 9
+
+test "a list that's written reads back" (first: Digit, rest: List<Digit>) {
+  var list: List<Int> = [first]
+  for number in rest { list.push_unique(number) }
+  expect numbers(numbers_text(list), "core", 9) == list
+}

@@ -2,6 +2,7 @@
 import cli
 import io
 import system
+import ./additions
 import ./audit
 import ./design { Design }
 import ./fields
@@ -16,6 +17,7 @@ const output_lost: u8 = 3
 // Routes signaling circuits through the cores of trackside cables.
 data Options {
   file: cli.FileOrDash,  // the design, or - for standard input
+  additions: Bool,       // print only the new cables and wires, as lines to add to the design
 }
 
 Options is cli.Cli { file as "DESIGN" }
@@ -40,13 +42,15 @@ fn main() -> u8 {
     })
   }
 
-  io.write_stdout(report.report(plan)) catch e {
+  output = if options.additions { additions.additions(plan) } else { report.report(plan) }
+  io.write_stdout(output) catch e {
     return complain(output_lost, "the output is incomplete: {e}")
   }
 
-  if plan.unrouted.is_empty() { return 0 }
-  complain(
-    not_all_routed,
-    "{plan.unrouted.size.with_noun("circuit", "circuits")} couldn't be routed",
-  )
+  var exit_code: u8 = 0
+  for line in report.unrouted_lines(plan) {
+    exit_code = complain(not_all_routed, "not routed: {line}")
+  }
+
+  exit_code
 }

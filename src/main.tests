@@ -37,9 +37,28 @@ test "a circuit that can't be routed doesn't hold up the others" with scenarios 
       "circuit T signal A B 1 wire 9 ohm",
     ])
     outcome = run_command("-", input: input)
-    expect outcome.exit_code == 1 and outcome.stderr == "coreplan: 1 circuit couldn't be routed\n"
+    expect outcome.exit_code == 1
+    expect outcome.stderr == "coreplan: not routed: S: no cables or stretches join A and C\n"
     expect outcome.stdout.starts_with("NOT ROUTED\nS: no cables or stretches join A and C\n\n")
     expect outcome.stdout.contains("A (AB) B")
+  })
+}
+
+test "once its additions are in the design, a circuit stays where it is" with scenarios {
+  with_tool(() => {
+    first = line_text([
+      cable_ab,
+      "size 3C 3 cores 10 ohm/km",
+      "stretch B C 50 m",
+      "circuit S signal A C 1 wire 9 ohm",
+    ])
+    added = "\ncable N1 3C 50 m B:5-7 C:1-3\nwire S 1 AB:1 N1:1\n"
+    expect run_command("--additions -", input: first) == CommandResult { stdout: added }
+    expect run_command("--additions -", input: first + added) == CommandResult {}
+
+    second = first.replace("circuit S", "circuit R signal A C 1 wire 9 ohm\ncircuit S") + added
+    expect run_command("--additions -", input: second)
+      == CommandResult { stdout: "\nwire R 1 AB:2 N1:2\n" }
   })
 }
 
