@@ -43,6 +43,13 @@ pub data Hop {
   terminals: Int = 0,  // how many more it takes at each end
 }
 
+pub fn Hop.is_as_good_as(self, other: Hop) -> Bool {
+  @to == other.to
+    and @resistance <= other.resistance
+    and @terminals <= other.terminals
+    and @cost <= other.cost
+}
+
 // A stretch, and the cables on it.
 data Span { stretch: Stretch, cables: List<CableId> = [], proposals: List<ProposalId> = [] }
 

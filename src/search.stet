@@ -16,102 +16,131 @@ data Arrival {
   cabinet: CabinetId,
   cost: Cost = Cost {},
   resistance: Microohms = 0,
-  terminals_left: Int,       // in this cabinet, for the cable that leads on
-  via: (Size, Hop)? = none,  // the arrival that it continues, and the hop from there
+  band: Int = 0,                  // roughly how much of the circuit's slack it has used
+  terminals_left: Int,            // in this cabinet, for the cable that leads on
+  via: (ArrivalId, Hop)? = none,  // the arrival that it continues, and the hop from there
+}
+
+type ArrivalId = Size
+
+// Every mix of thick and thin cable is a different trade of cost for resistance, so their number
+// can double at each cabinet. Once a cabinet has `exact_arrivals`, resistances in one band count as
+// equal there. That may miss a slightly cheaper route. But whichever arrival is kept, the survey
+// has shown that it has enough resistance left to finish.
+const exact_arrivals = 24
+const bands = 128
+
+type Search {
+  limit: Microohms,
+  slack: Microohms,  // how far the route of least resistance is under the limit
+  largest_cable: Int,
+  arrivals: List<Arrival> = [],
+  best_at: Map<CabinetId, List<ArrivalId>> = Map(),  // those that no other is as good as
+  waiting: Heap<(Cost, Microohms, ArrivalId)> = Heap(),
+  crowded: CabinetId? = none,  // the last with terminals for a cable in, but not for one out too
 }
 
 // Fails with an Obstacle if there's no route.
 pub fn find_route(design: Design, network: Network, circuit: Circuit) -> List<Hop> {
   stops = survey(design, network, circuit, circuit.limit())
-  if not stops.has(circuit.from) { fail obstacle(design, network, circuit) }
-
+  start = stops.get(circuit.from) else fail obstacle(design, network, circuit)
   var search = Search {
     limit: circuit.limit(),
+    slack: circuit.limit() - start.to_goal,
     largest_cable: design.sizes.map(size => Int(size.cores)).max() else 0,
   }
 
-  start = Arrival { cabinet: circuit.from, terminals_left: network.free_terminals[circuit.from] }
-  search.waiting.push(start, is_cheaper)
-  while search.waiting.pop(is_cheaper) is some(arrival) {
-    if arrival.cabinet == circuit.to { return search.hops_to(arrival) }
-    if search.is_worth_following(arrival) and not search.doubles_back(arrival) {
-      search.follow(arrival, stops, network)
-    }
+  search.offer(Arrival {
+    cabinet: circuit.from,
+    terminals_left: network.free_terminals[circuit.from],
+  })
+
+  while search.waiting.pop((a, b) => a < b) is some((_, _, id)) {
+    if search.arrivals[id].cabinet == circuit.to { return search.hops_to(id) }
+    if search.is_still_best(id) { search.follow(id, stops, network) }
   }
 
   fail Obstacle.no_terminals(search.crowded else panic("only terminals can block a surveyed route"))
 }
 
-type Search {
-  limit: Microohms,
-  largest_cable: Int,
-  waiting: Heap<Arrival> = Heap(),
-  followed: List<Arrival> = [],
-  followed_at: Map<CabinetId, List<Size>> = Map(),
-  // the last that had terminals for a cable in, but not for one out too
-  crowded: CabinetId? = none,
+fn Search.is_still_best(self, id: ArrivalId) -> Bool {
+  @best_at.get(@arrivals[id].cabinet) is some(best) and best.has(id)
 }
 
-// Arrivals are followed from the cheapest up, so a later one has to be better in some other way.
-fn Search.is_worth_following(self, arrival: Arrival) -> Bool {
-  earlier = @followed_at.get(arrival.cabinet) else return true
-  earlier.all(index => {
-    other = @followed[index]
-    arrival.resistance < other.resistance or arrival.terminals_left > other.terminals_left
-  })
-}
-
-// A route that came back to a cabinet would count its free terminals twice.
-fn Search.doubles_back(self, arrival: Arrival) -> Bool {
-  var via = arrival.via
-  while via is some((previous, _)) {
-    if @followed[previous].cabinet == arrival.cabinet { return true }
-    via = @followed[previous].via
-  }
-
-  false
-}
-
-fn Search.follow(edit self, arrival: Arrival, stops: Map<CabinetId, Stop>, network: Network) {
-  index = @followed.size
-  @followed.push(arrival)
-  @followed_at.get_or_insert(arrival.cabinet, []).push(index)
+fn Search.follow(edit self, id: ArrivalId, stops: Map<CabinetId, Stop>, network: Network) {
+  arrival = @arrivals[id]
   here = stops.get(arrival.cabinet) else panic("every arrival is at a stop")
   for hop in here.hops {
     there = stops.get(hop.to) else continue
     resistance = arrival.resistance + hop.resistance
-    if resistance + there.to_goal > @limit { continue }
+    slack_left = @limit - resistance - there.to_goal
+    if slack_left < 0 { continue }
     if hop.terminals > arrival.terminals_left {
       @crowded = arrival.cabinet
       continue
     }
 
-    next = Arrival {
+    @offer(Arrival {
       cabinet: hop.to,
       cost: arrival.cost.plus(hop.cost),
       resistance,
+      band: Int((@slack - slack_left) * bands / (@slack + 1)),
       // To leave more than any cable needs is no advantage.
       terminals_left: min(network.free_terminals[hop.to] - hop.terminals, @largest_cable),
-      via: (index, hop),
-    }
-
-    if @is_worth_following(next) { @waiting.push(next, is_cheaper) }
+      via: (id, hop),
+    })
   }
 }
 
-fn is_cheaper(one: Arrival, other: Arrival) -> Bool {
-  (one.cost, one.resistance) < (other.cost, other.resistance)
+fn Search.offer(edit self, arrival: Arrival) {
+  edit best = @best_at.get_or_insert(arrival.cabinet, [])
+  is_exact = best.size < exact_arrivals
+  if best.any(id => @arrivals[id].is_as_good_as(arrival, is_exact)) { return }
+  if doubles_back(arrival, @arrivals) { return }
+
+  best.retain(id => not arrival.is_as_good_as(@arrivals[id], is_exact))
+  best.push(@arrivals.size)
+  @waiting.push((arrival.cost, arrival.resistance, @arrivals.size), (a, b) => a < b)
+  @arrivals.push(arrival)
 }
 
-fn Search.hops_to(self, end: Arrival) -> List<Hop> {
-  var hops = List<Hop>(), via = end.via
+fn Arrival.is_as_good_as(self, other: Arrival, is_exact: Bool) -> Bool {
+  is_as_low = if is_exact { @resistance <= other.resistance } else { @band <= other.band }
+  is_as_low and @cost <= other.cost and @terminals_left >= other.terminals_left
+}
+
+// A route that came back to a cabinet would count its free terminals twice.
+fn doubles_back(arrival: Arrival, earlier: [Arrival]) -> Bool {
+  var via = arrival.via
+  while via is some((previous, _)) {
+    if earlier[previous].cabinet == arrival.cabinet { return true }
+    via = earlier[previous].via
+  }
+
+  false
+}
+
+fn Search.hops_to(self, end: ArrivalId) -> List<Hop> {
+  var hops = List<Hop>(), via = @arrivals[end].via
   while via is some((previous, hop)) {
     hops.push(hop)
-    via = @followed[previous].via
+    via = @arrivals[previous].via
   }
 
   hops.reverse()
   hops
+}
+
+// Leaves out each hop that another to the same cabinet is as good as.
+fn best_hops(hops: [Hop]) -> List<Hop> {
+  var best = List<Hop>()
+  for hop in hops {
+    if best.any(other => other.is_as_good_as(hop)) { continue }
+    best.retain(other => not hop.is_as_good_as(other))
+    best.push(hop)
+  }
+
+  best
 }
 
 // Works back from the circuit's far end, as far as the resistance `reach`.
@@ -125,7 +154,7 @@ fn survey(
   waiting.push((0, circuit.to), (a, b) => a < b)
   while waiting.pop((a, b) => a < b) is some((to_goal, cabinet)) and to_goal <= reach {
     if stops.has(cabinet) { continue }
-    hops = network.hops_from(design, circuit, cabinet)
+    hops = best_hops(network.hops_from(design, circuit, cabinet))
     for hop in hops {
       if not stops.has(hop.to) {
         waiting.push((to_goal + hop.resistance, hop.to), (a, b) => a < b)

@@ -1,0 +1,144 @@
+#!/usr/bin/env python3
+"""Plans a long railway in two stages, and checks the rules as a tester on site would: by following
+each wire through the printed schedules. To try another scale: railway.py CABINETS CIRCUITS REACH"""
+import collections
+import os
+import random
+import re
+import subprocess
+import sys
+
+CABINETS, CIRCUITS, REACH = map(int, sys.argv[1:] or (200, 3000, 12))
+TERMINALS = 5000
+SIZES = {f"{cores}C-{ohms}": (cores, False, ohms)
+         for cores in (4, 7, 12, 19, 37, 48) for ohms in (24500, 12100, 7410)}
+SIZES |= {f"{pairs}P": (2 * pairs, True, 27500) for pairs in (2, 5, 10, 30)}
+KINDS = ["signal"] * 12 + ["points"] * 6 + ["lamp"] * 4 + ["track"] * 7 + ["power"]
+MAY_SHARE = [{"signal", "points"}, {"signal", "lamp"}, {"track"}, {"power"}]
+
+Circuit = collections.namedtuple("Circuit", "kind start end wires limit")
+Row = collections.namedtuple("Row", "cable core far circuit wire jumper work")
+rng = random.Random(1)
+lengths = [rng.randint(150, 900) for _ in range(CABINETS - 1)]
+
+
+def layout():
+    lines = ["spares 20% min 2", "kind signal", "kind points", "kind lamp", "kind track twisted",
+             "kind power alone", "share signal points", "share signal lamp"]
+    for name, (cores, is_paired, milliohms) in SIZES.items():
+        count = f"{cores // 2} pairs" if is_paired else f"{cores} cores"
+        lines.append(f"size {name} {count} {milliohms / 1000} ohm/km")
+    lines += [f"cabinet L{at} {TERMINALS} terminals" for at in range(CABINETS)]
+    lines += [f"stretch L{at} L{at + 1} {metres} m" for at, metres in enumerate(lengths)]
+    lines += [f"stretch L{at} L{at + 3} {sum(lengths[at:at + 3])} m" for at in range(0, CABINETS - 3, 7)]
+    return "\n".join(lines) + "\n"
+
+
+def new_circuit():
+    """Its limit can always be met, but often only with some thicker cable."""
+    first = rng.randrange(CABINETS - 1)
+    last = min(first + rng.randint(1, REACH), CABINETS - 1)
+    kind, wires = rng.choice(KINDS), rng.choice([1, 2, 2, 2, 3, 4])
+    ohms_per_km = rng.randint(28 if kind == "track" else 8, 40)
+    limit = sum(lengths[first:last]) * min(wires, 2) * ohms_per_km // 1000 + 1
+    return Circuit(kind, *rng.sample([f"L{first}", f"L{last}"], 2), wires, limit)
+
+
+def run(design, *options):
+    command = [os.environ["PROGRAM"], *options, "-"]
+    return subprocess.run(command, input=design, stdout=subprocess.PIPE, text=True, check=True).stdout
+
+
+def read_report(text):
+    """Returns each cable's size and length, the same for the order, and each terminal's row."""
+    cables, order, rows = {}, {}, {}
+    for section in text.split("\n\n"):
+        title, *lines = section.splitlines()
+        for line in lines[1:]:
+            cells = line.split()
+            if title in ("CABLES", "CABLE ORDER"):
+                (cables if title == "CABLES" else order)[cells[0]] = (cells[1], int(cells[4]))
+            elif title.startswith("CABINET"):
+                cabinet = title.split()[1]  # with its colon
+                assert cabinet + cells[0] not in rows and 1 <= int(cells[0]) <= TERMINALS, line
+                cable, core = cells[1].split(":")
+                circuit, wire = (cells[3], None) if "(" in cells[3] else (cells[3], int(cells[4]))
+                jumper = cabinet + cells[7] if "jumper" in cells else None
+                work = re.findall("terminate|connect", line)
+                rows[cabinet + cells[0]] = Row(cable, int(core), cells[2], circuit, wire, jumper, work)
+    return cables, order, rows
+
+
+def trace(rows, terminal, end):
+    """Follows a wire from its equipment to the far end's, and returns its cores."""
+    first, cores = rows[terminal], []
+    while True:
+        near = rows[terminal]
+        far = rows[near.far]
+        assert (far.cable, far.core, far.far) == (near.cable, near.core, terminal)
+        assert (near.circuit, near.wire) == (far.circuit, far.wire) == (first.circuit, first.wire)
+        assert (near.cable, near.core) not in cores
+        cores.append((near.cable, near.core))
+        if far.jumper is None:
+            assert near.far.split(":")[0] == end
+            return cores
+        assert rows[far.jumper].jumper == near.far
+        terminal = far.jumper
+
+
+def check_circuits(circuits, cables, rows):
+    ends = {(row.circuit, row.wire, terminal.split(":")[0]): terminal
+            for terminal, row in rows.items() if row.wire and not row.jumper}
+    traced = 0
+    for name, circuit in circuits.items():
+        wires = [trace(rows, ends[name, wire + 1, circuit.start], circuit.end) for wire in range(circuit.wires)]
+        traced += 2 * sum(map(len, wires))
+        microohms = 0
+        for cores in zip(*wires, strict=True):
+            (cable,) = {cable for cable, _ in cores}
+            size, metres = cables[cable]
+            _, is_paired, milliohms = SIZES[size]
+            microohms += metres * milliohms * min(circuit.wires, 2)
+            assert is_paired or circuit.kind != "track", name
+            for (_, out), (_, back) in zip(cores[::2], cores[1::2]):
+                assert not is_paired or (out % 2 == 1 and back == out + 1), name
+        assert microohms <= circuit.limit * 1_000_000, name
+    assert traced == sum(1 for row in rows.values() if row.wire), "a terminal is on no circuit's path"
+
+
+def check_cables(circuits, cables, rows):
+    labels = collections.defaultdict(dict)
+    for row in rows.values():
+        labels[row.cable][row.core] = row.circuit
+    for cable, (size, _) in cables.items():
+        cores = list(labels[cable].values())
+        assert len(cores) == SIZES[size][0], cable
+        assert cores.count("(spare)") >= 2 and cores.count("(spare)") * 5 >= len(cores), cable
+        kinds = [circuits[name].kind for name in set(cores) if name in circuits]
+        assert kinds and any(set(kinds) <= allowed for allowed in MAY_SHARE), cable
+        assert kinds.count("power") <= 1, cable
+
+
+def main():
+    design, circuits, old_cables, old_rows = layout(), {}, {}, {}
+    for stage in "AB":
+        added = {f"{stage}{number}": new_circuit() for number in range(CIRCUITS // 2)}
+        circuits |= added
+        design += "".join("circuit {} {} {} {} {} wires {} ohm\n".format(name, *circuit)
+                          for name, circuit in added.items())
+        cables, order, rows = read_report(run(design))
+        check_circuits(circuits, cables, rows)
+        check_cables(circuits, cables, rows)
+        assert cables == old_cables | order and not old_cables.keys() & order.keys()
+        for row in rows.values():
+            assert row.work == ["terminate"] * (row.cable in order) + ["connect"] * (row.circuit in added)
+        for terminal, was in old_rows.items():
+            now = rows[terminal]
+            assert now == was._replace(work=[]) if was.wire else now[:3] == was[:3], terminal
+        print(f"stage {stage}: {len(order)} new cables, {sum(metres for _, metres in order.values())} m")
+        design += run(design, "--additions")
+        old_cables, old_rows = cables, rows
+    assert run(design, "--additions") == ""
+
+
+main()
