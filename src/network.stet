@@ -122,6 +122,16 @@ pub fn Network.neighbors(self, cabinet: CabinetId) -> List<CabinetId> {
   @spans_at[cabinet].map(id => @spans[id].stretch.far_end(cabinet))
 }
 
+// The cost of all the cable that has been proposed.
+pub fn Network.order_cost(self, design: Design) -> Cost {
+  Cost {
+    new_metres: @proposals.sum(proposal => Int(proposal.stretch.metres)),
+    new_copper: @proposals.sum(
+      proposal => copper(design.sizes[proposal.size], proposal.stretch.metres)
+    ),
+  }
+}
+
 // Every way that the rules let this circuit leave a cabinet.
 pub fn Network.hops_from(self, design: Design, circuit: Circuit, cabinet: CabinetId) -> List<Hop> {
   var hops = List<Hop>()

@@ -102,3 +102,23 @@ test "a cable doesn't grow into a size that's too thin for a circuit in it" {
   ])
   expect made.ordered() == ["N1 4C-thick 100 m", "N2 4C 100 m"]
 }
+
+test "a circuit that can go round leaves the short way for one that can't" {
+  made = make_plan(line_with([
+    each("", catalog),
+    cable_ab,
+    "cable long old4 400 m A:5-8 B:5-8",
+    "circuit easy signal A B 3 wires 9 ohm",
+    "circuit tight signal A B 2 wires 2 ohm",
+  ]))
+  expect made.wires() == ["long:1, long:2, long:3", "AB:1, AB:2"]
+}
+
+test "of two circuits that want the same cores, the first listed gets them" {
+  made = make_plan(line_with([
+    cable_ab,
+    "circuit X signal A B 3 wires 9 ohm",
+    "circuit Y signal A B 3 wires 9 ohm",
+  ]))
+  expect made.unrouted.keys() == [1]
+}
