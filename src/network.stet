@@ -276,3 +276,60 @@ fn Network.add_demand(
     proposal.demand.limit_resistance(design.sizes[proposal.size].ohms_per_km.units + allowance)
   }
 }
+
+// A circuit's slack was shared out before it was known which of its cables could use it. So once
+// every circuit has a route, each proposal gets the lightest size that the real slack allows. No
+// route may be added after this, since the demands no longer protect the limits.
+pub fn Network.lighten(edit self, design: Design) {
+  var carried = List.filled(@proposals.size, List<CircuitId>())
+  for circuit, route in @routes {
+    for cable in route {
+      if cable >= design.cables.size { carried[cable - design.cables.size].push(circuit) }
+    }
+  }
+
+  for id, circuits in carried {
+    size = @lightest_size(design, @proposals[id], circuits)
+    extra_cores = design.sizes[size].cores - design.sizes[@proposals[id].size].cores
+    @take_terminals(@proposals[id].stretch, extra_cores)
+    @proposals[id].size = size
+  }
+}
+
+fn Network.lightest_size(
+  self,
+  design: Design,
+  proposal: Proposal,
+  circuits: [CircuitId],
+) -> SizeId {
+  current = design.sizes[proposal.size]
+  Stretch { from, to, metres } = proposal.stretch
+  var demand = Demand { ..proposal.demand, max_milliohms_per_km: none }
+  for id in circuits {
+    allowance = Int(@slack(design, id) / (metres * design.circuits[id].wires_in_loop()))
+    demand.limit_resistance(current.ohms_per_km.units + allowance)
+  }
+
+  max_cores = current.cores + min(@free_terminals[from], @free_terminals[to])
+  var lightest = proposal.size
+  for id, size in design.sizes {
+    fits = size.cores <= max_cores and demand.is_met_by(size, design.spares)
+    if fits and copper(size, metres) < copper(design.sizes[lightest], metres) { lightest = id }
+  }
+
+  lightest
+}
+
+// How far a routed circuit is under its limit, with the proposals at their present sizes.
+fn Network.slack(self, design: Design, id: CircuitId) -> Microohms {
+  circuit = design.circuits[id]
+  route = @routes.get(id) else panic("the circuit has a route")
+  circuit.limit() - route.sum(cable => {
+    if design.cables.get(cable) is some(laid) {
+      return circuit.resistance_in(laid.size, laid.metres)
+    }
+
+    proposal = @proposals[cable - design.cables.size]
+    circuit.resistance_in(design.sizes[proposal.size], proposal.stretch.metres)
+  })
+}

@@ -64,6 +64,7 @@ fn route_in_order(
     attempt.network.add_route(design, id, hops)
   }
 
+  attempt.network.lighten(design)
   attempt
 }
 

@@ -122,3 +122,13 @@ test "of two circuits that want the same cores, the first listed gets them" {
   ]))
   expect made.unrouted.keys() == [1]
 }
+
+test "a cable goes back to a thin size if another had to be thick anyway" {
+  made = plan_with_catalog([
+    "stretch A B 100 m",
+    "stretch B C 300 m",
+    "circuit S signal A C 2 wires 7 ohm",
+    "circuit T signal B C 1 wire 2 ohm",
+  ])
+  expect made.ordered() == ["N1 4C 100 m", "N2 4C-thick 300 m"]
+}
