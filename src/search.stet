@@ -18,6 +18,7 @@ data Arrival {
   resistance: Microohms = 0,
   band: Int = 0,                  // roughly how much of the circuit's slack it has used
   terminals_left: Int,            // in this cabinet, for the cable that leads on
+  passed: u8 = 0,                 // a bit for each watched cabinet that it has been to
   via: (ArrivalId, Hop)? = none,  // the arrival that it continues, and the hop from there
 }
 
@@ -30,37 +31,61 @@ type ArrivalId = Size
 const exact_arrivals = 24
 const bands = 128
 
+// Each watched cabinet can double the work too.
+const max_watched = 6
+
 type Search {
   limit: Microohms,
   slack: Microohms,  // how far the route of least resistance is under the limit
   largest_cable: Int,
+  watched: List<CabinetId>,
   arrivals: List<Arrival> = [],
   best_at: Map<CabinetId, List<ArrivalId>> = Map(),  // those that no other is as good as
   waiting: Heap<(Cost, Microohms, ArrivalId)> = Heap(),
   crowded: CabinetId? = none,  // the last with terminals for a cable in, but not for one out too
+  to_watch: List<CabinetId> = [],
 }
 
 // Fails with an Obstacle if there's no route.
+//
+// A route can't come back to a cabinet, even by a way in that leaves more terminals free. If one
+// would have gained by that, it may have displaced a dearer route that could take that way in. So
+// the search is run again, watching that cabinet, and keeps the routes that haven't been there too.
 pub fn find_route(design: Design, network: Network, circuit: Circuit) -> List<Hop> {
   stops = survey(design, network, circuit, circuit.limit())
   start = stops.get(circuit.from) else fail obstacle(design, network, circuit)
-  var search = Search {
-    limit: circuit.limit(),
-    slack: circuit.limit() - start.to_goal,
-    largest_cable: design.sizes.map(size => Int(size.cores)).max() else 0,
+  var watched = List<CabinetId>()
+  loop {
+    var search = Search {
+      limit: circuit.limit(),
+      slack: circuit.limit() - start.to_goal,
+      largest_cable: design.sizes.map(size => Int(size.cores)).max() else 0,
+      watched,
+    }
+
+    found = search.run(circuit, stops, network)
+    if search.to_watch.is_empty() or watched.size == max_watched {
+      if found is some(hops) { return hops }
+      fail Obstacle.no_terminals(search.crowded else panic("only terminals block a surveyed route"))
+    }
+
+    watched.extend(search.to_watch.first_items(max_watched - watched.size))
+  }
+}
+
+fn Search.run(
+  edit self,
+  circuit: Circuit,
+  stops: Map<CabinetId, Stop>,
+  network: Network,
+) -> List<Hop>? {
+  @offer(Arrival { cabinet: circuit.from, terminals_left: network.free_terminals[circuit.from] })
+  while @waiting.pop((a, b) => a < b) is some((_, _, id)) {
+    if @arrivals[id].cabinet == circuit.to { return @hops_to(id) }
+    if @is_still_best(id) { @follow(id, stops, network) }
   }
 
-  search.offer(Arrival {
-    cabinet: circuit.from,
-    terminals_left: network.free_terminals[circuit.from],
-  })
-
-  while search.waiting.pop((a, b) => a < b) is some((_, _, id)) {
-    if search.arrivals[id].cabinet == circuit.to { return search.hops_to(id) }
-    if search.is_still_best(id) { search.follow(id, stops, network) }
-  }
-
-  fail Obstacle.no_terminals(search.crowded else panic("only terminals can block a surveyed route"))
+  none
 }
 
 fn Search.is_still_best(self, id: ArrivalId) -> Bool {
@@ -87,16 +112,24 @@ fn Search.follow(edit self, id: ArrivalId, stops: Map<CabinetId, Stop>, network:
       band: Int((@slack - slack_left) * bands / (@slack + 1)),
       // To leave more than any cable needs is no advantage.
       terminals_left: min(network.free_terminals[hop.to] - hop.terminals, @largest_cable),
+      passed: arrival.passed | @watch_bit(hop.to),
       via: (id, hop),
     })
   }
+}
+
+fn Search.watch_bit(self, cabinet: CabinetId) -> u8 {
+  if @watched.find(cabinet) is some(position) { u8(1) << position } else { 0 }
 }
 
 fn Search.offer(edit self, arrival: Arrival) {
   edit best = @best_at.get_or_insert(arrival.cabinet, [])
   is_exact = best.size < exact_arrivals
   if best.any(id => @arrivals[id].is_as_good_as(arrival, is_exact)) { return }
-  if doubles_back(arrival, @arrivals) { return }
+  if doubles_back(arrival, @arrivals) {
+    if not @watched.has(arrival.cabinet) { @to_watch.push_unique(arrival.cabinet) }
+    return
+  }
 
   best.retain(id => not arrival.is_as_good_as(@arrivals[id], is_exact))
   best.push(@arrivals.size)
@@ -106,7 +139,10 @@ fn Search.offer(edit self, arrival: Arrival) {
 
 fn Arrival.is_as_good_as(self, other: Arrival, is_exact: Bool) -> Bool {
   is_as_low = if is_exact { @resistance <= other.resistance } else { @band <= other.band }
-  is_as_low and @cost <= other.cost and @terminals_left >= other.terminals_left
+  is_as_low
+    and @cost <= other.cost
+    and @terminals_left >= other.terminals_left
+    and (@passed & ~other.passed) == 0
 }
 
 // A route that came back to a cabinet would count its free terminals twice.

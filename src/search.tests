@@ -45,3 +45,18 @@ test "a new cable needs terminals at both ends, and two need them together" {
   spur = "cabinet D 4 terminals\ncable BD old4 1 m B:1-4 D:1-4"
   expect outcome([bare, spur, "reserved B 5-33"]) == :blocked(:no_terminals(1))
 }
+
+test "a dearer way in is found if the cheap one fills a cabinet that the route needs" {
+  // B has terminals for one new cable, which has to be the one to C. The cheapest way to D passes
+  // through B, and mustn't hide the direct one.
+  expect outcome([
+    "size 4C 4 cores 10 ohm/km",
+    "cabinet D 40 terminals",
+    "cable BD old4 10 m B:1-4 D:1-4",
+    "reserved B 5-36",
+    "stretch A B 100 m",
+    "stretch A D 200 m",
+    "stretch B C 100 m",
+    "circuit S signal A C 2 wires 99 ohm",
+  ]) == :through([3, 1, 2])
+}
