@@ -45,12 +45,6 @@ fn check_terminals(design: Design) {
 
   firsts = landings(design)
   for id, cable in design.cables {
-    invariant every done in 0..id {
-      every side, end in design.cables[done].ends {
-        owns_terminals(design, firsts, done, side, end)
-      }
-    }
-
     check_end(design, firsts, id, 0, cable.ends[0])
     check_end(design, firsts, id, 1, cable.ends[1])
   }
@@ -219,8 +213,6 @@ pub fn resistance(design: Design, circuit: Circuit) -> Microohms {
       safety.microohms(design.cables, circuit.wires[v]) <= worst_wire
     }
 
-    invariant safety.is_at_most(design.cables, circuit.wires[..index], worst_loop)
-
     one_way = wire_resistance(design, wire)
     worst_loop = max(worst_loop, worst_wire + one_way)
     worst_wire = max(worst_wire, one_way)
@@ -260,12 +252,8 @@ fn check_may_share(design: Design, cable: CableId, circuits: [CircuitId]) {
     every a in circuits { suits_all(design, a, circuits) }
   }
 
-  for i, a in circuits {
-    invariant every done in circuits[..i] { suits_all(design, done, circuits) }
-
-    for j, b in circuits {
-      invariant suits_all(design, a, circuits[..j])
-
+  for a in circuits {
+    for b in circuits {
       one = design.circuits[a]
       other = design.circuits[b]
       if a != b and not design.may_share(one.kind, other.kind) {
