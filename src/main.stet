@@ -43,7 +43,7 @@ fn main() -> u8 {
   }
 
   output = if options.additions { additions.additions(plan) } else { report.report(plan) }
-  io.write_stdout(output) catch e {
+  io.with_stdout(print => print(output)) catch e {
     return complain(output_lost, "the output is incomplete: {e}")
   }
 

@@ -62,11 +62,11 @@ test "once its additions are in the design, a circuit stays where it is" with sc
   })
 }
 
-test "lost output is reported" with scenarios {
+test "a reader that goes away ends the tool quietly" with scenarios {
   with_tool(() => {
     write_file("design", line_text([]))
     process = start_command("design")
     process.close_output()
-    expect process.wait_for_exit(1m) == 3
+    expect process.wait_for_exit(1m) == 141
   })
 }
