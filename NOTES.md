@@ -20,3 +20,23 @@
 5. New connections never use up a cable's required spares.
 6. A new circuit's pairs stay together: in the same cables, and on one twisted pair where there are any.
 7. No circuit is left out silently: it's wired in full, or named as not routed.
+
+## Other rules that a user would notice
+- All of a new circuit's wires take the same cables, so one with more wires than any cable can give
+  isn't routed.
+- A new circuit never shares a twisted pair. A core whose twin is used or faulty shows as
+  `(unpaired)`, and isn't a spare.
+- New circuits take the lowest spare cores, in the order they're listed. In a cable with no twisted
+  pairs, those may not be next to each other.
+- If two circuits compete for the last cores and the plans are equally good, the first listed wins.
+- A circuit takes a long way round in existing cables, within its limit, before it has cable laid.
+- A new cable is as long as its `stretch`, or else the longest cable beside it. Nothing is added for
+  slack or tails, and it never runs past a cabinet unless a stretch or a cable does.
+- A new cable takes the first run of free terminals that holds it, or else the lowest free ones.
+- New cables are named N1, N2 and so on, skipping names that are in use.
+- An existing wire on a faulty core is broken, so the design is refused. Deleting the circuit's
+  `wire` lines has it routed again.
+- Sharing isn't passed on: `share a b` and `share a c` don't let b share with c.
+- Only the first mistake in a design is reported. Names are case-sensitive, and can't hold a space,
+  `:` or `#`. A number has up to six digits, and a resistance up to three decimal places too.
+- Resistances are compared exactly, and printed rounded up to a milliohm.
