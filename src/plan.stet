@@ -18,10 +18,10 @@ pub type Plan {
   pub readonly unrouted: Map<CircuitId, Obstacle>,
 }
   claim safety.is_safe(@after)
-  claim keeps_existing(@before, @after)
+  claim safety.keeps_existing(@before, @after)
   claim safety.keeps_spares(@before, @after)
-  claim keeps_pairs_together(@before, @after)
-  claim accounts_for_all(@after, @unrouted)
+  claim safety.keeps_pairs_together(@before, @after)
+  claim safety.accounts_for_all(@before, @after, @unrouted)
 
 pub fn Plan.checked(
   take before: Design,
@@ -29,9 +29,11 @@ pub fn Plan.checked(
   take unrouted: Map<CircuitId, Obstacle>,
 ) -> Plan {
   claim if succeeds { identical(result.before, old before) }
+  claim if succeeds { identical(result.after, old after) }
+  claim if succeeds { identical(result.unrouted, old unrouted) }
 
   if not keeps_existing(before, after) { fail fault("something that exists was changed") }
-  if not accounts_for_all(after, unrouted) { fail fault("a circuit isn't accounted for") }
+  if not accounts_for_all(before, after, unrouted) { fail fault("a circuit isn't accounted for") }
   audit.check_wiring(after)
   if not keeps_pairs_together(before, after) { fail fault("a new circuit's pair is split") }
   check_spares(before, after)
@@ -46,6 +48,8 @@ pub fn Plan.is_new_circuit(self, id: CircuitId) -> Bool { not @before.circuits[i
 
 // The only changes are more cables, and wires for circuits that had none.
 fn keeps_existing(before: Design, after: Design) -> Bool {
+  claim if result { safety.keeps_existing(before, after) }
+
   after == (Design { ..before, cables: after.cables, circuits: after.circuits })
     and after.cables.size >= before.cables.size
     and after.cables[..before.cables.size] == before.cables
@@ -56,11 +60,18 @@ fn keeps_existing(before: Design, after: Design) -> Bool {
     }
 }
 
-fn accounts_for_all(after: Design, unrouted: Map<CircuitId, Obstacle>) -> Bool {
-  every id, circuit in after.circuits { circuit.is_wired() != unrouted.has(id) }
+fn accounts_for_all(before: Design, after: Design, unrouted: Map<CircuitId, Obstacle>) -> Bool {
+  claim if result { safety.accounts_for_all(before, after, unrouted) }
+
+  every id, wanted in before.circuits {
+    wires = after.circuits[id].wires
+    if unrouted.has(id) { wires.is_empty() } else { wires.size == wanted.wire_count }
+  }
 }
 
 fn keeps_pairs_together(before: Design, after: Design) -> Bool {
+  claim if result { safety.keeps_pairs_together(before, after) }
+
   every id, circuit in after.circuits {
     (before.circuits.get(id) is some(was) and was.is_wired()) or has_pairs_together(after, circuit)
   }
@@ -68,13 +79,18 @@ fn keeps_pairs_together(before: Design, after: Design) -> Bool {
 
 // All the wires run in the same cables, and each one lies as it should in each of those.
 pub fn has_pairs_together(design: Design, circuit: Circuit) -> Bool {
+  claim if result { safety.has_pairs_together(design, circuit) }
+
+  first = circuit.wires.first() else return true
+  if not circuit.wires.all(wire => takes_same_cables(wire, first)) { return false }
   every index, wire in circuit.wires {
-    first = circuit.wires[0]
     leader = circuit.wires[index - index % 2]  // The first wire of this one's pair.
-    wire.size == first.size and wire.size == leader.size and every step, core in wire {
-      core.cable == first[step].cable and lies_with(design, circuit, core, leader[step])
-    }
+    every step, core in wire { lies_with(design, circuit, core, leader[step]) }
   }
+}
+
+fn takes_same_cables(wire: [Core], other: [Core]) -> Bool {
+  wire.size == other.size and every step, core in wire { core.cable == other[step].cable }
 }
 
 fn lies_with(design: Design, circuit: Circuit, core: Core, leader: Core) -> Bool {

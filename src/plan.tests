@@ -27,6 +27,13 @@ test "a plan may change nothing else" {
   expect verdict([], ["share points lamp"]) == changed
 }
 
+test "a plan may not move a cable to other terminals, or swap two wires" {
+  changed = "something that exists was changed"
+  cable = "cable X old4 9 m A:5-8 C:7-10"
+  expect verdict([cable], [cable.replace("C:7-10", each("C:8-11", "C:8,7,9-10"))]) == changed
+  expect verdict([pair, good_wires], [pair, "wire S 1 AB:2 BC:2", "wire S 2 AB:1 BC:1"]) == changed
+}
+
 test "a plan's wiring is audited" {
   expect verdict([pair], [pair, "wire S 1 AB:1", "wire S 2 AB:2"]) == "wire 1 of S ends at B, not C"
 }
@@ -34,6 +41,7 @@ test "a plan's wiring is audited" {
 test "a circuit is either wired or reported" {
   expect verdict([pair], [pair], unrouted: [0]) == "fair"
   expect verdict([pair], [pair]) == "a circuit isn't accounted for"
+  expect verdict([pair], [pair, "wire S 1 AB:1 BC:1"]) == "a circuit isn't accounted for"
   expect verdict([pair], [pair, good_wires], unrouted: [0]) == "a circuit isn't accounted for"
 }
 
@@ -48,6 +56,13 @@ test "only an existing pair may be split" {
 
   twisted = pair.replace("signal", "track")
   expect verdict([twisted], [twisted, good_wires]) == split
+}
+
+test "wires 3 and 4 are a pair too" {
+  four = "circuit S signal B C 4 wires 9 ohm"
+  start = "{four}\nwire S 1 BC:1\nwire S 2 BC:2\nwire S 3 BC:4"
+  expect verdict([four], [start, "wire S 4 BC:3"]) == "fair"
+  expect verdict([four], [start, "wire S 4 BC:5"]) == "a new circuit's pair is split"
 }
 
 test "only existing circuits may have used the spares" {

@@ -1,6 +1,8 @@
-// The safety rules, said as plainly as possible. None of this runs. The audit checks the same rules
-// quickly, and is proved to pass nothing that breaks them.
-import ./design { CabinetId, Cable, Circuit, Core, Design }
+// The safety rules, said as plainly as possible. None of this runs. The audit and the plan check
+// the same rules quickly, and are proved to pass nothing that breaks them. Nothing here may call
+// their code, or one slip would change both a rule and its check.
+import ./design { CabinetId, Cable, Circuit, CircuitId, Core, Design }
+import ./plan { Obstacle }
 
 pub spec fn is_safe(design: Design) -> Bool {
   no_core_is_shared(design)
@@ -110,11 +112,87 @@ pub spec fn microohms(cables: [Cable], wire: [Core]) -> Int {
   })
 }
 
+// The site and the company's rules are as they were, and so is every cable and every wire. No
+// circuit has been added, dropped or given other requirements.
+pub spec fn keeps_existing(before: Design, after: Design) -> Bool {
+  has_same_site(before, after)
+    and after.cables.size >= before.cables.size
+    and after.circuits.size == before.circuits.size
+    and (every id, cable in before.cables { after.cables[id] == cable })
+    and every id, was in before.circuits { keeps_circuit(was, after.circuits[id]) }
+}
+
+pub spec fn has_same_site(before: Design, after: Design) -> Bool {
+  after.spares == before.spares
+    and after.kinds == before.kinds
+    and after.sharing == before.sharing
+    and after.sizes == before.sizes
+    and after.cabinets == before.cabinets
+    and after.stretches == before.stretches
+}
+
+pub spec fn keeps_circuit(was: Circuit, now: Circuit) -> Bool {
+  now.name == was.name
+    and now.kind == was.kind
+    and now.from == was.from
+    and now.to == was.to
+    and now.wire_count == was.wire_count
+    and now.limit_ohms == was.limit_ohms
+    and (was.wires.size == 0 or now.wires == was.wires)
+}
+
+// Each circuit that was asked for has all of its wires, or else has none and is reported.
+pub spec fn accounts_for_all(
+  before: Design,
+  after: Design,
+  unrouted: Map<CircuitId, Obstacle>,
+) -> Bool {
+  every id, wanted in before.circuits {
+    after.circuits.get(id) is some(circuit)
+      and circuit.wires.size == if unrouted.has(id) { 0 } else { wanted.wire_count }
+  }
+}
+
+pub spec fn is_new_circuit(before: Design, id: Int) -> Bool {
+  before.circuits.get(id) is some(was) and was.wires.size == 0
+}
+
+pub spec fn keeps_pairs_together(before: Design, after: Design) -> Bool {
+  every id, circuit in after.circuits {
+    if is_new_circuit(before, id) { has_pairs_together(after, circuit) }
+  }
+}
+
+// Any two of its wires run in the same cables. In a paired cable, wires 1 and 2 are twisted
+// together, then 3 and 4, and so on. A kind that needs twisted pairs runs in no other cable.
+pub spec fn has_pairs_together(design: Design, circuit: Circuit) -> Bool {
+  every v, wire in circuit.wires {
+    every w, other in circuit.wires {
+      wire.size == other.size and every step, core in wire {
+        core.cable == other[step].cable
+          and if is_paired(design, core.cable) {
+            if v % 2 == 0 and w == v + 1 { is_one_pair(core, other[step]) }
+          } else {
+            design.kinds.get(circuit.kind) is some(kind) and not kind.needs_twisted_pairs
+          }
+      }
+    }
+  }
+}
+
+pub spec fn is_paired(design: Design, id: Int) -> Bool {
+  design.cables.get(id) is some(cable) and cable.size.is_paired
+}
+
+pub spec fn is_one_pair(one: Core, other: Core) -> Bool {
+  one.cable == other.cable and (one.number + 1).floor_div(2) == (other.number + 1).floor_div(2)
+}
+
 // Every cable that a new circuit runs in is left with the spares that the company requires.
 pub spec fn keeps_spares(before: Design, after: Design) -> Bool {
   every index, circuit in after.circuits {
     every id, cable in after.cables {
-      if before.circuits.get(index) is some(was) and was.wires.size == 0 and runs_in(circuit, id) {
+      if is_new_circuit(before, index) and runs_in(circuit, id) {
         has_required_spares(after, id, cable)
       }
     }
