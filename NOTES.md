@@ -20,12 +20,12 @@
 5. New connections never use up a cable's required spares.
 6. A new circuit's pairs stay together: in the same cables, and on one twisted pair where there are any.
 7. No circuit is left out silently: it's wired in full, or named as not routed.
+8. A new circuit never shares a twisted pair with another circuit, or with a faulty core.
 
 ## Other rules that a user would notice
 - All of a new circuit's wires take the same cables, so one with more wires than any cable can give
   isn't routed.
-- A new circuit never shares a twisted pair. A core whose twin is used or faulty shows as
-  `(unpaired)`, and isn't a spare.
+- A core whose twin is used or faulty shows as `(unpaired)`, and isn't a spare.
 - New circuits take the lowest spare cores, in the order they're listed. In a cable with no twisted
   pairs, those may not be next to each other.
 - If two circuits compete for the last cores and the plans are equally good, the first listed wins.

@@ -95,8 +95,19 @@ pub spec fn lists_every_use(circuits: [Circuit], found: CoreUses) -> Bool {
   }
 }
 
+pub spec fn lists_only_uses(circuits: [Circuit], found: CoreUses) -> Bool {
+  every core, use in found { is_use_of(circuits, use, core) }
+}
+
+pub spec fn is_use_of(circuits: [Circuit], use: CoreUse, core: Core) -> Bool {
+  circuits.get(use.circuit) is some(circuit)
+    and circuit.wires.get(use.wire) is some(wire)
+    and wire.get(use.step) == core
+}
+
 pub fn core_uses(design: Design) -> CoreUses {
   claim lists_every_use(design.circuits, result)
+  claim lists_only_uses(design.circuits, result)
 
   var found: CoreUses = Map()
   for id, circuit in design.circuits {

@@ -86,8 +86,9 @@ pub fn Cable.far_end(self, here: CabinetId) -> CabinetId? {
   if here == @ends[1].cabinet { @ends[0].cabinet } else { none }
 }
 
-// Cores are numbered from 1.
-pub data Core { cable: CableId, number: Int }
+pub type CoreNumber = Int where it >= 1
+
+pub data Core { cable: CableId, number: CoreNumber }
 
 // The core that this one is twisted with, if its cable is paired.
 pub fn Core.twin(self) -> Core {

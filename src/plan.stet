@@ -1,6 +1,6 @@
 // A plan that has passed every check. Only this module can make one, and only a Plan is printed, so
 // a mistake in the search can't reach a schedule.
-import ./audit { fault }
+import ./audit { CoreUses, fault }
 import ./design { CabinetId, Cable, CableId, Circuit, CircuitId, Core, Design, Microohms }
 import ./safety
 import ./spares
@@ -21,6 +21,7 @@ pub type Plan {
   claim safety.keeps_existing(@before, @after)
   claim safety.keeps_spares(@before, @after)
   claim safety.keeps_pairs_together(@before, @after)
+  claim safety.shares_no_pair(@before, @after)
   claim safety.accounts_for_all(@before, @after, @unrouted)
 
 pub fn Plan.checked(
@@ -36,6 +37,7 @@ pub fn Plan.checked(
   if not accounts_for_all(before, after, unrouted) { fail fault("a circuit isn't accounted for") }
   audit.check_wiring(after)
   if not keeps_pairs_together(before, after) { fail fault("a new circuit's pair is split") }
+  check_twins(before, after)
   check_spares(before, after)
   Plan { before, after, unrouted }
 }
@@ -101,6 +103,39 @@ fn lies_with(design: Design, circuit: Circuit, core: Core, leader: Core) -> Bool
   } else {
     not kind.needs_twisted_pairs
   }
+}
+
+fn check_twins(before: Design, after: Design) {
+  proved require safety.no_core_is_shared(after)
+  claim if succeeds { safety.shares_no_pair(before, after) }
+
+  carried = audit.core_uses(after)
+  for id, circuit in after.circuits {
+    if before.circuits[id].is_wired() { continue }
+    for wire in circuit.wires {
+      for core in wire { check_twin(after, carried, id, core) }
+    }
+  }
+}
+
+fn check_twin(design: Design, carried: CoreUses, id: CircuitId, core: Core) {
+  proved require safety.no_core_is_shared(design)
+  proved require audit.lists_every_use(design.circuits, carried)
+  proved require audit.lists_only_uses(design.circuits, carried)
+  claim if succeeds and safety.is_paired(design, core.cable) {
+    safety.has_pair_to_itself(design, id, core)
+  }
+
+  cable = design.cables[core.cable]
+  if not cable.size.is_paired { return }
+
+  if not is_kept_for(cable, carried, id, core) or not is_kept_for(cable, carried, id, core.twin()) {
+    fail fault("a new circuit doesn't have the pair of {design.core_name(core)} to itself")
+  }
+}
+
+fn is_kept_for(cable: Cable, carried: CoreUses, id: CircuitId, core: Core) -> Bool {
+  not cable.faulty.has(core.number) and not (carried.get(core) is some(use) and use.circuit != id)
 }
 
 fn check_spares(before: Design, after: Design) {

@@ -65,6 +65,27 @@ test "wires 3 and 4 are a pair too" {
   expect verdict([four], [start, "wire S 4 BC:5"]) == "a new circuit's pair is split"
 }
 
+test "a new circuit has its twisted pairs to itself" {
+  shared = "a new circuit doesn't have the pair of BC:1 to itself"
+  (one, other) = ("circuit S signal B C 1 wire 9 ohm", "circuit T signal B C 1 wire 9 ohm")
+  wired = "{one}\nwire S 1 BC:1"
+  expect verdict([one, other], [wired, other, "wire T 1 BC:3"]) == "fair"
+  expect verdict([one, other], [wired, other, "wire T 1 BC:2"]) == shared
+  expect verdict([one, other, "wire T 1 BC:2"], [wired, other, "wire T 1 BC:2"]) == shared
+  expect verdict([one, "faulty BC 2"], [wired, "faulty BC 2"]) == shared
+
+  // Two existing circuits may already share one.
+  expect verdict([wired, other, "wire T 1 BC:2"], [wired, other, "wire T 1 BC:2"]) == "fair"
+}
+
+test "an odd wire doesn't leave half its pair to another circuit" {
+  (three, single) = ("circuit S signal B C 3 wires 9 ohm", "circuit T signal B C 1 wire 9 ohm")
+  wired = "{three}\nwire S 1 BC:1\nwire S 2 BC:2\nwire S 3 BC:4\n{single}"
+  expect verdict([three, single], [wired, "wire T 1 BC:5"]) == "fair"
+  expect verdict([three, single], [wired, "wire T 1 BC:3"])
+    == "a new circuit doesn't have the pair of BC:4 to itself"
+}
+
 test "only existing circuits may have used the spares" {
   short = "a new circuit uses the spares of AB"
   expect verdict([pair], [pair, good_wires], "50% min 2") == "fair"

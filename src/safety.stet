@@ -180,13 +180,42 @@ pub spec fn has_pairs_together(design: Design, circuit: Circuit) -> Bool {
   }
 }
 
+// A twisted pair that a new circuit uses has no faulty core, and carries no other circuit.
+pub spec fn shares_no_pair(before: Design, after: Design) -> Bool {
+  every id, circuit in after.circuits {
+    if is_new_circuit(before, id) {
+      every wire in circuit.wires {
+        every core in wire {
+          if is_paired(after, core.cable) { has_pair_to_itself(after, id, core) }
+        }
+      }
+    }
+  }
+}
+
+pub spec fn has_pair_to_itself(design: Design, id: Int, core: Core) -> Bool {
+  pair = pair_number(core)
+  design.cables.get(core.cable) is some(cable)
+    and not cable.faulty.has(2 * pair - 1)
+    and not cable.faulty.has(2 * pair)
+    and every other_id, other in design.circuits {
+      every wire in other.wires {
+        every neighbor in wire {
+          if is_one_pair(core, neighbor) { other_id == id }
+        }
+      }
+    }
+}
+
 pub spec fn is_paired(design: Design, id: Int) -> Bool {
   design.cables.get(id) is some(cable) and cable.size.is_paired
 }
 
 pub spec fn is_one_pair(one: Core, other: Core) -> Bool {
-  one.cable == other.cable and (one.number + 1).floor_div(2) == (other.number + 1).floor_div(2)
+  one.cable == other.cable and pair_number(one) == pair_number(other)
 }
+
+pub spec fn pair_number(core: Core) -> Int { (core.number + 1).floor_div(2) }
 
 // Every cable that a new circuit runs in is left with the spares that the company requires.
 pub spec fn keeps_spares(before: Design, after: Design) -> Bool {
