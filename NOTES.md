@@ -21,6 +21,7 @@
 6. A new circuit's pairs stay together: in the same cables, and on one twisted pair where there are any.
 7. No circuit is left out silently: it's wired in full, or named as not routed.
 8. A new circuit never shares a twisted pair with another circuit, or with a faulty core.
+9. A cable joins two cabinets, and has one of each cabinet's terminals for every core.
 
 ## Other rules that a user would notice
 - All of a new circuit's wires take the same cables, so one with more wires than any cable can give

@@ -1,6 +1,6 @@
 // Checks that a design's wiring is safe. It runs on the existing wiring, and again on each plan.
 import ./design {
-  CabinetId, CableEnd, CableId, Circuit, CircuitId, Core, Design, Microohms, ohms_text,
+  CabinetId, Cable, CableEnd, CableId, Circuit, CircuitId, Core, Design, Microohms, ohms_text,
 }
 import ./safety
 
@@ -11,6 +11,7 @@ pub fn fault(message: Str) -> Fault { Fault { message } }
 pub fn check_wiring(design: Design) {
   claim if succeeds { safety.is_safe(design) }
 
+  for cable in design.cables { check_terminated(design, cable) }
   check_terminals(design)
   check_cores(design)
   for circuit in design.circuits {
@@ -19,6 +20,25 @@ pub fn check_wiring(design: Design) {
   }
 
   check_sharing(design)
+}
+
+fn check_terminated(design: Design, cable: Cable) {
+  claim if succeeds { safety.is_terminated(design, cable) }
+
+  if cable.ends[0].cabinet == cable.ends[1].cabinet {
+    fail fault("{cable.name} has both ends in one cabinet")
+  }
+
+  for end in cable.ends {
+    cabinet = design.cabinets[end.cabinet]
+    if end.terminals.size != cable.size.cores {
+      fail fault("{cable.name} doesn't have one terminal for each core in {cabinet.name}")
+    }
+
+    if not end.terminals.all(terminal => 1 <= terminal <= cabinet.terminals) {
+      fail fault("{cable.name} is on a terminal that {cabinet.name} doesn't have")
+    }
+  }
 }
 
 // One end of one core. `side` and `index` count from 0.

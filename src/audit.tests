@@ -15,6 +15,24 @@ test "a terminal holds one core" {
   expect verdict(["reserved C 6"]) == "terminal C:6 is reserved, but holds a core of BC"
 }
 
+// The reader refuses such a cable, so only a mistake in a plan could make one.
+fn verdict_on_end(end: CableEnd) -> Text {
+  var wiring = line_with([cable_ab])
+  wiring.cables[0].ends[1] = end
+  check_wiring(wiring) catch e { return e.message }
+  "safe"
+}
+
+test "each core has a terminal at each end, inside the cabinet" {
+  expect verdict_on_end(CableEnd { cabinet: 1, terminals: [40, 1, 7, 3] }) == "safe"
+  expect verdict_on_end(CableEnd { cabinet: 1, terminals: [each(0, 41), 1, 7, 3] })
+    == "AB is on a terminal that B doesn't have"
+  expect verdict_on_end(CableEnd { cabinet: 1, terminals: List.filled_by(each(3, 5), i => i + 1) })
+    == "AB doesn't have one terminal for each core in B"
+  expect verdict_on_end(CableEnd { cabinet: 0, terminals: [5, 6, 7, 8] })
+    == "AB has both ends in one cabinet"
+}
+
 test "a core carries one wire, once" {
   expect verdict([
     single,

@@ -7,19 +7,23 @@ import ./plan { Obstacle }
 pub spec fn is_safe(design: Design) -> Bool {
   no_core_is_shared(design)
     and no_terminal_is_shared(design)
+    and (every cable in design.cables { is_terminated(design, cable) })
     and cables_are_compatible(design)
     and every circuit in design.circuits {
       is_unbroken(design, circuit) and is_within_limit(design, circuit)
     }
 }
 
+// A core carries one wire at most, and only once.
 pub spec fn no_core_is_shared(design: Design) -> Bool {
   every a, one in design.circuits {
     every b, other in design.circuits {
       every v, wire in one.wires {
         every w, other_wire in other.wires {
-          every core in wire {
-            if other_wire.has(core) { a == b and v == w }
+          every i, core in wire {
+            every j, other_core in other_wire {
+              if core == other_core { a == b and v == w and i == j }
+            }
           }
         }
       }
@@ -44,6 +48,15 @@ pub spec fn no_terminal_is_shared(design: Design) -> Bool {
         }
       }
     }
+  }
+}
+
+// It joins two cabinets, and each of them has a terminal for every core.
+pub spec fn is_terminated(design: Design, cable: Cable) -> Bool {
+  cable.ends[0].cabinet != cable.ends[1].cabinet and every end in cable.ends {
+    design.cabinets.get(end.cabinet) is some(cabinet)
+      and end.terminals.size == cable.size.cores
+      and every terminal in end.terminals { 1 <= terminal <= cabinet.terminals }
   }
 }
 
