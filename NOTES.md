@@ -22,6 +22,8 @@
 7. No circuit is left out silently: it's wired in full, or named as not routed.
 8. A new circuit never shares a twisted pair with another circuit, or with a faulty core.
 9. A cable joins two cabinets, and has one of each cabinet's terminals for every core.
+10. A new cable is of a size that can be ordered, lies where cable may be laid, and is as long as its
+    `stretch`, or else the longest cable beside it. It carries a circuit, and has a name of its own.
 
 ## Other rules that a user would notice
 - All of a new circuit's wires take the same cables, so one with more wires than any cable can give
@@ -31,8 +33,8 @@
   pairs, those may not be next to each other.
 - If two circuits compete for the last cores and the plans are equally good, the first listed wins.
 - A circuit takes a long way round in existing cables, within its limit, before it has cable laid.
-- A new cable is as long as its `stretch`, or else the longest cable beside it. Nothing is added for
-  slack or tails, and it never runs past a cabinet unless a stretch or a cable does.
+- Nothing is added to a new cable for slack or tails, and it never runs past a cabinet unless a
+  stretch or a cable does.
 - A new cable takes the first run of free terminals that holds it, or else the lowest free ones.
 - New cables are named N1, N2 and so on, skipping names that are in use.
 - An existing wire on a faulty core is broken, so the design is refused. Deleting the circuit's

@@ -302,6 +302,12 @@ pub fn circuits_by_cable(design: Design) -> List<List<CircuitId>> {
     }
   }
 
+  claim every cable, circuits in result {
+    every id in circuits {
+      design.circuits.get(id) is some(circuit) and safety.runs_in(circuit, cable)
+    }
+  }
+
   var found = List.filled(design.cables.size, List<CircuitId>())
   for id, circuit in design.circuits {
     for wire in circuit.wires {

@@ -2,6 +2,7 @@
 // a mistake in the search can't reach a schedule.
 import ./audit { CoreUses, fault }
 import ./design { CabinetId, Cable, CableId, Circuit, CircuitId, Core, Design, Microohms }
+import ./orders
 import ./safety
 import ./spares
 
@@ -19,6 +20,7 @@ pub type Plan {
 }
   claim safety.is_safe(@after)
   claim safety.keeps_existing(@before, @after)
+  claim safety.orders_fairly(@before, @after)
   claim safety.keeps_spares(@before, @after)
   claim safety.keeps_pairs_together(@before, @after)
   claim safety.shares_no_pair(@before, @after)
@@ -35,6 +37,7 @@ pub fn Plan.checked(
 
   if not keeps_existing(before, after) { fail fault("something that exists was changed") }
   if not accounts_for_all(before, after, unrouted) { fail fault("a circuit isn't accounted for") }
+  orders.check_new_cables(before, after)
   audit.check_wiring(after)
   if not keeps_pairs_together(before, after) { fail fault("a new circuit's pair is split") }
   check_twins(before, after)

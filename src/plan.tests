@@ -14,7 +14,16 @@ fn verdict(was: [Str], now: [Str], spare_rule: Str = "0%", unrouted: [CircuitId]
 }
 
 test "a plan may add wires and cables" {
-  expect verdict([pair], [pair, good_wires, "cable X old4 9 m A:5-8 C:7-10"]) == "fair"
+  site = "size 4C 4 cores 10 ohm/km\nstretch A C 9 m\n{pair}"
+  cable = "cable X 4C 9 m A:5-8 C:7-10"
+  expect verdict([site], [site, good_wires]) == "fair"
+  expect verdict([site], [site, cable, "wire S 1 X:1", "wire S 2 X:2"]) == "fair"
+}
+
+test "a plan can't meet a limit by making a cable shorter than its stretch" {
+  site = "size 4C 4 cores 10 ohm/km\nstretch A C 451 m\n{pair}"
+  wired = "cable X 4C 450 m A:5-8 C:7-10\nwire S 1 X:1\nwire S 2 X:2"
+  expect verdict([site], [site, wired]) == "X is 450 m, not 451 m"
 }
 
 test "a plan may change nothing else" {

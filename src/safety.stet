@@ -154,6 +154,45 @@ pub spec fn keeps_circuit(was: Circuit, now: Circuit) -> Bool {
     and (was.wires.size == 0 or now.wires == was.wires)
 }
 
+// Each new cable can be bought and laid, is needed, and can't be mistaken for another.
+pub spec fn orders_fairly(before: Design, after: Design) -> Bool {
+  every id, cable in after.cables {
+    if id >= before.cables.size {
+      can_be_ordered(before, cable)
+        and fits_its_stretch(before, cable)
+        and (any circuit in after.circuits { runs_in(circuit, id) })
+        and every earlier in 0..id { after.cables[earlier].name != cable.name }
+    }
+  }
+}
+
+pub spec fn can_be_ordered(site: Design, cable: Cable) -> Bool {
+  cable.faulty.size == 0 and any size in site.sizes { size == cable.size and not size.is_obsolete }
+}
+
+// It's as long as the stretch that's listed for it, or if none is, as the longest cable beside it.
+pub spec fn fits_its_stretch(site: Design, cable: Cable) -> Bool {
+  if any way in site.stretches { joins(cable, way.from, way.to) } {
+    any way in site.stretches {
+      joins(cable, way.from, way.to) and cable.metres == way.metres
+    }
+  } else {
+    (any laid in site.cables { is_beside(cable, laid) and cable.metres == laid.metres })
+      and every laid in site.cables {
+        if is_beside(cable, laid) { cable.metres >= laid.metres }
+      }
+  }
+}
+
+pub spec fn is_beside(cable: Cable, other: Cable) -> Bool {
+  joins(cable, other.ends[0].cabinet, other.ends[1].cabinet)
+}
+
+pub spec fn joins(cable: Cable, one: CabinetId, other: CabinetId) -> Bool {
+  (cable.ends[0].cabinet == one and cable.ends[1].cabinet == other)
+    or (cable.ends[0].cabinet == other and cable.ends[1].cabinet == one)
+}
+
 // Each circuit that was asked for has all of its wires, or else has none and is reported.
 pub spec fn accounts_for_all(
   before: Design,
