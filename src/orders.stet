@@ -13,7 +13,9 @@ pub fn check_new_cables(before: Design, after: Design) {
     if id < before.cables.size { continue }
     check_size(before, cable)
     check_length(before, cable)
-    if carried[id].is_empty() { fail fault("{cable.name} is ordered, but carries nothing") }
+    if not carried[id].any(circuit => before.circuits.get(circuit)?.is_wired() == false) {
+      fail fault("{cable.name} is ordered, but carries nothing")
+    }
   }
 }
 

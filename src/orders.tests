@@ -1,5 +1,7 @@
 import ./samples { cable_ab, line_with }
 
+const wanted = "circuit S signal A B 1 wire 9 ohm"
+
 const site =
   "size 2C 2 cores 10 ohm/km\nstretch C B 50 m\n{cable_ab}\ncable X old4 120 m B:5-8 A:5-8"
 
@@ -10,11 +12,11 @@ fn verdict_on(before: Design, after: Design) -> Text {
 
 // The site, with this cable for a new circuit. Where that circuit leads is left to the audit.
 fn site_with(cable: Str, more: Str = "") -> Design {
-  line_with([site, more, "cable N {cable}", "circuit S signal A B 1 wire 9 ohm", "wire S 1 N:1"])
+  line_with([site, more, "cable N {cable}", wanted, "wire S 1 N:1"])
 }
 
 fn verdict(cable: Str, more: Str = "") -> Text {
-  verdict_on(line_with([site, more]), site_with(cable, more))
+  verdict_on(line_with([site, more, wanted]), site_with(cable, more))
 }
 
 test "a new cable lies on a listed stretch, or beside another" {
@@ -43,13 +45,15 @@ test "it's of a standard size that's on sale, with the resistance that's listed"
     else => cable.faulty.add(2)
   }
 
-  expect verdict_on(line_with([site]), after) == refusal
+  expect verdict_on(line_with([site, wanted]), after) == refusal
 }
 
 test "it has a name of its own, and something to carry" {
   var renamed = site_with("2C 50 m B:9-10 C:1-2")
   renamed.cables[2].name = "X"
-  expect verdict_on(line_with([site]), renamed) == "two cables are named X"
-  expect verdict_on(line_with([site]), line_with([site, "cable N 2C 50 m B:9-10 C:1-2"]))
-    == "N is ordered, but carries nothing"
+  expect verdict_on(line_with([site, wanted]), renamed) == "two cables are named X"
+  expect verdict_on(
+    line_with([site, wanted]),
+    line_with([site, wanted, "cable N 2C 50 m B:9-10 C:1-2"]),
+  ) == "N is ordered, but carries nothing"
 }

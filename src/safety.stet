@@ -60,6 +60,14 @@ pub spec fn is_terminated(design: Design, cable: Cable) -> Bool {
   }
 }
 
+// The terminal that holds this core in this cabinet, if it ends there.
+pub spec fn terminal_at(cables: [Cable], core: Core, cabinet: CabinetId) -> Int? {
+  cable = try cables.get(core.cable)
+  if cabinet == cable.ends[0].cabinet { return cable.ends[0].terminals.get(core.number - 1) }
+  if cabinet == cable.ends[1].cabinet { return cable.ends[1].terminals.get(core.number - 1) }
+  none
+}
+
 pub spec fn is_reserved(design: Design, cabinet: CabinetId, terminal: Int) -> Bool {
   design.cabinets.get(cabinet) is some(found) and found.reserved.has(terminal)
 }
@@ -160,10 +168,14 @@ pub spec fn orders_fairly(before: Design, after: Design) -> Bool {
     if id >= before.cables.size {
       can_be_ordered(before, cable)
         and fits_its_stretch(before, cable)
-        and (any circuit in after.circuits { runs_in(circuit, id) })
+        and carries_new_circuit(before, after, id)
         and every earlier in 0..id { after.cables[earlier].name != cable.name }
     }
   }
+}
+
+pub spec fn carries_new_circuit(before: Design, after: Design, cable: Int) -> Bool {
+  any id, circuit in after.circuits { is_new_circuit(before, id) and runs_in(circuit, cable) }
 }
 
 pub spec fn can_be_ordered(site: Design, cable: Cable) -> Bool {

@@ -1,0 +1,58 @@
+// What must never happen to the people who work from a plan. These are worded from their side and
+// not as the checks are, so a hole in one of safety.stet's rules would show up here. None of it
+// runs.
+import ./design { CabinetId, Cable, Design }
+import ./plan { Plan }
+import ./safety
+
+// One of the circuit's cores lands on this terminal.
+spec fn is_on_terminal(design: Design, id: Int, cabinet: CabinetId, terminal: Int) -> Bool {
+  design.circuits.get(id) is some(circuit) and any wire in circuit.wires {
+    any core in wire { safety.terminal_at(design.cables, core, cabinet) == terminal }
+  }
+}
+
+pub proof fn no_terminal_joins_two_circuits(
+  plan: Plan,
+  one: Int,
+  other: Int,
+  cabinet: CabinetId,
+  terminal: Int,
+) {
+  require is_on_terminal(plan.after, one, cabinet, terminal)
+  require is_on_terminal(plan.after, other, cabinet, terminal)
+  claim one == other
+}
+
+// With the claim above, a terminal that's in service keeps its circuit and gets no other.
+pub proof fn no_circuit_leaves_its_terminal(
+  plan: Plan,
+  id: Int,
+  cabinet: CabinetId,
+  terminal: Int,
+) {
+  require is_on_terminal(plan.before, id, cabinet, terminal)
+  claim is_on_terminal(plan.after, id, cabinet, terminal)
+}
+
+// A cable that ends up short of spares was there before, and hasn't lost one.
+pub proof fn no_cable_is_left_short(plan: Plan, id: Size, cable: Cable, number: Int) {
+  require plan.after.cables.get(id) == cable
+  require not safety.has_required_spares(plan.after, id, cable)
+  claim id < plan.before.cables.size
+  claim if safety.is_spare(plan.before, id, cable, number) {
+    safety.is_spare(plan.after, id, cable, number)
+  }
+
+  prove not safety.carries_new_circuit(plan.before, plan.after, id)
+
+  stays_free(plan.before, plan.after, id, cable, number)
+  stays_free(plan.before, plan.after, id, cable, 2 * ((number + 1) / 2) - 1)
+  stays_free(plan.before, plan.after, id, cable, 2 * ((number + 1) / 2))
+}
+
+proof fn stays_free(before: Design, after: Design, id: Int, cable: Cable, number: Int) {
+  require safety.keeps_existing(before, after)
+  require not safety.carries_new_circuit(before, after, id)
+  claim if safety.is_free(before, id, cable, number) { safety.is_free(after, id, cable, number) }
+}
