@@ -1,5 +1,6 @@
 // A signaling design: the company's rules, what's beside the track, and the circuits it has to
 // carry.
+import ./safety
 
 // Each id is a position in one of the Design's lists.
 pub type KindId = Size
@@ -140,15 +141,35 @@ pub fn Design.core_name(self, core: Core) -> Text { "{@cables[core.cable].name}:
 
 // Every cabinet that an unbroken wire visits, including its two ends.
 pub fn Design.cabinets_along(self, start: CabinetId, wire: [Core]) -> List<CabinetId> {
+  claim result.size == wire.size + 1
+  claim if safety.leads_to(@cables, start, wire) is not none {
+    every step, cabinet in result { safety.leads_to(@cables, start, wire[..step]) == cabinet }
+  }
+
   var visited: List<CabinetId> = [start]
   for step, core in wire {
+    invariant visited.size == step + 1
+    invariant every done, cabinet in visited {
+      if safety.leads_to(@cables, start, wire[..done]) is some(reached) { cabinet == reached }
+    }
+
     visited.push(@cables[core.cable].far_end(visited[step]) else panic("the wire is unbroken"))
+  }
+
+  prove every step in 0..=wire.size {
+    if safety.leads_to(@cables, start, wire) is not none {
+      safety.leads_to(@cables, start, wire[..step]) is not none
+    }
+  } by {
+    safety.is_unbroken_so_far(@cables, start, wire, step)
   }
 
   visited
 }
 
 pub fn Design.terminal_of(self, core: Core, cabinet: CabinetId) -> Int {
+  claim safety.terminal_at(@cables, core, cabinet) == result
+
   end = @cables[core.cable].ends.first_where(end => end.cabinet == cabinet)
     else panic("the core ends in this cabinet")
   end.terminals[core.number - 1]

@@ -1,9 +1,10 @@
 // What must never happen to the people who work from a plan. These are worded from their side and
 // not as the checks are, so a hole in one of safety.stet's rules would show up here. None of it
 // runs.
-import ./design { CabinetId, Cable, Design }
+import ./design { CabinetId, Cable, Core, Design }
 import ./plan { Plan }
 import ./safety
+import ./terminations { Termination }
 
 // One of the circuit's cores lands on this terminal.
 spec fn is_on_terminal(design: Design, id: Int, cabinet: CabinetId, terminal: Int) -> Bool {
@@ -33,6 +34,43 @@ pub proof fn no_circuit_leaves_its_terminal(
 ) {
   require is_on_terminal(plan.before, id, cabinet, terminal)
   claim is_on_terminal(plan.after, id, cabinet, terminal)
+}
+
+// A jumper that's fitted as the schedule says carries one wire on, and touches no other.
+pub proof fn no_jumper_crosses_wires(
+  plan: Plan,
+  cabinet: CabinetId,
+  one: Termination,
+  other: Termination,
+) {
+  require terminations.is_true(plan.after, cabinet, one)
+  require terminations.is_true(plan.after, cabinet, other)
+  claim if one.connection is some(near) and near.jumper == other.terminal {
+    other.connection is some(far)
+      and far.use.circuit == near.use.circuit
+      and far.use.wire == near.use.wire
+      and far.jumper == one.terminal
+  }
+
+  if one.connection is some(near) {
+    circuit = plan.after.circuits[near.use.circuit]
+    wire = circuit.wires[near.use.wire]
+    crosses_cable(plan.after.cables, circuit.from, wire, near.use.step)
+    if near.use.step > 0 {
+      crosses_cable(plan.after.cables, circuit.from, wire, near.use.step - 1)
+    }
+  }
+}
+
+// Each core of an unbroken wire takes it from one end of a cable to the other.
+proof fn crosses_cable(cables: [Cable], start: CabinetId, wire: [Core], step: Int) {
+  require 0 <= step < wire.size and safety.leads_to(cables, start, wire) is not none
+  claim cables.get(wire[step].cable) is some(cable)
+    and safety.leads_to(cables, start, wire[..step]) is some(from)
+    and safety.leads_to(cables, start, wire[..step + 1]) is some(to)
+    and safety.joins(cable, from, to)
+
+  safety.is_unbroken_so_far(cables, start, wire, step + 1)
 }
 
 // A cable that ends up short of spares was there before, and hasn't lost one.
