@@ -1,0 +1,224 @@
+// Small sites as years of work on the ground leave them, which the planner's own output never is.
+// They have faulty cores, reserved terminals, cables on scattered terminals and obsolete sizes. The
+// existing wires split their pairs, take different cables and double back.
+import random { Rng }
+import ./additions { additions }
+import ./design {
+  Cabinet, CabinetId, Cable, CableEnd, CableSize, Circuit, Core, Design, Kind, KindId, Measure,
+  SpareRule, Stretch, Thousandths, Wire,
+}
+import ./planner { make_plan }
+import ./reader { read_design }
+
+const kinds: List<Kind> = [
+  Kind { name: "signal" },
+  Kind { name: "points" },
+  Kind { name: "lamp" },
+  Kind { name: "track", needs_twisted_pairs: true },
+  Kind { name: "power", needs_own_cable: true },
+]
+
+pub fn rough_site(edit rng: Rng, cabinets: Size, new_circuits: Size) -> Design {
+  var site = Design {
+    spares: SpareRule { percent: rng.below(35), minimum: rng.below(2) },
+    kinds,
+    sharing: Set.of([(0, 1), (1, 0), (0, 2), (2, 0)]),
+  }
+
+  for id in 0..4 { site.sizes.push(random_size(edit rng, "Z{id}")) }
+  for id in 0..cabinets {
+    terminals = 8 + rng.below(if rng.chance(0.7) { 30 } else { 100 })
+    reserved = Set.of(List.filled_by(rng.below(4), _ => rng.between(1, terminals)))
+    site.cabinets.push(Cabinet { name: "L{id}", terminals, reserved })
+    for other in 0..id {
+      if rng.chance(0.5) {
+        site.stretches.push(Stretch { from: other, to: id, metres: length(edit rng) })
+      }
+    }
+  }
+
+  for _ in 0..rng.below(2 * cabinets) { lay_cable(edit rng, edit site) }
+  for id in 0..rng.below(6) { wire_by_hand(edit rng, edit site, "old{id}") }
+  for id in 0..new_circuits {
+    site.circuits.insert(
+      rng.below(site.circuits.size + 1),
+      random_circuit(edit rng, cabinets, "new{id}"),
+    )
+  }
+
+  site
+}
+
+fn measure(thousandths: Int) -> Measure { Thousandths.units(thousandths) }
+
+fn length(edit rng: Rng) -> Int { 50 * rng.between(1, 6) }
+
+fn two_cabinets(edit rng: Rng, cabinets: Size) -> (CabinetId, CabinetId) {
+  first = rng.below(cabinets)
+  (first, (first + rng.between(1, cabinets - 1)) % cabinets)
+}
+
+fn random_size(edit rng: Rng, name: Str) -> CableSize {
+  is_paired = rng.chance(0.4)
+  CableSize {
+    name,
+    cores: if is_paired { 2 * rng.between(1, 6) } else { rng.between(2, 12) },
+    is_paired,
+    ohms_per_km: measure(7_410 * rng.between(1, 4)),
+    is_obsolete: rng.chance(0.2),
+  }
+}
+
+fn random_circuit(edit rng: Rng, cabinets: Size, name: Str) -> Circuit {
+  (from, to) = two_cabinets(edit rng, cabinets)
+  Circuit {
+    name,
+    kind: max(rng.below(kinds.size + 2) - 2, 0),
+    from,
+    to,
+    wire_count: rng.between(1, 4),
+    limit_ohms: measure(741 * rng.between(1, 30)),  // A route often meets it exactly.
+  }
+}
+
+pub fn free_terminals(site: Design, cabinet: CabinetId) -> List<Int> {
+  List.filled_by(site.cabinets[cabinet].terminals, index => index + 1).filter(terminal => {
+    not site.cabinets[cabinet].reserved.has(terminal) and not site.cables.any(cable => {
+      cable.ends.any(end => end.cabinet == cabinet and end.terminals.has(terminal))
+    })
+  })
+}
+
+fn lay_cable(edit rng: Rng, edit site: Design) {
+  size = site.sizes[rng.below(site.sizes.size)]
+  (from, to) = two_cabinets(edit rng, site.cabinets.size)
+  start = scattered_end(edit rng, site, from, size.cores) else return
+  end = scattered_end(edit rng, site, to, size.cores) else return
+  cable = Cable {
+    name: "{if rng.chance(0.3) { "N" } else { "C" }}{site.cables.size + 1}",
+    size,
+    metres: length(edit rng),
+    ends: [start, end],
+    faulty: Set.of(List.filled_by(rng.below(3), _ => rng.between(1, size.cores))),
+  }
+
+  site.cables.push(cable)
+}
+
+fn scattered_end(edit rng: Rng, site: Design, cabinet: CabinetId, cores: Size) -> CableEnd? {
+  var terminals = free_terminals(site, cabinet)
+  if terminals.size < cores { return none }
+  rng.shuffle(edit terminals)
+  terminals.truncate(cores)
+  CableEnd { cabinet, terminals }
+}
+
+// Whether a circuit of this kind may join the circuits that are in a cable.
+pub fn is_welcome(site: Design, kind: KindId, others: [Circuit]) -> Bool {
+  others.all(other => {
+    site.sharing.has((other.kind, kind))
+      or (other.kind == kind and not site.kinds[kind].needs_own_cable)
+  })
+}
+
+pub fn circuits_in(site: Design, cable: Int) -> List<Circuit> {
+  site.circuits.filter(circuit => circuit.wires.any(wire => wire.any(core => core.cable == cable)))
+}
+
+pub fn is_used(site: Design, core: Core) -> Bool {
+  site.circuits.any(circuit => circuit.wires.any(wire => wire.has(core)))
+}
+
+// Each wire wanders off by itself. The circuit is left out if one of them gets lost.
+fn wire_by_hand(edit rng: Rng, edit site: Design, name: Str) {
+  var circuit = Circuit { ..random_circuit(edit rng, site.cabinets.size, name), limit_ohms: 999 }
+  var open = List<Core>()
+  for id, cable in site.cables {
+    if not is_welcome(site, circuit.kind, circuits_in(site, id)) { continue }
+    for number in 1..=cable.size.cores {
+      core = Core { cable: id, number }
+      if not cable.faulty.has(number) and not is_used(site, core) { open.push(core) }
+    }
+  }
+
+  for _ in 0..circuit.wire_count {
+    wire = wander(edit rng, site, circuit, edit open) else return
+    circuit.wires.push(wire)
+  }
+
+  site.circuits.push(circuit)
+}
+
+fn wander(edit rng: Rng, site: Design, circuit: Circuit, edit open: List<Core>) -> Wire? {
+  var wire = List<Core>(), here = circuit.from
+  while wire.size < 5 {
+    core = try rng.choice(open.filter(next => site.cables[next.cable].far_end(here) is not none))
+    open.retain(other => other != core)
+    wire.push(core)
+    here = try site.cables[core.cable].far_end(here)
+    if here == circuit.to and rng.chance(0.9) { return wire }
+  }
+
+  none
+}
+
+fn commas(numbers: [Int]) -> Text { numbers.map(number => "{number}").join(",") }
+
+// The design as a designer would write it.
+fn design_text(site: Design) -> Text {
+  var text = "spares {site.spares.percent}% min {site.spares.minimum}\n"
+  text.add("kind signal\nkind points\nkind lamp\nkind track twisted\nkind power alone\n")
+  text.add("share signal points\nshare lamp signal\n")
+  for size in site.sizes {
+    cores = if size.is_paired { "{size.cores / 2} pairs" } else { "{size.cores} cores" }
+    option = if size.is_obsolete { "obsolete" } else { "" }
+    text.add("size {size.name} {cores} {size.ohms_per_km} ohm/km {option}\n")
+  }
+
+  for cabinet in site.cabinets {
+    text.add("cabinet {cabinet.name} {cabinet.terminals} terminals\n")
+    for terminal in cabinet.reserved { text.add("reserved {cabinet.name} {terminal}\n") }
+  }
+
+  for way in site.stretches { text.add("stretch L{way.from} L{way.to} {way.metres} m\n") }
+  for cable in site.cables {
+    ends = cable.ends.map(end => "L{end.cabinet}:{commas(end.terminals)}").join(" ")
+    text.add("cable {cable.name} {cable.size.name} {cable.metres} m {ends}\n")
+    for number in cable.faulty { text.add("faulty {cable.name} {number}\n") }
+  }
+
+  for circuit in site.circuits {
+    text.add("circuit {circuit.name} {kinds[circuit.kind].name} L{circuit.from} L{circuit.to}")
+    text.add(" {circuit.wire_count} wires {circuit.limit_ohms} ohm\n")
+    for index, wire in circuit.wires {
+      cores = wire.map(core => "{site.cables[core.cable].name}:{core.number}").join(" ")
+      text.add("wire {circuit.name} {index + 1} {cores}\n")
+    }
+  }
+
+  text
+}
+
+test "a rough site is read as it was written, and so is its plan once that's added" (seed: u64) {
+  var rng = random.new(seed)
+  site = rough_site(edit rng, cabinets: 4, new_circuits: 6)
+  expect read_design(design_text(site)) == site
+
+  made = make_plan(site)
+  expect read_design(design_text(site) + additions(made)) == made.after
+}
+
+test "the sites are as rough as they're meant to be" {
+  var rng = random.new(1), split = 0, doubled_back = 0, faulty = 0
+  for _ in 0..300 {
+    site = rough_site(edit rng, cabinets: 4, new_circuits: 0)
+    faulty += site.cables.count(cable => not cable.faulty.is_empty())
+    for circuit in site.circuits {
+      routes = Set.of(circuit.wires.map(wire => wire.map(core => core.cable)))
+      if routes.size > 1 { split += 1 }
+      if routes.any(route => Set.of(route).size < route.size) { doubled_back += 1 }
+    }
+  }
+
+  expect split > 30 and doubled_back > 30 and faulty > 300
+}
