@@ -1,0 +1,210 @@
+// Rebuilds a plan from the printed report alone, as a wirer would, and compares the two.
+import random
+import ./design { Cable, CableEnd, CabinetId, Circuit, Core, Design, Wire }
+import ./planner { make_plan }
+import ./report { report }
+import ./rough_sites { free_terminals, is_used, rough_site }
+
+type Cells = List<Text>
+
+// The rows of the table whose title starts like this. Its cells are two or more spaces apart.
+fn rows_under(printed: Str, title: Str) -> List<Cells> {
+  section = printed.split_text("\n\n").first_where(section => section.starts_with(title))
+    else panic("no section is titled {title}")
+  lines = section.lines()
+  lines[min(2, lines.size)..].map(line => {
+    line.split_text("  ").map(cell => "{cell.trim()}").filter(cell => not cell.is_empty())
+  })
+}
+
+fn number(text: Str) -> Int {
+  text.trim_suffix(" m").to_int() else panic("{text} isn't a number")
+}
+
+// A rough site's cabinets are named L0, L1 and so on.
+fn cabinet_id(name: Str) -> CabinetId { number(name.trim_prefix("L")) }
+
+// For each cabinet and terminal, the cells from Core to Work that aren't blank.
+type Sheets = Map<(CabinetId, Int), Cells>
+
+fn read_sheets(printed: Str, site: Design) -> Sheets {
+  var sheets: Sheets = Map()
+  for id, cabinet in site.cabinets {
+    var previous = 0
+    for row in rows_under(printed, "CABINET {cabinet.name}:") {
+      expect number(row[0]) > previous
+      previous = number(row[0])
+      sheets[(id, previous)] = copy row[1..]
+    }
+  }
+
+  sheets
+}
+
+fn cells_at(sheets: Sheets, cabinet: CabinetId, terminal: Int) -> Cells {
+  sheets.get((cabinet, terminal)) else panic("L{cabinet}:{terminal} isn't in its schedule")
+}
+
+// The one terminal of a cabinet whose row is wanted.
+fn only_terminal(sheets: Sheets, cabinet: CabinetId, is_wanted: fn(Cells) -> Bool) -> Int {
+  found =
+    sheets.keys().filter(key => key.0 == cabinet and is_wanted(cells_at(sheets, key.0, key.1)))
+  expect found.size == 1
+  found[0].1
+}
+
+fn lay(site: Design, sheets: Sheets, order: Cells) -> Cable {
+  size = site.sizes.first_where(size => size.name == order[1]) else panic("no such size")
+  ends = [cabinet_id(order[2]), cabinet_id(order[3])].map(cabinet => CableEnd {
+    cabinet,
+    terminals: List.filled_by(size.cores, index => {
+      only_terminal(sheets, cabinet, cells => cells[0] == "{order[0]}:{index + 1}")
+    }),
+  })
+
+  Cable { name: order[0], size, metres: number(order[4]), ends: [ends[0], ends[1]] }
+}
+
+// Follows the far ends and the jumpers, from the equipment at one end to that at the other.
+fn follow(site: Design, sheets: Sheets, circuit: Circuit, wire_number: Int) -> Wire {
+  label: Cells = [circuit.name, "{wire_number}"]
+  var wire = List<Core>(), here = circuit.from
+  var starts = sheets.keys().filter(key => {
+    cells = cells_at(sheets, key.0, key.1)
+    key.0 == here and cells.size >= 5 and cells[2..4] == label and cells[4] == "equipment"
+  })
+
+  expect starts.size == 1
+
+  var terminal = starts[0].1
+  loop {
+    near = cells_at(sheets, here, terminal)
+    (name, some(core_number)) = near[0].cut(':') else panic("{near[0]} isn't a core")
+    cable = site.cables.find_where(cable => cable.name == name) else panic("no such cable")
+    core = Core { cable, number: number(core_number) }
+    expect not wire.has(core)
+    wire.push(core)
+
+    (far_cabinet, some(far_terminal)) = near[1].cut(':') else panic("{near[1]} isn't a terminal")
+    here = cabinet_id(far_cabinet)
+    far = cells_at(sheets, here, number(far_terminal))
+    expect near[2..4] == label and far[2..4] == label and far[0] == near[0]
+    if far[4] == "equipment" { break }
+
+    terminal = number(far[4].trim_prefix("jumper to "))
+    expect cells_at(sheets, here, terminal)[4] == "jumper to {far_terminal}"
+  }
+
+  expect here == circuit.to
+  wire
+}
+
+// Lays the cables that are ordered, and traces every circuit that's listed, new or not.
+fn build(site: Design, printed: Str) -> Design {
+  sheets = read_sheets(printed, site)
+  var built = copy site
+  for order in rows_under(printed, "CABLE ORDER") { built.cables.push(lay(site, sheets, order)) }
+
+  listed = rows_under(printed, "CIRCUITS").map(row => copy row[0])
+  for id, circuit in site.circuits {
+    expect listed.has(circuit.name) != printed.contains("\n{circuit.name}: ")
+    count = if listed.has(circuit.name) { circuit.wire_count } else { 0 }
+    built.circuits[id].wires =
+      List.filled_by(count, wire => follow(built, sheets, circuit, wire + 1))
+  }
+
+  built
+}
+
+fn is_free(built: Design, cable: Size, number: Int) -> Bool {
+  not built.cables[cable].faulty.has(number) and not is_used(built, Core { cable, number })
+}
+
+// What the Circuit column should say of a core, or none if it's in use.
+fn unused_label(built: Design, core: Core) -> Text? {
+  cable = built.cables[core.cable]
+  if is_used(built, core) { return none }
+  if cable.faulty.has(core.number) { return "(faulty)" }
+  twin = ((core.number - 1) ^ 1) + 1
+  if cable.size.is_paired and not is_free(built, core.cable, twin) {
+    "(unpaired)"
+  } else {
+    "(spare)"
+  }
+}
+
+fn check_sheets(site: Design, built: Design, printed: Str) {
+  sheets = read_sheets(printed, site)
+  for id, cabinet in built.cabinets {
+    free = free_terminals(built, id).size
+    expect printed.contains(
+      "CABINET {cabinet.name}: {free} of {cabinet.terminals} terminals free\n"
+    )
+    expect sheets.keys().count(key => key.0 == id) == cabinet.terminals - free
+    for terminal in cabinet.reserved {
+      expect cells_at(sheets, id, terminal) == ["-", "-", "(reserved)"]
+    }
+  }
+
+  for id, cable in built.cables {
+    for side, near in cable.ends {
+      far = cable.ends[1 - side]
+      for index, terminal in near.terminals {
+        core = Core { cable: id, number: index + 1 }
+        cells = cells_at(sheets, near.cabinet, terminal)
+        expect cells[0] == "{cable.name}:{core.number}"
+        expect cells[1] == "L{far.cabinet}:{far.terminals[index]}"
+
+        var work = List<Text>()
+        if id >= site.cables.size { work.push("terminate") }
+        if is_used(built, core) and not is_used(site, core) { work.push("connect") }
+        if unused_label(built, core) is some(label) {
+          expect cells[2..] == [label] + work
+        } else {
+          expect cells[5..].join(", ") == work.join(", ")
+        }
+      }
+    }
+  }
+}
+
+// The resistance of each circuit and the spares of each cable, which the designer signs off.
+fn check_summaries(built: Design, printed: Str) {
+  wired = built.circuits.filter(circuit => not circuit.wires.is_empty())
+  for index, row in rows_under(printed, "CIRCUITS") {
+    microohms = wired[index].wires.map(wire => {
+      wire.sum(
+        core => built.cables[core.cable].size.ohms_per_km.units * built.cables[core.cable].metres
+      )
+    })
+
+    milliohms = microohms.sorted().last_items(2).sum().ceil_div(1000)
+    expect row[4] == "{milliohms / 1000}.{(milliohms % 1000).zero_pad(3)} ohm"
+  }
+
+  rows = rows_under(printed, "CABLES")
+  for id, cable in built.cables {
+    labels = List.filled_by(cable.size.cores, index => {
+      unused_label(built, Core { cable: id, number: index + 1 })
+    })
+
+    expect number(rows[id][7]) == labels.count(label => label == "(spare)")
+  }
+}
+
+test "a wirer who follows the printed report builds the plan that was checked" {
+  var rng = random.new(1), jumpers = 0
+  for _ in 0..500 {
+    site = rough_site(edit rng, cabinets: 4, new_circuits: 6)
+    made = make_plan(site)
+    printed = report(made)
+    built = build(site, printed)
+    expect built == made.after
+    for id, was in site.circuits { expect was.wires.is_empty() or built.circuits[id] == was }
+    check_sheets(site, built, printed)
+    check_summaries(built, printed)
+    jumpers += printed.count("jumper to")
+  }
+
+  expect jumpers > 2000
+}
