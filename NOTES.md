@@ -32,6 +32,9 @@
 - New circuits take the lowest spare cores, in the order they're listed. In a cable with no twisted
   pairs, those may not be next to each other.
 - If two circuits compete for the last cores and the plans are equally good, the first listed wins.
+- The reason for leaving a circuit out is about the finished plan, with the other circuits in place.
+  Terminals are blamed only if more of them would give it a route. If several cabinets are short,
+  one is named. The resistance given for its best route supposes that every cabinet has room.
 - A circuit takes a long way round in existing cables, within its limit, before it has cable laid.
 - Nothing is added to a new cable for slack or tails, and it never runs past a cabinet unless a
   stretch or a cable does.

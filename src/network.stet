@@ -132,8 +132,14 @@ pub fn Network.order_cost(self, design: Design) -> Cost {
   }
 }
 
-// Every way that the rules let this circuit leave a cabinet.
-pub fn Network.hops_from(self, design: Design, circuit: Circuit, cabinet: CabinetId) -> List<Hop> {
+// Every way that the rules let this circuit leave a cabinet, given each cabinet's free terminals.
+pub fn Network.hops_from(
+  self,
+  design: Design,
+  circuit: Circuit,
+  cabinet: CabinetId,
+  free: [Int],
+) -> List<Hop> {
   var hops = List<Hop>()
   for id in @spans_at[cabinet] {
     span = @spans[id]
@@ -143,7 +149,7 @@ pub fn Network.hops_from(self, design: Design, circuit: Circuit, cabinet: Cabine
     @offer_laying(design, circuit, id, to, edit hops)
   }
 
-  hops.retain(hop => hop.terminals <= min(@free_terminals[cabinet], @free_terminals[hop.to]))
+  hops.retain(hop => hop.terminals <= min(free[cabinet], free[hop.to]))
   hops
 }
 
@@ -278,8 +284,8 @@ fn Network.add_demand(
 }
 
 // A circuit's slack was shared out before it was known which of its cables could use it. So once
-// every circuit has a route, each proposal gets the lightest size that the real slack allows. No
-// route may be added after this, since the demands no longer protect the limits.
+// every circuit has a route, each proposal gets the lightest size that the real slack allows. That
+// may use the slack up, so a circuit that joins it later can't make it any thinner.
 pub fn Network.lighten(edit self, design: Design) {
   var carried = List.filled(@proposals.size, List<CircuitId>())
   for circuit, route in @routes {
@@ -293,6 +299,7 @@ pub fn Network.lighten(edit self, design: Design) {
     extra_cores = design.sizes[size].cores - design.sizes[@proposals[id].size].cores
     @take_terminals(@proposals[id].stretch, extra_cores)
     @proposals[id].size = size
+    @proposals[id].demand.max_milliohms_per_km = design.sizes[size].ohms_per_km.units
   }
 }
 

@@ -5,13 +5,13 @@
 import ./audit
 import ./design { CircuitId, Design }
 import ./network { Cost, Network }
-import ./plan { Obstacle, Plan }
+import ./plan { Plan }
 import ./search
 import ./wiring
 
 const max_attempts = 8
 
-data Attempt { network: Network, unrouted: Map<CircuitId, Obstacle> = Map() }
+data Attempt { network: Network, unrouted: Set<CircuitId> = Set() }
 
 // Over the attempts so far, how often a circuit had no route, and how much cable it had laid.
 data Setbacks { unrouted: Int = 0, new_metres: Int = 0 }
@@ -21,8 +21,13 @@ pub fn make_plan(design: Design) -> Plan {
   claim if succeeds { identical(result.before, design) }
 
   audit.check_wiring(design)
-  best = best_attempt(design)
-  Plan.checked(design, wiring.wire_up(design, best.network), best.unrouted) catch e {
+  var best = best_attempt(design)
+  best.retry_unrouted(design)
+  unrouted = Map.of(
+    best.unrouted.keys(),
+    id => (id, search.obstacle(design, best.network, design.circuits[id])),
+  )
+  Plan.checked(design, wiring.wire_up(design, best.network), unrouted) catch e {
     panic("the plan failed its check: {e.message}")
   }
 }
@@ -54,18 +59,37 @@ fn route_in_order(
 ) -> Attempt {
   var attempt = Attempt { network }
   for id in order {
-    hops = search.find_route(design, attempt.network, design.circuits[id]) catch obstacle {
-      attempt.unrouted[id] = obstacle
-      setbacks[id].unrouted += 1
-      continue
+    match attempt.route(design, id) {
+      some(new_metres) => setbacks[id].new_metres += new_metres
+      none => setbacks[id].unrouted += 1
     }
-
-    setbacks[id].new_metres += hops.sum(hop => hop.cost.new_metres)
-    attempt.network.add_route(design, id, hops)
   }
 
   attempt.network.lighten(design)
   attempt
+}
+
+// Returns the length of cable that the circuit had laid, or none if it has no route.
+fn Attempt.route(edit self, design: Design, id: CircuitId) -> Int? {
+  hops = search.find_route(design, @network, design.circuits[id]) else {
+    @unrouted.add(id)
+    return none
+  }
+
+  _ = @unrouted.swap_remove(id)
+  @network.add_route(design, id, hops)
+  hops.sum(hop => hop.cost.new_metres)
+}
+
+// Cables change size after a circuit has been left out, which may make room for it. The last round
+// here changes nothing, so what's still left out has no route in the plan that's printed.
+fn Attempt.retry_unrouted(edit self, design: Design) {
+  loop {
+    left_out = @unrouted.keys().sorted()
+    for id in left_out { _ = @route(design, id) }
+    if @unrouted.size == left_out.size { return }
+    @network.lighten(design)
+  }
 }
 
 // Lower is better.

@@ -132,3 +132,26 @@ test "a cable goes back to a thin size if another had to be thick anyway" {
   ])
   expect made.ordered() == ["N1 4C 100 m", "N2 4C-thick 300 m"]
 }
+
+test "a circuit that was left out gets the terminals that a lighter cable gives back" {
+  made = make_plan(
+    line_with(
+      [
+        "size 5C 5 cores 7.41 ohm/km",
+        "size 3P 3 pairs 14.82 ohm/km",
+        "size 2C 2 cores 7.41 ohm/km",
+        "cabinet hub 21 terminals",
+        "stretch A hub 150 m",
+        "stretch B hub 200 m",
+        "stretch C hub 50 m",
+        "circuit P power hub A 2 wires 10.374 ohm",
+        "circuit S signal hub B 2 wires 3.705 ohm",
+        "circuit T signal C hub 3 wires 2.964 ohm",
+        "circuit Q power hub C 2 wires 17.784 ohm",
+        "circuit L lamp C B 1 wire 15.561 ohm",
+      ],
+      "8%",
+    )
+  )
+  expect made.unrouted.is_empty()
+}

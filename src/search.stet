@@ -6,7 +6,6 @@ import graph
 import ./design { CabinetId, Circuit, Design, Microohms }
 import ./network { Cost, Hop, Network }
 import ./plan { Obstacle }
-import ./sizing { Demand }
 
 // A cabinet from which the circuit's far end can be reached, and the least resistance that takes.
 data Stop { to_goal: Microohms, hops: List<Hop> }
@@ -42,18 +41,21 @@ type Search {
   arrivals: List<Arrival> = [],
   best_at: Map<CabinetId, List<ArrivalId>> = Map(),  // those that no other is as good as
   waiting: Heap<(Cost, Microohms, ArrivalId)> = Heap(),
-  crowded: CabinetId? = none,  // the last with terminals for a cable in, but not for one out too
   to_watch: List<CabinetId> = [],
 }
 
-// Fails with an Obstacle if there's no route.
+pub fn find_route(design: Design, network: Network, circuit: Circuit) -> List<Hop>? {
+  route_given(design, network, circuit, network.free_terminals)
+}
+
+// `free` has the number of free terminals in each cabinet.
 //
 // A route can't come back to a cabinet, even by a way in that leaves more terminals free. If one
 // would have gained by that, it may have displaced a dearer route that could take that way in. So
 // the search is run again, watching that cabinet, and keeps the routes that haven't been there too.
-pub fn find_route(design: Design, network: Network, circuit: Circuit) -> List<Hop> {
-  stops = survey(design, network, circuit, circuit.limit())
-  start = stops.get(circuit.from) else fail obstacle(design, network, circuit)
+fn route_given(design: Design, network: Network, circuit: Circuit, free: [Int]) -> List<Hop>? {
+  stops = survey(design, network, circuit, free, circuit.limit())
+  start = try stops.get(circuit.from)
   var watched = List<CabinetId>()
   loop {
     var search = Search {
@@ -63,26 +65,17 @@ pub fn find_route(design: Design, network: Network, circuit: Circuit) -> List<Ho
       watched,
     }
 
-    found = search.run(circuit, stops, network)
-    if search.to_watch.is_empty() or watched.size == max_watched {
-      if found is some(hops) { return hops }
-      fail Obstacle.no_terminals(search.crowded else panic("only terminals block a surveyed route"))
-    }
-
+    found = search.run(circuit, stops, free)
+    if search.to_watch.is_empty() or watched.size == max_watched { return found }
     watched.extend(search.to_watch.first_items(max_watched - watched.size))
   }
 }
 
-fn Search.run(
-  edit self,
-  circuit: Circuit,
-  stops: Map<CabinetId, Stop>,
-  network: Network,
-) -> List<Hop>? {
-  @offer(Arrival { cabinet: circuit.from, terminals_left: network.free_terminals[circuit.from] })
+fn Search.run(edit self, circuit: Circuit, stops: Map<CabinetId, Stop>, free: [Int]) -> List<Hop>? {
+  @offer(Arrival { cabinet: circuit.from, terminals_left: free[circuit.from] })
   while @waiting.pop((a, b) => a < b) is some((_, _, id)) {
     if @arrivals[id].cabinet == circuit.to { return @hops_to(id) }
-    if @is_still_best(id) { @follow(id, stops, network) }
+    if @is_still_best(id) { @follow(id, stops, free) }
   }
 
   none
@@ -92,18 +85,14 @@ fn Search.is_still_best(self, id: ArrivalId) -> Bool {
   @best_at.get(@arrivals[id].cabinet) is some(best) and best.has(id)
 }
 
-fn Search.follow(edit self, id: ArrivalId, stops: Map<CabinetId, Stop>, network: Network) {
+fn Search.follow(edit self, id: ArrivalId, stops: Map<CabinetId, Stop>, free: [Int]) {
   arrival = @arrivals[id]
   here = stops.get(arrival.cabinet) else panic("every arrival is at a stop")
   for hop in here.hops {
     there = stops.get(hop.to) else continue
     resistance = arrival.resistance + hop.resistance
     slack_left = @limit - resistance - there.to_goal
-    if slack_left < 0 { continue }
-    if hop.terminals > arrival.terminals_left {
-      @crowded = arrival.cabinet
-      continue
-    }
+    if slack_left < 0 or hop.terminals > arrival.terminals_left { continue }
 
     @offer(Arrival {
       cabinet: hop.to,
@@ -111,7 +100,7 @@ fn Search.follow(edit self, id: ArrivalId, stops: Map<CabinetId, Stop>, network:
       resistance,
       band: Int((@slack - slack_left) * bands / (@slack + 1)),
       // To leave more than any cable needs is no advantage.
-      terminals_left: min(network.free_terminals[hop.to] - hop.terminals, @largest_cable),
+      terminals_left: min(free[hop.to] - hop.terminals, @largest_cable),
       passed: arrival.passed | @watch_bit(hop.to),
       via: (id, hop),
     })
@@ -184,13 +173,14 @@ fn survey(
   design: Design,
   network: Network,
   circuit: Circuit,
+  free: [Int],
   reach: Microohms,
 ) -> Map<CabinetId, Stop> {
   var stops = Map<CabinetId, Stop>(), waiting = Heap<(Microohms, CabinetId)>()
   waiting.push((0, circuit.to), (a, b) => a < b)
   while waiting.pop((a, b) => a < b) is some((to_goal, cabinet)) and to_goal <= reach {
     if stops.has(cabinet) { continue }
-    hops = best_hops(network.hops_from(design, circuit, cabinet))
+    hops = best_hops(network.hops_from(design, circuit, cabinet, free))
     for hop in hops {
       if not stops.has(hop.to) {
         waiting.push((to_goal + hop.resistance, hop.to), (a, b) => a < b)
@@ -203,25 +193,49 @@ fn survey(
   stops
 }
 
-// Says why the survey didn't reach the circuit's near end.
-fn obstacle(design: Design, network: Network, circuit: Circuit) -> Obstacle {
+// Enough terminals for any cable in and any cable out.
+const plenty = 2 * 999_999
+
+// Says why `find_route` found nothing. Terminals are only blamed if more of them would help.
+pub fn obstacle(design: Design, network: Network, circuit: Circuit) -> Obstacle {
+  roomy = List.filled(design.cabinets.size, plenty)
+  in_reach = survey(design, network, circuit, roomy, circuit.limit())
+  if in_reach.has(circuit.from) {
+    return :no_terminals(crowded_cabinet(design, network, circuit, in_reach.keys()))
+  }
+
   layout = graph.Graph.filled_by(design.cabinets.size, (edit edges, cabinet) => {
     for neighbor in network.neighbors(cabinet) { edges.add(neighbor) }
   })
 
   direct =
     layout.shortest_path(circuit.from, cabinet => cabinet == circuit.to) else return :not_joined
-  stops = survey(design, network, circuit, i128.max_value())
+  stops = survey(design, network, circuit, roomy, i128.max_value())
   if stops.get(circuit.from) is some(start) { return :over_limit(start.to_goal) }
 
   reached = direct.find_where(cabinet => stops.has(cabinet)) else panic("the far end is a stop")
-  (near, far) = (direct[reached - 1], direct[reached])
-  demand = Demand {}.plus(design, circuit)
-  if not design.sizes.any(size => demand.is_met_by(size, design.spares)) {
-    return :no_suitable_cable(near, far)
+  :no_suitable_cable(direct[reached - 1], direct[reached])
+}
+
+// There would be a route if all of the suspects were enlarged. Returns the one that makes the
+// difference, if they're enlarged in order.
+fn crowded_cabinet(
+  design: Design,
+  network: Network,
+  circuit: Circuit,
+  suspects: [CabinetId],
+) -> CabinetId {
+  var too_few = 0, enough = suspects.size
+  while enough - too_few > 1 {
+    count = (too_few + enough) / 2
+    var free = copy network.free_terminals
+    for cabinet in suspects[..count] { free[cabinet] = plenty }
+    if route_given(design, network, circuit, free) is none {
+      too_few = count
+    } else {
+      enough = count
+    }
   }
 
-  :no_terminals(
-    if network.free_terminals[near] <= network.free_terminals[far] { near } else { far }
-  )
+  suspects[too_few]
 }

@@ -5,7 +5,8 @@ type Outcome = through(List<CabinetId>) | blocked(Obstacle)
 // Routes the design's first circuit.
 fn outcome(statements: [Str], spares: Str = "0%") -> Outcome {
   line = line_with(statements, spares)
-  hops = find_route(line, Network(line), line.circuits[0]) catch e { return :blocked(e) }
+  hops = find_route(line, Network(line), line.circuits[0])
+    else return :blocked(obstacle(line, Network(line), line.circuits[0]))
   :through(hops.map(hop => hop.to))
 }
 
@@ -59,4 +60,42 @@ test "a dearer way in is found if the cheap one fills a cabinet that the route n
     "stretch B C 100 m",
     "circuit S signal A C 2 wires 99 ohm",
   ]) == :through([3, 1, 2])
+}
+
+test "the cabinet that's blamed is the one in the way, and not a full one off to the side" {
+  expect outcome([
+    "size 4C 4 cores 10 ohm/km",
+    "cabinet D 4 terminals",
+    "reserved B 1-33",
+    "stretch A B 100 m",
+    "stretch B C 100 m",
+    "stretch A D 200 m",
+    "circuit S signal A C 2 wires 99 ohm",
+  ]) == :blocked(:no_terminals(1))
+}
+
+test "terminals are blamed for keeping out a thick cable, but not if none would do" {
+  sizes = "size thin 2 cores 40 ohm/km\nsize thick 8 cores 10 ohm/km\nstretch A B 100 m"
+  expect outcome([sizes, "reserved B 1-33", "circuit S signal A B 2 wires 2 ohm"])
+    == :blocked(:no_terminals(1))
+  expect outcome([
+    sizes,
+    each("reserved B 1-33", "reserved B 1-40"),
+    "circuit S signal A B 2 wires 1 ohm",
+  ]) == :blocked(:over_limit(2_000_000))
+}
+
+test "a cabinet isn't blamed if enlarging the next would be enough" {
+  // C has no room for a thick cable, nor for two thin ones. So that's why B would need a thick one.
+  expect outcome([
+    "size thin 5 cores 30 ohm/km",
+    "size thick 8 cores 10 ohm/km",
+    "cabinet D 40 terminals",
+    "reserved B 1-29",
+    "reserved C 1-33",
+    "stretch A B 100 m",
+    "stretch B C 100 m",
+    "stretch C D 100 m",
+    "circuit S signal A D 1 wire 7 ohm",
+  ]) == :blocked(:no_terminals(2))
 }

@@ -1,0 +1,47 @@
+// Whether what's said of a circuit that's left out is true of the plan as it's printed.
+import random
+import ./design { CabinetId, Circuit }
+import ./model { Ground, is_within_limit, microohms }
+import ./plan { Obstacle }
+import ./planner { make_plan }
+import ./rough_sites { rough_site }
+
+// Some set of cabinets would let the circuit through if they were enlarged, but not without this
+// one.
+fn is_in_the_way(ground: Ground, circuit: Circuit, cabinet: CabinetId) -> Bool {
+  routes = ground.routes(circuit).filter(route => is_within_limit(circuit, route))
+  shortages = Set.of(routes.map(route => ground.overfilled(route)))
+  shortages.any(short => {
+    short.has(cabinet)
+      and not shortages.any(other => other.all(id => id != cabinet and short.has(id)))
+  })
+}
+
+fn is_true(ground: Ground, circuit: Circuit, obstacle: Obstacle) -> Bool {
+  match obstacle {
+    :not_joined => ground.paths(circuit).is_empty()
+    :no_suitable_cable(from, to) => ground.routes(circuit).is_empty()
+      and ground.legs(circuit, from, to).is_empty()
+      and ground.paths(circuit).any(path => path.find(from) is some(at) and path.get(at + 1) == to)
+    :no_terminals(cabinet) => is_in_the_way(ground, circuit, cabinet)
+    :over_limit(least) => least > circuit.limit_ohms.units * 1000
+      and ground.routes(circuit).map(route => microohms(circuit, route)).min() == Int(least)
+  }
+}
+
+test "a circuit that's left out has no route in the finished plan, for the reason given" {
+  var seen = Map<Text, Int>()
+  for seed in 0..3000 {
+    var rng = random.new(u64(seed))
+    made = make_plan(rough_site(edit rng, cabinets: 4 + seed % 2, new_circuits: 8))
+    ground = Ground(made.after, first_ordered: made.before.cables.size)
+    for id, obstacle in made.unrouted {
+      circuit = made.after.circuits[id]
+      expect ground.lawful_routes(circuit).is_empty()
+      expect is_true(ground, circuit, obstacle)
+      seen.increment("{obstacle}".cut('(').0)
+    }
+  }
+
+  expect seen.size == 4 and seen.all((_, count) => count > 300)
+}
