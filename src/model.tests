@@ -153,3 +153,50 @@ pub fn Ground.lawful_routes(self, circuit: Circuit) -> List<Route> {
   @routes(circuit)
     .filter(route => is_within_limit(circuit, route) and @overfilled(route).is_empty())
 }
+
+// What a plan is judged by, most important first: the circuits left out, the metres of new cable,
+// and its copper. A rough site's resistances all divide `copper_scale`, so that's exact.
+pub type Score = (Int, Int, Int)
+
+const copper_scale = 12 * 7_410
+
+pub fn copper(size: CableSize, metres: Int) -> Int {
+  metres * size.cores * (copper_scale / size.ohms_per_km.units)
+}
+
+// The best score of any plan. The first circuit in a new cable tries every size for it, so no cable
+// has to change size later.
+pub fn best_score(site: Design) -> Score {
+  var best: Score = (Int.max_value(), 0, 0)
+  wanted = site.circuits.filter(circuit => circuit.wires.is_empty())
+  Ground(site, first_ordered: 1 << 32).try_all(wanted, (0, 0, 0), edit best)
+  best
+}
+
+fn Ground.try_all(self, wanted: [Circuit], so_far: Score, edit best: Score) {
+  if so_far >= best { return }
+  circuit = wanted.first() else {
+    best = so_far
+    return
+  }
+
+  for route in @lawful_routes(circuit) {
+    var next = copy self, score = so_far
+    for leg in route {
+      if leg.position is some(position) {
+        next.ducts[position] = leg.duct
+        continue
+      }
+
+      way = leg.duct.way
+      next.ducts.push(leg.duct)
+      next.free[way.from] -= leg.terminals
+      next.free[way.to] -= leg.terminals
+      score = (score.0, score.1 + way.metres, score.2 + copper(leg.duct.size, way.metres))
+    }
+
+    next.try_all(wanted[1..], score, edit best)
+  }
+
+  @try_all(wanted[1..], (so_far.0 + 1, so_far.1, so_far.2), edit best)
+}

@@ -99,3 +99,27 @@ test "a cabinet isn't blamed if enlarging the next would be enough" {
     "circuit S signal A D 1 wire 7 ohm",
   ]) == :blocked(:no_terminals(2))
 }
+
+test "a long route is found at its very limit, among more mixes of cable than are kept" {
+  var statements: List<Text> = [
+    "size thin 2 cores 20 ohm/km",
+    "size thick 2 cores 10 ohm/km",
+    "cabinet L0 4 terminals",
+  ]
+  var total = 0
+  for id in 1..=16 {
+    metres = 100 + id * id * 7
+    statements.push("cabinet L{id} 4 terminals\nstretch L{id - 1} L{id} {metres} m")
+    total += metres
+  }
+
+  // From a limit that needs thick cable all the way, to one that needs none.
+  milliohms = total * each(10..=20)
+  limit = "{milliohms / 1000}.{(milliohms % 1000).zero_pad(3)}"
+  line = line_with([statements.join("\n"), "circuit S signal L0 L16 1 wire {limit} ohm"])
+  hops = find_route(line, Network(line), line.circuits[0]) else panic("there's a route")
+  resistance = hops.sum(hop => hop.resistance)
+
+  // It's no thicker than it has to be, to within 2% of the limit.
+  expect milliohms * 980 <= resistance <= milliohms * 1000
+}

@@ -15,6 +15,8 @@ SIZES = {f"{cores}C-{ohms}": (cores, False, ohms)
 SIZES |= {f"{pairs}P": (2 * pairs, True, 27500) for pairs in (2, 5, 10, 30)}
 KINDS = ["signal"] * 12 + ["points"] * 6 + ["lamp"] * 4 + ["track"] * 7 + ["power"]
 MAY_SHARE = [{"signal", "points"}, {"signal", "lamp"}, {"track"}, {"power"}]
+# The metres and the copper that each stage orders today. Lower them when the planner improves.
+BEST_SO_FAR = {"A": (576_434, 26_608_407), "B": (516_058, 23_475_852)}
 
 Circuit = collections.namedtuple("Circuit", "kind start end wires limit")
 Row = collections.namedtuple("Row", "cable core far circuit wire jumper work")
@@ -119,6 +121,14 @@ def check_cables(circuits, cables, rows):
         assert kinds.count("power") <= 1, cable
 
 
+def check_order(stage, order):
+    length = sum(metres for _, metres in order.values())
+    copper = sum(metres * SIZES[size][0] * 17_241 // SIZES[size][2] for size, metres in order.values())
+    print(f"stage {stage}: {len(order)} new cables, {length} m, {copper} cm3 of copper")
+    if not sys.argv[1:]:
+        assert (length, copper) <= BEST_SO_FAR[stage], "the plan orders more than it used to"
+
+
 def main():
     design, circuits, old_cables, old_rows = layout(), {}, {}, {}
     for stage in "AB":
@@ -135,7 +145,7 @@ def main():
         for terminal, was in old_rows.items():
             now = rows[terminal]
             assert now == was._replace(work=[]) if was.wire else now[:3] == was[:3], terminal
-        print(f"stage {stage}: {len(order)} new cables, {sum(metres for _, metres in order.values())} m")
+        check_order(stage, order)
         design += run(design, "--additions")
         old_cables, old_rows = cables, rows
     assert run(design, "--additions") == ""
