@@ -168,27 +168,78 @@ fn check_sheets(site: Design, built: Design, printed: Str) {
   }
 }
 
-// The resistance of each circuit and the spares of each cable, which the designer signs off.
-fn check_summaries(built: Design, printed: Str) {
-  wired = built.circuits.filter(circuit => not circuit.wires.is_empty())
-  for index, row in rows_under(printed, "CIRCUITS") {
-    microohms = wired[index].wires.map(wire => {
-      wire.sum(
-        core => built.cables[core.cable].size.ohms_per_km.units * built.cables[core.cable].metres
-      )
-    })
+fn ohms(microohms: Int) -> Text {
+  milliohms = microohms.ceil_div(1000)
+  "{milliohms / 1000}.{(milliohms % 1000).zero_pad(3)} ohm"
+}
 
-    milliohms = microohms.sorted().last_items(2).sum().ceil_div(1000)
-    expect row[4] == "{milliohms / 1000}.{(milliohms % 1000).zero_pad(3)} ohm"
+fn path(built: Design, start: CabinetId, wire: Wire) -> Text {
+  var text = "L{start}", here = start
+  for core in wire {
+    cable = built.cables[core.cable]
+    here = cable.ends[0].cabinet + cable.ends[1].cabinet - here
+    text.add(" ({cable.name}) L{here}")
   }
 
-  rows = rows_under(printed, "CABLES")
-  for id, cable in built.cables {
-    labels = List.filled_by(cable.size.cores, index => {
-      unused_label(built, Core { cable: id, number: index + 1 })
-    })
+  text
+}
 
-    expect number(rows[id][7]) == labels.count(label => label == "(spare)")
+fn check_circuit_table(site: Design, built: Design, printed: Str) {
+  var rows = List<Cells>()
+  for id, circuit in built.circuits {
+    if circuit.wires.is_empty() { continue }
+    microohms = circuit.wires.map(wire => wire.sum(core => {
+      built.cables[core.cable].size.ohms_per_km.units * built.cables[core.cable].metres
+    }))
+
+    rows.push([
+      circuit.name,
+      if site.circuits[id].wires.is_empty() { "new" } else { "existing" },
+      site.kinds[circuit.kind].name,
+      "{circuit.wire_count}",
+      ohms(microohms.sorted().last_items(2).sum()),
+      ohms(circuit.limit_ohms.units * 1000),
+      Set.of(circuit.wires.map(wire => path(built, circuit.from, wire))).keys().join(", and "),
+    ])
+  }
+
+  expect rows_under(printed, "CIRCUITS") == rows
+}
+
+fn check_cable_table(site: Design, built: Design, printed: Str) {
+  var rows = List<Cells>()
+  for id, cable in built.cables {
+    cores = List.filled_by(cable.size.cores, index => Core { cable: id, number: index + 1 })
+    spare = cores.count(core => unused_label(built, core) == "(spare)")
+    required = max(site.spares.minimum, (cores.size * site.spares.percent + 99) / 100)
+    warning = "\n{cable.name} is already short of spares: it has {spare}, and needs {required}\n"
+    expect printed.contains(warning) == (spare < required)
+
+    rows.push([
+      cable.name,
+      cable.size.name,
+      "L{cable.ends[0].cabinet}",
+      "L{cable.ends[1].cabinet}",
+      "{cable.metres} m",
+      if id < site.cables.size { "existing" } else { "new" },
+      "{cores.size}",
+      "{spare}",
+      "{required}",
+    ])
+  }
+
+  expect rows_under(printed, "CABLES") == rows
+}
+
+fn check_totals(ordered: [Cable], printed: Str) {
+  if ordered.is_empty() { return }
+
+  // This table has no title of its own, so it's given one.
+  rows = rows_under(printed.replace("\n\nSize ", "\n\nTOTALS\nSize "), "TOTALS")
+  expect rows.size == Set.of(ordered.map(cable => cable.size.name)).size
+  for row in rows {
+    metres = ordered.filter(cable => cable.size.name == row[0]).map(cable => Int(cable.metres))
+    expect number(row[1]) == metres.size and number(row[2]) == metres.sum()
   }
 }
 
@@ -202,7 +253,9 @@ test "a wirer who follows the printed report builds the plan that was checked" {
     expect built == made.after
     for id, was in site.circuits { expect was.wires.is_empty() or built.circuits[id] == was }
     check_sheets(site, built, printed)
-    check_summaries(built, printed)
+    check_circuit_table(site, built, printed)
+    check_cable_table(site, built, printed)
+    check_totals(built.cables[site.cables.size..], printed)
     jumpers += printed.count("jumper to")
   }
 
