@@ -1,3 +1,5 @@
+import random
+import ./rough_sites { free_terminals, rough_site }
 import ./samples { cable_ab, cable_bc, line_with }
 
 // The cores of each circuit, with a comma between its wires.
@@ -154,4 +156,33 @@ test "a circuit that was left out gets the terminals that a lighter cable gives 
     )
   )
   expect made.unrouted.is_empty()
+}
+
+test "a circuit joins its own kind, and leaves an empty cable open to others" {
+  made = make_plan(line_with([
+    cable_ab,
+    "cable X old4 100 m A:5-8 B:5-8",
+    "circuit old signal A B 1 wire 9 ohm",
+    "wire old 1 X:1",
+    "circuit new signal A B 1 wire 9 ohm",
+  ]))
+  expect made.wires() == ["X:1", "X:2"]
+}
+
+// The circuits that were left out are tried again in this network.
+test "a lightened network knows its free terminals, and lets no cable get thinner" {
+  var rng = random.new(1)
+  for _ in 0..2000 {
+    site = rough_site(edit rng, cabinets: 4, new_circuits: 8)
+    network = best_attempt(site).network
+    wired = wiring.wire_up(site, network)
+    for cabinet, free in network.free_terminals {
+      expect free == free_terminals(wired, cabinet).size
+    }
+
+    for proposal in network.proposals {
+      thinner = site.sizes.filter(size => size.ohms_per_km > site.sizes[proposal.size].ohms_per_km)
+      expect not thinner.any(size => proposal.demand.is_met_by(size, site.spares))
+    }
+  }
 }
