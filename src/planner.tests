@@ -135,7 +135,7 @@ test "a cable goes back to a thin size if another had to be thick anyway" {
   expect made.ordered() == ["N1 4C 100 m", "N2 4C-thick 300 m"]
 }
 
-test "a circuit that was left out gets the terminals that a lighter cable gives back" {
+test "a circuit that was left out gets the terminals that a cable gives back by changing size" {
   made = make_plan(
     line_with(
       [
@@ -185,4 +185,18 @@ test "a lightened network knows its free terminals, and lets no cable get thinne
       expect not thinner.any(size => proposal.demand.is_met_by(size, site.spares))
     }
   }
+}
+
+test "a cable that's lightened to fewer cores gives its terminals back" {
+  site = line_with([
+    "size thin 4 cores 10 ohm/km",
+    "size thick 6 cores 5 ohm/km",
+    "stretch A B 100 m",
+    "stretch B C 300 m",
+    "circuit S signal A C 2 wires 7 ohm",
+    "circuit T signal B C 1 wire 2 ohm",
+  ])
+  var setbacks = List.filled(2, Setbacks {})
+  expect route_in_order(site, Network(site), [0, 1], edit setbacks).network.free_terminals
+    == [36, 30, 34]
 }
