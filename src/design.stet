@@ -148,7 +148,6 @@ pub fn Design.cabinets_along(self, start: CabinetId, wire: [Core]) -> List<Cabin
 
   var visited: List<CabinetId> = [start]
   for step, core in wire {
-    invariant visited.size == step + 1
     invariant every done, cabinet in visited {
       if safety.leads_to(@cables, start, wire[..done]) is some(reached) { cabinet == reached }
     }
@@ -160,8 +159,6 @@ pub fn Design.cabinets_along(self, start: CabinetId, wire: [Core]) -> List<Cabin
     if safety.leads_to(@cables, start, wire) is not none {
       safety.leads_to(@cables, start, wire[..step]) is not none
     }
-  } by {
-    safety.is_unbroken_so_far(@cables, start, wire, step)
   }
 
   visited

@@ -69,8 +69,6 @@ proof fn crosses_cable(cables: [Cable], start: CabinetId, wire: [Core], step: In
     and safety.leads_to(cables, start, wire[..step]) is some(from)
     and safety.leads_to(cables, start, wire[..step + 1]) is some(to)
     and safety.joins(cable, from, to)
-
-  safety.is_unbroken_so_far(cables, start, wire, step + 1)
 }
 
 // A cable that ends up short of spares was there before, and hasn't lost one.

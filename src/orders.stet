@@ -27,9 +27,7 @@ fn check_names(cables: [Cable]) {
   }
 
   var names = Set<Text>()
-  for id, cable in cables {
-    invariant every earlier in 0..id { names.has(cables[earlier].name) }
-
+  for cable in cables {
     if names.has(cable.name) { fail fault("two cables are named {cable.name}") }
     names.add(cable.name)
   }

@@ -112,17 +112,6 @@ pub spec fn leads_to(cables: [Cable], start: CabinetId, cores: [Core]) -> Cabine
   none
 }
 
-pub proof fn is_unbroken_so_far(cables: [Cable], start: CabinetId, cores: [Core], step: Int) {
-  require 0 <= step <= cores.size
-  claim if leads_to(cables, start, cores) is not none {
-    leads_to(cables, start, cores[..step]) is not none
-  }
-
-  if step < cores.size {
-    is_unbroken_so_far(cables, start, cores[..cores.size - 1], step)
-  }
-}
-
 pub spec fn is_within_limit(design: Design, circuit: Circuit) -> Bool {
   is_at_most(design.cables, circuit.wires, circuit.limit_ohms.units * 1000)
 }

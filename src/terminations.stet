@@ -71,11 +71,6 @@ pub fn terminations(plan: Plan) -> List<List<Termination>> {
   traces = trace_wires(design)
   var found = List.filled(design.cabinets.size, List<Termination>())
   for id, cable in design.cables {
-    invariant found.size == design.cabinets.size
-    invariant every cabinet, sheet in found {
-      every held in sheet { is_true(design, cabinet, held) }
-    }
-
     invariant every done in 0..id {
       lists_end(found, done, design.cables[done].ends[0])
         and lists_end(found, done, design.cables[done].ends[1])
