@@ -65,17 +65,40 @@ starts a comment, and a name has to be declared before it's used.
 before anything is printed, and the program would stop if it failed. It's proved that no plan gets
 past those checks unless:
 - no core carries two circuits or wires, and no terminal holds two cores, or any if it's reserved;
+- each cable joins two cabinets, and has one of each cabinet's terminals for every core;
 - each wire leads from one end of its circuit to the other on working cores, within the limit;
 - every two circuits in a cable are allowed to share it;
-- each cable that gets a new circuit is left with its required spares.
+- each cable that gets a new circuit is left with its required spares;
+- every existing cable, terminal and wire is where it was, and no rule or requirement has changed;
+- a new circuit's wires all take the same cables, which are paired if its kind needs that. In a
+  paired cable, each of its pairs is on one twisted pair, with no other circuit and no faulty core;
+- each new cable is of a standard size that can be ordered, lies where cable may be laid, is as long
+  as its stretch (or else the longest cable beside it), carries a new circuit and has its own name;
+- each circuit either has all of its wires, or has none and is recorded as not routed.
 
-[src/safety.stet](src/safety.stet) states those rules. Three more are checked on every run, and
-there the proof only shows that the check can't be skipped: nothing that exists is changed, new
-pairs stay together, and each circuit is either wired or recorded as not routed.
+[src/safety.stet](src/safety.stet) states those rules, and shares no code with the checks.
 
-**Only tested:** reading the design, printing the plan, that new cables are of standard sizes and fit
-in their cabinets, and that routes are found. One test follows every wire of a 200-cabinet railway
-through the printed schedules. Another compares a circuit's route with trying every path.
+**Proved of the schedules.** Every core has a row at both of its ends. Each row's terminal, core, far
+end, circuit, wire and jumper are those of the checked plan. That proof, in
+[src/terminations.stet](src/terminations.stet), stops at the row's values, before they become text.
+
+From those, [src/harms.stet](src/harms.stet) proves that no terminal joins two circuits, no existing
+circuit leaves a terminal, a jumper only joins a wire to itself, and a cable that ends up short of
+spares was there before and has lost none.
+
+**Only tested.** Most of these tests use random sites of four or five cabinets, with faulty cores,
+reserved and scattered terminals, and existing wires that split up or double back.
+- Reading the design. The proofs are about the design as it was read.
+- Printing the report and the additions, including the labels of unused cores, the reserved
+  terminals, the Work column and the order's totals. One test rebuilds each plan from its printed
+  report, and another follows every wire of a 200-cabinet railway through its schedules.
+- That safe wiring is accepted, and that routes are found. Checks that refused everything, or a plan
+  that left every circuit out, would satisfy the proofs.
+- That a circuit that's left out has no route in the finished plan, and that its reason is true. Both
+  are compared with trying every route.
+- How good the plans are. On those sites, a single circuit gets the best plan there is. So do 98% of
+  the plans for three circuits, and 95% of those for five. The tests fail if those results change, or
+  if the railway orders more cable.
 
 **The plan isn't always the best possible.** It aims for the most circuits routed, then the fewest
 metres of new cable, then the least copper. But it routes one circuit at a time, in up to eight
