@@ -47,19 +47,31 @@ test "a new cable needs terminals at both ends, and two need them together" {
   expect outcome([bare, spur, "reserved B 5-33"]) == :blocked(:no_terminals(1))
 }
 
+// B has terminals for one new cable, which has to be the one to C. The cheapest way to D passes
+// through B, and mustn't hide the direct one.
+const dearer_way_in = """
+  size 4C 4 cores 10 ohm/km
+  cabinet D 40 terminals
+  cable BD old4 10 m B:1-4 D:1-4
+  reserved B 5-36
+  stretch A B 100 m
+  stretch A D 200 m
+  stretch B C 100 m
+  circuit S signal A C 2 wires 99 ohm
+  """
+
 test "a dearer way in is found if the cheap one fills a cabinet that the route needs" {
-  // B has terminals for one new cable, which has to be the one to C. The cheapest way to D passes
-  // through B, and mustn't hide the direct one.
-  expect outcome([
-    "size 4C 4 cores 10 ohm/km",
-    "cabinet D 40 terminals",
-    "cable BD old4 10 m B:1-4 D:1-4",
-    "reserved B 5-36",
-    "stretch A B 100 m",
-    "stretch A D 200 m",
-    "stretch B C 100 m",
-    "circuit S signal A C 2 wires 99 ohm",
-  ]) == :through([3, 1, 2])
+  expect outcome([dearer_way_in]) == :through([3, 1, 2])
+}
+
+test "that way in is found however many other cabinets are nearly full" {
+  // Each siding's first cabinet has terminals for one new cable too, and is nearer than B.
+  sidings = List.filled_by(each(6, 20), id => {
+    "cabinet X{id} 8 terminals\ncabinet Y{id} 4 terminals\nstretch A X{id} 20 m\n"
+      + "cable XY{id} old4 10 m X{id}:1-4 Y{id}:1-4"
+  })
+
+  expect outcome([dearer_way_in, sidings.join("\n")]) == :through([3, 1, 2])
 }
 
 test "the cabinet that's blamed is the one in the way, and not a full one off to the side" {
