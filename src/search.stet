@@ -17,7 +17,7 @@ data Arrival {
   resistance: Microohms = 0,
   band: Int = 0,                  // roughly how much of the circuit's slack it has used
   terminals_left: Int,            // in this cabinet, for the cable that leads on
-  passed: u8 = 0,                 // a bit for each watched cabinet that it has been to
+  passed: List<CabinetId> = [],   // the cabinets that it remembers, and won't go back to
   via: (ArrivalId, Hop)? = none,  // the arrival that it continues, and the hop from there
 }
 
@@ -30,18 +30,17 @@ type ArrivalId = Size
 const exact_arrivals = 24
 const bands = 128
 
-// Each watched cabinet can double the work too.
-const max_watched = 6
+// At each cabinet, the others that a route goes on remembering, if it has been to them.
+type Watched = Map<CabinetId, Set<CabinetId>>
 
 type Search {
   limit: Microohms,
   slack: Microohms,  // how far the route of least resistance is under the limit
   largest_cable: Int,
-  watched: List<CabinetId>,
+  watched: Watched,
   arrivals: List<Arrival> = [],
   best_at: Map<CabinetId, List<ArrivalId>> = Map(),  // those that no other is as good as
   waiting: Heap<(Cost, Microohms, ArrivalId)> = Heap(),
-  to_watch: List<CabinetId> = [],
 }
 
 pub fn find_route(design: Design, network: Network, circuit: Circuit) -> List<Hop>? {
@@ -50,13 +49,13 @@ pub fn find_route(design: Design, network: Network, circuit: Circuit) -> List<Ho
 
 // `free` has the number of free terminals in each cabinet.
 //
-// A route can't come back to a cabinet, even by a way in that leaves more terminals free. If one
-// would have gained by that, it may have displaced a dearer route that could take that way in. So
-// the search is run again, watching that cabinet, and keeps the routes that haven't been there too.
+// A route can't come back to a cabinet, since it would count the free terminals there twice. But to
+// remember every cabinet would double the work at each one. So the search starts by remembering
+// none, and if its route has a loop, it's run again, remembering that cabinet while it's near.
 fn route_given(design: Design, network: Network, circuit: Circuit, free: [Int]) -> List<Hop>? {
   stops = survey(design, network, circuit, free, circuit.limit())
   start = try stops.get(circuit.from)
-  var watched = List<CabinetId>()
+  var watched: Watched = Map()
   loop {
     var search = Search {
       limit: circuit.limit(),
@@ -65,10 +64,41 @@ fn route_given(design: Design, network: Network, circuit: Circuit, free: [Int]) 
       watched,
     }
 
-    found = search.run(circuit, stops, free)
-    if search.to_watch.is_empty() or watched.size == max_watched { return found }
-    watched.extend(search.to_watch.first_items(max_watched - watched.size))
+    hops = try search.run(circuit, stops, free)
+    loops = outer_loops([circuit.from] + hops.map(hop => hop.to))
+    if loops.is_empty() { return hops }
+
+    // That reaches twice as far as the loop did, so that ever longer loops don't take a run each.
+    for (cabinet, length) in loops {
+      for near in cabinets_near(stops, cabinet, hops: length) {
+        watched.get_or_insert(near, Set()).add(cabinet)
+      }
+    }
   }
+}
+
+// Where each of the path's loops begins, and how many hops it has, unless it's inside another.
+fn outer_loops(path: [CabinetId]) -> List<(CabinetId, Int)> {
+  var loops = List<(CabinetId, Int)>(), step = 0
+  while path.get(step) is some(here) {
+    last = path.find_last_where(cabinet => cabinet == here) else panic("it's on the path")
+    if last > step { loops.push((here, last - step)) }
+    step = last + 1
+  }
+
+  loops
+}
+
+fn cabinets_near(stops: Map<CabinetId, Stop>, middle: CabinetId, hops: Int) -> Set<CabinetId> {
+  var found = Set.of([middle])
+  for _ in 0..hops {
+    for cabinet in found.keys() {
+      stop = stops.get(cabinet) else continue
+      for hop in stop.hops { found.add(hop.to) }
+    }
+  }
+
+  found
 }
 
 fn Search.run(edit self, circuit: Circuit, stops: Map<CabinetId, Stop>, free: [Int]) -> List<Hop>? {
@@ -89,6 +119,7 @@ fn Search.follow(edit self, id: ArrivalId, stops: Map<CabinetId, Stop>, free: [I
   arrival = @arrivals[id]
   here = stops.get(arrival.cabinet) else panic("every arrival is at a stop")
   for hop in here.hops {
+    if arrival.passed.has(hop.to) { continue }
     there = stops.get(hop.to) else continue
     resistance = arrival.resistance + hop.resistance
     slack_left = @limit - resistance - there.to_goal
@@ -101,25 +132,24 @@ fn Search.follow(edit self, id: ArrivalId, stops: Map<CabinetId, Stop>, free: [I
       band: Int((@slack - slack_left) * bands / (@slack + 1)),
       // To leave more than any cable needs is no advantage.
       terminals_left: min(free[hop.to] - hop.terminals, @largest_cable),
-      passed: arrival.passed | @watch_bit(hop.to),
+      passed: @remembered(arrival, hop.to),
       via: (id, hop),
     })
   }
 }
 
-fn Search.watch_bit(self, cabinet: CabinetId) -> u8 {
-  if @watched.find(cabinet) is some(position) { u8(1) << position } else { 0 }
+// Once there has been any loop, a route remembers the cabinet that it has just left too. That rules
+// out turning round in a siding, however long it is.
+fn Search.remembered(self, arrival: Arrival, next: CabinetId) -> List<CabinetId> {
+  if @watched.is_empty() { return [] }
+  arrival.passed.filter(cabinet => @watched.get(next) is some(near) and near.has(cabinet))
+    + [arrival.cabinet]
 }
 
 fn Search.offer(edit self, arrival: Arrival) {
   edit best = @best_at.get_or_insert(arrival.cabinet, [])
   is_exact = best.size < exact_arrivals
   if best.any(id => @arrivals[id].is_as_good_as(arrival, is_exact)) { return }
-  if doubles_back(arrival, @arrivals) {
-    if not @watched.has(arrival.cabinet) { @to_watch.push_unique(arrival.cabinet) }
-    return
-  }
-
   best.retain(id => not arrival.is_as_good_as(@arrivals[id], is_exact))
   best.push(@arrivals.size)
   @waiting.push((arrival.cost, arrival.resistance, @arrivals.size), (a, b) => a < b)
@@ -131,18 +161,7 @@ fn Arrival.is_as_good_as(self, other: Arrival, is_exact: Bool) -> Bool {
   is_as_low
     and @cost <= other.cost
     and @terminals_left >= other.terminals_left
-    and (@passed & ~other.passed) == 0
-}
-
-// A route that came back to a cabinet would count its free terminals twice.
-fn doubles_back(arrival: Arrival, earlier: [Arrival]) -> Bool {
-  var via = arrival.via
-  while via is some((previous, _)) {
-    if earlier[previous].cabinet == arrival.cabinet { return true }
-    via = earlier[previous].via
-  }
-
-  false
+    and @passed.all(cabinet => other.passed.has(cabinet))
 }
 
 fn Search.hops_to(self, end: ArrivalId) -> List<Hop> {

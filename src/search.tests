@@ -135,3 +135,26 @@ test "a long route is found at its very limit, among more mixes of cable than ar
   // It's no thicker than it has to be, to within 2% of the limit.
   expect milliohms * 980 <= resistance <= milliohms * 1000
 }
+
+// Every cabinet has room for one new cable, so turning round in its siding always looks tempting.
+test "a double line of nearly full cabinets with long sidings doesn't take an age" {
+  var statements: List<Text> = ["size 4C 4 cores 10 ohm/km"]
+  for id in 0..120 {
+    statements.push("cabinet L{id}-0 15 terminals")
+    for depth in 1..=9 {
+      statements.push("cabinet L{id}-{depth} 8 terminals")
+      statements.push("cable S{id}-{depth} old4 9 m L{id}-{depth - 1}:1-4 L{id}-{depth}:5-8")
+    }
+
+    if id % 2 == 1 {
+      statements.push("cable X{id} old4 500 m L{id - 1}-0:5-8 L{id}-0:5-8")
+    }
+
+    if id >= 2 {
+      statements.push("stretch L{id - 2}-0 L{id}-0 {100 + id * id % 97} m")
+    }
+  }
+
+  found = outcome([statements.join("\n"), "circuit S signal L0-0 L119-0 1 wire 999 ohm"])
+  expect found is :through(cabinets) and cabinets.size == 59 + 58 + 1
+}
