@@ -158,3 +158,23 @@ test "a double line of nearly full cabinets with long sidings doesn't take an ag
   found = outcome([statements.join("\n"), "circuit S signal L0-0 L119-0 1 wire 999 ohm"])
   expect found is :through(cabinets) and cabinets.size == 59 + 58 + 1
 }
+
+// A line from L0 to L16. `leg` gives the statements that join each cabinet to the one before.
+fn sixteen_legs(leg: fn(Int) -> Text) -> Text {
+  legs = List.filled_by(16, id => "cabinet L{id + 1} 40 terminals\n{leg(id + 1)}")
+  "cabinet L0 40 terminals\n" + legs.join("\n")
+}
+
+test "a route at its very limit is found, though a cabinet further on can't take two thick cables" {
+  // The 296 m to L16 have to be thick. So does one of the 5 km after that, but both can't be.
+  found = outcome([
+    "size thin 2 cores 20 ohm/km",
+    "size thick 4 cores 10 ohm/km",
+    sixteen_legs(id => "stretch L{id - 1} L{id} {10 + id} m"),
+    "stretch L16 A 5000 m",
+    "stretch A B 5000 m",
+    "reserved A 1-34",
+    "circuit S signal L0 B 1 wire 152.96 ohm",
+  ])
+  expect found is :through(_)
+}
