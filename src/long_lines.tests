@@ -1,7 +1,7 @@
 // Lines that are long enough for the search's shortcuts to come into play, which a rough site never
 // is. Each has one circuit, from end to end.
 import random { Rng }
-import ./design { CabinetId, Circuit, Design }
+import ./design { CabinetId, Circuit, Design, Thousandths }
 import ./model { Ground, Leg, microohms }
 import ./planner { make_plan }
 import ./reader { read_design }
@@ -76,4 +76,23 @@ test "on a long line, a circuit with a loose limit is routed if it can be" {
   }
 
   expect 100 < routed < 300
+}
+
+fn with_limit(take site: Design, milliohms: Int) -> Design {
+  site.circuits[0].limit_ohms = Thousandths.units(milliohms)
+  site
+}
+
+test "on a long line, a circuit is routed at the lowest limit that any route meets" {
+  set_time_limit(120s)
+  var rng = random.new(2), routed = 0
+  for _ in 0..1000 {
+    site = long_line(edit rng, most_cables: 1)
+    milliohms = (least_microohms(site) else continue).ceil_div(1000)
+    expect make_plan(with_limit(site, milliohms)).unrouted.is_empty()
+    expect not make_plan(with_limit(site, milliohms - 1)).unrouted.is_empty()
+    routed += 1
+  }
+
+  expect routed > 300
 }
