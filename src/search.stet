@@ -25,15 +25,18 @@ type ArrivalId = Size
 
 // Every mix of thick and thin cable is a different trade of cost for resistance, so their number
 // can double at each cabinet. Once a cabinet has `exact_arrivals`, resistances in one band count as
-// equal there. That may miss a slightly cheaper route. But whichever arrival is kept, the survey
-// has shown that it has enough resistance left to finish.
+// equal there. That may miss a cheaper route, or even the only one.
 const exact_arrivals = 24
 const bands = 128
 
 // At each cabinet, the others that a route goes on remembering, if it has been to them.
 type Watched = Map<CabinetId, Set<CabinetId>>
 
+// A search for any route at all has no cost to trade, so it needs no bands, and misses nothing.
+type Aim = cheapest | any_route
+
 type Search {
+  aim: Aim,
   limit: Microohms,
   slack: Microohms,  // how far the route of least resistance is under the limit
   largest_cable: Int,
@@ -44,7 +47,10 @@ type Search {
 }
 
 pub fn find_route(design: Design, network: Network, circuit: Circuit) -> List<Hop>? {
-  route_given(design, network, circuit, network.free_terminals)
+  free = network.free_terminals
+  stops = survey(design, network, circuit, free, circuit.limit())
+  fallback = try route_through(stops, design, circuit, free, :any_route)
+  route_through(stops, design, circuit, free, :cheapest) else fallback
 }
 
 // `free` has the number of free terminals in each cabinet.
@@ -52,12 +58,18 @@ pub fn find_route(design: Design, network: Network, circuit: Circuit) -> List<Ho
 // A route can't come back to a cabinet, since it would count the free terminals there twice. But to
 // remember every cabinet would double the work at each one. So the search starts by remembering
 // none, and if its route has a loop, it's run again, remembering that cabinet while it's near.
-fn route_given(design: Design, network: Network, circuit: Circuit, free: [Int]) -> List<Hop>? {
-  stops = survey(design, network, circuit, free, circuit.limit())
+fn route_through(
+  stops: Map<CabinetId, Stop>,
+  design: Design,
+  circuit: Circuit,
+  free: [Int],
+  aim: Aim,
+) -> List<Hop>? {
   start = try stops.get(circuit.from)
   var watched: Watched = Map()
   loop {
     var search = Search {
+      aim,
       limit: circuit.limit(),
       slack: circuit.limit() - start.to_goal,
       largest_cable: design.sizes.map(size => Int(size.cores)).max() else 0,
@@ -127,7 +139,7 @@ fn Search.follow(edit self, id: ArrivalId, stops: Map<CabinetId, Stop>, free: [I
 
     @offer(Arrival {
       cabinet: hop.to,
-      cost: arrival.cost.plus(hop.cost),
+      cost: if @aim == :cheapest { arrival.cost.plus(hop.cost) } else { Cost {} },
       resistance,
       band: Int((@slack - slack_left) * bands / (@slack + 1)),
       // To leave more than any cable needs is no advantage.
@@ -148,7 +160,7 @@ fn Search.remembered(self, arrival: Arrival, next: CabinetId) -> List<CabinetId>
 
 fn Search.offer(edit self, arrival: Arrival) {
   edit best = @best_at.get_or_insert(arrival.cabinet, [])
-  is_exact = best.size < exact_arrivals
+  is_exact = @aim == :any_route or best.size < exact_arrivals
   if best.any(id => @arrivals[id].is_as_good_as(arrival, is_exact)) { return }
   best.retain(id => not arrival.is_as_good_as(@arrivals[id], is_exact))
   best.push(@arrivals.size)
@@ -249,7 +261,8 @@ fn crowded_cabinet(
     count = (too_few + enough) / 2
     var free = copy network.free_terminals
     for cabinet in suspects[..count] { free[cabinet] = plenty }
-    if route_given(design, network, circuit, free) is none {
+    stops = survey(design, network, circuit, free, circuit.limit())
+    if route_through(stops, design, circuit, free, :any_route) is none {
       too_few = count
     } else {
       enough = count
