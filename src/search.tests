@@ -178,3 +178,19 @@ test "a route at its very limit is found, though a cabinet further on can't take
   ])
   expect found is :through(_)
 }
+
+test "no cable is laid for a long route that's just within its limit in existing cables" {
+  // Only the longer cable of each leg is thick enough.
+  line = line_with([
+    "size thin 1 core 12 ohm/km obsolete",
+    "size thick 1 core 10 ohm/km obsolete",
+    "size thicker 1 core 1 ohm/km",
+    sixteen_legs(id => {
+      "cable X{id} thin {100 + id} m L{id - 1}:1 L{id}:2\n"
+        + "cable Y{id} thick {102 + 2 * id} m L{id - 1}:3 L{id}:4"
+    }),
+    "circuit S signal L0 L16 1 wire 19.04 ohm",
+  ])
+  hops = find_route(line, Network(line), line.circuits[0]) else panic("there's a route")
+  expect hops.all(hop => hop.way is :existing(_))
+}
