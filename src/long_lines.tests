@@ -10,8 +10,8 @@ const cabinets = 24
 const ohms_per_km: List<Text> = ["4.61", "7.41", "12.1", "18.1", "24.5"]
 
 // Each cabinet has room for one or two new cables. A few can be bypassed, and a few have a cable to
-// a siding. Up to `most_cables` are already laid from each cabinet to the next.
-fn long_line(edit rng: Rng, most_cables: Size) -> Design {
+// a siding. Some cables are already laid from each cabinet to the next.
+fn long_line(edit rng: Rng, fewest_cables: Size, most_cables: Size) -> Design {
   var text = "spares 0%\nkind signal\n"
   for id, ohms in ohms_per_km {
     text.add("size old{id} 1 core {ohms} ohm/km obsolete\n")
@@ -31,7 +31,7 @@ fn long_line(edit rng: Rng, most_cables: Size) -> Design {
       text.add("cable C{id} old0 50 m siding{id}:1 L{id}:1\n")
     }
 
-    for cable in 1..=rng.between(0, most_cables) {
+    for cable in 1..=rng.between(fewest_cables, most_cables) {
       text.add("cable C{id}-{cable} old{rng.below(ohms_per_km.size)} {rng.between(100, 900)} m")
       text.add(" L{id - 1}:{2 * cable} L{id}:{2 * cable + 1}\n")
     }
@@ -69,7 +69,7 @@ test "on a long line, a circuit with a loose limit is routed if it can be" {
   set_time_limit(120s)
   var rng = random.new(1), routed = 0
   for _ in 0..300 {
-    site = long_line(edit rng, most_cables: 1)
+    site = long_line(edit rng, fewest_cables: 0, most_cables: 1)
     has_route = least_microohms(site) is not none
     expect make_plan(site).unrouted.is_empty() == has_route
     if has_route { routed += 1 }
@@ -87,7 +87,7 @@ test "on a long line, a circuit is routed at the lowest limit that any route mee
   set_time_limit(120s)
   var rng = random.new(2), routed = 0
   for _ in 0..1000 {
-    site = long_line(edit rng, most_cables: 1)
+    site = long_line(edit rng, fewest_cables: 0, most_cables: 1)
     milliohms = (least_microohms(site) else continue).ceil_div(1000)
     expect make_plan(with_limit(site, milliohms)).unrouted.is_empty()
     expect not make_plan(with_limit(site, milliohms - 1)).unrouted.is_empty()
@@ -95,4 +95,15 @@ test "on a long line, a circuit is routed at the lowest limit that any route mee
   }
 
   expect routed > 300
+}
+
+test "on a long line, nothing is ordered at the lowest limit that the existing cables meet" {
+  set_time_limit(120s)
+  var rng = random.new(3)
+  for _ in 0..300 {
+    site = long_line(edit rng, fewest_cables: 2, most_cables: 3)
+    least = least_microohms(Design { ..site, sizes: [] }) else panic("every leg has a cable")
+    made = make_plan(with_limit(site, least.ceil_div(1000)))
+    expect made.unrouted.is_empty() and made.new_cables().is_empty()
+  }
 }
