@@ -32,8 +32,16 @@ const bands = 128
 // At each cabinet, the others that a route goes on remembering, if it has been to them.
 type Watched = Map<CabinetId, Set<CabinetId>>
 
-// A search for any route at all has no cost to trade, so it needs no bands, and misses nothing.
-type Aim = cheapest | any_route
+// A search for a sure route only asks of a cost whether it adds to the order. So it needs no bands,
+// and never misses a route, nor orders cable for a circuit that could do without.
+type Aim = cheap | sure
+
+fn Aim.weigh(self, cost: Cost) -> Cost {
+  match self {
+    :cheap => cost
+    :sure => Cost { new_metres: cost.new_metres.sign(), new_copper: min(cost.new_copper, 1) }
+  }
+}
 
 type Search {
   aim: Aim,
@@ -49,8 +57,15 @@ type Search {
 pub fn find_route(design: Design, network: Network, circuit: Circuit) -> List<Hop>? {
   free = network.free_terminals
   stops = survey(design, network, circuit, free, circuit.limit())
-  fallback = try route_through(stops, design, circuit, free, :any_route)
-  route_through(stops, design, circuit, free, :cheapest) else fallback
+  sure = try route_through(stops, design, circuit, free, :sure)
+  cheap = route_through(stops, design, circuit, free, :cheap) else return sure
+  if cost_of(sure) < cost_of(cheap) { sure } else { cheap }
+}
+
+fn cost_of(hops: [Hop]) -> Cost {
+  var total = Cost {}
+  for hop in hops { total = total.plus(hop.cost) }
+  total
 }
 
 // `free` has the number of free terminals in each cabinet.
@@ -139,7 +154,7 @@ fn Search.follow(edit self, id: ArrivalId, stops: Map<CabinetId, Stop>, free: [I
 
     @offer(Arrival {
       cabinet: hop.to,
-      cost: if @aim == :cheapest { arrival.cost.plus(hop.cost) } else { Cost {} },
+      cost: @aim.weigh(arrival.cost.plus(hop.cost)),
       resistance,
       band: Int((@slack - slack_left) * bands / (@slack + 1)),
       // To leave more than any cable needs is no advantage.
@@ -160,7 +175,7 @@ fn Search.remembered(self, arrival: Arrival, next: CabinetId) -> List<CabinetId>
 
 fn Search.offer(edit self, arrival: Arrival) {
   edit best = @best_at.get_or_insert(arrival.cabinet, [])
-  is_exact = @aim == :any_route or best.size < exact_arrivals
+  is_exact = @aim == :sure or best.size < exact_arrivals
   if best.any(id => @arrivals[id].is_as_good_as(arrival, is_exact)) { return }
   best.retain(id => not arrival.is_as_good_as(@arrivals[id], is_exact))
   best.push(@arrivals.size)
@@ -262,7 +277,7 @@ fn crowded_cabinet(
     var free = copy network.free_terminals
     for cabinet in suspects[..count] { free[cabinet] = plenty }
     stops = survey(design, network, circuit, free, circuit.limit())
-    if route_through(stops, design, circuit, free, :any_route) is none {
+    if route_through(stops, design, circuit, free, :sure) is none {
       too_few = count
     } else {
       enough = count
