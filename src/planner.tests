@@ -125,6 +125,20 @@ test "of two circuits that want the same cores, the first listed gets them" {
   expect made.unrouted.keys() == [1]
 }
 
+test "the first listed still gets them if circuits elsewhere do better in another order" {
+  made = make_plan(line_with([
+    "cabinet D 40 terminals",
+    cable_ab,
+    "cable short old4 100 m C:1-4 D:1-4",
+    "cable long old4 400 m C:5-8 D:5-8",
+    "circuit X signal A B 3 wires 9 ohm",
+    "circuit Y signal A B 3 wires 9 ohm",
+    "circuit easy signal C D 3 wires 9 ohm",
+    "circuit tight signal C D 2 wires 2 ohm",
+  ]))
+  expect made.unrouted.keys() == [1]
+}
+
 test "a cable goes back to a thin size if another had to be thick anyway" {
   made = plan_with_catalog([
     "stretch A B 100 m",
