@@ -2,7 +2,7 @@
 // they get their numbers once every circuit has a route.
 import ./audit
 import ./design {
-  CabinetId, CableId, Circuit, CircuitId, Design, KindId, Microohms, SizeId, Stretch,
+  CabinetId, CableId, CableSize, Circuit, CircuitId, Design, KindId, Microohms, SizeId, Stretch,
 }
 import ./sizing { Demand, copper }
 import ./spares
@@ -65,21 +65,27 @@ pub data Proposal {
   kinds: List<KindId> = [],
 }
 
+// Its last circuit has been taken out. It holds no terminals, and is about to be dropped.
+fn Proposal.is_canceled(self) -> Bool { @kinds.is_empty() }
+
 pub type Network {
   spans: List<Span> = [],
   spans_at: List<List<SpanId>>,            // for each cabinet
   pub readonly free_terminals: List<Int>,  // for each cabinet
   rooms: List<Room>,                       // for each existing cable
   pub readonly proposals: List<Proposal> = [],
-  // In a route, the proposals are numbered on from the existing cables.
+  // In these two, the proposals are numbered on from the existing cables.
+  carried: List<List<CircuitId>>,  // for each cable
   pub readonly routes: Map<CircuitId, List<CableId>> = Map(),
 }
 
 pub fn Network.new(design: Design) -> Network {
+  carried = audit.circuits_by_cable(design)
   var network = Network {
     spans_at: List.filled(design.cabinets.size, List<SpanId>()),
     free_terminals: terminals.free_runs(design).map(runs => runs.sum(run => run.size)),
-    rooms: existing_rooms(design),
+    rooms: existing_rooms(design, carried),
+    carried,
   }
 
   // The first length that a span is given holds: a listed stretch's, or else its longest cable's.
@@ -96,13 +102,16 @@ pub fn Network.new(design: Design) -> Network {
   network
 }
 
-fn existing_rooms(design: Design) -> List<Room> {
+fn existing_rooms(design: Design, carried: [List<CircuitId>]) -> List<Room> {
   spare = spares.spare_cores(design)
-  carried = audit.circuits_by_cable(design)
   List.filled_by(design.cables.size, id => Room {
     cores: spare[id].size - design.spares.required(design.cables[id].size.cores),
-    kinds: Set.of(carried[id].map(circuit => design.circuits[circuit].kind)).keys(),
+    kinds: kinds_of(design, carried[id]),
   })
+}
+
+fn kinds_of(design: Design, circuits: [CircuitId]) -> List<KindId> {
+  Set.of(circuits.map(id => design.circuits[id].kind)).keys()
 }
 
 // Finds the span between this stretch's cabinets, or adds it.
@@ -122,11 +131,20 @@ pub fn Network.neighbors(self, cabinet: CabinetId) -> List<CabinetId> {
   @spans_at[cabinet].map(id => @spans[id].stretch.far_end(cabinet))
 }
 
+// The circuits in the cables that end in this cabinet.
+pub fn Network.circuits_at(self, design: Design, cabinet: CabinetId) -> List<CircuitId> {
+  @spans_at[cabinet]
+    .flat_map(id => @spans[id].cables + @spans[id].proposals.map(nth => design.cables.size + nth))
+    .flat_map(cable => @carried[cable])
+}
+
 // The cost of all the cable that has been proposed.
-pub fn Network.order_cost(self, design: Design) -> Cost {
+pub fn Network.order_cost(self, design: Design) -> Cost { cost_to_order(design, @proposals) }
+
+fn cost_to_order(design: Design, proposals: [Proposal]) -> Cost {
   Cost {
-    new_metres: @proposals.sum(proposal => Int(proposal.stretch.metres)),
-    new_copper: @proposals.sum(
+    new_metres: proposals.sum(proposal => Int(proposal.stretch.metres)),
+    new_copper: proposals.sum(
       proposal => copper(design.sizes[proposal.size], proposal.stretch.metres)
     ),
   }
@@ -180,6 +198,8 @@ fn Network.offer_joining(
   edit hops: List<Hop>,
 ) {
   proposal = @proposals[id]
+  if proposal.is_canceled() { return }
+
   metres = proposal.stretch.metres
   cost = cost_of_sharing(design, circuit, proposal.kinds, metres) else return
   demand = proposal.demand.plus(design, circuit)
@@ -249,6 +269,7 @@ pub fn Network.add_route(edit self, design: Design, id: CircuitId, hops: [Hop]) 
   }
 
   @add_demand(design, circuit, joined, slack: circuit.limit() - hops.sum(hop => hop.resistance))
+  for cable in route { @carried[cable].push(id) }
   @routes[id] = route
 }
 
@@ -256,6 +277,7 @@ fn Network.propose(edit self, span: SpanId, size: SizeId) -> ProposalId {
   id = @proposals.size
   @proposals.push(Proposal { stretch: @spans[span].stretch, size })
   @spans[span].proposals.push(id)
+  @carried.push([])
   id
 }
 
@@ -283,19 +305,74 @@ fn Network.add_demand(
   }
 }
 
+// A route that has been taken out, and the cost of the proposals that only it needed.
+pub data Removal { circuit: CircuitId, route: List<CableId>, saving: Cost }
+
+// Follow this with `restore_route`, or else `drop_canceled` before the network is lightened.
+pub fn Network.remove_route(edit self, design: Design, id: CircuitId) -> Removal {
+  route = @routes.swap_remove(id) else panic("the circuit has a route")
+  for cable in route {
+    @reload(design, cable, @carried[cable].filter(other => other != id))
+  }
+
+  proposals = route.filter_map(cable => @proposals.get(cable - design.cables.size))
+  saving = cost_to_order(design, proposals.filter(proposal => proposal.is_canceled()))
+  Removal { circuit: id, route, saving }
+}
+
+pub fn Network.restore_route(edit self, design: Design, take removal: Removal) {
+  for cable in removal.route { @reload(design, cable, @carried[cable] + [removal.circuit]) }
+  @routes[removal.circuit] = removal.route
+}
+
+// Changes which circuits a cable carries, but not its size or how thin it may get.
+fn Network.reload(edit self, design: Design, cable: CableId, take circuits: List<CircuitId>) {
+  if design.cables.get(cable) is some(laid) {
+    @rooms[cable].cores += cores_for(design, laid.size, @carried[cable])
+      - cores_for(design, laid.size, circuits)
+    @rooms[cable].kinds = kinds_of(design, circuits)
+  } else {
+    id = cable - design.cables.size
+    was = copy @proposals[id]
+    var demand = Demand { max_milliohms_per_km: was.demand.max_milliohms_per_km }
+    for circuit in circuits { demand = demand.plus(design, design.circuits[circuit]) }
+    @proposals[id] = Proposal { ..was, demand, kinds: kinds_of(design, circuits) }
+
+    cores = design.sizes[was.size].cores
+    if was.is_canceled() { @take_terminals(was.stretch, cores) }
+    if circuits.is_empty() { @take_terminals(was.stretch, -cores) }
+  }
+
+  @carried[cable] = circuits
+}
+
+fn cores_for(design: Design, size: CableSize, circuits: [CircuitId]) -> Int {
+  circuits.sum(id => size.cores_for(design.circuits[id].wire_count))
+}
+
+// Numbers the proposals afresh, without those that were canceled.
+pub fn Network.drop_canceled(edit self, design: Design) {
+  for edit span in @spans { span.proposals.clear() }
+  var numbers = Map<CableId, CableId>()
+  carried = @carried.split_off(design.cables.size)
+  for was, proposal in replace(edit @proposals, []) {
+    if proposal.is_canceled() { continue }
+    numbers[design.cables.size + was] = @carried.size
+    span = @span_for(proposal.stretch)
+    @spans[span].proposals.push(@proposals.size)
+    @proposals.push(proposal)
+    @carried.push(carried[was])
+  }
+
+  for _, edit route in @routes { route = route.map(cable => numbers.get(cable) else cable) }
+}
+
 // A circuit's slack was shared out before it was known which of its cables could use it. So once
 // every circuit has a route, each proposal gets the lightest size that the real slack allows. That
 // may use the slack up, so a circuit that joins it later can't make it any thinner.
 pub fn Network.lighten(edit self, design: Design) {
-  var carried = List.filled(@proposals.size, List<CircuitId>())
-  for circuit, route in @routes {
-    for cable in route {
-      if cable >= design.cables.size { carried[cable - design.cables.size].push(circuit) }
-    }
-  }
-
-  for id, circuits in carried {
-    size = @lightest_size(design, @proposals[id], circuits)
+  for id in 0..@proposals.size {
+    size = @lightest_size(design, @proposals[id], @carried[design.cables.size + id])
     extra_cores = design.sizes[size].cores - design.sizes[@proposals[id].size].cores
     @take_terminals(@proposals[id].stretch, extra_cores)
     @proposals[id].size = size

@@ -4,7 +4,7 @@
 // further attempt therefore starts with the circuits that have fared worst, and the best is kept.
 import ./audit
 import ./design { CircuitId, Design }
-import ./network { Cost, Network }
+import ./network { Cost, Hop, Network }
 import ./plan { Plan }
 import ./search
 import ./wiring
@@ -23,6 +23,7 @@ pub fn make_plan(design: Design) -> Plan {
   audit.check_wiring(design)
   var best = best_attempt(design)
   best.retry_unrouted(design)
+  while best.favor_first_listed(design) { best.retry_unrouted(design) }
   unrouted = Map.of(
     best.unrouted.keys(),
     id => (id, search.obstacle(design, best.network, design.circuits[id])),
@@ -91,6 +92,70 @@ fn Attempt.retry_unrouted(edit self, design: Design) {
     @network.lighten(design)
   }
 }
+
+// An attempt that was kept for its gains in one place may have let a circuit jump the queue in
+// another. Returns whether any circuit got its place back.
+fn Attempt.favor_first_listed(edit self, design: Design) -> Bool {
+  if @unrouted.is_empty() { return false }
+
+  untouched = Network(design)
+  var has_changed = false
+  for id, circuit in design.circuits {
+    // If it has no route with the site to itself, there's no use in trying its rivals.
+    if @unrouted.has(id) and search.find_route(design, untouched, circuit) is not none {
+      if @displace_later(design, id) { has_changed = true }
+    }
+  }
+
+  if not has_changed { return false }
+
+  while @order_less(design) {}
+  @network.drop_canceled(design)
+  @network.lighten(design)
+  true
+}
+
+// Routes a circuit instead of the last listed one that can make way without adding to the order.
+fn Attempt.displace_later(edit self, design: Design, id: CircuitId) -> Bool {
+  circuit = design.circuits[id]
+  for rival in reverse search.rivals(design, @network, circuit).keys().sorted() {
+    if rival < id or design.circuits[rival].is_wired() { continue }
+    removal = @network.remove_route(design, rival)
+    if search.find_route(design, @network, circuit) is some(hops)
+        and ordered(hops) <= removal.saving {
+      @network.add_route(design, id, hops)
+      _ = @unrouted.swap_remove(id)
+      @unrouted.add(rival)
+      return true
+    }
+
+    @network.restore_route(design, removal)
+  }
+
+  false
+}
+
+// A displaced circuit leaves cores free, which may save another from having cable laid. Returns
+// whether any circuit moved.
+fn Attempt.order_less(edit self, design: Design) -> Bool {
+  var has_moved = false
+  for id in @network.routes.keys().sorted() {
+    removal = @network.remove_route(design, id)
+    if removal.saving.new_metres > 0
+        and search.find_route(design, @network, design.circuits[id]) is some(hops)
+        and ordered(hops) < removal.saving {
+      @network.add_route(design, id, hops)
+      has_moved = true
+    } else {
+      @network.restore_route(design, removal)
+    }
+  }
+
+  has_moved
+}
+
+// What a route adds to the order.
+fn ordered(hops: [Hop]) -> Cost { Cost { ..search.cost_of(hops), metres: 0, narrowed: 0 } }
 
 // Lower is better.
 fn Attempt.score(self, design: Design) -> (Int, Cost) {

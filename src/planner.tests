@@ -139,6 +139,23 @@ test "the first listed still gets them if circuits elsewhere do better in anothe
   expect made.unrouted.keys() == [1]
 }
 
+test "a cable isn't ordered if the circuit that made way has left room in an existing one" {
+  site = line_with([
+    "size 4C 4 cores 10 ohm/km",
+    cable_ab,
+    cable_bc,
+    "reserved A 5-40",
+    "circuit X signal A B 4 wires 9 ohm",
+    "circuit Y signal A C 4 wires 9 ohm",
+    "circuit Z signal B C 4 wires 9 ohm",
+  ])
+  var setbacks = List.filled(3, Setbacks {})
+  var attempt = route_in_order(site, Network(site), [1, 0, 2], edit setbacks)
+  expect attempt.unrouted.keys() == [0] and attempt.network.proposals.size == 1
+  expect attempt.favor_first_listed(site)
+  expect attempt.unrouted.keys() == [1] and attempt.network.proposals.is_empty()
+}
+
 test "a cable goes back to a thin size if another had to be thick anyway" {
   made = plan_with_catalog([
     "stretch A B 100 m",

@@ -50,5 +50,5 @@ test "plans for three circuits are no further from the best than they were" {
 
 test "plans for five circuits are no further from the best than they were" {
   set_time_limit(120s)
-  expect shortfall(sites: 500, circuits: 5) == Shortfall { left_out: 5, metres: 1450, plans: 21 }
+  expect shortfall(sites: 500, circuits: 5) == Shortfall { left_out: 5, metres: 1450, plans: 20 }
 }

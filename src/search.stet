@@ -3,7 +3,7 @@
 // The cheapest way into a cabinet may have too much resistance to finish from, so the search also
 // follows each dearer way in that has less.
 import graph
-import ./design { CabinetId, Circuit, Design, Microohms }
+import ./design { CabinetId, Circuit, CircuitId, Design, Microohms }
 import ./network { Cost, Hop, Network }
 import ./plan { Obstacle }
 
@@ -62,7 +62,7 @@ pub fn find_route(design: Design, network: Network, circuit: Circuit) -> List<Ho
   if cost_of(sure) < cost_of(cheap) { sure } else { cheap }
 }
 
-fn cost_of(hops: [Hop]) -> Cost {
+pub fn cost_of(hops: [Hop]) -> Cost {
   var total = Cost {}
   for hop in hops { total = total.plus(hop.cost) }
   total
@@ -237,6 +237,19 @@ fn survey(
   }
 
   stops
+}
+
+// The circuits that may be all that's in the way of this one. Each touches a cabinet that can be
+// reached from its one end, or is next to one, and likewise from the other.
+pub fn rivals(design: Design, network: Network, circuit: Circuit) -> Set<CircuitId> {
+  turned = Circuit { ..circuit, from: circuit.to, to: circuit.from }
+  circuits_near(design, network, circuit).intersection(circuits_near(design, network, turned))
+}
+
+fn circuits_near(design: Design, network: Network, circuit: Circuit) -> Set<CircuitId> {
+  reached = survey(design, network, circuit, network.free_terminals, circuit.limit()).keys()
+  cabinets = Set.of(reached + reached.flat_map(cabinet => network.neighbors(cabinet)))
+  Set.of(cabinets.keys().flat_map(cabinet => network.circuits_at(design, cabinet)))
 }
 
 // Enough terminals for any cable in and any cable out.
