@@ -1,9 +1,11 @@
 // How the planner's plans compare with the best possible ones.
 import random
+import ./audit
+import ./design { CableSize, Design }
 import ./model { Score, best_score, copper }
 import ./plan { Plan }
 import ./planner { make_plan }
-import ./rough_sites { rough_site }
+import ./rough_sites { circuits_in, free_terminals, rough_site }
 
 fn score(made: Plan) -> Score {
   cables = made.new_cables()
@@ -51,4 +53,36 @@ test "plans for three circuits are no further from the best than they were" {
 test "plans for five circuits are no further from the best than they were" {
   set_time_limit(120s)
   expect shortfall(sites: 500, circuits: 5) == Shortfall { left_out: 5, metres: 1450, plans: 20 }
+}
+
+// Whether a cable's circuits would still keep every rule if it were of this size.
+fn could_be(site: Design, id: Size, size: CableSize) -> Bool {
+  cable = site.cables[id]
+  circuits = circuits_in(site, id)
+  spare = size.cores - circuits.sum(circuit => size.cores_for(circuit.wire_count))
+  var changed = copy site
+  changed.cables[id].size = size
+  not size.is_obsolete
+    and spare >= site.spares.required(size.cores)
+    and cable.ends.all(
+      end => free_terminals(site, end.cabinet).size >= size.cores - cable.size.cores
+    )
+    and circuits.all(circuit => {
+      (size.is_paired or not site.kinds[circuit.kind].needs_twisted_pairs)
+        and audit.resistance(changed, circuit) <= circuit.limit()
+    })
+}
+
+fn has_no_heavy_cable(seed: u64) -> Bool {
+  var rng = random.new(seed)
+  made = make_plan(rough_site(edit rng, cabinets: 5, new_circuits: 12))
+  every id in made.before.cables.size..made.after.cables.size {
+    every size in made.after.sizes {
+      copper(size, 1) >= copper(made.after.cables[id].size, 1) or not could_be(made.after, id, size)
+    }
+  }
+}
+
+test "a cable is lightened if a later one's change lets it" {
+  expect has_no_heavy_cable(each(122_897, 137_198))
 }
