@@ -86,3 +86,12 @@ fn has_no_heavy_cable(seed: u64) -> Bool {
 test "a cable is lightened if a later one's change lets it" {
   expect has_no_heavy_cable(each(122_897, 137_198))
 }
+
+test "a cable is lightened after a left-out circuit's second try" {
+  expect has_no_heavy_cable(29_150)
+}
+
+test "no cable that's ordered could simply be a lighter size" {
+  set_time_limit(120s)
+  expect has_no_heavy_cable(u64(each(0..1000)))
+}
