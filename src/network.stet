@@ -371,13 +371,23 @@ pub fn Network.drop_canceled(edit self, design: Design) {
 // every circuit has a route, each proposal gets the lightest size that the real slack allows. That
 // may use the slack up, so a circuit that joins it later can't make it any thinner.
 pub fn Network.lighten(edit self, design: Design) {
+  // One cable's change may leave slack or terminals for another that has had its turn.
+  while @lighten_each(design) {}
+}
+
+// Returns whether any size changed.
+fn Network.lighten_each(edit self, design: Design) -> Bool {
+  var has_changed = false
   for id in 0..@proposals.size {
     size = @lightest_size(design, @proposals[id], @carried[design.cables.size + id])
+    if size != @proposals[id].size { has_changed = true }
     extra_cores = design.sizes[size].cores - design.sizes[@proposals[id].size].cores
     @take_terminals(@proposals[id].stretch, extra_cores)
     @proposals[id].size = size
     @proposals[id].demand.max_milliohms_per_km = design.sizes[size].ohms_per_km.units
   }
+
+  has_changed
 }
 
 fn Network.lightest_size(
