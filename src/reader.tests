@@ -91,3 +91,7 @@ test "a mistake is reported with its line" {
   expect complaint("wire T1 2 C1:5") == "there is no core 5: the last is 4"
   expect complaint("wire T1 2 C1:2") == "accepted"
 }
+
+test "a comment doesn't hide the statement after an odd line break" {
+  expect complaint("# from the megger test\rfaulty C1 3") != "accepted"
+}
