@@ -95,3 +95,13 @@ test "a mistake is reported with its line" {
 test "a comment doesn't hide the statement after an odd line break" {
   expect complaint("# from the megger test\rfaulty C1 3") != "accepted"
 }
+
+// These are all of the characters that Unicode says end a line.
+test "however a line ends, the design is read in full or refused" {
+  ending = each("\n", "\r\n", "\r", "\u{b}", "\u{c}", "\u{85}", "\u{2028}", "\u{2029}")
+  lines = sample.lines()
+  cut = each(1..lines.size)
+  text = lines[..cut].join("\n") + each("", " # a note") + ending + lines[cut..].join("\n")
+  found = read_design(text) catch _ { return }
+  expect found == read_design(sample)
+}
