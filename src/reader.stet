@@ -33,10 +33,7 @@ type Reader {
 pub fn read_design(text: Str) -> Design {
   var reader = Reader {}
   for index, line in text.trim_prefix("\u{feff}").lines() {
-    (statement, _) = line.cut('#')
-    reader.read_statement(statement.words().list()) catch e {
-      fail mistake("line {index + 1}: {e.message}")
-    }
+    reader.read_line(line) catch e { fail mistake("line {index + 1}: {e.message}") }
   }
 
   if not reader.has_spare_rule {
@@ -44,6 +41,17 @@ pub fn read_design(text: Str) -> Design {
   }
 
   take reader.design
+}
+
+fn Reader.read_line(edit self, line: Str) {
+  // Editors differ on whether these end a line, so there's no telling what the designer saw.
+  if line.trim().chars
+      .any(c => c is '\r' | '\u{b}' | '\u{c}' | '\u{85}' | '\u{2028}' | '\u{2029}') {
+    fail mistake("there's a line break in it that isn't LF or CR LF")
+  }
+
+  (statement, _) = line.cut('#')
+  @read_statement(statement.words().list())
 }
 
 fn Reader.read_statement(edit self, words: [Str]) {

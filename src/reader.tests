@@ -93,7 +93,8 @@ test "a mistake is reported with its line" {
 }
 
 test "a comment doesn't hide the statement after an odd line break" {
-  expect complaint("# from the megger test\rfaulty C1 3") != "accepted"
+  expect complaint("# from the megger test\rfaulty C1 3")
+    == "there's a line break in it that isn't LF or CR LF"
 }
 
 // These are all of the characters that Unicode says end a line.
