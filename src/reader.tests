@@ -106,3 +106,9 @@ test "however a line ends, the design is read in full or refused" {
   found = read_design(text) catch _ { return }
   expect found == read_design(sample)
 }
+
+test "a name can't pass for another by a character that doesn't show" {
+  unseen = each("\u{a0}", "\u{3000}", "\u{200b}", "\u{ad}", "\u{feff}")
+  expect complaint("circuit T1{unseen} track B A 2 wires 30.5 ohm") != "accepted"
+  expect complaint("circuit Süd-信号1 track B A 2 wires 30.5 ohm") == "accepted"
+}
