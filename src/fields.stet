@@ -1,4 +1,5 @@
 // The single words of a design file: names, numbers and lists of numbers.
+import unicode
 import ./design { Count, Measure, Percent, Thousandths }
 
 // What's wrong with a line, in words for the designer.
@@ -75,6 +76,10 @@ pub fn Names.new(noun: Str) -> Names { Names { noun } }
 pub fn Names.declare(edit self, name: Str) {
   if name.chars.any(c => c == ':' or c.is_unsafe_to_print()) {
     fail mistake("a name can't have a colon or a control character in it")
+  }
+
+  if name.chars.any(c => c.is_space() or unicode.is_default_ignorable(c)) {
+    fail mistake("a name can't have a no-break space or an invisible character in it")
   }
 
   if @ids.has(name) { fail mistake("there is already a {@noun} named {name}") }

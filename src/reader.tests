@@ -109,6 +109,7 @@ test "however a line ends, the design is read in full or refused" {
 
 test "a name can't pass for another by a character that doesn't show" {
   unseen = each("\u{a0}", "\u{3000}", "\u{200b}", "\u{ad}", "\u{feff}")
-  expect complaint("circuit T1{unseen} track B A 2 wires 30.5 ohm") != "accepted"
+  expect complaint("circuit T1{unseen} track B A 2 wires 30.5 ohm")
+    == "a name can't have a no-break space or an invisible character in it"
   expect complaint("circuit Süd-信号1 track B A 2 wires 30.5 ohm") == "accepted"
 }
