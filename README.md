@@ -33,12 +33,18 @@ treat it as existing. Until then, an edit to the design may give new circuits di
     cp examples/junction.txt tmp/design.txt
     tmp/main --additions tmp/design.txt >> tmp/design.txt
 
+The program only knows of wiring that the design lists. To have a circuit routed again, as when one
+of its cores fails, delete its `wire` lines. **Then list all of its old cores as `faulty` until
+they've been disconnected,** or the plan may give their terminals to another circuit. The schedules
+never say to disconnect anything.
+
 | Exit code | Meaning |
 |-|-|
 | 0 | Every circuit is wired. |
 | 1 | Some weren't routed. Each is named with a reason, and the plan for the rest is printed. |
 | 2 | The command line or the design can't be read, or the existing wiring breaks a safety rule. |
 | 3 | The output couldn't be written. |
+| 141 | The output was piped to a program that stopped reading, such as `head`. |
 
 ## The design file
 
@@ -95,9 +101,11 @@ reserved and scattered terminals, and existing wires that split up or double bac
 - That safe wiring is accepted, and that routes are found. Checks that refused everything, or a plan
   that left every circuit out, would satisfy the proofs.
 - That a circuit that's left out has no route in the finished plan, and that its reason is true. Both
-  are compared with trying every route.
+  are compared with trying every route. So is whether it could have had a later circuit's place.
+- That on a line of 24 cabinets, a single circuit is routed whenever it can be, even at its very
+  limit, and has no cable ordered if the existing ones will do.
 - How good the plans are. On those sites, a single circuit gets the best plan there is. So do 98% of
-  the plans for three circuits, and 95% of those for five. The tests fail if those results change, or
+  the plans for three circuits, and 96% of those for five. The tests fail if those results change, or
   if the railway orders more cable.
 
 **The plan isn't always the best possible.** It aims for the most circuits routed, then the fewest
@@ -106,4 +114,4 @@ different orders. So it may order more than it has to, and where cabinets are ne
 can be ordered, it may leave out a circuit that another arrangement would fit.
 
 Planning 1,500 circuits among 200 cabinets takes about 2 seconds, and 20,000 among 2,000 about 25.
-Very long circuits and very loose limits take longer.
+Very long circuits, very loose limits and nearly full cabinets take longer.
