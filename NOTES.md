@@ -1,37 +1,14 @@
 # Notes
 
 ## Open questions about the spec
-- **How should a circuit that's in service be moved off a faulty core?** Today its `wire` lines are
-  deleted, and the program then takes its old cores to be free. So the same plan can say to connect
-  another circuit to terminals that are still live, and nothing says to disconnect them. README.md
-  gives a way round that. The alternative is a statement for wiring that's to be taken out, with
-  `disconnect` in the schedules.
-- **Are spares counted for each cable, or over all the cables between two cabinets?** For each
-  cable, since a spare in a power cable is no use to a track circuit. A cable that is already short
-  of spares gets a warning and no new circuits, and no cable is ordered just to make up for it.
-- **What if the existing wiring already breaks a rule?** It can't be moved, so a design whose wiring
-  breaks rule 1, 2 or 3 is refused. A pair that is already split only gets a warning. Two one-wire
-  circuits that already share a twisted pair get none, though they could.
-- **Which resistance does a limit apply to?** The worst loop, out on one of the circuit's wires and
-  back on another. A circuit of one wire counts that wire alone. Terminals and jumpers count as 0,
-  so any margin for them has to be taken off the limit.
-- **How close together must a pair be?** In one cable, and on one twisted pair if it has them. In
-  other cable it may get cores 1 and 3, and the alternative is to insist on neighbors.
-- **May a circuit's pairs take different cables?** No. So four wires don't use two cables that each
-  have one pair to give, and have cable ordered or aren't routed.
-- **Where may a new cable go?** Beside any existing cable, and on any stretch that the design lists.
-  With no stretch, it's taken to be as long as the longest cable beside it. Beside cables of 100 m
-  and 900 m that's 900 m, which may put a circuit over its limit. The alternative is to ask for a
-  stretch wherever lengths differ.
-- **What makes one plan better than another?** The spec gives no prices. So it's the most circuits
-  routed, then the fewest metres of new cable, and then the least copper. The planner aims for
-  that and may miss it, as README.md says. To be sure of the best plan would take far longer.
+None.
 
 ## Rules that must always hold
 1. No core or terminal carries two circuits.
-2. Each wired circuit can be traced unbroken from end to end, within its resistance limit.
+2. Each wired circuit can be traced unbroken from end to end, within its resistance limit. Old wires
+   have to lead from end to end too, but may be on faulty cores or over the limit.
 3. Incompatible circuits never share a cable.
-4. Existing connections are never moved.
+4. Existing connections are never moved. Only a wire that the designer lists as `old` is taken out.
 5. New connections never use up a cable's required spares.
 6. A new circuit's pairs stay together: in the same cables, and on one twisted pair where there are any.
 7. No circuit is left out silently: it's wired in full, or named as not routed.
@@ -39,10 +16,30 @@
 9. A cable joins two cabinets, and has one of each cabinet's terminals for every core.
 10. A new cable is of a size that can be ordered, lies where cable may be laid, and is as long as its
     `stretch`, or else the longest cable beside it. It carries a circuit, and has a name of its own.
+11. No new wire is put on a core or terminal that an old wire holds, or on its twin in a paired
+    cable, even if both are of one circuit.
+12. No circuit shares a cable with an old wire of a circuit that it may not share with.
+13. A schedule says `disconnect` on every terminal of an old wire whose circuit is otherwise wired in
+    full, and nowhere else.
+14. A design with no `old` lines gets the same plan as it did before there was such a statement.
 
 ## Other rules that a user would notice
-- All of a new circuit's wires take the same cables, so one with more wires than any cable can give
-  isn't routed.
+- Spares are counted for each cable, and not over all the cables between two cabinets. A cable that
+  is already short of them gets a warning and no new circuits, and none is ordered to make up for it.
+- A design whose existing wiring breaks rule 1, 2 or 3 is refused. A pair that is already split only
+  gets a warning. Two one-wire circuits that already share a twisted pair get none.
+- A limit applies to the worst loop, out on one of the circuit's wires and back on another.
+  Terminals and jumpers count as 0, so any margin for them has to be taken off the limit.
+- A pair is kept in one cable, and on one twisted pair if it has them. In other cable its cores
+  needn't be neighbors, so it may get 1 and 3.
+- All of a new circuit's wires take the same cables. So four wires don't use two cables that each
+  have one pair to give, and a circuit with more wires than any cable can give isn't routed.
+- With no stretch, a new cable is as long as the longest beside it, even if that puts a circuit over
+  its limit: beside cables of 100 m and 900 m, it's 900 m.
+- The better plan has the most circuits routed, then the fewest metres of new cable, and then the
+  least copper. The planner aims for that and may miss it.
+- Old wires get no warning of a split pair. Their cores aren't spares, so they can leave a cable
+  short, with the usual warning.
 - A core whose twin is used or faulty shows as `(unpaired)`, and isn't a spare.
 - New circuits take the lowest spare cores, in the order they're listed.
 - If two circuits compete for the last cores or terminals, the first listed wins, unless putting it
@@ -55,7 +52,7 @@
   stretch or a cable does.
 - A new cable takes the first run of free terminals that holds it, or else the lowest free ones.
 - New cables are named N1, N2 and so on, skipping names that are in use.
-- An existing wire on a faulty core is broken, so the design is refused.
+- A `wire` line on a faulty core is broken, so the design is refused.
 - Sharing isn't passed on: `share a b` and `share a c` don't let b share with c.
 - Only the first mistake in a design is reported. Names are case-sensitive, and can't hold `:`, `#`,
   any kind of space or an invisible character. A number has up to six digits, and a resistance up to
