@@ -108,8 +108,10 @@ pub data Circuit {
   wire_count: Count,
   limit_ohms: Measure,
   wires: List<Wire> = [],
+  old_wires: List<Wire> = [],  // They're still live, but are to be taken out.
 }
 
+// Old wires don't count, so a circuit that has only those is routed again.
 pub fn Circuit.is_wired(self) -> Bool { not @wires.is_empty() }
 
 pub fn Circuit.limit(self) -> Microohms { @limit_ohms.units * 1000 }

@@ -61,7 +61,7 @@ fn keeps_existing(before: Design, after: Design) -> Bool {
     and after.circuits.size == before.circuits.size
     and every id, was in before.circuits {
       now = after.circuits[id]
-      now == if was.is_wired() { was } else { Circuit { ..was, wires: now.wires } }
+      now == if was.is_wired() { was } else { Circuit { ..copy was, wires: now.wires } }
     }
 }
 

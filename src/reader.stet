@@ -18,6 +18,7 @@ table Statement | usage: Str {
   faulty        | "CABLE CORES"
   circuit       | "NAME KIND CABINET CABINET COUNT wires LIMIT ohm"
   wire          | "CIRCUIT NUMBER CABLE:CORE..."
+  old           | "CIRCUIT NUMBER CABLE:CORE..."
 }
 
 type Reader {
@@ -71,7 +72,7 @@ fn Reader.read_statement(edit self, words: [Str]) {
     :cable => @read_cable(rest)
     :faulty => @read_faulty(rest)
     :circuit => @read_circuit(rest)
-    :wire => @read_wire(rest)
+    :wire | :old => @read_wire(statement, rest)
   }
 }
 
@@ -214,19 +215,24 @@ fn Reader.read_circuit(edit self, words: [Str]) {
   @design.circuits.push(circuit)
 }
 
-fn Reader.read_wire(edit self, words: [Str]) {
-  [name, number, _, ..] = words else fail malformed(:wire)
-  wire = words[2..].map(word => @core(word))
+fn Reader.read_wire(edit self, statement: Statement, words: [Str]) {
+  [name, number, _, ..] = words else fail malformed(statement)
+  wire = words[2..].map(word => @core(statement, word))
   edit circuit = @design.circuits[@circuits.id(name)]
   wire_number = fields.number_up_to(number, "wire", circuit.wire_count)
-  next = circuit.wires.size + 1
-  if wire_number < next { fail mistake("{name} already has a wire {wire_number}") }
-  if wire_number > next { fail mistake("wire {next} of {name} has to come first") }
-  circuit.wires.push(wire)
+  edit wires = if statement == :old { circuit.old_wires } else { circuit.wires }
+  (article, noun) = if statement == :old { ("an", "old wire") } else { ("a", "wire") }
+  next = wires.size + 1
+  if wire_number < next {
+    fail mistake("{name} already has {article} {noun} {wire_number}")
+  }
+
+  if wire_number > next { fail mistake("{noun} {next} of {name} has to come first") }
+  wires.push(wire)
 }
 
-fn Reader.core(self, word: Str) -> Core {
-  (name, some(number)) = word.cut(':') else fail malformed(:wire)
+fn Reader.core(self, statement: Statement, word: Str) -> Core {
+  (name, some(number)) = word.cut(':') else fail malformed(statement)
   cable = @cables.id(name)
   Core { cable, number: fields.number_up_to(number, "core", @design.cables[cable].size.cores) }
 }

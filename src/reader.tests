@@ -92,6 +92,28 @@ test "a mistake is reported with its line" {
   expect complaint("wire T1 2 C1:2") == "accepted"
 }
 
+test "old wires are numbered apart from the others, and either sort may come first" {
+  (second, taken_out) = ("wire T1 2 C1:2", "old T1 1 C1:3\nold T1 2 C1:4")
+  text = each(
+    "{sample}\n{second}\n{taken_out}",
+    "{sample}\n{taken_out}\n{second}",
+    sample.replace("wire T1 1", "{taken_out}\nwire T1 1") + "\n{second}",
+  )
+  circuit = read_design(text).circuits[0]
+  expect circuit.wires == [[Core { cable: 0, number: 1 }], [Core { cable: 0, number: 2 }]]
+  expect circuit.old_wires == [[Core { cable: 0, number: 3 }], [Core { cable: 0, number: 4 }]]
+}
+
+test "an old line has the form of a wire line" {
+  expect complaint(each("old T1 1", "old T1 1 C1")) == "expected: old CIRCUIT NUMBER CABLE:CORE..."
+  expect complaint("old T1 2 C1:2") == "old wire 1 of T1 has to come first"
+  expect complaint("old T1 3 C1:2") == "there is no wire 3: the last is 2"
+  expect complaint("old T1 1 C1:5") == "there is no core 5: the last is 4"
+  expect read_design("{sample}\nold T1 1 C1:2\nold T1 1 C1:3") fails fields.Mistake {
+    message: "line 17: T1 already has an old wire 1",
+  }
+}
+
 test "a comment doesn't hide the statement after an odd line break" {
   expect complaint("# from the megger test\rfaulty C1 3")
     == "there's a line break in it that isn't LF or CR LF"
