@@ -1,6 +1,6 @@
 // Checks that a design's wiring is safe. It runs on the existing wiring, and again on each plan.
 import ./design {
-  CabinetId, Cable, CableEnd, CableId, Circuit, CircuitId, Core, Design, Microohms, ohms_text,
+  CabinetId, Cable, CableEnd, CableId, Circuit, CircuitId, Core, Design, Microohms, Wire, ohms_text,
 }
 import ./safety
 
@@ -15,7 +15,8 @@ pub fn check_wiring(design: Design) {
   check_terminals(design)
   check_cores(design)
   for circuit in design.circuits {
-    check_continuity(design, circuit)
+    check_continuity(design, circuit, is_old: false)
+    check_continuity(design, circuit, is_old: true)
     check_resistance(design, circuit)
   }
 
@@ -102,16 +103,20 @@ fn check_end(design: Design, firsts: Landings, cable: CableId, side: Size, end: 
 }
 
 // A core's place in a circuit. `wire` and `step` count from 0.
-pub data CoreUse { circuit: CircuitId, wire: Size, step: Size }
+pub data CoreUse { circuit: CircuitId, is_old: Bool, wire: Size, step: Size }
 
 // The first use of each core, which in safe wiring is its only one.
 pub type CoreUses = Map<Core, CoreUse>
 
 pub spec fn lists_every_use(circuits: [Circuit], found: CoreUses) -> Bool {
   every circuit in circuits {
-    every wire in circuit.wires {
-      every core in wire { found.has(core) }
-    }
+    lists_cores(circuit.wires, found) and lists_cores(circuit.old_wires, found)
+  }
+}
+
+pub spec fn lists_cores(wires: [List<Core>], found: CoreUses) -> Bool {
+  every wire in wires {
+    every core in wire { found.has(core) }
   }
 }
 
@@ -121,7 +126,7 @@ pub spec fn lists_only_uses(circuits: [Circuit], found: CoreUses) -> Bool {
 
 pub spec fn is_use_of(circuits: [Circuit], use: CoreUse, core: Core) -> Bool {
   circuits.get(use.circuit) is some(circuit)
-    and circuit.wires.get(use.wire) is some(wire)
+    and safety.wires_of(circuit, use.is_old).get(use.wire) is some(wire)
     and wire.get(use.step) == core
 }
 
@@ -133,7 +138,13 @@ pub fn core_uses(design: Design) -> CoreUses {
   for id, circuit in design.circuits {
     for wire, cores in circuit.wires {
       for step, core in cores {
-        _ = found.get_or_insert(core, CoreUse { circuit: id, wire, step })
+        _ = found.get_or_insert(core, CoreUse { circuit: id, is_old: false, wire, step })
+      }
+    }
+
+    for wire, cores in circuit.old_wires {
+      for step, core in cores {
+        _ = found.get_or_insert(core, CoreUse { circuit: id, is_old: true, wire, step })
       }
     }
   }
@@ -147,52 +158,61 @@ fn check_cores(design: Design) {
   firsts = core_uses(design)
   for id, circuit in design.circuits {
     invariant every done in 0..id {
-      every wire, cores in design.circuits[done].wires { owns_cores(firsts, done, wire, cores) }
+      owns_cores(firsts, done, false, design.circuits[done].wires)
+        and owns_cores(firsts, done, true, design.circuits[done].old_wires)
     }
 
-    for wire, cores in circuit.wires {
-      invariant every done in 0..wire { owns_cores(firsts, id, done, circuit.wires[done]) }
-
-      check_wire_cores(design, firsts, id, wire, cores)
-    }
+    check_wire_cores(design, firsts, id, is_old: false, wires: circuit.wires)
+    check_wire_cores(design, firsts, id, is_old: true, wires: circuit.old_wires)
   }
 }
 
-spec fn owns_cores(firsts: CoreUses, circuit: CircuitId, wire: Size, cores: [Core]) -> Bool {
-  every step, core in cores { firsts.get(core) == CoreUse { circuit, wire, step } }
+spec fn owns_cores(firsts: CoreUses, circuit: CircuitId, is_old: Bool, wires: [Wire]) -> Bool {
+  every wire, cores in wires {
+    every step, core in cores { firsts.get(core) == CoreUse { circuit, is_old, wire, step } }
+  }
 }
 
 fn check_wire_cores(
   design: Design,
   firsts: CoreUses,
   circuit: CircuitId,
-  wire: Size,
-  cores: [Core],
+  is_old: Bool,
+  wires: [Wire],
 ) {
-  claim if succeeds { owns_cores(firsts, circuit, wire, cores) }
+  claim if succeeds { owns_cores(firsts, circuit, is_old, wires) }
 
-  for step, core in cores {
-    first = firsts.get(core) else panic("every use is listed")
-    if first != (CoreUse { circuit, wire, step }) {
-      one = "wire {first.wire + 1} of {design.circuits[first.circuit].name}"
-      other = "wire {wire + 1} of {design.circuits[circuit].name}"
-      fail fault("core {design.core_name(core)} carries both {one} and {other}")
+  for wire, cores in wires {
+    for step, core in cores {
+      first = firsts.get(core) else panic("every use is listed")
+      if first != (CoreUse { circuit, is_old, wire, step }) {
+        one = design.circuits[first.circuit].wire_name(first.is_old, first.wire)
+        other = design.circuits[circuit].wire_name(is_old, wire)
+        fail fault("core {design.core_name(core)} carries both {one} and {other}")
+      }
     }
   }
 }
 
-fn check_continuity(design: Design, circuit: Circuit) {
-  claim if succeeds { safety.is_unbroken(design, circuit) }
-
-  if circuit.is_wired() and circuit.wires.size != circuit.wire_count {
-    fail fault(
-      "{circuit.name} has {circuit.wires.size} of its {circuit.wire_count} wires connected"
-    )
+// An old wire may be on a faulty core, since that's often why it's being taken out.
+fn check_continuity(design: Design, circuit: Circuit, is_old: Bool) {
+  claim if succeeds {
+    safety.is_unbroken(design, circuit, safety.wires_of(circuit, is_old))
   }
 
-  for index, wire in circuit.wires {
-    label = "wire {index + 1} of {circuit.name}"
-    end = follow(design, circuit.from, wire, label)
+  claim if succeeds and not is_old {
+    every wire in circuit.wires { safety.avoids_faults(design.cables, wire) }
+  }
+
+  wires = circuit.wires_of(is_old)
+  if not wires.is_empty() and wires.size != circuit.wire_count {
+    state = if is_old { "listed as old" } else { "connected" }
+    fail fault("{circuit.name} has {wires.size} of its {circuit.wire_count} wires {state}")
+  }
+
+  for index, wire in wires {
+    label = circuit.wire_name(is_old, index)
+    end = follow(design, circuit.from, wire, label, may_be_faulty: is_old)
     if end != circuit.to {
       fail fault(
         "{label} ends at {design.cabinets[end].name}, not {design.cabinets[circuit.to].name}"
@@ -202,15 +222,22 @@ fn check_continuity(design: Design, circuit: Circuit) {
 }
 
 // Returns the cabinet where the wire ends.
-fn follow(design: Design, start: CabinetId, wire: [Core], label: Str) -> CabinetId {
+fn follow(
+  design: Design,
+  start: CabinetId,
+  wire: [Core],
+  label: Str,
+  may_be_faulty: Bool,
+) -> CabinetId {
   claim if succeeds { safety.leads_to(design.cables, start, wire) == result }
+  claim if succeeds and not may_be_faulty { safety.avoids_faults(design.cables, wire) }
 
   var here = start
   for step, core in wire {
     invariant safety.leads_to(design.cables, start, wire[..step]) == here
 
     cable = design.cables[core.cable]
-    if core.number > cable.size.cores or cable.faulty.has(core.number) {
+    if core.number > cable.size.cores or (cable.faulty.has(core.number) and not may_be_faulty) {
       fail fault("{label} uses {design.core_name(core)}, which isn't a working core")
     }
 
@@ -267,7 +294,10 @@ fn wire_resistance(design: Design, wire: [Core]) -> Microohms {
 fn check_sharing(design: Design) {
   claim if succeeds { safety.cables_are_compatible(design) }
 
-  for cable, circuits in circuits_by_cable(design) { check_may_share(design, cable, circuits) }
+  leaving = circuits_by_cable(design, is_old: true)
+  for cable, circuits in circuits_by_cable(design) {
+    check_may_share(design, cable, circuits + leaving[cable])
+  }
 }
 
 spec fn suits_all(design: Design, a: CircuitId, others: [CircuitId]) -> Bool {
@@ -294,23 +324,25 @@ fn check_may_share(design: Design, cable: CableId, circuits: [CircuitId]) {
   }
 }
 
-pub fn circuits_by_cable(design: Design) -> List<List<CircuitId>> {
+// The circuits that have wires in each cable, or with `is_old`, those that have old wires there.
+pub fn circuits_by_cable(design: Design, is_old: Bool = false) -> List<List<CircuitId>> {
   claim result.size == design.cables.size
   claim every id, circuit in design.circuits {
     every cable, circuits in result {
-      if safety.runs_in(circuit, cable) { circuits.has(id) }
+      if safety.runs_in(safety.wires_of(circuit, is_old), cable) { circuits.has(id) }
     }
   }
 
   claim every cable, circuits in result {
     every id in circuits {
-      design.circuits.get(id) is some(circuit) and safety.runs_in(circuit, cable)
+      design.circuits.get(id) is some(circuit)
+        and safety.runs_in(safety.wires_of(circuit, is_old), cable)
     }
   }
 
   var found = List.filled(design.cables.size, List<CircuitId>())
   for id, circuit in design.circuits {
-    for wire in circuit.wires {
+    for wire in circuit.wires_of(is_old) {
       for core in wire { found[core.cable].push_unique(id) }
     }
   }

@@ -84,3 +84,47 @@ test "kinds share a cable only if the rules say so" {
   expect verdict_on_sharing("points", each("lamp", "track", "power")) == refusal
   expect verdict_on_sharing("power", "power") == refusal
 }
+
+test "an old wire is traced from end to end too" {
+  expect verdict([single, "old S 1 AB:1 BC:1"]) == "safe"
+  expect verdict([single, "old S 1 AB:1"]) == "old wire 1 of S ends at B, not C"
+  expect verdict([single, "old S 1 BC:1 AB:1"])
+    == "old wire 1 of S breaks at A, where BC doesn't end"
+
+  pair = "circuit S signal A B 2 wires 9 ohm"
+  expect verdict([pair, "old S 1 AB:1", each("", "wire S 1 AB:2\nwire S 2 AB:3")])
+    == "S has 1 of its 2 wires listed as old"
+  expect verdict([pair, "old S 1 AB:1", "old S 2 AB:2", "wire S 1 AB:3"])
+    == "S has 1 of its 2 wires connected"
+}
+
+test "only an old wire may be on a faulty core or over the limit" {
+  expect verdict([single, "old S 1 AB:1 BC:1", "faulty BC 1"]) == "safe"
+  expect verdict([single, "old S 1 AB:1 BC:1", "wire S 1 AB:2 BC:3", "faulty BC 1,3"])
+    == "wire 1 of S uses BC:3, which isn't a working core"
+
+  tight = "circuit S signal A C 1 wire 2 ohm\nold S 1 AB:1 BC:1"
+  expect verdict([tight]) == "safe"
+  expect verdict([tight, "wire S 1 AB:2 BC:3"]) == "S is 3.000 ohm, over its limit of 2.000 ohm"
+}
+
+test "an old wire has its cores to itself" {
+  taken_out = "{single}\nold S 1 AB:1 BC:1"
+  other = "circuit T signal B C 1 wire 9 ohm"
+  expect verdict([taken_out, "wire S 1 AB:2 BC:2"]) == "safe"
+  expect verdict([taken_out, "wire S 1 AB:2 BC:1"])
+    == "core BC:1 carries both wire 1 of S and old wire 1 of S"
+  expect verdict([taken_out, other, "wire T 1 BC:1"])
+    == "core BC:1 carries both old wire 1 of S and wire 1 of T"
+  expect verdict([taken_out, other, "old T 1 BC:1"])
+    == "core BC:1 carries both old wire 1 of S and old wire 1 of T"
+}
+
+test "a circuit is still in a cable that holds its old wire" {
+  power = "circuit S power B C 1 wire 9 ohm\nold S 1 BC:1"
+  expect verdict([power, "wire S 1 BC:3"]) == "safe"
+
+  other = "circuit T {each("signal", "power")} B C 1 wire 9 ohm"
+  expect verdict([power, other, "old T 1 BC:3"]) == "S and T may not share cable BC"
+  expect verdict([power, other, "wire T 1 BC:3"]) == "T and S may not share cable BC"
+}

@@ -114,6 +114,15 @@ pub data Circuit {
 // Old wires don't count, so a circuit that has only those is routed again.
 pub fn Circuit.is_wired(self) -> Bool { not @wires.is_empty() }
 
+pub fn Circuit.wires_of(self, is_old: Bool) -> [Wire] {
+  if is_old { @old_wires } else { @wires }
+}
+
+// What a message calls one of its wires. `index` counts from 0.
+pub fn Circuit.wire_name(self, is_old: Bool, index: Size) -> Text {
+  "{if is_old { "old wire" } else { "wire" }} {index + 1} of {@name}"
+}
+
 pub fn Circuit.limit(self) -> Microohms { @limit_ohms.units * 1000 }
 
 pub fn Circuit.wires_in_loop(self) -> Int { min(@wire_count, 2) }

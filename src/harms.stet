@@ -1,16 +1,22 @@
 // What must never happen to the people who work from a plan. These are worded from their side and
 // not as the checks are, so a hole in one of safety.stet's rules would show up here. None of it
 // runs.
-import ./design { CabinetId, Cable, Core, Design }
+import ./design { CabinetId, Cable, Core, Design, Wire }
 import ./plan { Plan }
 import ./safety
 import ./terminations { Termination }
 
-// One of the circuit's cores lands on this terminal.
-spec fn is_on_terminal(design: Design, id: Int, cabinet: CabinetId, terminal: Int) -> Bool {
-  design.circuits.get(id) is some(circuit) and any wire in circuit.wires {
+spec fn lands_on(design: Design, wires: [Wire], cabinet: CabinetId, terminal: Int) -> Bool {
+  any wire in wires {
     any core in wire { safety.terminal_at(design.cables, core, cabinet) == terminal }
   }
+}
+
+// One of the circuit's cores lands on this terminal, even if it's an old wire's.
+spec fn is_on_terminal(design: Design, id: Int, cabinet: CabinetId, terminal: Int) -> Bool {
+  design.circuits.get(id) is some(circuit)
+    and (lands_on(design, circuit.wires, cabinet, terminal)
+      or lands_on(design, circuit.old_wires, cabinet, terminal))
 }
 
 pub proof fn no_terminal_joins_two_circuits(
@@ -48,13 +54,14 @@ pub proof fn no_jumper_crosses_wires(
   claim if one.connection is some(near) and near.jumper == other.terminal {
     other.connection is some(far)
       and far.use.circuit == near.use.circuit
+      and far.use.is_old == near.use.is_old
       and far.use.wire == near.use.wire
       and far.jumper == one.terminal
   }
 
   if one.connection is some(near) {
     circuit = plan.after.circuits[near.use.circuit]
-    wire = circuit.wires[near.use.wire]
+    wire = safety.wires_of(circuit, near.use.is_old)[near.use.wire]
     crosses_cable(plan.after.cables, circuit.from, wire, near.use.step)
     if near.use.step > 0 {
       crosses_cable(plan.after.cables, circuit.from, wire, near.use.step - 1)

@@ -10,21 +10,35 @@ pub spec fn is_safe(design: Design) -> Bool {
     and (every cable in design.cables { is_terminated(design, cable) })
     and cables_are_compatible(design)
     and every circuit in design.circuits {
-      is_unbroken(design, circuit) and is_within_limit(design, circuit)
+      is_unbroken(design, circuit, circuit.wires)
+        and is_unbroken(design, circuit, circuit.old_wires)
+        and (every wire in circuit.wires { avoids_faults(design.cables, wire) })
+        and is_within_limit(design, circuit)
     }
 }
 
-// A core carries one wire at most, and only once.
+pub spec fn wires_of(circuit: Circuit, is_old: Bool) -> [List<Core>] {
+  if is_old { circuit.old_wires } else { circuit.wires }
+}
+
+// A core carries one wire at most, old or not, and only once.
 pub spec fn no_core_is_shared(design: Design) -> Bool {
   every a, one in design.circuits {
     every b, other in design.circuits {
-      every v, wire in one.wires {
-        every w, other_wire in other.wires {
-          every i, core in wire {
-            every j, other_core in other_wire {
-              if core == other_core { a == b and v == w and i == j }
-            }
-          }
+      meet_only_if(a == b, one.wires, other.wires)
+        and meet_only_if(a == b, one.old_wires, other.old_wires)
+        and meet_only_if(false, one.wires, other.old_wires)
+    }
+  }
+}
+
+// A core is in both lists only if they're the same list, and then only in one place.
+pub spec fn meet_only_if(is_same_list: Bool, wires: [List<Core>], others: [List<Core>]) -> Bool {
+  every v, wire in wires {
+    every w, other_wire in others {
+      every i, core in wire {
+        every j, other_core in other_wire {
+          if core == other_core { is_same_list and v == w and i == j }
         }
       }
     }
@@ -76,7 +90,7 @@ pub spec fn cables_are_compatible(design: Design) -> Bool {
   every a, one in design.circuits {
     every b, other in design.circuits {
       every cable in 0..design.cables.size {
-        if a != b and runs_in(one, cable) and runs_in(other, cable) {
+        if a != b and is_live_in(one, cable) and is_live_in(other, cable) {
           are_compatible(design, one, other)
         }
       }
@@ -84,8 +98,12 @@ pub spec fn cables_are_compatible(design: Design) -> Bool {
   }
 }
 
-pub spec fn runs_in(circuit: Circuit, cable: Int) -> Bool {
-  any wire in circuit.wires {
+pub spec fn is_live_in(circuit: Circuit, cable: Int) -> Bool {
+  runs_in(circuit.wires, cable) or runs_in(circuit.old_wires, cable)
+}
+
+pub spec fn runs_in(wires: [List<Core>], cable: Int) -> Bool {
+  any wire in wires {
     any core in wire { core.cable == cable }
   }
 }
@@ -95,21 +113,27 @@ pub spec fn are_compatible(design: Design, one: Circuit, other: Circuit) -> Bool
   design.kinds.get(one.kind) is some(kind) and not kind.needs_own_cable
 }
 
-// The circuit has all of its wires or none, and each leads from one of its ends to the other.
-pub spec fn is_unbroken(design: Design, circuit: Circuit) -> Bool {
-  (circuit.wires.size == 0 or circuit.wires.size == circuit.wire_count)
-    and every wire in circuit.wires { leads_to(design.cables, circuit.from, wire) == circuit.to }
+// These are all of the circuit's wires or none, and each leads from one of its ends to the other.
+pub spec fn is_unbroken(design: Design, circuit: Circuit, wires: [List<Core>]) -> Bool {
+  (wires.size == 0 or wires.size == circuit.wire_count)
+    and every wire in wires { leads_to(design.cables, circuit.from, wire) == circuit.to }
 }
 
-// Where these cores lead, if each one is sound and begins in the cabinet where the one before ends.
+// Where these cores lead, if each one exists and begins in the cabinet where the one before ends.
 pub spec fn leads_to(cables: [Cable], start: CabinetId, cores: [Core]) -> CabinetId? {
   core = cores.last() else return start
   here = try leads_to(cables, start, cores[..cores.size - 1])
   cable = try cables.get(core.cable)
-  if core.number > cable.size.cores or cable.faulty.has(core.number) { return none }
+  if core.number > cable.size.cores { return none }
   if here == cable.ends[0].cabinet { return cable.ends[1].cabinet }
   if here == cable.ends[1].cabinet { return cable.ends[0].cabinet }
   none
+}
+
+pub spec fn avoids_faults(cables: [Cable], wire: [Core]) -> Bool {
+  every core in wire {
+    cables.get(core.cable) is some(cable) and not cable.faulty.has(core.number)
+  }
 }
 
 pub spec fn is_within_limit(design: Design, circuit: Circuit) -> Bool {
@@ -160,6 +184,7 @@ pub spec fn keeps_circuit(was: Circuit, now: Circuit) -> Bool {
     and now.wire_count == was.wire_count
     and now.limit_ohms == was.limit_ohms
     and (was.wires.size == 0 or now.wires == was.wires)
+    and now.old_wires == was.old_wires
 }
 
 // Each new cable can be bought and laid, is needed, and can't be mistaken for another.
@@ -175,7 +200,7 @@ pub spec fn orders_fairly(before: Design, after: Design) -> Bool {
 }
 
 pub spec fn carries_new_circuit(before: Design, after: Design, cable: Int) -> Bool {
-  any id, circuit in after.circuits { is_new_circuit(before, id) and runs_in(circuit, cable) }
+  any id, circuit in after.circuits { is_new_circuit(before, id) and runs_in(circuit.wires, cable) }
 }
 
 pub spec fn can_be_ordered(site: Design, cable: Cable) -> Bool {
@@ -285,7 +310,7 @@ pub spec fn pair_number(core: Core) -> Int { (core.number + 1).floor_div(2) }
 pub spec fn keeps_spares(before: Design, after: Design) -> Bool {
   every index, circuit in after.circuits {
     every id, cable in after.cables {
-      if is_new_circuit(before, index) and runs_in(circuit, id) {
+      if is_new_circuit(before, index) and runs_in(circuit.wires, id) {
         has_required_spares(after, id, cable)
       }
     }
@@ -309,8 +334,12 @@ pub spec fn is_spare(design: Design, id: Int, cable: Cable, number: Int) -> Bool
 
 pub spec fn is_free(design: Design, id: Int, cable: Cable, number: Int) -> Bool {
   not cable.faulty.has(number) and every circuit in design.circuits {
-    every wire in circuit.wires {
-      every core in wire { core.cable != id or core.number != number }
-    }
+    keeps_off(circuit.wires, id, number) and keeps_off(circuit.old_wires, id, number)
+  }
+}
+
+pub spec fn keeps_off(wires: [List<Core>], cable: Int, number: Int) -> Bool {
+  every wire in wires {
+    every core in wire { core.cable != cable or core.number != number }
   }
 }

@@ -37,8 +37,9 @@ fn core_cells(plan: Plan, held: Termination, carried: CoreUses) -> List<Text> {
   if plan.is_new_cable(held.core.cable) { work.push("terminate") }
   if held.connection is some(Connection { use, jumper }) {
     link = if jumper is some(terminal) { "jumper to {terminal}" } else { "equipment" }
-    cells.append([design.circuits[use.circuit].name, "{use.wire + 1}", link])
-    if plan.is_new_circuit(use.circuit) { work.push("connect") }
+    wire = if use.is_old { "old {use.wire + 1}" } else { "{use.wire + 1}" }
+    cells.append([design.circuits[use.circuit].name, wire, link])
+    if plan.is_new_circuit(use.circuit) and not use.is_old { work.push("connect") }
   } else {
     cells.append([unused_label(design.cables[held.core.cable], held.core, carried), "", ""])
   }

@@ -33,3 +33,28 @@ test "a schedule shows every terminal that's taken" {
 test "an empty cabinet has a schedule too" {
   expect schedules(make_plan(line_with([])))[2] == "CABINET C: 40 of 40 terminals free\n"
 }
+
+test "an old wire has its rows and its jumper, even on a faulty core, and its twin is no spare" {
+  wiring = line_with([
+    cable_ab,
+    cable_bc,
+    "faulty AB 1",
+    "circuit S signal A C 1 wire 1 ohm",
+    "old S 1 AB:1 BC:2",
+  ])
+  expect schedules(make_plan(wiring))[1] == """
+    CABINET B: 30 of 40 terminals free
+    Terminal  Core  Far end  Circuit     Wire   Link         Work
+           1  AB:1  A:1      S           old 1  jumper to 6
+           2  AB:2  A:2      (spare)
+           3  AB:3  A:3      (spare)
+           4  AB:4  A:4      (spare)
+           5  BC:1  C:1      (unpaired)
+           6  BC:2  C:2      S           old 1  jumper to 1
+           7  BC:3  C:3      (spare)
+           8  BC:4  C:4      (spare)
+           9  BC:5  C:5      (spare)
+          10  BC:6  C:6      (spare)
+
+    """
+}

@@ -1,7 +1,7 @@
 // What's on each terminal of each cabinet. The wirer works from these, so they're proved to match
 // the plan that was checked, and the schedules only have to print them.
 import ./audit { CoreUse, CoreUses }
-import ./design { CabinetId, CableEnd, CableId, Circuit, Core, Design }
+import ./design { CabinetId, CableEnd, CableId, Circuit, Core, Design, Wire }
 import ./plan { Plan }
 import ./safety
 
@@ -31,12 +31,13 @@ pub spec fn is_connected_by(
   connection: Connection?,
 ) -> Bool {
   found = connection else return every circuit in design.circuits {
-    every wire in circuit.wires { not wire.has(core) }
+    safety.keeps_off(circuit.wires, core.cable, core.number)
+      and safety.keeps_off(circuit.old_wires, core.cable, core.number)
   }
 
   audit.is_use_of(design.circuits, found.use, core)
     and design.circuits.get(found.use.circuit) is some(circuit)
-    and circuit.wires.get(found.use.wire) is some(wire)
+    and safety.wires_of(circuit, found.use.is_old).get(found.use.wire) is some(wire)
     and is_linked_by(design, circuit.from, wire, found.use.step, cabinet, found.jumper)
 }
 
@@ -93,17 +94,28 @@ pub spec fn lists_end(sheets: [List<Termination>], id: CableId, end: CableEnd) -
 }
 
 // Which wire each core carries, and the cabinets along each wire of each circuit.
-data Traces { carried: CoreUses, paths: List<List<List<CabinetId>>> }
+data Traces { carried: CoreUses, paths: List<Paths>, old_paths: List<Paths> }
+
+type Paths = List<List<CabinetId>>
 
 spec fn are_true(design: Design, traces: Traces) -> Bool {
   audit.lists_every_use(design.circuits, traces.carried)
     and audit.lists_only_uses(design.circuits, traces.carried)
     and traces.paths.size == design.circuits.size
-    and every id, circuit in design.circuits { are_paths_of(design, circuit, traces.paths[id]) }
+    and traces.old_paths.size == design.circuits.size
+    and every id, circuit in design.circuits {
+      are_paths_of(design, circuit, circuit.wires, traces.paths[id])
+        and are_paths_of(design, circuit, circuit.old_wires, traces.old_paths[id])
+    }
 }
 
-spec fn are_paths_of(design: Design, circuit: Circuit, paths: [List<CabinetId>]) -> Bool {
-  paths.size == circuit.wires.size and every index, wire in circuit.wires {
+spec fn are_paths_of(
+  design: Design,
+  circuit: Circuit,
+  wires: [Wire],
+  paths: [List<CabinetId>],
+) -> Bool {
+  paths.size == wires.size and every index, wire in wires {
     paths[index].size == wire.size + 1 and every step, cabinet in paths[index] {
       safety.leads_to(design.cables, circuit.from, wire[..step]) == cabinet
     }
@@ -116,15 +128,16 @@ fn trace_wires(design: Design) -> Traces {
 
   Traces {
     carried: audit.core_uses(design),
-    paths: design.circuits.map(circuit => paths_of(design, circuit)),
+    paths: design.circuits.map(circuit => paths_of(design, circuit, circuit.wires)),
+    old_paths: design.circuits.map(circuit => paths_of(design, circuit, circuit.old_wires)),
   }
 }
 
-fn paths_of(design: Design, circuit: Circuit) -> List<List<CabinetId>> {
-  proved require safety.is_unbroken(design, circuit)
-  claim are_paths_of(design, circuit, result)
+fn paths_of(design: Design, circuit: Circuit, wires: [Wire]) -> Paths {
+  proved require safety.is_unbroken(design, circuit, wires)
+  claim are_paths_of(design, circuit, wires, result)
 
-  circuit.wires.map(wire => design.cabinets_along(circuit.from, wire))
+  wires.map(wire => design.cabinets_along(circuit.from, wire))
 }
 
 fn end_terminations(design: Design, traces: Traces, id: CableId, side: Size) -> List<Termination> {
@@ -157,8 +170,9 @@ fn connection(design: Design, traces: Traces, core: Core, cabinet: CabinetId) ->
   claim is_connected_by(design, cabinet, core, result)
 
   use = try traces.carried.get(core)
-  wire = design.circuits[use.circuit].wires[use.wire]
-  enters = traces.paths[use.circuit][use.wire][use.step] == cabinet
+  wire = design.circuits[use.circuit].wires_of(use.is_old)[use.wire]
+  paths = if use.is_old { traces.old_paths } else { traces.paths }
+  enters = paths[use.circuit][use.wire][use.step] == cabinet
   neighbor = wire.get(if enters { use.step - 1 } else { use.step + 1 })
     else return Connection { use, jumper: none }
   Connection { use, jumper: design.terminal_of(neighbor, cabinet) }
