@@ -138,7 +138,8 @@ fn check_twin(design: Design, carried: CoreUses, id: CircuitId, core: Core) {
 }
 
 fn is_kept_for(cable: Cable, carried: CoreUses, id: CircuitId, core: Core) -> Bool {
-  not cable.faulty.has(core.number) and not (carried.get(core) is some(use) and use.circuit != id)
+  not cable.faulty.has(core.number)
+    and not (carried.get(core) is some(use) and (use.circuit != id or use.is_old))
 }
 
 fn check_spares(before: Design, after: Design) {

@@ -109,3 +109,30 @@ test "half a pair isn't a spare" {
   expect verdict([single], [single, "wire S 1 BC:1"], "0% min 5")
     == "a new circuit uses the spares of BC"
 }
+
+test "a plan may not move, drop or invent an old wire" {
+  changed = "something that exists was changed"
+  taken_out = "old S 1 AB:3 BC:3\nold S 2 AB:4 BC:4"
+  expect verdict([pair, taken_out], [pair, taken_out, good_wires]) == "fair"
+  expect verdict([pair, taken_out], [pair, taken_out.replace("BC:4", "BC:5"), good_wires])
+    == changed
+  expect verdict([pair, taken_out], [pair, good_wires]) == changed
+  expect verdict([pair], [pair, taken_out, good_wires]) == changed
+}
+
+test "a new wire keeps off the pair of an old one, even in its own circuit" {
+  moved = "circuit S signal B C 1 wire 9 ohm\nold S 1 BC:1"
+  expect verdict([moved], [moved, "wire S 1 BC:3"]) == "fair"
+  expect verdict([moved], [moved, "wire S 1 BC:1"])
+    == "core BC:1 carries both wire 1 of S and old wire 1 of S"
+  expect verdict([moved], [moved, "wire S 1 BC:2"])
+    == "a new circuit doesn't have the pair of BC:2 to itself"
+}
+
+test "old wires aren't spares, and only new ones have to leave any" {
+  moved = "circuit S signal B C 1 wire 9 ohm\nold S 1 BC:1"
+  expect verdict([moved], [moved, "wire S 1 BC:3"], "0% min 2") == "fair"
+  expect verdict([moved], [moved, "wire S 1 BC:3"], "0% min 3")
+    == "a new circuit uses the spares of BC"
+  expect verdict([moved], [moved], "100%", unrouted: [0]) == "fair"
+}

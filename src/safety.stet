@@ -269,7 +269,8 @@ pub spec fn has_pairs_together(design: Design, circuit: Circuit) -> Bool {
   }
 }
 
-// A twisted pair that a new circuit uses has no faulty core, and carries no other circuit.
+// A twisted pair that a new circuit uses has no faulty core, and carries no other circuit and no
+// old wire, even one of its own.
 pub spec fn shares_no_pair(before: Design, after: Design) -> Bool {
   every id, circuit in after.circuits {
     if is_new_circuit(before, id) {
@@ -288,12 +289,15 @@ pub spec fn has_pair_to_itself(design: Design, id: Int, core: Core) -> Bool {
     and not cable.faulty.has(2 * pair - 1)
     and not cable.faulty.has(2 * pair)
     and every other_id, other in design.circuits {
-      every wire in other.wires {
-        every neighbor in wire {
-          if is_one_pair(core, neighbor) { other_id == id }
-        }
-      }
+      (other_id == id or keeps_off_pair(other.wires, core))
+        and keeps_off_pair(other.old_wires, core)
     }
+}
+
+pub spec fn keeps_off_pair(wires: [List<Core>], core: Core) -> Bool {
+  every wire in wires {
+    every neighbor in wire { not is_one_pair(core, neighbor) }
+  }
 }
 
 pub spec fn is_paired(design: Design, id: Int) -> Bool {
