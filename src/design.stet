@@ -118,6 +118,10 @@ pub fn Circuit.wires_of(self, is_old: Bool) -> [Wire] {
   if is_old { @old_wires } else { @wires }
 }
 
+pub fn Circuit.has_old_wire_in(self, cable: CableId) -> Bool {
+  @old_wires.any(wire => wire.any(core => core.cable == cable))
+}
+
 // What a message calls one of its wires. `index` counts from 0.
 pub fn Circuit.wire_name(self, is_old: Bool, index: Size) -> Text {
   "{if is_old { "old wire" } else { "wire" }} {index + 1} of {@name}"

@@ -55,7 +55,12 @@ data Span { stretch: Stretch, cables: List<CableId> = [], proposals: List<Propos
 
 // The cores that an existing cable can give before it reaches its required spares, which is
 // negative if it's already short, and the kinds that it carries.
-data Room { cores: Int, kinds: List<KindId> = [] }
+data Room {
+  cores: Int,
+  kinds: List<KindId>,
+  // They have old wires here, which stay whatever becomes of their routes.
+  leaving: List<CircuitId>,
+}
 
 // A cable that has to be ordered.
 pub data Proposal {
@@ -75,7 +80,7 @@ pub type Network {
   rooms: List<Room>,                       // for each existing cable
   pub readonly proposals: List<Proposal> = [],
   // In these two, the proposals are numbered on from the existing cables.
-  carried: List<List<CircuitId>>,  // for each cable
+  carried: List<List<CircuitId>>,  // for each cable, apart from old wires
   pub readonly routes: Map<CircuitId, List<CableId>> = Map(),
 }
 
@@ -104,9 +109,11 @@ pub fn Network.new(design: Design) -> Network {
 
 fn existing_rooms(design: Design, carried: [List<CircuitId>]) -> List<Room> {
   spare = spares.spare_cores(design)
+  leaving = audit.circuits_by_cable(design, is_old: true)
   List.filled_by(design.cables.size, id => Room {
     cores: spare[id].size - design.spares.required(design.cables[id].size.cores),
-    kinds: kinds_of(design, carried[id]),
+    kinds: kinds_of(design, carried[id] + leaving[id]),
+    leaving: leaving[id],
   })
 }
 
@@ -184,7 +191,14 @@ fn Network.offer_existing(
   if design.kinds[circuit.kind].needs_twisted_pairs and not cable.size.is_paired { return }
   if cable.size.cores_for(circuit.wire_count) > room.cores { return }
 
-  cost = cost_of_sharing(design, circuit, room.kinds, cable.metres) else return
+  // A circuit that's in the cable already suits the others there, and may join itself even if its
+  // kind is alone.
+  cost = if circuit.has_old_wire_in(id) {
+    Cost { metres: cable.metres }
+  } else {
+    cost_of_sharing(design, circuit, room.kinds, cable.metres) else return
+  }
+
   resistance = circuit.resistance_in(cable.size, cable.metres)
   hops.push(Hop { to, way: :existing(id), resistance, cost })
 }
@@ -330,7 +344,7 @@ fn Network.reload(edit self, design: Design, cable: CableId, take circuits: List
   if design.cables.get(cable) is some(laid) {
     @rooms[cable].cores += cores_for(design, laid.size, @carried[cable])
       - cores_for(design, laid.size, circuits)
-    @rooms[cable].kinds = kinds_of(design, circuits)
+    @rooms[cable].kinds = kinds_of(design, circuits + @rooms[cable].leaving)
   } else {
     id = cable - design.cables.size
     was = copy @proposals[id]

@@ -231,3 +231,45 @@ test "a cable that's lightened to fewer cores gives its terminals back" {
   expect route_in_order(site, Network(site), [0, 1], edit setbacks).network.free_terminals
     == [36, 30, 34]
 }
+
+test "a circuit with only old wires is routed in its listed place, on other cores" {
+  moved = "circuit S signal A B 2 wires 9 ohm\nold S 1 AB:1\nold S 2 AB:3"
+  other = "circuit T signal A B 2 wires 9 ohm"
+  expect make_plan(line_with([cable_ab, moved, other])).wires() == ["AB:2, AB:4", ""]
+  expect make_plan(line_with([cable_ab, other, moved])).wires() == ["AB:2, AB:4", ""]
+  expect make_plan(line_with([cable_ab, moved], "25%")).unrouted.keys() == [0]
+}
+
+test "only its own circuit may join an old wire of a kind that's alone" {
+  made = make_plan(line_with([
+    cable_ab,
+    "circuit first {each("signal", "power")} A B 1 wire 9 ohm",
+    "circuit P power A B 1 wire 9 ohm",
+    "old P 1 AB:1",
+  ]))
+  expect made.wires() == ["", "AB:2"]
+}
+
+test "an old wire keeps other kinds out of its cable, wherever its circuit goes" {
+  made = make_plan(line_with([
+    cable_ab,
+    "cable long old4 400 m A:5-8 B:5-8",
+    "circuit P points A B 1 wire 1 ohm",
+    "old P 1 long:1",
+    "circuit L lamp A B 1 wire 9 ohm",
+    "circuit S signal A B 1 wire 9 ohm",
+  ]))
+  expect made.wires() == ["AB:1", "", "AB:2"]
+}
+
+test "a circuit's old wires don't make way for one that's listed before it" {
+  made = make_plan(line_with([
+    cable_ab,
+    "cable X old4 100 m A:5-8 B:5-8",
+    "circuit S signal A B 4 wires 9 ohm",
+    "circuit L lamp A B 1 wire 9 ohm",
+    "circuit P points A B 1 wire 9 ohm",
+    "old P 1 AB:1",
+  ]))
+  expect made.wires() == ["X:1, X:2, X:3, X:4", "", "AB:2"]
+}
