@@ -35,11 +35,12 @@ fn core_cells(plan: Plan, held: Termination, carried: CoreUses) -> List<Text> {
   var cells: List<Text> = [design.core_name(held.core), far_end]
   var work = List<Text>()
   if plan.is_new_cable(held.core.cable) { work.push("terminate") }
-  if held.connection is some(Connection { use, jumper }) {
+  if held.connection is some(Connection { use, jumper, must_disconnect }) {
     link = if jumper is some(terminal) { "jumper to {terminal}" } else { "equipment" }
     wire = if use.is_old { "old {use.wire + 1}" } else { "{use.wire + 1}" }
     cells.append([design.circuits[use.circuit].name, wire, link])
     if plan.is_new_circuit(use.circuit) and not use.is_old { work.push("connect") }
+    if must_disconnect { work.push("disconnect") }
   } else {
     cells.append([unused_label(design.cables[held.core.cable], held.core, carried), "", ""])
   }

@@ -15,7 +15,7 @@ pub data Termination {
 }
 
 // If there's no jumper to another terminal, the wire ends here, at its equipment.
-pub data Connection { use: CoreUse, jumper: Int? }
+pub data Connection { use: CoreUse, jumper: Int?, must_disconnect: Bool }
 
 pub spec fn is_true(design: Design, cabinet: CabinetId, held: Termination) -> Bool {
   safety.terminal_at(design.cables, held.core, cabinet) == held.terminal
@@ -39,6 +39,7 @@ pub spec fn is_connected_by(
     and design.circuits.get(found.use.circuit) is some(circuit)
     and safety.wires_of(circuit, found.use.is_old).get(found.use.wire) is some(wire)
     and is_linked_by(design, circuit.from, wire, found.use.step, cabinet, found.jumper)
+    and found.must_disconnect == (found.use.is_old and circuit.wires.size > 0)
 }
 
 // Where the wire enters this core, the jumper leads to the core before it, and where it leaves, to
@@ -170,10 +171,12 @@ fn connection(design: Design, traces: Traces, core: Core, cabinet: CabinetId) ->
   claim is_connected_by(design, cabinet, core, result)
 
   use = try traces.carried.get(core)
-  wire = design.circuits[use.circuit].wires_of(use.is_old)[use.wire]
+  circuit = design.circuits[use.circuit]
+  must_disconnect = use.is_old and circuit.is_wired()
+  wire = circuit.wires_of(use.is_old)[use.wire]
   paths = if use.is_old { traces.old_paths } else { traces.paths }
   enters = paths[use.circuit][use.wire][use.step] == cabinet
   neighbor = wire.get(if enters { use.step - 1 } else { use.step + 1 })
-    else return Connection { use, jumper: none }
-  Connection { use, jumper: design.terminal_of(neighbor, cabinet) }
+    else return Connection { use, jumper: none, must_disconnect }
+  Connection { use, jumper: design.terminal_of(neighbor, cabinet), must_disconnect }
 }
