@@ -57,7 +57,7 @@ pub fn Ground.new(site: Design, first_ordered: Size) -> Ground {
 // The duct with the circuit in it, if the rules allow that.
 fn with_circuit(site: Design, duct: Duct, circuit: Circuit) -> Duct? {
   if site.kinds[circuit.kind].needs_twisted_pairs and not duct.size.is_paired { return none }
-  if not is_welcome(site, circuit.kind, duct.circuits) { return none }
+  if not is_welcome(site, circuit, duct.circuits) { return none }
 
   spare = duct.spare
     - circuit.wire_count

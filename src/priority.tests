@@ -5,7 +5,7 @@ import ./design { CircuitId }
 import ./model { Ground, Leg, copper }
 import ./plan { Plan }
 import ./planner { make_plan }
-import ./rough_sites { rough_site }
+import ./rough_sites { Sites }
 
 // The finished plan without one circuit, and the metres and copper of the cables that only it
 // needed.
@@ -38,9 +38,10 @@ fn added_by(ground: Ground, route: [Leg]) -> (Int, Int) {
 
 test "a circuit that's left out could only take a later one's place by adding to the order" {
   set_time_limit(120s)
+  sites = each(Sites.all)
   var rng = random.new(1), dearer = 0
   for _ in 0..2000 {
-    made = make_plan(rough_site(edit rng, cabinets: 4, new_circuits: 8))
+    made = make_plan(sites.draw(edit rng, cabinets: 4, new_circuits: 8))
     for later, rival in made.after.circuits {
       if not made.is_new_circuit(later) or not rival.is_wired() { continue }
       (ground, saved) = without(made, later)

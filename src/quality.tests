@@ -5,7 +5,7 @@ import ./design { CableSize, Design }
 import ./model { Score, best_score, copper }
 import ./plan { Plan }
 import ./planner { make_plan }
-import ./rough_sites { circuits_in, free_terminals, rough_site }
+import ./rough_sites { Sites, circuits_in, free_terminals, rough_site }
 
 fn score(made: Plan) -> Score {
   cables = made.new_cables()
@@ -23,10 +23,10 @@ data Shortfall {
   plans: Int = 0,     // that are worse in any way, even if only in copper
 }
 
-fn shortfall(sites: Size, circuits: Size) -> Shortfall {
+fn shortfall(sites: Size, circuits: Size, sort: Sites = :rough) -> Shortfall {
   var rng = random.new(u64(circuits)), found = Shortfall {}, routed = 0
   for _ in 0..sites {
-    site = rough_site(edit rng, cabinets: 4, new_circuits: circuits)
+    site = sort.draw(edit rng, cabinets: 4, new_circuits: circuits)
     (planned, best) = (score(make_plan(site)), best_score(site))
     expect planned >= best  // Or else the planner has broken a rule that the model keeps.
     found.left_out += planned.0 - best.0
@@ -40,7 +40,7 @@ fn shortfall(sites: Size, circuits: Size) -> Shortfall {
 }
 
 test "one circuit gets the best plan there is" {
-  expect shortfall(sites: 3000, circuits: 1) == Shortfall {}
+  expect shortfall(sites: 3000, circuits: 1, sort: each(Sites.all)) == Shortfall {}
 }
 
 // The planner is a heuristic, so these are just its results today. Lower them when it improves. If

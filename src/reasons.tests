@@ -4,7 +4,7 @@ import ./design { CabinetId, Circuit }
 import ./model { Ground, is_within_limit, microohms }
 import ./plan { Obstacle }
 import ./planner { make_plan }
-import ./rough_sites { rough_site }
+import ./rough_sites { Sites }
 
 // Some set of cabinets would let the circuit through if they were enlarged, but not without this
 // one.
@@ -30,10 +30,12 @@ fn is_true(ground: Ground, circuit: Circuit, obstacle: Obstacle) -> Bool {
 }
 
 test "a circuit that's left out has no route in the finished plan, for the reason given" {
+  set_time_limit(120s)
+  sites = each(Sites.all)
   var seen = Map<Text, Int>()
   for seed in 0..3000 {
     var rng = random.new(u64(seed))
-    made = make_plan(rough_site(edit rng, cabinets: 4 + seed % 2, new_circuits: 8))
+    made = make_plan(sites.draw(edit rng, cabinets: 4 + seed % 2, new_circuits: 8))
     ground = Ground(made.after, first_ordered: made.before.cables.size)
     for id, obstacle in made.unrouted {
       circuit = made.after.circuits[id]

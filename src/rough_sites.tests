@@ -4,8 +4,8 @@
 import random { Rng }
 import ./additions { additions }
 import ./design {
-  Cabinet, CabinetId, Cable, CableEnd, CableSize, Circuit, Core, Design, Kind, KindId, Measure,
-  SpareRule, Stretch, Thousandths, Wire,
+  Cabinet, CabinetId, Cable, CableEnd, CableSize, Circuit, Core, Design, Kind, Measure, SpareRule,
+  Stretch, Thousandths, Wire,
 }
 import ./planner { make_plan }
 import ./reader { read_design }
@@ -47,6 +47,52 @@ pub fn rough_site(edit rng: Rng, cabinets: Size, new_circuits: Size) -> Design {
   }
 
   site
+}
+
+// A rough site on which circuits are being moved. Up to `new_circuits` of them have only old wires,
+// and those that never had any make up the number. Others already have both sorts.
+pub fn changing_site(edit rng: Rng, cabinets: Size, new_circuits: Size) -> Design {
+  var site = copy make_plan(rough_site(edit rng, cabinets, new_circuits: 3)).after, moving = 0
+  site.circuits.retain(circuit => circuit.is_wired())
+  for id in 0..site.circuits.size {
+    if moving == new_circuits or rng.chance(0.3) { continue }
+    retire(edit rng, edit site, id)
+    if not site.circuits[id].is_wired() { moving += 1 }
+  }
+
+  for id in moving..new_circuits {
+    site.circuits.insert(
+      rng.below(site.circuits.size + 1),
+      random_circuit(edit rng, cabinets, "next{id}"),
+    )
+  }
+
+  site
+}
+
+// Makes a circuit's wires old. One of their cores may have failed, or its limit may have changed.
+fn retire(edit rng: Rng, edit site: Design, id: Size) {
+  site.circuits[id].old_wires = replace(edit site.circuits[id].wires, [])
+  if rng.choice(site.circuits[id].old_wires[0]) is some(core) and rng.chance(0.5) {
+    site.cables[core.cable].faulty.add(core.number)
+  }
+
+  if rng.chance(0.3) and wires_by_hand(edit rng, site, site.circuits[id]) is some(wires) {
+    site.circuits[id].wires = wires
+    site.circuits[id].limit_ohms = 999
+  } else if rng.chance(0.5) {
+    site.circuits[id].limit_ohms = measure(741 * rng.between(1, 30))
+  }
+}
+
+// For tests that try both sorts of site.
+pub type Sites = rough | changing
+
+pub fn Sites.draw(self, edit rng: Rng, cabinets: Size, new_circuits: Size) -> Design {
+  match self {
+    :rough => rough_site(edit rng, cabinets, new_circuits)
+    :changing => changing_site(edit rng, cabinets, new_circuits)
+  }
 }
 
 fn measure(thousandths: Int) -> Measure { Thousandths.units(thousandths) }
@@ -113,40 +159,48 @@ fn scattered_end(edit rng: Rng, site: Design, cabinet: CabinetId, cores: Size) -
   CableEnd { cabinet, terminals }
 }
 
-// Whether a circuit of this kind may join the circuits that are in a cable.
-pub fn is_welcome(site: Design, kind: KindId, others: [Circuit]) -> Bool {
+// Whether a circuit may join those that are in a cable. With old wires there, it's one of them.
+pub fn is_welcome(site: Design, circuit: Circuit, others: [Circuit]) -> Bool {
   others.all(other => {
-    site.sharing.has((other.kind, kind))
-      or (other.kind == kind and not site.kinds[kind].needs_own_cable)
+    other.name == circuit.name
+      or site.sharing.has((other.kind, circuit.kind))
+      or (other.kind == circuit.kind and not site.kinds[circuit.kind].needs_own_cable)
   })
 }
 
+fn has_live_core(circuit: Circuit, is_wanted: fn(Core) -> Bool) -> Bool {
+  circuit.wires.any(wire => wire.any(is_wanted))
+    or circuit.old_wires.any(wire => wire.any(is_wanted))
+}
+
 pub fn circuits_in(site: Design, cable: Int) -> List<Circuit> {
-  site.circuits.filter(circuit => circuit.wires.any(wire => wire.any(core => core.cable == cable)))
+  site.circuits.filter(circuit => has_live_core(circuit, core => core.cable == cable))
 }
 
 pub fn is_used(site: Design, core: Core) -> Bool {
-  site.circuits.any(circuit => circuit.wires.any(wire => wire.has(core)))
+  site.circuits.any(circuit => has_live_core(circuit, live => live == core))
 }
 
-// Each wire wanders off by itself. The circuit is left out if one of them gets lost.
+// The circuit is left out if one of its wires gets lost.
 fn wire_by_hand(edit rng: Rng, edit site: Design, name: Str) {
   var circuit = Circuit { ..random_circuit(edit rng, site.cabinets.size, name), limit_ohms: 999 }
-  var open = List<Core>()
+  circuit.wires = wires_by_hand(edit rng, site, circuit) else return
+  site.circuits.push(circuit)
+}
+
+// Each wire wanders off by itself.
+fn wires_by_hand(edit rng: Rng, site: Design, circuit: Circuit) -> List<Wire>? {
+  var open = List<Core>(), wires = List<Wire>()
   for id, cable in site.cables {
-    if not is_welcome(site, circuit.kind, circuits_in(site, id)) { continue }
+    if not is_welcome(site, circuit, circuits_in(site, id)) { continue }
     for number in 1..=cable.size.cores {
       core = Core { cable: id, number }
       if not cable.faulty.has(number) and not is_used(site, core) { open.push(core) }
     }
   }
 
-  for _ in 0..circuit.wire_count {
-    wire = wander(edit rng, site, circuit, edit open) else return
-    circuit.wires.push(wire)
-  }
-
-  site.circuits.push(circuit)
+  for _ in 0..circuit.wire_count { wires.push(try wander(edit rng, site, circuit, edit open)) }
+  wires
 }
 
 fn wander(edit rng: Rng, site: Design, circuit: Circuit, edit open: List<Core>) -> Wire? {
@@ -190,10 +244,18 @@ fn design_text(site: Design) -> Text {
   for circuit in site.circuits {
     text.add("circuit {circuit.name} {kinds[circuit.kind].name} L{circuit.from} L{circuit.to}")
     text.add(" {circuit.wire_count} wires {circuit.limit_ohms} ohm\n")
-    for index, wire in circuit.wires {
-      cores = wire.map(core => "{site.cables[core.cable].name}:{core.number}").join(" ")
-      text.add("wire {circuit.name} {index + 1} {cores}\n")
-    }
+    text.add(wire_lines(site, "wire {circuit.name}", circuit.wires))
+    text.add(wire_lines(site, "old {circuit.name}", circuit.old_wires))
+  }
+
+  text
+}
+
+fn wire_lines(site: Design, start: Str, wires: [Wire]) -> Text {
+  var text = ""
+  for index, wire in wires {
+    cores = wire.map(core => "{site.cables[core.cable].name}:{core.number}").join(" ")
+    text.add("{start} {index + 1} {cores}\n")
   }
 
   text
@@ -201,7 +263,7 @@ fn design_text(site: Design) -> Text {
 
 test "a rough site is read as it was written, and so is its plan once that's added" (seed: u64) {
   var rng = random.new(seed)
-  site = rough_site(edit rng, cabinets: 4, new_circuits: 6)
+  site = each(Sites.all).draw(edit rng, cabinets: 4, new_circuits: 6)
   expect read_design(design_text(site)) == site
 
   made = make_plan(site)
@@ -221,4 +283,25 @@ test "the sites are as rough as they're meant to be" {
   }
 
   expect split > 30 and doubled_back > 30 and faulty > 300
+}
+
+test "changing sites have every sort of old wire" {
+  var rng = random.new(1), faulty = 0, rewired = 0, stuck = 0, beside_itself = 0
+  for _ in 0..500 {
+    made = make_plan(changing_site(edit rng, cabinets: 4, new_circuits: 6))
+    for id, circuit in made.after.circuits {
+      wire = circuit.old_wires.first() else continue
+      if wire.any(core => made.after.cables[core.cable].faulty.has(core.number)) { faulty += 1 }
+      if not made.is_new_circuit(id) { rewired += 1 }
+      route = circuit.wires.first() else {
+        stuck += 1
+        continue
+      }
+
+      is_alone = made.is_new_circuit(id) and kinds[circuit.kind].needs_own_cable
+      if is_alone and route.any(core => circuit.has_old_wire_in(core.cable)) { beside_itself += 1 }
+    }
+  }
+
+  expect faulty > 200 and rewired > 20 and stuck > 100 and beside_itself > 10
 }

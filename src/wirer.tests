@@ -3,7 +3,7 @@ import random
 import ./design { Cable, CableEnd, CabinetId, Circuit, Core, Design, Wire }
 import ./planner { make_plan }
 import ./report { report }
-import ./rough_sites { free_terminals, is_used, rough_site }
+import ./rough_sites { Sites, free_terminals, is_used }
 
 type Cells = List<Text>
 
@@ -66,8 +66,8 @@ fn lay(site: Design, sheets: Sheets, order: Cells) -> Cable {
 }
 
 // Follows the far ends and the jumpers, from the equipment at one end to that at the other.
-fn follow(site: Design, sheets: Sheets, circuit: Circuit, wire_number: Int) -> Wire {
-  label: Cells = [circuit.name, "{wire_number}"]
+fn follow(site: Design, sheets: Sheets, circuit: Circuit, wire_cell: Str) -> Wire {
+  label: Cells = [circuit.name, wire_cell]
   var wire = List<Core>(), here = circuit.from
   var starts = sheets.keys().filter(key => {
     cells = cells_at(sheets, key.0, key.1)
@@ -110,7 +110,11 @@ fn build(site: Design, printed: Str) -> Design {
     expect listed.has(circuit.name) != printed.contains("\n{circuit.name}: ")
     count = if listed.has(circuit.name) { circuit.wire_count } else { 0 }
     built.circuits[id].wires =
-      List.filled_by(count, wire => follow(built, sheets, circuit, wire + 1))
+      List.filled_by(count, wire => follow(built, sheets, circuit, "{wire + 1}"))
+    built.circuits[id].old_wires = List.filled_by(
+      circuit.old_wires.size,
+      wire => follow(built, sheets, circuit, "old {wire + 1}"),
+    )
   }
 
   built
@@ -131,6 +135,13 @@ fn unused_label(built: Design, core: Core) -> Text? {
   } else {
     "(spare)"
   }
+}
+
+// It's in an old wire of a circuit that has all of its other wires.
+fn is_replaced(built: Design, core: Core) -> Bool {
+  built.circuits.any(circuit => {
+    circuit.wires.size == circuit.wire_count and circuit.old_wires.any(wire => wire.has(core))
+  })
 }
 
 fn check_sheets(site: Design, built: Design, printed: Str) {
@@ -158,6 +169,7 @@ fn check_sheets(site: Design, built: Design, printed: Str) {
         var work = List<Text>()
         if id >= site.cables.size { work.push("terminate") }
         if is_used(built, core) and not is_used(site, core) { work.push("connect") }
+        if is_replaced(built, core) { work.push("disconnect") }
         if unused_label(built, core) is some(label) {
           expect cells[2..] == [label] + work
         } else {
@@ -244,9 +256,10 @@ fn check_totals(ordered: [Cable], printed: Str) {
 }
 
 test "a wirer who follows the printed report builds the plan that was checked" {
+  sites = each(Sites.all)
   var rng = random.new(1), jumpers = 0
   for _ in 0..500 {
-    site = rough_site(edit rng, cabinets: 4, new_circuits: 6)
+    site = sites.draw(edit rng, cabinets: 4, new_circuits: 6)
     made = make_plan(site)
     printed = report(made)
     built = build(site, printed)
