@@ -136,20 +136,29 @@ pub fn core_uses(design: Design) -> CoreUses {
 
   var found: CoreUses = Map()
   for id, circuit in design.circuits {
-    for wire, cores in circuit.wires {
-      for step, core in cores {
-        _ = found.get_or_insert(core, CoreUse { circuit: id, is_old: false, wire, step })
-      }
-    }
-
-    for wire, cores in circuit.old_wires {
-      for step, core in cores {
-        _ = found.get_or_insert(core, CoreUse { circuit: id, is_old: true, wire, step })
-      }
-    }
+    add_uses(edit found, id, is_old: false, wires: circuit.wires)
+    add_uses(edit found, id, is_old: true, wires: circuit.old_wires)
   }
 
   found
+}
+
+fn add_uses(edit found: CoreUses, circuit: CircuitId, is_old: Bool, wires: [Wire]) {
+  claim lists_cores(wires, found)
+  claim every core, _ in old found { found.has(core) }
+  claim every core, use in found {
+    (old found).get(core) == use
+      or (use.circuit == circuit
+        and use.is_old == is_old
+        and wires.get(use.wire) is some(wire)
+        and wire.get(use.step) == core)
+  }
+
+  for wire, cores in wires {
+    for step, core in cores {
+      _ = found.get_or_insert(core, CoreUse { circuit, is_old, wire, step })
+    }
+  }
 }
 
 fn check_cores(design: Design) {

@@ -19,6 +19,11 @@ spec fn is_on_terminal(design: Design, id: Int, cabinet: CabinetId, terminal: In
       or lands_on(design, circuit.old_wires, cabinet, terminal))
 }
 
+spec fn has_old_wire_on(design: Design, id: Int, cabinet: CabinetId, terminal: Int) -> Bool {
+  design.circuits.get(id) is some(circuit)
+    and lands_on(design, circuit.old_wires, cabinet, terminal)
+}
+
 pub proof fn no_terminal_joins_two_circuits(
   plan: Plan,
   one: Int,
@@ -40,6 +45,44 @@ pub proof fn no_circuit_leaves_its_terminal(
 ) {
   require is_on_terminal(plan.before, id, cabinet, terminal)
   claim is_on_terminal(plan.after, id, cabinet, terminal)
+}
+
+// Whoever connects a wire never finds an old one on its terminal, even of the same circuit. And
+// whoever takes out an old one cuts no other.
+pub proof fn no_wire_lands_on_an_old_one(plan: Plan, id: Int, cabinet: CabinetId, terminal: Int) {
+  require has_old_wire_on(plan.before, id, cabinet, terminal)
+  claim every circuit in plan.after.circuits {
+    not lands_on(plan.after, circuit.wires, cabinet, terminal)
+  }
+}
+
+// A circuit that's being moved is still kept from the others, wherever its new route goes.
+pub proof fn no_old_wire_has_a_forbidden_neighbor(plan: Plan, one: Size, other: Size, cable: Size) {
+  require one != other and one < plan.before.circuits.size and other < plan.before.circuits.size
+  require cable < plan.before.cables.size
+  require safety.runs_in(plan.before.circuits[one].old_wires, cable)
+  require safety.is_live_in(plan.after.circuits[other], cable)
+  claim safety.are_compatible(plan.before, plan.before.circuits[one], plan.before.circuits[other])
+}
+
+// Only an old wire is disconnected, and only if its circuit has all of its other wires.
+pub proof fn no_circuit_is_cut_off(plan: Plan, cabinet: CabinetId, held: Termination) {
+  require terminations.is_true(plan.after, cabinet, held)
+  claim if held.connection is some(found) and found.must_disconnect {
+    has_old_wire_on(plan.after, found.use.circuit, cabinet, held.terminal)
+      and is_wired_in_full(plan.after, found.use.circuit)
+  }
+}
+
+pub proof fn no_old_wire_is_forgotten(plan: Plan, id: Int, cabinet: CabinetId, held: Termination) {
+  require terminations.is_true(plan.after, cabinet, held)
+  require has_old_wire_on(plan.after, id, cabinet, held.terminal)
+  require is_wired_in_full(plan.after, id)
+  claim held.connection is some(found) and found.must_disconnect
+}
+
+spec fn is_wired_in_full(design: Design, id: Int) -> Bool {
+  design.circuits.get(id) is some(circuit) and circuit.wires.size == circuit.wire_count
 }
 
 // A jumper that's fitted as the schedule says carries one wire on, and touches no other.
