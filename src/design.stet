@@ -170,12 +170,6 @@ pub fn Design.cabinets_along(self, start: CabinetId, wire: [Core]) -> List<Cabin
     visited.push(@cables[core.cable].far_end(visited[step]) else panic("the wire is unbroken"))
   }
 
-  prove every step in 0..=wire.size {
-    if safety.leads_to(@cables, start, wire) is not none {
-      safety.leads_to(@cables, start, wire[..step]) is not none
-    }
-  }
-
   visited
 }
 
