@@ -1,6 +1,7 @@
 #!/usr/bin/env python3
-"""Plans a long railway in two stages, and checks the rules as a tester on site would: by following
-each wire through the printed schedules. To try another scale: railway.py CABINETS CIRCUITS REACH"""
+"""Plans a long railway in two stages, and then moves some circuits off faulty cores. It checks the
+rules as a tester on site would: by following each wire through the printed schedules.
+To try another scale: railway.py CABINETS CIRCUITS REACH"""
 import collections
 import os
 import random
@@ -19,7 +20,7 @@ MAY_SHARE = [{"signal", "points"}, {"signal", "lamp"}, {"track"}, {"power"}]
 BEST_SO_FAR = {"A": (576_434, 26_608_407), "B": (516_058, 23_475_852)}
 
 Circuit = collections.namedtuple("Circuit", "kind start end wires limit")
-Row = collections.namedtuple("Row", "cable core far circuit wire jumper work")
+Row = collections.namedtuple("Row", "cable core far circuit wire old_wire jumper work")
 rng = random.Random(1)
 lengths = [rng.randint(150, 900) for _ in range(CABINETS - 1)]
 
@@ -64,10 +65,11 @@ def read_report(text):
                 cabinet = title.split()[1]  # with its colon
                 assert cabinet + cells[0] not in rows and 1 <= int(cells[0]) <= TERMINALS, line
                 cable, core = cells[1].split(":")
-                circuit, wire = (cells[3], None) if "(" in cells[3] else (cells[3], int(cells[4]))
-                jumper = cabinet + cells[7] if "jumper" in cells else None
-                work = re.findall("terminate|connect", line)
-                rows[cabinet + cells[0]] = Row(cable, int(core), cells[2], circuit, wire, jumper, work)
+                old_wire = int(cells[5]) if "old" in cells else None
+                circuit, wire = cells[3], None if "(" in cells[3] or old_wire else int(cells[4])
+                jumper = cabinet + cells[cells.index("jumper") + 2] if "jumper" in cells else None
+                work = re.findall("terminate|connect|disconnect", line)
+                rows[cabinet + cells[0]] = Row(cable, int(core), cells[2], circuit, wire, old_wire, jumper, work)
     return cables, order, rows
 
 
@@ -129,6 +131,25 @@ def check_order(stage, order):
         assert (length, copper) <= BEST_SO_FAR[stage], "the plan orders more than it used to"
 
 
+def check_moving(design, circuits, old_rows):
+    """A core fails under every tenth circuit, and they're all moved at once."""
+    moved = set(list(circuits)[::10])
+    design = re.sub(r"(?m)^wire (\S+)", lambda line: f"old {line[1]}" if line[1] in moved else line[0], design)
+    for cable, core in re.findall(r"(?m)^old \S+ 1 (\S+):(\d+)", design):
+        design += f"faulty {cable} {core}\n"
+    cables, order, rows = read_report(run(design))
+    check_circuits(circuits, cables, rows)
+    check_cables(circuits, cables, rows)
+    for terminal, row in rows.items():
+        was = old_rows.get(terminal)
+        if was and was.circuit in moved:
+            assert row == was._replace(wire=None, old_wire=was.wire, work=["disconnect"]), terminal
+        elif was and was.wire:
+            assert row == was._replace(work=[]), terminal
+        else:
+            assert row.work == ["terminate"] * (row.cable in order) + ["connect"] * (row.circuit in moved)
+
+
 def main():
     design, circuits, old_cables, old_rows = layout(), {}, {}, {}
     for stage in "AB":
@@ -149,6 +170,7 @@ def main():
         design += run(design, "--additions")
         old_cables, old_rows = cables, rows
     assert run(design, "--additions") == ""
+    check_moving(design, circuits, old_rows)
 
 
 main()
