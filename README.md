@@ -25,18 +25,14 @@ Among other things, that prints:
           25  N3:1   LOC2:39  P7-FEED   1     equipment     terminate, connect
 
 Every core has its own terminal at each end, and a circuit crosses a cabinet by jumpers. Under
-Work, `terminate` marks a new cable's core, and `connect` a new circuit's link.
+Work, `terminate` marks a new cable's core, `connect` a new circuit's link, and `disconnect` the link
+of an old wire that has been replaced.
 
 The program changes no file. When a plan is accepted, add it to the design, so that later runs
 treat it as existing. Until then, an edit to the design may give new circuits different cores.
 
     cp examples/junction.txt tmp/design.txt
     tmp/main --additions tmp/design.txt >> tmp/design.txt
-
-The program only knows of wiring that the design lists. To have a circuit routed again, as when one
-of its cores fails, delete its `wire` lines. **Then list all of its old cores as `faulty` until
-they've been disconnected,** or the plan may give their terminals to another circuit. The schedules
-never say to disconnect anything.
 
 | Exit code | Meaning |
 |-|-|
@@ -45,6 +41,30 @@ never say to disconnect anything.
 | 2 | The command line or the design can't be read, or the existing wiring breaks a safety rule. |
 | 3 | The output couldn't be written. |
 | 141 | The output was piped to a program that stopped reading, such as `head`. |
+
+## Moving a live circuit
+
+To have a circuit routed again, as when one of its cores fails:
+
+1. Change `wire` to `old` on all of its lines, and list any failed core as `faulty`.
+
+       faulty C2 2
+       old S1-RED 1  C1:1 C2:1
+       old S1-RED 2  C1:2 C2:2
+
+2. Run the program, and add the plan to the design with `--additions`. The circuit is routed as any
+   new one is, in its listed place, and then has both `old` and `wire` lines.
+3. Wire and test the new route, change over, and take out what the schedules say to `disconnect`.
+4. **Delete the `old` lines only once those wires are out.** The program only knows of wiring that
+   the design lists, and will give their cores to other circuits.
+
+Until then, old wires count as live. Their cores aren't spares, and no new wire takes one, or its twin
+in a paired cable. For sharing, the circuit is still in their cables. Its own new wires may go there
+too, even if its kind is `alone`.
+
+A schedule shows them as `old 1`, `old 2` and so on, even on a faulty core. If the circuit can't be
+routed, it's reported as not routed, and nothing says to disconnect it. CIRCUITS and `--additions`
+leave old wires out.
 
 ## The design file
 
@@ -64,37 +84,47 @@ starts a comment, and a name has to be declared before it's used.
 | `faulty C1 3,7` | Cores that can't be used, and aren't spares. |
 | `circuit S1 signal RR LOC2 2 wires 30 ohm` | A circuit, and the limit on its loop resistance, out and back. Wires 1 and 2 are a pair, then 3 and 4. With `1 wire`, the limit is on that wire alone. |
 | `wire S1 1 C1:1 C2:1` | The existing cores of wire 1, starting from the circuit's first cabinet. List all of a circuit's wires, or none to have it routed. |
+| `old S1 1 C1:1 C2:1` | The same, for a wire that's still connected but is to be taken out. List all of a circuit's old wires or none, numbered apart from its `wire` lines. They're checked as those are, but may be on faulty cores or over the limit. |
 
 ## What's proved, checked and tested
 
 **Checked on every run, by checks that are proved.** The search isn't proved. Its plan is checked
 before anything is printed, and the program would stop if it failed. It's proved that no plan gets
 past those checks unless:
-- no core carries two circuits or wires, and no terminal holds two cores, or any if it's reserved;
+- no core carries two circuits or wires, old or not, and no terminal holds two cores, or any if it's
+  reserved;
 - each cable joins two cabinets, and has one of each cabinet's terminals for every core;
-- each wire leads from one end of its circuit to the other on working cores, within the limit;
-- every two circuits in a cable are allowed to share it;
-- each cable that gets a new circuit is left with its required spares;
-- every existing cable, terminal and wire is where it was, and no rule or requirement has changed;
+- each wire leads from one end of its circuit to the other, and unless it's old, does so on working
+  cores, within the limit;
+- every two circuits in a cable are allowed to share it, even if they only have old wires there;
+- each cable that gets new wires is left with its required spares, and old wires aren't spares;
+- every existing cable, terminal and wire, old or not, is where it was, and no rule or requirement
+  has changed;
 - a new circuit's wires all take the same cables, which are paired if its kind needs that. In a
-  paired cable, each of its pairs is on one twisted pair, with no other circuit and no faulty core;
+  paired cable, each of its pairs is on one twisted pair, with no other circuit, no old wire and no
+  faulty core;
 - each new cable is of a standard size that can be ordered, lies where cable may be laid, is as long
   as its stretch (or else the longest cable beside it), carries a new circuit and has its own name;
-- each circuit either has all of its wires, or has none and is recorded as not routed.
+- each circuit either has all of its wires, or has none and is recorded as not routed. Apart from
+  those, it has a full set of old wires or none.
 
 [src/safety.stet](src/safety.stet) states those rules, and shares no code with the checks.
 
 **Proved of the schedules.** Every core has a row at both of its ends. Each row's terminal, core, far
-end, circuit, wire and jumper are those of the checked plan. That proof, in
+end, circuit, wire and jumper are those of the checked plan, for old wires too. That proof, in
 [src/terminations.stet](src/terminations.stet), stops at the row's values, before they become text.
 
 From those, [src/harms.stet](src/harms.stet) proves that no terminal joins two circuits, no existing
 circuit leaves a terminal, a jumper only joins a wire to itself, and a cable that ends up short of
-spares was there before and has lost none.
+spares was there before and has lost none. Of old wires, it proves that:
+- no other wire lands on one's terminal, even a wire of the same circuit;
+- none shares a cable with a circuit that its own may not share with;
+- a row is marked to be disconnected if it's an old wire's, and that circuit has all of its other
+  wires, and no other row is. Printing that mark as `disconnect` is only tested.
 
 **Only tested.** Most of these tests use random sites of four or five cabinets, with faulty cores,
 reserved and scattered terminals, and existing wires that split up or double back.
-- Reading the design. The proofs are about the design as it was read.
+- Reading the design, including its `old` lines. The proofs are about the design as it was read.
 - Printing the report and the additions, including the labels of unused cores, the reserved
   terminals, the Work column and the order's totals. One test rebuilds each plan from its printed
   report, and another follows every wire of a 200-cabinet railway through its schedules.
@@ -104,9 +134,15 @@ reserved and scattered terminals, and existing wires that split up or double bac
   are compared with trying every route. So is whether it could have had a later circuit's place.
 - That on a line of 24 cabinets, a single circuit is routed whenever it can be, even at its very
   limit, and has no cable ordered if the existing ones will do.
-- How good the plans are. On those sites, a single circuit gets the best plan there is. So do 98% of
-  the plans for three circuits, and 96% of those for five. The tests fail if those results change, or
-  if the railway orders more cable.
+- That a circuit with old wires is routed if it can be, even beside its own in a kind that's `alone`,
+  and that the report shows them as described above. The tests of printing, of circuits that are
+  left out and of a single circuit's best plan also run on sites that have old wires. One more moves
+  300 of the railway's circuits at once.
+- That a design with no `old` lines gets the plan that it always did. The tests only fix some whole
+  reports, and the figures below.
+- How good the plans are. On those sites, a single circuit gets the best plan there is. With no old
+  wires, so do 98% of the plans for three circuits, and 96% of those for five. The tests fail if
+  those results change, or if the railway orders more cable.
 
 **The plan isn't always the best possible.** It aims for the most circuits routed, then the fewest
 metres of new cable, then the least copper. But it routes one circuit at a time, in up to eight
