@@ -22,11 +22,17 @@ None.
 13. A schedule says `disconnect` on every terminal of an old wire whose circuit is otherwise wired in
     full, and nowhere else.
 14. A design with no `old` lines gets the same plan as it did before there was such a statement.
+15. Every wire of a wired circuit can be traced unbroken to each of its taps, within that tap's limit.
+    Every old wire passes the cabinets where it's tapped, with no limit.
+16. A new route passes its taps in their listed order, and never visits a cabinet twice.
+17. A schedule shows `equipment` on a wire at its two ends and its own taps, and nowhere else.
+18. A design with no `tap` or `tapped` lines gets the same plan as it did before there were such
+    statements, as quickly.
 
 ## Other rules that a user would notice
 - Spares are counted for each cable, and not over all the cables between two cabinets. A cable that
   is already short of them gets a warning and no new circuits, and none is ordered to make up for it.
-- A design whose existing wiring breaks rule 1, 2 or 3 is refused. A pair that is already split only
+- A design whose existing wiring breaks rule 1, 2, 3 or 15 is refused. A pair that is already split only
   gets a warning. Two one-wire circuits that already share a twisted pair get none.
 - A limit applies to the worst loop, out on one of the circuit's wires and back on another.
   Terminals and jumpers count as 0, so any margin for them has to be taken off the limit.
@@ -47,6 +53,13 @@ None.
 - The reason for leaving a circuit out is about the finished plan, with the other circuits in place.
   Terminals are blamed only if more of them would give it a route. If several cabinets are short,
   one is named. The resistance given for its best route supposes that every cabinet has room.
+- A circuit with taps whose ends aren't joined at all is told that no route passes its taps.
+- The best route to a tap is the best of those that go on through the later taps to the far end.
+- If each of a circuit's limits can be met, but no route meets them all, the reason names the first
+  that can't be met along with those before it, and the best route that keeps those.
+- A tap's limit may be above its circuit's. A tap with no limit of its own is still named ahead of the
+  far end.
+- A `tapped` line may come before or after the wires that it's on.
 - A circuit takes a long way round in existing cables, within its limit, before it has cable laid.
 - Nothing is added to a new cable for slack or tails, and it never runs past a cabinet unless a
   stretch or a cable does.
