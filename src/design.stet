@@ -99,6 +99,15 @@ pub fn Core.twin(self) -> Core {
 // One conductor of a circuit: its cores in order, with a jumper from each to the next.
 pub type Wire = List<Core>
 
+// A cabinet on a circuit's way, in which every wire also feeds equipment.
+pub data Tap {
+  cabinet: CabinetId,
+  limit_ohms: Measure,  // from the circuit's first cabinet
+  is_connected: Bool = false,
+}
+
+pub fn Tap.limit(self) -> Microohms { @limit_ohms.units * 1000 }
+
 // Wires 1 and 2 are a pair, then 3 and 4, and so on.
 pub data Circuit {
   name: Text,
@@ -109,6 +118,8 @@ pub data Circuit {
   limit_ohms: Measure,
   wires: List<Wire> = [],
   old_wires: List<Wire> = [],  // They're still live, but are to be taken out.
+  taps: List<Tap> = [],
+  old_taps: List<CabinetId> = [],  // where the old wires feed equipment
 }
 
 // Old wires don't count, so a circuit that has only those is routed again.

@@ -2,7 +2,7 @@
 // is safe is a question for the audit.
 import ./design {
   Cabinet, CabinetId, Cable, CableEnd, CableSize, Circuit, Core, Count, Design, Kind, SpareRule,
-  Stretch,
+  Stretch, Tap,
 }
 import ./fields { Names, mistake }
 
@@ -19,6 +19,8 @@ table Statement | usage: Str {
   circuit       | "NAME KIND CABINET CABINET COUNT wires LIMIT ohm"
   wire          | "CIRCUIT NUMBER CABLE:CORE..."
   old           | "CIRCUIT NUMBER CABLE:CORE..."
+  tap           | "CIRCUIT CABINET [LIMIT ohm]"
+  tapped        | "CIRCUIT CABINET [old]"
 }
 
 type Reader {
@@ -73,6 +75,8 @@ fn Reader.read_statement(edit self, words: [Str]) {
     :faulty => @read_faulty(rest)
     :circuit => @read_circuit(rest)
     :wire | :old => @read_wire(statement, rest)
+    :tap => @read_tap(rest)
+    :tapped => @read_tapped(rest)
   }
 }
 
@@ -235,4 +239,48 @@ fn Reader.core(self, statement: Statement, word: Str) -> Core {
   (name, some(number)) = word.cut(':') else fail malformed(statement)
   cable = @cables.id(name)
   Core { cable, number: fields.number_up_to(number, "core", @design.cables[cable].size.cores) }
+}
+
+fn Reader.read_tap(edit self, words: [Str]) {
+  [name, place, ..] = words else fail malformed(:tap)
+  edit circuit = @design.circuits[@circuits.id(name)]
+  cabinet = @cabinets.id(place)
+  limit_ohms = match words[2..] {
+    [] => circuit.limit_ohms
+    [limit, "ohm"] => fields.measure(limit)
+    else => fail malformed(:tap)
+  }
+
+  check_not_an_end(circuit, cabinet, place)
+  if circuit.taps.any(tap => tap.cabinet == cabinet) {
+    fail mistake("{name} already has a tap at {place}")
+  }
+
+  circuit.taps.push(Tap { cabinet, limit_ohms })
+}
+
+fn Reader.read_tapped(edit self, words: [Str]) {
+  [name, place, ..] = words else fail malformed(:tapped)
+  edit circuit = @design.circuits[@circuits.id(name)]
+  cabinet = @cabinets.id(place)
+  check_not_an_end(circuit, cabinet, place)
+  match words[2..] {
+    [] => {
+      edit tap = circuit.taps.first_where(tap => tap.cabinet == cabinet)
+        else fail mistake("{name} has no tap at {place} above this line")
+      if tap.is_connected { fail mistake("{name} is already tapped at {place}") }
+      tap.is_connected = true
+    }
+    ["old"] => {
+      if circuit.old_taps.has(cabinet) { fail mistake("{name} already has an old tap at {place}") }
+      circuit.old_taps.push(cabinet)
+    }
+    else => fail malformed(:tapped)
+  }
+}
+
+fn check_not_an_end(circuit: Circuit, cabinet: CabinetId, place: Str) {
+  if cabinet == circuit.from or cabinet == circuit.to {
+    fail mistake("{circuit.name} ends at {place}, so it can't be tapped there")
+  }
 }

@@ -135,3 +135,43 @@ test "a name can't pass for another by a character that doesn't show" {
     == "a name can't have a no-break space or an invisible character in it"
   expect complaint("circuit Süd-信号1 track B A 2 wires 30.5 ohm") == "accepted"
 }
+
+// The sample, with two more cabinets for T1 to be tapped at.
+fn with_taps(lines: Str) -> Design {
+  read_design("{sample}\ncabinet C 9 terminals\ncabinet old 9 terminals\n{lines}")
+}
+
+test "taps are kept as listed, with the circuit's limit unless they have their own" {
+  circuit = with_taps("tap T1 old\ntap T1 C 2.5 ohm\ntapped T1 old\ntapped T1 C old").circuits[0]
+  expect circuit.taps == [
+    Tap { cabinet: 3, limit_ohms: 30.5, is_connected: true },
+    Tap { cabinet: 2, limit_ohms: 2.5 },
+  ]
+  expect circuit.old_taps == [2]
+}
+
+fn tap_complaint(lines: Str) -> Text {
+  _ = with_taps(lines) catch e { return e.message.cut_text(": ").1 else "no line" }
+  "accepted"
+}
+
+test "a tap that's malformed, at an end or repeated is refused" {
+  expect tap_complaint(each("tap T1", "tap T1 C 2", "tap T1 C 2 m", "tap T1 C old"))
+    == "expected: tap CIRCUIT CABINET [LIMIT ohm]"
+  expect tap_complaint(each("tapped T1", "tapped T1 C 2 ohm", "tapped T1 C new"))
+    == "expected: tapped CIRCUIT CABINET [old]"
+  expect tap_complaint("tap T1 C 0 ohm")
+    == "expected a number from 0.001 to 999999.999, but found 0"
+
+  end = each("A", "B")
+  expect tap_complaint(each("tap T1 {end}", "tapped T1 {end}", "tapped T1 {end} old"))
+    == "T1 ends at {end}, so it can't be tapped there"
+  expect tap_complaint("tap T1 C\ntap T1 C 2 ohm") == "T1 already has a tap at C"
+  expect tap_complaint("tap T1 C\ntapped T1 C\ntapped T1 C") == "T1 is already tapped at C"
+  expect tap_complaint("tapped T1 C old\ntapped T1 C old") == "T1 already has an old tap at C"
+}
+
+test "only an old tap needs no tap line above it, and it counts apart" {
+  expect tap_complaint("tapped T1 C\ntap T1 C") == "T1 has no tap at C above this line"
+  expect tap_complaint("tapped T1 C old\ntap T1 C\ntapped T1 C") == "accepted"
+}
