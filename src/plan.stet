@@ -12,6 +12,8 @@ pub type Obstacle =
   | no_suitable_cable(from: CabinetId, to: CabinetId)
   | no_terminals(CabinetId)
   | over_limit(least: Microohms)
+  | no_way_past_taps
+  | over_tap_limit(tap: Size, least: Microohms)
 
 pub type Plan {
   pub readonly before: Design,

@@ -26,6 +26,7 @@ fn is_true(ground: Ground, circuit: Circuit, obstacle: Obstacle) -> Bool {
     :no_terminals(cabinet) => is_in_the_way(ground, circuit, cabinet)
     :over_limit(least) => least > circuit.limit_ohms.units * 1000
       and ground.routes(circuit).map(route => microohms(circuit, route)).min() == Int(least)
+    :no_way_past_taps | :over_tap_limit(_, _) => false  // These sites have no taps.
   }
 }
 

@@ -40,6 +40,12 @@ fn explain(design: Design, circuit: Circuit, obstacle: Obstacle) -> Text {
       "{design.cabinets[cabinet].name} has too few free terminals for the cable that it needs"
     :over_limit(least) =>
       "its best route is at least {ohms_text(least)}, and its limit is {ohms_text(circuit.limit())}"
+    :no_way_past_taps => "no route passes its taps in order without visiting a cabinet twice"
+    :over_tap_limit(index, least) => {
+      tap = circuit.taps[index]
+      "its best route to {design.cabinets[tap.cabinet].name} is at least {ohms_text(least)}, "
+        + "and its limit there is {ohms_text(tap.limit())}"
+    }
   }
 }
 

@@ -6,13 +6,18 @@ import graph
 import ./design { CabinetId, Circuit, CircuitId, Design, Microohms }
 import ./network { Cost, Hop, Network }
 import ./plan { Obstacle }
+import ./sections { Section }
+import ./taps
 
 // A cabinet from which the circuit's far end can be reached, and the least resistance that takes.
-data Stop { to_goal: Microohms, hops: List<Hop> }
+pub data Stop { to_goal: Microohms, hops: List<Hop> }
+
+pub type Stops = Map<CabinetId, Stop>
 
 // A route as far as one cabinet.
 data Arrival {
   cabinet: CabinetId,
+  section: Size = 0,  // the one that it goes on in, which is how many taps it has passed
   cost: Cost = Cost {},
   resistance: Microohms = 0,
   band: Int = 0,                  // roughly how much of the circuit's slack it has used
@@ -34,7 +39,7 @@ type Watched = Map<CabinetId, Set<CabinetId>>
 
 // A search for a sure route only asks of a cost whether it adds to the order. So it needs no bands,
 // and never misses a route, nor orders cable for a circuit that could do without.
-type Aim = cheap | sure
+pub type Aim = cheap | sure
 
 fn Aim.weigh(self, cost: Cost) -> Cost {
   match self {
@@ -45,21 +50,41 @@ fn Aim.weigh(self, cost: Cost) -> Cost {
 
 type Search {
   aim: Aim,
-  limit: Microohms,
-  slack: Microohms,  // how far the route of least resistance is under the limit
+  sections: [Section],
+  slacks: [Microohms],  // how far the route of least resistance is under each section's limit
   largest_cable: Int,
   watched: Watched,
   arrivals: List<Arrival> = [],
-  best_at: Map<CabinetId, List<ArrivalId>> = Map(),  // those that no other is as good as
+  best_at: Map<(Size, CabinetId), List<ArrivalId>> = Map(),  // those that no other is as good as
   waiting: Heap<(Cost, Microohms, ArrivalId)> = Heap(),
 }
 
 pub fn find_route(design: Design, network: Network, circuit: Circuit) -> List<Hop>? {
   free = network.free_terminals
   stops = survey(design, network, circuit, free, circuit.limit())
-  sure = try route_through(stops, design, circuit, free, :sure)
-  cheap = route_through(stops, design, circuit, free, :cheap) else return sure
+  if not circuit.taps.is_empty() { return taps.find_route(design, stops, circuit, free) }
+
+  whole = [try end_to_end(circuit, stops)]
+  sure = try route_through(stops, whole, design, free, :sure)
+  cheap = route_through(stops, whole, design, free, :cheap) else return sure
   if cost_of(sure) < cost_of(cheap) { sure } else { cheap }
+}
+
+fn has_route(design: Design, network: Network, circuit: Circuit, free: [Int]) -> Bool {
+  stops = survey(design, network, circuit, free, circuit.limit())
+  if not circuit.taps.is_empty() { return taps.has_route(design, stops, circuit, free) }
+
+  end_to_end(circuit, stops) is some(whole)
+    and route_through(stops, [whole], design, free, :sure) is not none
+}
+
+// The only section of a circuit that has no taps, if the survey reached its start.
+fn end_to_end(circuit: Circuit, stops: Stops) -> Section? {
+  if not stops.has(circuit.from) { return none }
+
+  var to_goal = Map<CabinetId, Microohms>()
+  for cabinet, stop in stops { to_goal[cabinet] = stop.to_goal }
+  Section { from: circuit.from, to: circuit.to, limit: circuit.limit(), to_goal }
 }
 
 pub fn cost_of(hops: [Hop]) -> Cost {
@@ -73,26 +98,31 @@ pub fn cost_of(hops: [Hop]) -> Cost {
 // A route can't come back to a cabinet, since it would count the free terminals there twice. But to
 // remember every cabinet would double the work at each one. So the search starts by remembering
 // none, and if its route has a loop, it's run again, remembering that cabinet while it's near.
-fn route_through(
-  stops: Map<CabinetId, Stop>,
+pub fn route_through(
+  stops: Stops,
+  sections: [Section],
   design: Design,
-  circuit: Circuit,
   free: [Int],
   aim: Aim,
 ) -> List<Hop>? {
-  start = try stops.get(circuit.from)
+  var slacks = List<Microohms>(), least: Microohms = 0
+  for section in sections {
+    least += section.least()
+    slacks.push(section.limit - least)
+  }
+
   var watched: Watched = Map()
   loop {
     var search = Search {
       aim,
-      limit: circuit.limit(),
-      slack: circuit.limit() - start.to_goal,
+      sections,
+      slacks,
       largest_cable: design.sizes.map(size => Int(size.cores)).max() else 0,
       watched,
     }
 
-    hops = try search.run(circuit, stops, free)
-    loops = outer_loops([circuit.from] + hops.map(hop => hop.to))
+    hops = try search.run(stops, free)
+    loops = outer_loops([sections[0].from] + hops.map(hop => hop.to))
     if loops.is_empty() { return hops }
 
     // That reaches twice as far as the loop did, so that ever longer loops don't take a run each.
@@ -116,7 +146,7 @@ fn outer_loops(path: [CabinetId]) -> List<(CabinetId, Int)> {
   loops
 }
 
-fn cabinets_near(stops: Map<CabinetId, Stop>, middle: CabinetId, hops: Int) -> Set<CabinetId> {
+fn cabinets_near(stops: Stops, middle: CabinetId, hops: Int) -> Set<CabinetId> {
   var found = Set.of([middle])
   for _ in 0..hops {
     for cabinet in found.keys() {
@@ -128,10 +158,11 @@ fn cabinets_near(stops: Map<CabinetId, Stop>, middle: CabinetId, hops: Int) -> S
   found
 }
 
-fn Search.run(edit self, circuit: Circuit, stops: Map<CabinetId, Stop>, free: [Int]) -> List<Hop>? {
-  @offer(Arrival { cabinet: circuit.from, terminals_left: free[circuit.from] })
+fn Search.run(edit self, stops: Stops, free: [Int]) -> List<Hop>? {
+  start = @sections[0].from
+  @offer(Arrival { cabinet: start, terminals_left: free[start] })
   while @waiting.pop((a, b) => a < b) is some((_, _, id)) {
-    if @arrivals[id].cabinet == circuit.to { return @hops_to(id) }
+    if @arrivals[id].section == @sections.size { return @hops_to(id) }
     if @is_still_best(id) { @follow(id, stops, free) }
   }
 
@@ -139,24 +170,27 @@ fn Search.run(edit self, circuit: Circuit, stops: Map<CabinetId, Stop>, free: [I
 }
 
 fn Search.is_still_best(self, id: ArrivalId) -> Bool {
-  @best_at.get(@arrivals[id].cabinet) is some(best) and best.has(id)
+  @best_at.get((@arrivals[id].section, @arrivals[id].cabinet)) is some(best) and best.has(id)
 }
 
-fn Search.follow(edit self, id: ArrivalId, stops: Map<CabinetId, Stop>, free: [Int]) {
+fn Search.follow(edit self, id: ArrivalId, stops: Stops, free: [Int]) {
   arrival = @arrivals[id]
   here = stops.get(arrival.cabinet) else panic("every arrival is at a stop")
+  section = @sections[arrival.section]
+  slack = @slacks[arrival.section]
   for hop in here.hops {
     if arrival.passed.has(hop.to) { continue }
-    there = stops.get(hop.to) else continue
+    to_goal = section.to_goal.get(hop.to) else continue
     resistance = arrival.resistance + hop.resistance
-    slack_left = @limit - resistance - there.to_goal
+    slack_left = section.limit - resistance - to_goal
     if slack_left < 0 or hop.terminals > arrival.terminals_left { continue }
 
     @offer(Arrival {
       cabinet: hop.to,
+      section: arrival.section + if hop.to == section.to { 1 } else { 0 },
       cost: @aim.weigh(arrival.cost.plus(hop.cost)),
       resistance,
-      band: Int((@slack - slack_left) * bands / (@slack + 1)),
+      band: Int((slack - slack_left) * bands / (slack + 1)),
       // To leave more than any cable needs is no advantage.
       terminals_left: min(free[hop.to] - hop.terminals, @largest_cable),
       passed: @remembered(arrival, hop.to),
@@ -174,7 +208,7 @@ fn Search.remembered(self, arrival: Arrival, next: CabinetId) -> List<CabinetId>
 }
 
 fn Search.offer(edit self, arrival: Arrival) {
-  edit best = @best_at.get_or_insert(arrival.cabinet, [])
+  edit best = @best_at.get_or_insert((arrival.section, arrival.cabinet), [])
   is_exact = @aim == :sure or best.size < exact_arrivals
   if best.any(id => @arrivals[id].is_as_good_as(arrival, is_exact)) { return }
   best.retain(id => not arrival.is_as_good_as(@arrivals[id], is_exact))
@@ -215,13 +249,13 @@ fn best_hops(hops: [Hop]) -> List<Hop> {
 }
 
 // Works back from the circuit's far end, as far as the resistance `reach`.
-fn survey(
+pub fn survey(
   design: Design,
   network: Network,
   circuit: Circuit,
   free: [Int],
   reach: Microohms,
-) -> Map<CabinetId, Stop> {
+) -> Stops {
   var stops = Map<CabinetId, Stop>(), waiting = Heap<(Microohms, CabinetId)>()
   waiting.push((0, circuit.to), (a, b) => a < b)
   while waiting.pop((a, b) => a < b) is some((to_goal, cabinet)) and to_goal <= reach {
@@ -259,9 +293,12 @@ const plenty = 2 * 999_999
 pub fn obstacle(design: Design, network: Network, circuit: Circuit) -> Obstacle {
   roomy = List.filled(design.cabinets.size, plenty)
   in_reach = survey(design, network, circuit, roomy, circuit.limit())
-  if in_reach.has(circuit.from) {
+  is_tapped = not circuit.taps.is_empty()
+  if in_reach.has(circuit.from) and (not is_tapped or has_route(design, network, circuit, roomy)) {
     return :no_terminals(crowded_cabinet(design, network, circuit, in_reach.keys()))
   }
+
+  if is_tapped { return taps.obstacle(design, network, circuit, roomy) }
 
   layout = graph.Graph.filled_by(design.cabinets.size, (edit edges, cabinet) => {
     for neighbor in network.neighbors(cabinet) { edges.add(neighbor) }
@@ -289,12 +326,7 @@ fn crowded_cabinet(
     count = (too_few + enough) / 2
     var free = copy network.free_terminals
     for cabinet in suspects[..count] { free[cabinet] = plenty }
-    stops = survey(design, network, circuit, free, circuit.limit())
-    if route_through(stops, design, circuit, free, :sure) is none {
-      too_few = count
-    } else {
-      enough = count
-    }
+    if has_route(design, network, circuit, free) { enough = count } else { too_few = count }
   }
 
   suspects[too_few]

@@ -1,0 +1,82 @@
+import ./planner { make_plan }
+import ./report { unrouted_lines }
+import ./samples { line_with }
+
+// The cabinets that circuit S visits after its first, or why it isn't routed.
+fn outcome(statements: [Str]) -> Text {
+  made = make_plan(line_with(statements))
+  circuit = made.after.circuits[0]
+  wire = circuit.wires.first() else return unrouted_lines(made)[0].trim_prefix("S: ")
+  made.after.cabinets_along(circuit.from, wire)[1..]
+    .map(id => made.after.cabinets[id].name)
+    .join(" ")
+}
+
+// The line A, B, C, D, at 1 ohm for each stretch.
+const line = """
+  size 4C 4 cores 10 ohm/km
+  cabinet D 40 terminals
+  cabinet X 40 terminals
+  stretch A B 100 m
+  stretch B C 100 m
+  stretch C D 100 m
+  circuit S signal A D 1 wire 20 ohm
+  """
+
+const no_way = "no route passes its taps in order without visiting a cabinet twice"
+
+test "a route passes its taps in their listed order, however short another is" {
+  crossed = "{line}\nstretch A C 500 m\nstretch B D 500 m\nstretch A D 100 m"
+  expect outcome([crossed]) == "D"
+  expect outcome([crossed, each("tap S B", "tap S C", "tap S B\ntap S C")]) == "B C D"
+  expect outcome([crossed, "tap S C", "tap S B"]) == "C B D"
+  expect outcome([line, "tap S C", "tap S B"]) == no_way
+}
+
+test "a route doesn't go up a dead end and back, or through its own far end" {
+  expect outcome([line, "tap S X", each("", "stretch B X 1 m", "stretch D X 1 m")]) == no_way
+  expect outcome([line, "tap S X", "stretch B X 1 m", "stretch X D 900 m"]) == "B X D"
+}
+
+test "ends that aren't joined have no route through a tap either" {
+  expect outcome(["circuit S signal A C 1 wire 9 ohm", "tap S B"]) == no_way
+}
+
+test "the first tap whose limit can't be met is named, ahead of the far end" {
+  tight = line.replace("20 ohm", "2.5 ohm")
+  expect outcome([tight, "tap S B 0.999 ohm", "tap S C 1 ohm"])
+    == "its best route to B is at least 1.000 ohm, and its limit there is 0.999 ohm"
+  expect outcome([tight, "tap S B 1 ohm", "tap S C 1 ohm"])
+    == "its best route to C is at least 2.000 ohm, and its limit there is 1.000 ohm"
+  expect outcome([tight, "tap S B 1 ohm", "tap S C 9 ohm"])
+    == "its best route is at least 3.000 ohm, and its limit is 2.500 ohm"
+  expect outcome([line.replace("20 ohm", "1.5 ohm"), "tap S C"])
+    == "its best route to C is at least 2.000 ohm, and its limit there is 1.500 ohm"
+}
+
+test "the best route to a tap is one that can go on from there" {
+  expect outcome([line, "stretch B X 100 m", "stretch A X 500 m", "tap S X 2 ohm"])
+    == "its best route to X is at least 5.000 ohm, and its limit there is 2.000 ohm"
+}
+
+test "limits that can each be met, but not together, name the later one" {
+  // The short way to X uses B, and so does the short way on from it.
+  fork = "{line}\nstretch B X 100 m\nstretch A X 300 m\nstretch X C 900 m"
+  expect outcome([fork, "tap S X 2 ohm", "tap S C"]) == "B X C D"
+  expect outcome([fork, "tap S X", "tap S C 5 ohm"]) == "X B C D"
+  expect outcome([fork, "tap S X 2 ohm", "tap S C 5 ohm"])
+    == "its best route to C is at least 11.000 ohm, and its limit there is 5.000 ohm"
+}
+
+test "the other reasons are about routes through the taps" {
+  direct = "{line}\nstretch A D 100 m\ntap S B"
+  expect outcome([direct, "reserved C 1-33"])
+    == "C has too few free terminals for the cable that it needs"
+  expect outcome([
+    "cable AB old3P 100 m A:1-6 B:1-6",
+    "cable AC old3P 100 m A:7-12 C:1-6",
+    "cable BC old4 100 m B:7-10 C:7-10",
+    "circuit S track A C 2 wires 9 ohm",
+    "tap S B",
+  ]) == "no cable between B and C can take it, and nor can any standard size"
+}
