@@ -261,7 +261,7 @@ fn cost_of_sharing(design: Design, circuit: Circuit, kinds: [KindId], metres: In
 
 pub fn Network.add_route(edit self, design: Design, id: CircuitId, hops: [Hop]) {
   circuit = design.circuits[id]
-  var route = List<CableId>(), joined = List<ProposalId>()
+  var route = List<CableId>()
   for hop in hops {
     proposal = match hop.way {
       :existing(cable) => {
@@ -279,10 +279,9 @@ pub fn Network.add_route(edit self, design: Design, id: CircuitId, hops: [Hop]) 
 
     @take_terminals(@proposals[proposal].stretch, hop.terminals)
     route.push(design.cables.size + proposal)
-    joined.push(proposal)
   }
 
-  @add_demand(design, circuit, joined, slack: circuit.limit() - hops.sum(hop => hop.resistance))
+  @add_demand(design, circuit, route)
   for cable in route { @carried[cable].push(id) }
   @routes[id] = route
 }
@@ -300,22 +299,24 @@ fn Network.take_terminals(edit self, stretch: Stretch, count: Int) {
   @free_terminals[stretch.to] -= count
 }
 
-// Later circuits may change these proposals to thinner sizes. So the resistance that this circuit
-// has to spare is shared out by length, and it stays within its limit even if they all change.
-fn Network.add_demand(
-  edit self,
-  design: Design,
-  circuit: Circuit,
-  joined: [ProposalId],
-  slack: Microohms,
-) {
-  wire_metres = joined.sum(id => @proposals[id].stretch.metres * circuit.wires_in_loop())
-  for id in joined {
-    edit proposal = @proposals[id]
+// Later circuits may change the route's proposals to thinner sizes. So the resistance that this
+// circuit has to spare under each limit is shared out by length, and it stays within them all even
+// if every proposal changes.
+fn Network.add_demand(edit self, design: Design, circuit: Circuit, route: [CableId]) {
+  for cable in route {
+    edit proposal = @proposals.get(cable - design.cables.size) else continue
     proposal.kinds.push_unique(circuit.kind)
     proposal.demand = proposal.demand.plus(design, circuit)
-    allowance = Int(slack / wire_metres)
-    proposal.demand.limit_resistance(design.sizes[proposal.size].ohms_per_km.units + allowance)
+  }
+
+  for margin in @margins(design, circuit, route) {
+    joined = route[..margin.cables].filter_map(cable => ProposalId.of(cable - design.cables.size))
+    wire_metres = joined.sum(id => @proposals[id].stretch.metres * circuit.wires_in_loop())
+    for id in joined {
+      edit proposal = @proposals[id]
+      allowance = Int(margin.slack / wire_metres)
+      proposal.demand.limit_resistance(design.sizes[proposal.size].ohms_per_km.units + allowance)
+    }
   }
 }
 
@@ -393,7 +394,7 @@ pub fn Network.lighten(edit self, design: Design) {
 fn Network.lighten_each(edit self, design: Design) -> Bool {
   var has_changed = false
   for id in 0..@proposals.size {
-    size = @lightest_size(design, @proposals[id], @carried[design.cables.size + id])
+    size = @lightest_size(design, @proposals[id], design.cables.size + id)
     if size != @proposals[id].size { has_changed = true }
     extra_cores = design.sizes[size].cores - design.sizes[@proposals[id].size].cores
     @take_terminals(@proposals[id].stretch, extra_cores)
@@ -404,17 +405,12 @@ fn Network.lighten_each(edit self, design: Design) -> Bool {
   has_changed
 }
 
-fn Network.lightest_size(
-  self,
-  design: Design,
-  proposal: Proposal,
-  circuits: [CircuitId],
-) -> SizeId {
+fn Network.lightest_size(self, design: Design, proposal: Proposal, cable: CableId) -> SizeId {
   current = design.sizes[proposal.size]
   Stretch { from, to, metres } = proposal.stretch
   var demand = Demand { ..proposal.demand, max_milliohms_per_km: none }
-  for id in circuits {
-    allowance = Int(@slack(design, id) / (metres * design.circuits[id].wires_in_loop()))
+  for id in @carried[cable] {
+    allowance = Int(@slack(design, id, cable) / (metres * design.circuits[id].wires_in_loop()))
     demand.limit_resistance(current.ohms_per_km.units + allowance)
   }
 
@@ -428,16 +424,37 @@ fn Network.lightest_size(
   lightest
 }
 
-// How far a routed circuit is under its limit, with the proposals at their present sizes.
-fn Network.slack(self, design: Design, id: CircuitId) -> Microohms {
-  circuit = design.circuits[id]
+// How far a routed circuit is under the nearest of the limits that one of its cables counts toward.
+fn Network.slack(self, design: Design, id: CircuitId, cable: CableId) -> Microohms {
   route = @routes.get(id) else panic("the circuit has a route")
-  circuit.limit() - route.sum(cable => {
+  step = route.find(cable) else panic("the cable is on its route")
+  @margins(design, design.circuits[id], route)
+      .filter_map(margin => if margin.cables > step { margin.slack } else { none })
+      .min()
+    else panic("every cable counts toward the far end's limit")
+}
+
+// How far a route's first few cables are under the limit where they end.
+data Margin { cables: Size, slack: Microohms }
+
+// At each of the circuit's taps and then at its far end, with the proposals at their present sizes.
+fn Network.margins(self, design: Design, circuit: Circuit, route: [CableId]) -> List<Margin> {
+  var found = List<Margin>(), here = circuit.from, resistance: Microohms = 0
+  for step, cable in route {
     if design.cables.get(cable) is some(laid) {
-      return circuit.resistance_in(laid.size, laid.metres)
+      resistance += circuit.resistance_in(laid.size, laid.metres)
+      here = laid.stretch().far_end(here)
+    } else {
+      proposal = @proposals[cable - design.cables.size]
+      resistance += circuit.resistance_in(design.sizes[proposal.size], proposal.stretch.metres)
+      here = proposal.stretch.far_end(here)
     }
 
-    proposal = @proposals[cable - design.cables.size]
-    circuit.resistance_in(design.sizes[proposal.size], proposal.stretch.metres)
-  })
+    if circuit.taps.get(found.size) is some(tap) and tap.cabinet == here {
+      found.push(Margin { cables: step + 1, slack: tap.limit() - resistance })
+    }
+  }
+
+  found.push(Margin { cables: route.size, slack: circuit.limit() - resistance })
+  found
 }

@@ -273,3 +273,26 @@ test "a circuit's old wires don't make way for one that's listed before it" {
   ]))
   expect made.wires() == ["X:1, X:2, X:3, X:4", "", "AB:2"]
 }
+
+const thin_or_thick = """
+  size thin 8 cores 20 ohm/km
+  size thick 4 cores 10 ohm/km
+  size thicker 8 cores 8 ohm/km
+  size thinner 4 cores 20 ohm/km
+  stretch A B 500 m
+  stretch B C 500 m
+  circuit S signal A C 2 wires 50 ohm
+  """
+
+test "a cable isn't lightened past a tap's limit, but one beyond the tap is" {
+  expect make_plan(line_with([thin_or_thick, "tap S B 20 ohm"])).ordered()
+    == ["N1 thinner 500 m", "N2 thinner 500 m"]
+  expect make_plan(line_with([thin_or_thick, "tap S B 19.999 ohm"])).ordered()
+    == ["N1 thick 500 m", "N2 thinner 500 m"]
+}
+
+test "a cable doesn't grow into a size that's too thin for a tap" {
+  later = "circuit T signal A C 4 wires 99 ohm"
+  expect make_plan(line_with([thin_or_thick, "tap S B 19.999 ohm", later])).ordered()
+    == ["N1 thicker 500 m", "N2 thin 500 m"]
+}
