@@ -1,6 +1,7 @@
 // Checks that a design's wiring is safe. It runs on the existing wiring, and again on each plan.
 import ./design {
-  CabinetId, Cable, CableEnd, CableId, Circuit, CircuitId, Core, Design, Microohms, Wire, ohms_text,
+  CabinetId, Cable, CableEnd, CableId, Circuit, CircuitId, Core, Design, Microohms, Tap, Wire,
+  ohms_text,
 }
 import ./safety
 
@@ -17,6 +18,7 @@ pub fn check_wiring(design: Design) {
   for circuit in design.circuits {
     check_continuity(design, circuit, is_old: false)
     check_continuity(design, circuit, is_old: true)
+    check_taps(design, circuit)
     check_resistance(design, circuit)
   }
 
@@ -258,6 +260,55 @@ fn follow(
   here
 }
 
+fn check_taps(design: Design, circuit: Circuit) {
+  proved require safety.is_unbroken(design, circuit, circuit.wires)
+  proved require safety.is_unbroken(design, circuit, circuit.old_wires)
+  claim if succeeds { safety.has_sound_taps(design, circuit) }
+
+  for tap in circuit.taps {
+    if circuit.is_wired() or tap.is_connected { check_tap(design, circuit, tap) }
+  }
+
+  for cabinet in circuit.old_taps {
+    check_passes(design, circuit, is_old: true, cabinet: cabinet)
+  }
+}
+
+fn check_tap(design: Design, circuit: Circuit, tap: Tap) {
+  proved require safety.is_unbroken(design, circuit, circuit.wires)
+  claim if succeeds {
+    circuit.wires.size > 0 and safety.feeds(design.cables, circuit, tap)
+  }
+
+  check_passes(design, circuit, is_old: false, cabinet: tap.cabinet)
+  found = resistance_to(design, circuit, tap.cabinet)
+  if found > tap.limit() {
+    where_tapped = "{circuit.name} is {ohms_text(found)} at {design.cabinets[tap.cabinet].name}"
+    fail fault("{where_tapped}, over its limit there of {ohms_text(tap.limit())}")
+  }
+}
+
+fn check_passes(design: Design, circuit: Circuit, is_old: Bool, cabinet: CabinetId) {
+  proved require safety.is_unbroken(design, circuit, safety.wires_of(circuit, is_old))
+  claim if succeeds {
+    safety.wires_of(circuit, is_old).size > 0
+      and safety.all_pass(design.cables, circuit.from, safety.wires_of(circuit, is_old), cabinet)
+  }
+
+  place = design.cabinets[cabinet].name
+  wires = circuit.wires_of(is_old)
+  if wires.is_empty() {
+    noun = if is_old { "old wires" } else { "wires" }
+    fail fault("{circuit.name} is tapped at {place}, on {noun} that aren't listed")
+  }
+
+  for index, wire in wires {
+    if design.cores_to(circuit.from, wire, cabinet) is none {
+      fail fault("{circuit.wire_name(is_old, index)} misses its tap at {place}")
+    }
+  }
+}
+
 fn check_resistance(design: Design, circuit: Circuit) {
   claim if succeeds { safety.is_within_limit(design, circuit) }
 
@@ -269,16 +320,28 @@ fn check_resistance(design: Design, circuit: Circuit) {
   }
 }
 
-// The circuit's worst loop, which is its two highest wires together.
 pub fn resistance(design: Design, circuit: Circuit) -> Microohms {
   claim safety.is_at_most(design.cables, circuit.wires, result)
 
+  loop_resistance(design, circuit.wires)
+}
+
+// From the circuit's first cabinet to one that all of its wires pass.
+pub fn resistance_to(design: Design, circuit: Circuit, cabinet: CabinetId) -> Microohms {
+  loop_resistance(design, circuit.wires.map(wire => {
+    cores = design.cores_to(circuit.from, wire, cabinet) else panic("the wire passes it")
+    copy wire[..cores]
+  }))
+}
+
+// The worst loop, which is the two highest wires together.
+fn loop_resistance(design: Design, wires: [Wire]) -> Microohms {
+  claim safety.is_at_most(design.cables, wires, result)
+
   var worst_wire: Microohms = 0, worst_loop: Microohms = 0
-  for index, wire in circuit.wires {
+  for index, wire in wires {
     invariant worst_wire >= 0
-    invariant every v in 0..index {
-      safety.microohms(design.cables, circuit.wires[v]) <= worst_wire
-    }
+    invariant every v in 0..index { safety.microohms(design.cables, wires[v]) <= worst_wire }
 
     one_way = wire_resistance(design, wire)
     worst_loop = max(worst_loop, worst_wire + one_way)

@@ -128,3 +128,43 @@ test "a circuit is still in a cable that holds its old wire" {
   expect verdict([power, other, "old T 1 BC:3"]) == "S and T may not share cable BC"
   expect verdict([power, other, "wire T 1 BC:3"]) == "T and S may not share cable BC"
 }
+
+test "every wire passes every tap, whether or not it's connected yet" {
+  site = "cable AC old4 9 m A:5-8 C:7-10\ncircuit S signal A C 2 wires 99 ohm"
+  tap = each("tap S B", "tap S B\ntapped S B")
+  expect verdict([site, tap, "wire S 1 AB:1 BC:1", "wire S 2 AB:2 BC:2"]) == "safe"
+  expect verdict([site, tap, "wire S 1 AB:1 BC:1", "wire S 2 AC:1"])
+    == "wire 2 of S misses its tap at B"
+}
+
+test "a tap's limit is on the worst loop, as far as where each wire first arrives" {
+  // Wire 1 is 1 ohm when it first reaches B. The others go round by C, and are 2.09 ohm.
+  wires = """
+    cable AC old4 9 m A:5-8 C:7-10
+    cable X old4 200 m B:11-14 C:11-14
+    circuit S signal A C 3 wires 99 ohm
+    wire S 1 AB:1 BC:1 BC:2 X:1
+    wire S 2 AC:1 BC:3 X:2
+    wire S 3 AC:2 BC:4 X:3
+    """
+  expect verdict([wires, "tap S B 4.18 ohm"]) == "safe"
+  expect verdict([wires, "tap S B 4.179 ohm"])
+    == "S is 4.180 ohm at B, over its limit there of 4.179 ohm"
+
+  lone = "{single}\nwire S 1 AB:1 BC:1 BC:2 BC:3"
+  expect verdict([lone, "tap S B 1 ohm"]) == "safe"
+  expect verdict([lone.replace("99", "0.9"), "tap S B"])
+    == "S is 1.000 ohm at B, over its limit there of 0.900 ohm"
+}
+
+test "a connected tap needs the wires that it's on, and an old one has no limit" {
+  (live, taken_out) = ("wire S 1 AB:2 BC:3", "old S 1 AB:1 BC:1")
+  expect verdict([single, "tap S B"]) == "safe"
+  expect verdict([single, "tap S B", "tapped S B", each("", taken_out)])
+    == "S is tapped at B, on wires that aren't listed"
+  expect verdict([single, "tapped S B old", each("", live)])
+    == "S is tapped at B, on old wires that aren't listed"
+  expect verdict([single, "tap S B 0.001 ohm", "tapped S B old", taken_out]) == "safe"
+  expect verdict([single, "cable AC old4 9 m A:5-8 C:7-10", live, "old S 1 AC:1", "tapped S B old"])
+    == "old wire 1 of S misses its tap at B"
+}

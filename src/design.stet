@@ -184,6 +184,17 @@ pub fn Design.cabinets_along(self, start: CabinetId, wire: [Core]) -> List<Cabin
   visited
 }
 
+// How many of its cores an unbroken wire takes to first arrive in a cabinet, if it ever does.
+pub fn Design.cores_to(self, start: CabinetId, wire: [Core], cabinet: CabinetId) -> Size? {
+  claim if safety.leads_to(@cables, start, wire) is not none {
+    every cores in 0..wire.size + 1 {
+      safety.first_arrives(@cables, start, wire, cores, cabinet) == (result == cores)
+    }
+  }
+
+  @cabinets_along(start, wire).find(cabinet)
+}
+
 pub fn Design.terminal_of(self, core: Core, cabinet: CabinetId) -> Int {
   claim safety.terminal_at(@cables, core, cabinet) == result
 

@@ -1,7 +1,7 @@
 // The safety rules, said as plainly as possible. None of this runs. The audit and the plan check
 // the same rules quickly, and are proved to pass nothing that breaks them. Nothing here may call
 // their code, or one slip would change both a rule and its check.
-import ./design { CabinetId, Cable, Circuit, CircuitId, Core, Design }
+import ./design { CabinetId, Cable, Circuit, CircuitId, Core, Design, Tap }
 import ./plan { Obstacle }
 
 pub spec fn is_safe(design: Design) -> Bool {
@@ -14,6 +14,7 @@ pub spec fn is_safe(design: Design) -> Bool {
         and is_unbroken(design, circuit, circuit.old_wires)
         and (every wire in circuit.wires { avoids_faults(design.cables, wire) })
         and is_within_limit(design, circuit)
+        and has_sound_taps(design, circuit)
     }
 }
 
@@ -155,6 +156,59 @@ pub spec fn microohms(cables: [Cable], wire: [Core]) -> Int {
   } else {
     0
   })
+}
+
+// The wires feed every tap, if there are any, and nothing is tapped on wires that aren't there.
+pub spec fn has_sound_taps(design: Design, circuit: Circuit) -> Bool {
+  (every tap in circuit.taps {
+    feeds(design.cables, circuit, tap) and (circuit.wires.size > 0 or not tap.is_connected)
+  })
+    and every cabinet in circuit.old_taps {
+      circuit.old_wires.size > 0
+        and all_pass(design.cables, circuit.from, circuit.old_wires, cabinet)
+    }
+}
+
+// Every wire passes the tap. As far as there, none is over its limit, and nor is any loop of two.
+pub spec fn feeds(cables: [Cable], circuit: Circuit, tap: Tap) -> Bool {
+  limit = tap.limit_ohms.units * 1000
+  all_pass(cables, circuit.from, circuit.wires, tap.cabinet) and every v, out in circuit.wires {
+    every i in 0..out.size + 1 {
+      if first_arrives(cables, circuit.from, out, i, tap.cabinet) {
+        microohms(cables, out[..i]) <= limit and every w, back in circuit.wires {
+          every j in 0..back.size + 1 {
+            if v != w and first_arrives(cables, circuit.from, back, j, tap.cabinet) {
+              microohms(cables, out[..i]) + microohms(cables, back[..j]) <= limit
+            }
+          }
+        }
+      }
+    }
+  }
+}
+
+pub spec fn all_pass(
+  cables: [Cable],
+  start: CabinetId,
+  wires: [List<Core>],
+  cabinet: CabinetId,
+) -> Bool {
+  every wire in wires {
+    any cores in 0..wire.size + 1 { first_arrives(cables, start, wire, cores, cabinet) }
+  }
+}
+
+// The wire is in this cabinet after so many of its cores, and hasn't been there before.
+pub spec fn first_arrives(
+  cables: [Cable],
+  start: CabinetId,
+  wire: [Core],
+  cores: Int,
+  cabinet: CabinetId,
+) -> Bool {
+  0 <= cores <= wire.size
+    and leads_to(cables, start, wire[..cores]) == cabinet
+    and every fewer in 0..cores { leads_to(cables, start, wire[..fewer]) != cabinet }
 }
 
 // The site and the company's rules are as they were, and so is every cable and every wire. No
