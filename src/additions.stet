@@ -1,5 +1,5 @@
-// A plan's new cables and wires as design statements. Once they're added to the design, they count
-// as existing, and later runs leave them where they are.
+// A plan's new cables, wires and taps as design statements. Once they're added to the design, they
+// count as existing, and later runs leave them where they are.
 import ./design { CableEnd, Design }
 import ./fields
 import ./plan { Plan }
@@ -14,10 +14,17 @@ pub fn additions(plan: Plan) -> Text {
   }
 
   for id, circuit in design.circuits {
-    if not plan.is_new_circuit(id) { continue }
-    for index, wire in circuit.wires {
-      cores = wire.map(core => design.core_name(core)).join(" ")
-      text.add("wire {circuit.name} {index + 1} {cores}\n")
+    if plan.is_new_circuit(id) {
+      for index, wire in circuit.wires {
+        cores = wire.map(core => design.core_name(core)).join(" ")
+        text.add("wire {circuit.name} {index + 1} {cores}\n")
+      }
+    }
+
+    for tap in circuit.taps {
+      if tap.is_connected and plan.is_new_tap(id, tap.cabinet) {
+        text.add("tapped {circuit.name} {design.cabinets[tap.cabinet].name}\n")
+      }
     }
   }
 

@@ -129,6 +129,11 @@ pub fn Circuit.wires_of(self, is_old: Bool) -> [Wire] {
   if is_old { @old_wires } else { @wires }
 }
 
+// Its taps once the work is done, which are connected if it has these wires to connect them to.
+pub fn Circuit.taps_on(self, wires: [Wire]) -> List<Tap> {
+  @taps.map(tap => Tap { ..tap, is_connected: not wires.is_empty() })
+}
+
 pub fn Circuit.has_old_wire_in(self, cable: CableId) -> Bool {
   @old_wires.any(wire => wire.any(core => core.cable == cable))
 }

@@ -17,7 +17,7 @@ const output_lost: u8 = 3
 // Routes signaling circuits through the cores of trackside cables.
 data Options {
   file: cli.FileOrDash,  // the design, or - for standard input
-  additions: Bool,       // print only the new cables and wires, as lines to add to the design
+  additions: Bool,       // print only the new cables, wires and taps, as lines to add to the design
 }
 
 Options is cli.Cli { file as "DESIGN" }

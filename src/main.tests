@@ -381,3 +381,104 @@ test "an old wire may be over its limit, and no new wire takes its twin" with sc
     """
   with_tool(() => { expect run_on(text) == CommandResult { stdout } })
 }
+
+test "a new circuit's taps are added after its wires, in a cable that's thick enough"
+    with scenarios {
+  text = """
+    spares 20% min 2
+    kind signal
+    size THIN 7 cores 20 ohm/km
+    size THICK 7 cores 10 ohm/km
+    cabinet A 20 terminals
+    cabinet B 20 terminals
+    cabinet C 20 terminals
+    stretch A B 500 m
+    stretch B C 500 m
+    circuit S1 signal A C 2 wires 50 ohm
+    tap S1 B 19.999 ohm
+    circuit S2 signal A C 2 wires 50 ohm
+    """
+  stdout = """
+
+    cable N1 THICK 500 m A:1-7 B:1-7
+    cable N2 THIN 500 m B:8-14 C:1-7
+    wire S1 1 N1:1 N2:1
+    wire S1 2 N1:2 N2:2
+    tapped S1 B
+    wire S2 1 N1:3 N2:3
+    wire S2 2 N1:4 N2:4
+
+    """
+  with_tool(() => {
+    expect run_on(text, "--additions") == CommandResult { stdout }
+    expect run_on(text + stdout, "--additions") == CommandResult {}
+  })
+}
+
+test "only the new tap of a live circuit is added" with scenarios {
+  text = """
+    spares 20% min 2
+    kind power alone
+    size 4C 4 cores 10 ohm/km
+    cabinet A 20 terminals
+    cabinet B 20 terminals
+    cabinet C 20 terminals
+    cabinet D 20 terminals
+    cable C1 4C 100 m A:1-4 B:1-4
+    cable C2 4C 200 m B:5-8 C:1-4
+    cable C3 4C 300 m C:5-8 D:1-4
+    circuit PW power D A 2 wires 15 ohm
+    tap PW C
+    tap PW B 10 ohm
+    wire PW 1 C3:1 C2:1 C1:1
+    wire PW 2 C3:2 C2:2 C1:2
+    tapped PW C
+    """
+  stdout = "\ntapped PW B\n"
+  with_tool(() => {
+    expect run_on(text, "--additions") == CommandResult { stdout }
+    expect run_on(text + stdout, "--additions") == CommandResult {}
+  })
+}
+
+test "a live circuit can't be tapped over the tap's limit" with scenarios {
+  text = """
+    spares 20% min 2
+    kind power alone
+    size 4C 4 cores 10 ohm/km
+    cabinet A 20 terminals
+    cabinet B 20 terminals
+    cabinet C 20 terminals
+    cabinet D 20 terminals
+    cable C1 4C 100 m A:1-4 B:1-4
+    cable C2 4C 200 m B:5-8 C:1-4
+    cable C3 4C 300 m C:5-8 D:1-4
+    circuit PW power D A 2 wires 15 ohm
+    tap PW B 9.999 ohm
+    wire PW 1 C3:1 C2:1 C1:1
+    wire PW 2 C3:2 C2:2 C1:2
+    """
+  message =
+    "the existing wiring breaks a rule: PW is 10.000 ohm at B, over its limit there of 9.999 ohm"
+  with_tool(() => { expect run_on(text) == refusal(message) })
+}
+
+test "a live circuit can't be tapped where one of its wires doesn't go" with scenarios {
+  text = """
+    spares 0%
+    kind power alone
+    size 2C 2 cores 10 ohm/km
+    cabinet A 10 terminals
+    cabinet LOC1 10 terminals
+    cabinet C 10 terminals
+    cable C1 2C 100 m A:1-2 LOC1:1-2
+    cable C2 2C 100 m LOC1:3-4 C:1-2
+    cable C3 2C 200 m A:3-4 C:3-4
+    circuit PW power A C 2 wires 10 ohm
+    tap PW LOC1
+    wire PW 1 C1:1 C2:1
+    wire PW 2 C3:1
+    """
+  message = "the existing wiring breaks a rule: wire 2 of PW misses its tap at LOC1"
+  with_tool(() => { expect run_on(text) == refusal(message) })
+}

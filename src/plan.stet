@@ -26,6 +26,7 @@ pub type Plan {
   claim safety.keeps_spares(@before, @after)
   claim safety.keeps_pairs_together(@before, @after)
   claim safety.shares_no_pair(@before, @after)
+  claim safety.keeps_taps_in_order(@before, @after)
   claim safety.accounts_for_all(@before, @after, @unrouted)
 
 pub fn Plan.checked(
@@ -43,6 +44,7 @@ pub fn Plan.checked(
   audit.check_wiring(after)
   if not keeps_pairs_together(before, after) { fail fault("a new circuit's pair is split") }
   check_twins(before, after)
+  check_tap_order(before, after)
   check_spares(before, after)
   Plan { before, after, unrouted }
 }
@@ -53,7 +55,12 @@ pub fn Plan.is_new_cable(self, id: CableId) -> Bool { id >= @before.cables.size 
 
 pub fn Plan.is_new_circuit(self, id: CircuitId) -> Bool { not @before.circuits[id].is_wired() }
 
-// The only changes are more cables, and wires for circuits that had none.
+pub fn Plan.is_new_tap(self, id: CircuitId, cabinet: CabinetId) -> Bool {
+  @before.circuits[id].taps.any(tap => tap.cabinet == cabinet and not tap.is_connected)
+}
+
+// The only changes are more cables, wires for circuits that had none, and connecting the taps of
+// those that have wires.
 fn keeps_existing(before: Design, after: Design) -> Bool {
   claim if result { safety.keeps_existing(before, after) }
 
@@ -63,7 +70,8 @@ fn keeps_existing(before: Design, after: Design) -> Bool {
     and after.circuits.size == before.circuits.size
     and every id, was in before.circuits {
       now = after.circuits[id]
-      now == if was.is_wired() { was } else { Circuit { ..copy was, wires: now.wires } }
+      now == (Circuit { ..copy was, wires: now.wires, taps: was.taps_on(now.wires) })
+        and if was.is_wired() { now.wires == was.wires } else { was.taps == was.taps_on([]) }
     }
 }
 
@@ -142,6 +150,33 @@ fn check_twin(design: Design, carried: CoreUses, id: CircuitId, core: Core) {
 fn is_kept_for(cable: Cable, carried: CoreUses, id: CircuitId, core: Core) -> Bool {
   not cable.faulty.has(core.number)
     and not (carried.get(core) is some(use) and (use.circuit != id or use.is_old))
+}
+
+fn check_tap_order(before: Design, after: Design) {
+  proved require safety.is_safe(after)
+  claim if succeeds { safety.keeps_taps_in_order(before, after) }
+
+  for id, circuit in after.circuits {
+    if before.circuits[id].is_wired() or circuit.taps.is_empty() { continue }
+    for wire in circuit.wires {
+      if not passes_taps_in_order(after, circuit, wire) {
+        fail fault("{circuit.name} passes its taps out of order, or visits a cabinet twice")
+      }
+    }
+  }
+}
+
+fn passes_taps_in_order(design: Design, circuit: Circuit, wire: [Core]) -> Bool {
+  proved require safety.leads_to(design.cables, circuit.from, wire) is not none
+  claim if result { safety.passes_taps_in_order(design.cables, circuit, wire) }
+
+  path = design.cabinets_along(circuit.from, wire)
+  (every step, cabinet in path { path.find(cabinet) == step })
+    and every index in 1..circuit.taps.size {
+      path.find(circuit.taps[index - 1].cabinet) is some(earlier)
+        and path.find(circuit.taps[index].cabinet) is some(later)
+        and earlier < later
+    }
 }
 
 fn check_spares(before: Design, after: Design) {

@@ -136,3 +136,29 @@ test "old wires aren't spares, and only new ones have to leave any" {
     == "a new circuit uses the spares of BC"
   expect verdict([moved], [moved], "100%", unrouted: [0]) == "fair"
 }
+
+test "a plan connects the taps of every wired circuit, and changes nothing else about them" {
+  changed = "something that exists was changed"
+  (tap, connected) = ("tap S B 2 ohm", "tap S B 2 ohm\ntapped S B")
+  was = each("", good_wires)
+  expect verdict([pair, tap, was], [pair, connected, good_wires]) == "fair"
+  expect verdict([pair, tap, was], [pair, each("", tap, connected.replace("2", "3")), good_wires])
+    == changed
+  expect verdict([pair, tap], [pair, tap], unrouted: [0]) == "fair"
+  expect verdict([pair, tap], [pair, connected], unrouted: [0]) == changed
+
+  taken_out = "old S 1 AB:3 BC:3\nold S 2 AB:4 BC:4"
+  expect verdict([pair, taken_out, "tapped S B old"], [pair, taken_out, good_wires]) == changed
+}
+
+test "only existing wires may pass their taps out of order, or visit a cabinet twice" {
+  site = "cabinet D 9 terminals\ncable CD old4 9 m C:7-10 D:1-4\ncircuit S signal A D 1 wire 9 ohm"
+  (forward, backward) = ("{site}\ntap S B\ntap S C", "{site}\ntap S C\ntap S B")
+  straight = "wire S 1 AB:1 BC:1 CD:1\ntapped S B\ntapped S C"
+  expect verdict([forward], [forward, straight]) == "fair"
+
+  (taps, wired) = each((backward, straight), (forward, straight.replace("AB:1", "AB:1 AB:2 AB:3")))
+  expect verdict([taps], [taps, wired])
+    == "S passes its taps out of order, or visits a cabinet twice"
+  expect verdict([taps, wired], [taps, wired]) == "fair"
+}

@@ -212,7 +212,8 @@ pub spec fn first_arrives(
 }
 
 // The site and the company's rules are as they were, and so is every cable and every wire. No
-// circuit has been added, dropped or given other requirements.
+// circuit has been added, dropped or given other requirements. Each that has wires has all its
+// taps.
 pub spec fn keeps_existing(before: Design, after: Design) -> Bool {
   has_same_site(before, after)
     and after.cables.size >= before.cables.size
@@ -239,6 +240,14 @@ pub spec fn keeps_circuit(was: Circuit, now: Circuit) -> Bool {
     and now.limit_ohms == was.limit_ohms
     and (was.wires.size == 0 or now.wires == was.wires)
     and now.old_wires == was.old_wires
+    and now.old_taps == was.old_taps
+    and now.taps.size == was.taps.size
+    and every index, tap in now.taps {
+      tap.cabinet == was.taps[index].cabinet
+        and tap.limit_ohms == was.taps[index].limit_ohms
+        and tap.is_connected == (now.wires.size > 0)
+        and (tap.is_connected or not was.taps[index].is_connected)
+    }
 }
 
 // Each new cable can be bought and laid, is needed, and can't be mistaken for another.
@@ -298,6 +307,27 @@ pub spec fn accounts_for_all(
 
 pub spec fn is_new_circuit(before: Design, id: Int) -> Bool {
   before.circuits.get(id) is some(was) and was.wires.size == 0
+}
+
+pub spec fn keeps_taps_in_order(before: Design, after: Design) -> Bool {
+  every id, circuit in after.circuits {
+    if is_new_circuit(before, id) and circuit.taps.size > 0 {
+      every wire in circuit.wires { passes_taps_in_order(after.cables, circuit, wire) }
+    }
+  }
+}
+
+// The wire is never in one cabinet twice, and is at each tap after the one that's listed before it.
+pub spec fn passes_taps_in_order(cables: [Cable], circuit: Circuit, wire: [Core]) -> Bool {
+  every i in 0..wire.size + 1 {
+    every j in 0..wire.size + 1 {
+      here = leads_to(cables, circuit.from, wire[..i])
+      there = leads_to(cables, circuit.from, wire[..j])
+      (i == j or here != there) and every next in 1..circuit.taps.size {
+        if here == circuit.taps[next - 1].cabinet and there == circuit.taps[next].cabinet { i < j }
+      }
+    }
+  }
 }
 
 pub spec fn keeps_pairs_together(before: Design, after: Design) -> Bool {

@@ -21,6 +21,7 @@ pub fn wire_up(before: Design, network: Network) -> Design {
     }
   }
 
+  for edit circuit in after.circuits { circuit.taps = circuit.taps_on(circuit.wires) }
   after
 }
 
