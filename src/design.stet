@@ -129,6 +129,11 @@ pub fn Circuit.wires_of(self, is_old: Bool) -> [Wire] {
   if is_old { @old_wires } else { @wires }
 }
 
+pub fn Circuit.is_tapped_at(self, is_old: Bool, cabinet: CabinetId) -> Bool {
+  if is_old { return @old_taps.has(cabinet) }
+  @taps.any(tap => tap.cabinet == cabinet and tap.is_connected)
+}
+
 // Its taps once the work is done, which are connected if it has these wires to connect them to.
 pub fn Circuit.taps_on(self, wires: [Wire]) -> List<Tap> {
   @taps.map(tap => Tap { ..tap, is_connected: not wires.is_empty() })

@@ -12,6 +12,7 @@ pub fn report(plan: Plan) -> Text {
     list_section("WARNINGS", warnings(plan.before)),
     order_section(plan),
     circuit_section(plan),
+    tap_section(plan),
     cable_section(plan),
   ]
   (sections.filter(section => not section.is_empty()) + schedules.schedules(plan)).join("\n")
@@ -131,6 +132,26 @@ fn path_text(design: Design, start: CabinetId, wire: Wire) -> Text {
   }
 
   text
+}
+
+fn tap_section(plan: Plan) -> Text {
+  design = plan.after
+  var rows: List<List<Text>> = [["Circuit", "Cabinet", "Status", "Resistance", "Limit"]]
+  for id, circuit in design.circuits {
+    if not circuit.is_wired() { continue }
+    for tap in circuit.taps {
+      rows.push([
+        circuit.name,
+        design.cabinets[tap.cabinet].name,
+        status(plan.is_new_tap(id, tap.cabinet)),
+        ohms_text(audit.resistance_to(design, circuit, tap.cabinet)),
+        ohms_text(tap.limit()),
+      ])
+    }
+  }
+
+  if rows.size == 1 { return "" }
+  "TAPS\n" + unicode.format_table(rows, [:left, :left, :left, :right, :right])
 }
 
 fn cable_section(plan: Plan) -> Text {

@@ -1,7 +1,7 @@
 // Terminal schedules: what a wirer should find on each terminal of each cabinet.
 import unicode
 import ./audit { CoreUses }
-import ./design { Cabinet, Cable, Core }
+import ./design { Cabinet, CabinetId, Cable, Core }
 import ./plan { Plan }
 import ./spares
 import ./terminations { Connection, Termination, terminations }
@@ -11,7 +11,7 @@ pub fn schedules(plan: Plan) -> List<Text> {
   carried = audit.core_uses(design)
   var sheets = List<Text>()
   for cabinet, held in terminations(plan) {
-    rows = held.map(end => (end.terminal, core_cells(plan, end, carried)))
+    rows = held.map(end => (end.terminal, core_cells(plan, cabinet, end, carried)))
     sheets.push(schedule(design.cabinets[cabinet], rows))
   }
 
@@ -29,17 +29,23 @@ fn schedule(cabinet: Cabinet, take rows: List<(Int, List<Text>)>) -> Text {
   title + unicode.format_table(lines, [:right])
 }
 
-fn core_cells(plan: Plan, held: Termination, carried: CoreUses) -> List<Text> {
+fn core_cells(plan: Plan, cabinet: CabinetId, held: Termination, carried: CoreUses) -> List<Text> {
   design = plan.after
   far_end = "{design.cabinets[held.far_cabinet].name}:{held.far_terminal}"
   var cells: List<Text> = [design.core_name(held.core), far_end]
   var work = List<Text>()
   if plan.is_new_cable(held.core.cable) { work.push("terminate") }
-  if held.connection is some(Connection { use, jumper, must_disconnect }) {
-    link = if jumper is some(terminal) { "jumper to {terminal}" } else { "equipment" }
+  if held.connection is some(Connection { use, jumper, is_tap, must_disconnect }) {
+    link = match jumper {
+      some(terminal) if is_tap => "equipment, jumper to {terminal}"
+      some(terminal) => "jumper to {terminal}"
+      none => "equipment"
+    }
+
     wire = if use.is_old { "old {use.wire + 1}" } else { "{use.wire + 1}" }
     cells.append([design.circuits[use.circuit].name, wire, link])
     if plan.is_new_circuit(use.circuit) and not use.is_old { work.push("connect") }
+    if is_tap and not use.is_old and plan.is_new_tap(use.circuit, cabinet) { work.push("tap") }
     if must_disconnect { work.push("disconnect") }
   } else {
     cells.append([unused_label(design.cables[held.core.cable], held.core, carried), "", ""])

@@ -58,3 +58,28 @@ test "an old wire has its rows and its jumper, even on a faulty core, and its tw
 
     """
 }
+
+test "a wire that doubles back is tapped where it first arrives, and an old tap is no new work" {
+  wiring = line_with([
+    "cable AB old4 100 m A:1-4 B:1-4",
+    "cable BC old4 100 m B:5-8 C:1-4",
+    "circuit S signal A C 1 wire 9 ohm",
+    "tap S B",
+    "wire S 1 AB:3 AB:2 AB:1 BC:1",
+    "old S 1 AB:4 BC:4",
+    "tapped S B old",
+  ])
+  expect schedules(make_plan(wiring))[1] == """
+    CABINET B: 32 of 40 terminals free
+    Terminal  Core  Far end  Circuit  Wire   Link                    Work
+           1  AB:1  A:1      S        1      jumper to 5
+           2  AB:2  A:2      S        1      jumper to 3
+           3  AB:3  A:3      S        1      equipment, jumper to 2  tap
+           4  AB:4  A:4      S        old 1  equipment, jumper to 8  disconnect
+           5  BC:1  C:1      S        1      jumper to 1
+           6  BC:2  C:2      (spare)
+           7  BC:3  C:3      (spare)
+           8  BC:4  C:4      S        old 1  jumper to 4             disconnect
+
+    """
+}

@@ -14,8 +14,9 @@ pub data Termination {
   connection: Connection?,  // none if no circuit uses the core
 }
 
-// If there's no jumper to another terminal, the wire ends here, at its equipment.
-pub data Connection { use: CoreUse, jumper: Int?, must_disconnect: Bool }
+// If there's no jumper to another terminal, the wire ends here, at its equipment. A tap feeds
+// equipment too.
+pub data Connection { use: CoreUse, jumper: Int?, is_tap: Bool, must_disconnect: Bool }
 
 pub spec fn is_true(design: Design, cabinet: CabinetId, held: Termination) -> Bool {
   safety.terminal_at(design.cables, held.core, cabinet) == held.terminal
@@ -40,6 +41,17 @@ pub spec fn is_connected_by(
     and safety.wires_of(circuit, found.use.is_old).get(found.use.wire) is some(wire)
     and is_linked_by(design, circuit.from, wire, found.use.step, cabinet, found.jumper)
     and found.must_disconnect == (found.use.is_old and circuit.wires.size > 0)
+    and found.is_tap
+      == (has_tap(circuit, found.use.is_old, cabinet)
+        and safety.first_arrives(design.cables, circuit.from, wire, found.use.step + 1, cabinet))
+}
+
+pub spec fn has_tap(circuit: Circuit, is_old: Bool, cabinet: CabinetId) -> Bool {
+  if is_old {
+    any tapped in circuit.old_taps { tapped == cabinet }
+  } else {
+    any tap in circuit.taps { tap.cabinet == cabinet and tap.is_connected }
+  }
 }
 
 // Where the wire enters this core, the jumper leads to the core before it, and where it leaves, to
@@ -175,8 +187,10 @@ fn connection(design: Design, traces: Traces, core: Core, cabinet: CabinetId) ->
   must_disconnect = use.is_old and circuit.is_wired()
   wire = circuit.wires_of(use.is_old)[use.wire]
   paths = if use.is_old { traces.old_paths } else { traces.paths }
-  enters = paths[use.circuit][use.wire][use.step] == cabinet
+  path = paths[use.circuit][use.wire]
+  is_tap = circuit.is_tapped_at(use.is_old, cabinet) and path.find(cabinet) == use.step + 1
+  enters = path[use.step] == cabinet
   neighbor = wire.get(if enters { use.step - 1 } else { use.step + 1 })
-    else return Connection { use, jumper: none, must_disconnect }
-  Connection { use, jumper: design.terminal_of(neighbor, cabinet), must_disconnect }
+    else return Connection { use, jumper: none, is_tap, must_disconnect }
+  Connection { use, jumper: design.terminal_of(neighbor, cabinet), is_tap, must_disconnect }
 }
