@@ -99,13 +99,15 @@ pub fn Ground.legs(self, circuit: Circuit, from: CabinetId, to: CabinetId) -> Li
   found
 }
 
-// Every list of cabinets that leads from one end of the circuit to the other, with none twice.
+// Every list of cabinets that leads from one end of the circuit to the other, with none twice and
+// its taps in order.
 pub fn Ground.paths(self, circuit: Circuit) -> List<List<CabinetId>> {
   var waiting: List<List<CabinetId>> = [[circuit.from]], found = List<List<CabinetId>>()
   while waiting.pop() is some(path) {
     here = path[path.size - 1]
     if here == circuit.to {
-      found.push(path)
+      tapped = circuit.taps.map(tap => tap.cabinet)
+      if path.filter(cabinet => tapped.has(cabinet)) == tapped { found.push(path) }
       continue
     }
 
@@ -137,8 +139,25 @@ pub fn microohms(circuit: Circuit, route: [Leg]) -> Int {
   if circuit.wire_count == 1 { one_way } else { 2 * one_way }
 }
 
+// A route's resistance at each of the circuit's taps, and then at its far end.
+pub fn readings(circuit: Circuit, route: [Leg]) -> List<Int> {
+  at_taps = circuit.taps.map(tap => {
+    last = route.find_where(leg => other_end(leg.duct.way, tap.cabinet) is not none)
+      else panic("the route passes its taps")
+    microohms(circuit, route[..last + 1])
+  })
+
+  at_taps + [microohms(circuit, route)]
+}
+
+// The limits on those readings.
+pub fn limits(circuit: Circuit) -> List<Int> {
+  circuit.taps.map(tap => tap.limit_ohms.units * 1000) + [circuit.limit_ohms.units * 1000]
+}
+
 pub fn is_within_limit(circuit: Circuit, route: [Leg]) -> Bool {
-  microohms(circuit, route) <= circuit.limit_ohms.units * 1000
+  allowed = limits(circuit)
+  every index, reading in readings(circuit, route) { reading <= allowed[index] }
 }
 
 // The cabinets that have too few free terminals for the route's new cables.

@@ -5,7 +5,7 @@ import ./design { CableSize, Design }
 import ./model { Score, best_score, copper }
 import ./plan { Plan }
 import ./planner { make_plan }
-import ./rough_sites { Sites, circuits_in, free_terminals, rough_site }
+import ./rough_sites { Sites, circuits_in, free_terminals }
 
 fn score(made: Plan) -> Score {
   cables = made.new_cables()
@@ -70,12 +70,15 @@ fn could_be(site: Design, id: Size, size: CableSize) -> Bool {
     and circuits.all(circuit => {
       (size.is_paired or not site.kinds[circuit.kind].needs_twisted_pairs)
         and audit.resistance(changed, circuit) <= circuit.limit()
+        and circuit.taps.all(
+          tap => audit.resistance_to(changed, circuit, tap.cabinet) <= tap.limit()
+        )
     })
 }
 
-fn has_no_heavy_cable(seed: u64) -> Bool {
+fn has_no_heavy_cable(seed: u64, sort: Sites = :rough) -> Bool {
   var rng = random.new(seed)
-  made = make_plan(rough_site(edit rng, cabinets: 5, new_circuits: 12))
+  made = make_plan(sort.draw(edit rng, cabinets: 5, new_circuits: 12))
   every id in made.before.cables.size..made.after.cables.size {
     every size in made.after.sizes {
       copper(size, 1) >= copper(made.after.cables[id].size, 1) or not could_be(made.after, id, size)
@@ -93,5 +96,5 @@ test "a cable is lightened after a left-out circuit's second try" {
 
 test "no cable that's ordered could simply be a lighter size" {
   set_time_limit(120s)
-  expect has_no_heavy_cable(u64(each(0..1000)))
+  expect has_no_heavy_cable(u64(each(0..1000)), each(Sites.rough, Sites.tapped))
 }

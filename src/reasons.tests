@@ -1,7 +1,7 @@
 // Whether what's said of a circuit that's left out is true of the plan as it's printed.
 import random
 import ./design { CabinetId, Circuit }
-import ./model { Ground, is_within_limit, microohms }
+import ./model { Ground, is_within_limit, limits, readings }
 import ./plan { Obstacle }
 import ./planner { make_plan }
 import ./rough_sites { Sites }
@@ -17,16 +17,33 @@ fn is_in_the_way(ground: Ground, circuit: Circuit, cabinet: CabinetId) -> Bool {
   })
 }
 
-fn is_true(ground: Ground, circuit: Circuit, obstacle: Obstacle) -> Bool {
+// The limit to blame, as a position among the taps and then the far end, and the best reading
+// there.
+fn limit_to_blame(ground: Ground, circuit: Circuit) -> (Int, Int)? {
+  allowed = limits(circuit)
+  for must_keep_earlier in [false, true] {
+    var left = ground.routes(circuit).map(route => readings(circuit, route))
+    for index, limit in allowed {
+      least = try left.map(found => found[index]).min()
+      if least > limit { return (index, least) }
+      if must_keep_earlier { left.retain(found => found[index] <= limit) }
+    }
+  }
+
+  none
+}
+
+pub fn is_true(ground: Ground, circuit: Circuit, obstacle: Obstacle) -> Bool {
   match obstacle {
-    :not_joined => ground.paths(circuit).is_empty()
+    :not_joined => circuit.taps.is_empty() and ground.paths(circuit).is_empty()
+    :no_way_past_taps => not circuit.taps.is_empty() and ground.paths(circuit).is_empty()
     :no_suitable_cable(from, to) => ground.routes(circuit).is_empty()
       and ground.legs(circuit, from, to).is_empty()
       and ground.paths(circuit).any(path => path.find(from) is some(at) and path.get(at + 1) == to)
     :no_terminals(cabinet) => is_in_the_way(ground, circuit, cabinet)
-    :over_limit(least) => least > circuit.limit_ohms.units * 1000
-      and ground.routes(circuit).map(route => microohms(circuit, route)).min() == Int(least)
-    :no_way_past_taps | :over_tap_limit(_, _) => false  // These sites have no taps.
+    :over_limit(least) => limit_to_blame(ground, circuit) == (circuit.taps.size, Int(least))
+    :over_tap_limit(tap, least) =>
+      tap < circuit.taps.size and limit_to_blame(ground, circuit) == (tap, Int(least))
   }
 }
 
@@ -46,5 +63,5 @@ test "a circuit that's left out has no route in the finished plan, for the reaso
     }
   }
 
-  expect seen.size == 4 and seen.all((_, count) => count > 300)
+  expect seen.size == (if sites == :tapped { 6 } else { 4 }) and seen.all((_, count) => count > 300)
 }

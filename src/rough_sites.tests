@@ -5,7 +5,7 @@ import random { Rng }
 import ./additions { additions }
 import ./design {
   Cabinet, CabinetId, Cable, CableEnd, CableSize, Circuit, Core, Design, Kind, Measure, SpareRule,
-  Stretch, Thousandths, Wire,
+  Stretch, Tap, Thousandths, Wire,
 }
 import ./planner { make_plan }
 import ./reader { read_design }
@@ -85,13 +85,64 @@ fn retire(edit rng: Rng, edit site: Design, id: Size) {
   }
 }
 
-// For tests that try both sorts of site.
-pub type Sites = rough | changing
+// A site of either sort, with taps. Wires are tapped in any order, in cabinets that they all pass.
+// Nothing says that a circuit with no wires can be routed through its taps.
+pub fn tapped_site(edit rng: Rng, cabinets: Size, new_circuits: Size) -> Design {
+  sort: Sites = if rng.chance(0.5) { :rough } else { :changing }
+  var site = sort.draw(edit rng, cabinets, new_circuits)
+
+  // A route through taps needs more ways to choose from, so half of the sites get them.
+  is_well_joined = rng.chance(0.5)
+  for to in 0..cabinets {
+    for from in 0..to {
+      if is_well_joined and not site.stretches.any(way => way.joins(from, to)) {
+        site.stretches.push(Stretch { from, to, metres: length(edit rng) })
+      }
+    }
+  }
+
+  for id in 0..site.circuits.size {
+    // It's longer too, so it may need a higher limit.
+    site.circuits[id].limit_ohms = measure(site.circuits[id].limit_ohms.units * rng.between(1, 3))
+    circuit = copy site.circuits[id]
+    var places = List.filled_by(cabinets, cabinet => CabinetId(cabinet))
+    places.retain(cabinet => cabinet != circuit.from and cabinet != circuit.to)
+    rng.shuffle(edit places)
+    for cabinet in places {
+      if all_pass(site, circuit.old_wires, cabinet) and rng.chance(0.7) {
+        site.circuits[id].old_taps.push(cabinet)
+      }
+
+      var tap = Tap { cabinet, limit_ohms: circuit.limit_ohms }
+      if circuit.is_wired() {
+        if not all_pass(site, circuit.wires, cabinet) or rng.chance(0.2) { continue }
+        tap.is_connected = rng.chance(0.5)
+      } else {
+        if rng.chance(0.7) { continue }
+        if rng.chance(0.6) { tap.limit_ohms = measure(741 * rng.between(1, 15)) }
+      }
+
+      site.circuits[id].taps.push(tap)
+    }
+  }
+
+  site
+}
+
+fn all_pass(site: Design, wires: [Wire], cabinet: CabinetId) -> Bool {
+  not wires.is_empty() and wires.all(wire => {
+    wire.any(core => site.cables[core.cable].ends.any(end => end.cabinet == cabinet))
+  })
+}
+
+// For tests that try every sort of site.
+pub type Sites = rough | changing | tapped
 
 pub fn Sites.draw(self, edit rng: Rng, cabinets: Size, new_circuits: Size) -> Design {
   match self {
     :rough => rough_site(edit rng, cabinets, new_circuits)
     :changing => changing_site(edit rng, cabinets, new_circuits)
+    :tapped => tapped_site(edit rng, cabinets, new_circuits)
   }
 }
 
@@ -246,6 +297,12 @@ fn design_text(site: Design) -> Text {
     text.add(" {circuit.wire_count} wires {circuit.limit_ohms} ohm\n")
     text.add(wire_lines(site, "wire {circuit.name}", circuit.wires))
     text.add(wire_lines(site, "old {circuit.name}", circuit.old_wires))
+    for cabinet in circuit.old_taps { text.add("tapped {circuit.name} L{cabinet} old\n") }
+    for tap in circuit.taps {
+      limit = if tap.limit_ohms == circuit.limit_ohms { "" } else { "{tap.limit_ohms} ohm" }
+      text.add("tap {circuit.name} L{tap.cabinet} {limit}\n")
+      if tap.is_connected { text.add("tapped {circuit.name} L{tap.cabinet}\n") }
+    }
   }
 
   text
@@ -304,4 +361,22 @@ test "changing sites have every sort of old wire" {
   }
 
   expect faulty > 200 and rewired > 20 and stuck > 100 and beside_itself > 10
+}
+
+test "tapped sites have every sort of tap" {
+  var rng = random.new(1), routed = 0, on_live_wires = 0, connected = 0, old_taps = 0
+  for _ in 0..500 {
+    made = make_plan(tapped_site(edit rng, cabinets: 4, new_circuits: 6))
+    for id, was in made.before.circuits {
+      old_taps += was.old_taps.size
+      connected += was.taps.count(tap => tap.is_connected)
+      if was.is_wired() {
+        on_live_wires += was.taps.count(tap => not tap.is_connected)
+      } else if made.after.circuits[id].is_wired() {
+        routed += was.taps.size
+      }
+    }
+  }
+
+  expect routed > 200 and on_live_wires > 30 and connected > 30 and old_taps > 50
 }

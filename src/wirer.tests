@@ -1,6 +1,6 @@
 // Rebuilds a plan from the printed report alone, as a wirer would, and compares the two.
 import random
-import ./design { Cable, CableEnd, CabinetId, Circuit, Core, Design, Wire }
+import ./design { Cable, CableEnd, CabinetId, Circuit, Core, Design, Tap, Wire }
 import ./planner { make_plan }
 import ./report { report }
 import ./rough_sites { Sites, free_terminals, is_used }
@@ -65,10 +65,17 @@ fn lay(site: Design, sheets: Sheets, order: Cells) -> Cable {
   Cable { name: order[0], size, metres: number(order[4]), ends: [ends[0], ends[1]] }
 }
 
-// Follows the far ends and the jumpers, from the equipment at one end to that at the other.
-fn follow(site: Design, sheets: Sheets, circuit: Circuit, wire_cell: Str) -> Wire {
+// Follows the far ends and the jumpers, from the equipment at one end to that at the other. On the
+// way, there's equipment just where it first arrives in each of the `tapped` cabinets.
+fn follow(
+  site: Design,
+  sheets: Sheets,
+  circuit: Circuit,
+  wire_cell: Str,
+  tapped: [CabinetId],
+) -> Wire {
   label: Cells = [circuit.name, wire_cell]
-  var wire = List<Core>(), here = circuit.from
+  var wire = List<Core>(), here = circuit.from, unfed = copy tapped
   var starts = sheets.keys().filter(key => {
     cells = cells_at(sheets, key.0, key.1)
     key.0 == here and cells.size >= 5 and cells[2..4] == label and cells[4] == "equipment"
@@ -91,11 +98,13 @@ fn follow(site: Design, sheets: Sheets, circuit: Circuit, wire_cell: Str) -> Wir
     expect near[2..4] == label and far[2..4] == label and far[0] == near[0]
     if far[4] == "equipment" { break }
 
-    terminal = number(far[4].trim_prefix("jumper to "))
+    expect far[4].starts_with("equipment, ") == unfed.has(here)
+    unfed.retain(cabinet => cabinet != here)
+    terminal = number(far[4].trim_prefix("equipment, ").trim_prefix("jumper to "))
     expect cells_at(sheets, here, terminal)[4] == "jumper to {far_terminal}"
   }
 
-  expect here == circuit.to
+  expect here == circuit.to and unfed.is_empty()
   wire
 }
 
@@ -109,11 +118,13 @@ fn build(site: Design, printed: Str) -> Design {
   for id, circuit in site.circuits {
     expect listed.has(circuit.name) != printed.contains("\n{circuit.name}: ")
     count = if listed.has(circuit.name) { circuit.wire_count } else { 0 }
+    tapped = circuit.taps.map(tap => tap.cabinet)
     built.circuits[id].wires =
-      List.filled_by(count, wire => follow(built, sheets, circuit, "{wire + 1}"))
+      List.filled_by(count, wire => follow(built, sheets, circuit, "{wire + 1}", tapped))
+    for edit tap in built.circuits[id].taps { tap.is_connected = count > 0 }
     built.circuits[id].old_wires = List.filled_by(
       circuit.old_wires.size,
-      wire => follow(built, sheets, circuit, "old {wire + 1}"),
+      wire => follow(built, sheets, circuit, "old {wire + 1}", circuit.old_taps),
     )
   }
 
@@ -144,6 +155,16 @@ fn is_replaced(built: Design, core: Core) -> Bool {
   })
 }
 
+// The row shows a tap, on a wire that isn't old, and the design didn't say that it's connected.
+fn is_new_tap(site: Design, cabinet: CabinetId, cells: Cells) -> Bool {
+  cells.get(4)?.starts_with("equipment, ") == true
+    and not cells[3].starts_with("old")
+    and site.circuits.any(circuit => {
+      circuit.name == cells[2]
+        and circuit.taps.any(tap => tap.cabinet == cabinet and not tap.is_connected)
+    })
+}
+
 fn check_sheets(site: Design, built: Design, printed: Str) {
   sheets = read_sheets(printed, site)
   for id, cabinet in built.cabinets {
@@ -169,6 +190,7 @@ fn check_sheets(site: Design, built: Design, printed: Str) {
         var work = List<Text>()
         if id >= site.cables.size { work.push("terminate") }
         if is_used(built, core) and not is_used(site, core) { work.push("connect") }
+        if is_new_tap(site, near.cabinet, cells) { work.push("tap") }
         if is_replaced(built, core) { work.push("disconnect") }
         if unused_label(built, core) is some(label) {
           expect cells[2..] == [label] + work
@@ -218,6 +240,32 @@ fn check_circuit_table(site: Design, built: Design, printed: Str) {
   expect rows_under(printed, "CIRCUITS") == rows
 }
 
+fn check_tap_table(site: Design, built: Design, printed: Str) {
+  var rows = List<Cells>()
+  for id, circuit in built.circuits {
+    if circuit.wires.is_empty() { continue }
+    for tap in site.circuits[id].taps {
+      microohms = circuit.wires.map(wire => {
+        cables = wire.map(core => built.cables[core.cable])
+        last = cables.find_where(cable => cable.ends.any(end => end.cabinet == tap.cabinet))
+          else panic("the wire passes its tap")
+        cables[..last + 1].sum(cable => cable.size.ohms_per_km.units * cable.metres)
+      })
+
+      rows.push([
+        circuit.name,
+        "L{tap.cabinet}",
+        if tap.is_connected { "existing" } else { "new" },
+        ohms(microohms.sorted().last_items(2).sum()),
+        ohms(tap.limit_ohms.units * 1000),
+      ])
+    }
+  }
+
+  expect printed.contains("\nTAPS\n") != rows.is_empty()
+  expect rows.is_empty() or rows_under(printed, "TAPS") == rows
+}
+
 fn check_cable_table(site: Design, built: Design, printed: Str) {
   var rows = List<Cells>()
   for id, cable in built.cables {
@@ -264,9 +312,14 @@ test "a wirer who follows the printed report builds the plan that was checked" {
     printed = report(made)
     built = build(site, printed)
     expect built == made.after
-    for id, was in site.circuits { expect was.wires.is_empty() or built.circuits[id] == was }
+    for id, was in site.circuits {
+      taps = was.taps.map(tap => Tap { ..tap, is_connected: true })
+      expect was.wires.is_empty() or built.circuits[id] == Circuit { ..copy was, taps }
+    }
+
     check_sheets(site, built, printed)
     check_circuit_table(site, built, printed)
+    check_tap_table(site, built, printed)
     check_cable_table(site, built, printed)
     check_totals(built.cables[site.cables.size..], printed)
     jumpers += printed.count("jumper to")
