@@ -28,10 +28,87 @@ pub fn split(circuit: Circuit, stops: Stops) -> List<Section> {
 
 // Rules out what no route could do. Returns none if that leaves a section with no way through.
 pub fn narrowed(take sections: List<Section>, stops: Stops) -> List<Section>? {
-  for edit section in sections {
-    section.to_goal = section.resistances(stops, section.to)
-    if not section.to_goal.has(section.from) { return none }
+  loop {
+    if not keep_apart(edit sections, stops) { return none }
+    had = sections.sum(section => section.to_goal.size)
+    if not keep_within_limits(edit sections, stops) { return none }
+    if sections.sum(section => section.to_goal.size) == had { return sections }
   }
+}
+
+// A cabinet that one section can't avoid is closed to the others, which may leave them less choice
+// in turn. Returns whether they all still have a way through.
+fn keep_apart(edit sections: [Section], stops: Stops) -> Bool {
+  var owners = Map<CabinetId, Size>()
+  loop {
+    had = owners.size
+    for index, edit section in sections {
+      section.to_goal.retain((cabinet, _) => (owners.get(cabinet) else index) == index)
+      for cabinet in section.drop_dead_ends(stops) else return false { owners[cabinet] = index }
+    }
+
+    if owners.size == had { return true }
+  }
+}
+
+// A cabinet in a depth-first walk. The numbers are positions in that walk.
+data Visit {
+  cabinet: CabinetId,
+  parent: Size,
+  earliest: Size,  // the first that it, or anything beyond it, has a hop to
+}
+
+// Drops each cabinet that can only be left the way it was reached. Returns those that every way
+// through has to pass, or none if there's no way.
+fn Section.drop_dead_ends(edit self, stops: Stops) -> List<CabinetId>? {
+  visits = @walk(stops)
+  var at = try visits.find_where(visit => visit.cabinet == @to)
+  var kept = Set.of([@from]), unavoidable = List<CabinetId>()
+  while at > 0 {
+    Visit { cabinet, parent, earliest } = visits[at]
+    kept.add(cabinet)
+    if parent > 0 and earliest >= parent { unavoidable.push(visits[parent].cabinet) }
+    at = parent
+  }
+
+  for visit in visits {
+    is_way_round = visit.earliest < visit.parent and kept.has(visits[visit.parent].cabinet)
+    if is_way_round { kept.add(visit.cabinet) }
+  }
+
+  @to_goal.retain((cabinet, _) => kept.has(cabinet))
+  unavoidable
+}
+
+fn Section.walk(self, stops: Stops) -> List<Visit> {
+  var visits = List<Visit>(), positions = Map<CabinetId, Size>()
+  var waiting: List<(CabinetId, Size)> = [(@from, 0)]
+  while waiting.pop() is some((cabinet, parent)) {
+    if positions.has(cabinet) or not @to_goal.has(cabinet) { continue }
+    stop = stops.get(cabinet) else panic("a section only has stops")
+    var earliest = parent
+    for hop in stop.hops {
+      match positions.get(hop.to) {
+        some(position) => earliest = min(earliest, position)
+        none => waiting.push((hop.to, visits.size))
+      }
+    }
+
+    positions[cabinet] = visits.size
+    visits.push(Visit { cabinet, parent, earliest })
+  }
+
+  for at in reverse 0..visits.size {
+    parent = visits[at].parent
+    visits[parent].earliest = min(visits[parent].earliest, visits[at].earliest)
+  }
+
+  visits
+}
+
+// Drops each cabinet that's too far out of the way. Returns whether the limits might still be met.
+fn keep_within_limits(edit sections: [Section], stops: Stops) -> Bool {
+  for edit section in sections { section.to_goal = section.resistances(stops, section.to) }
 
   // Each section has to leave enough for those after it.
   for index in reverse 1..sections.size {
@@ -39,7 +116,18 @@ pub fn narrowed(take sections: List<Section>, stops: Stops) -> List<Section>? {
     sections[index - 1].limit = min(sections[index - 1].limit, left)
   }
 
-  if sections[0].least() > sections[0].limit { none } else { sections }
+  var so_far: Microohms = 0
+  for edit section in sections {
+    allowed = section.limit - so_far
+    if section.least() > allowed { return false }
+    so_far += section.least()
+    from_start = section.resistances(stops, section.from)
+    section.to_goal.retain((cabinet, rest) => {
+      from_start.get(cabinet) is some(there) and there + rest <= allowed
+    })
+  }
+
+  true
 }
 
 // The least resistance from `origin` to each of the section's cabinets that it can reach.
@@ -48,7 +136,7 @@ fn Section.resistances(self, stops: Stops, origin: CabinetId) -> Map<CabinetId, 
   waiting.push((0, origin), (a, b) => a < b)
   while waiting.pop((a, b) => a < b) is some((so_far, cabinet)) {
     if found.has(cabinet) { continue }
-    stop = stops.get(cabinet) else continue
+    stop = stops.get(cabinet) else panic("a section only has stops")
     found[cabinet] = so_far
     for hop in stop.hops {
       if @to_goal.has(hop.to) and not found.has(hop.to) {
