@@ -6,7 +6,7 @@ import graph
 import ./design { CabinetId, Circuit, CircuitId, Design, Microohms }
 import ./network { Cost, Hop, Network }
 import ./plan { Obstacle }
-import ./sections { Section }
+import ./sections { Section, long_clash }
 import ./taps
 
 // A cabinet from which the circuit's far end can be reached, and the least resistance that takes.
@@ -98,6 +98,7 @@ pub fn cost_of(hops: [Hop]) -> Cost {
 // A route can't come back to a cabinet, since it would count the free terminals there twice. But to
 // remember every cabinet would double the work at each one. So the search starts by remembering
 // none, and if its route has a loop, it's run again, remembering that cabinet while it's near.
+// But a route is returned as it is if two sections have a long clash, for the caller to settle.
 pub fn route_through(
   stops: Stops,
   sections: [Section],
@@ -122,8 +123,9 @@ pub fn route_through(
     }
 
     hops = try search.run(stops, free)
-    loops = outer_loops([sections[0].from] + hops.map(hop => hop.to))
-    if loops.is_empty() { return hops }
+    path = [sections[0].from] + hops.map(hop => hop.to)
+    loops = outer_loops(path)
+    if loops.is_empty() or long_clash(sections, path) is not none { return hops }
 
     // That reaches twice as far as the loop did, so that ever longer loops don't take a run each.
     for (cabinet, length) in loops {

@@ -147,3 +147,46 @@ fn Section.resistances(self, stops: Stops, origin: CabinetId) -> Map<CabinetId, 
 
   found
 }
+
+// The cabinets that a route visits in one section, and then again in a later one.
+pub data Clash { section: Size, cabinets: List<CabinetId> }
+
+// The search gets rid of loops up to this many hops by remembering where it has been. To remember
+// more would multiply its work.
+const short_loop = 6
+
+// The first section that has a cabinet which a later one takes a long way to come back to.
+pub fn long_clash(sections: [Section], path: [CabinetId]) -> Clash? {
+  var start = 0
+  for index, section in sections[..sections.size - 1] {
+    end = start + (path[start..].find(section.to) else panic("the route passes its taps"))
+    var cabinets = List<CabinetId>(), is_long = false
+    for step in start..end {
+      again = end + (path[end..].find(path[step]) else continue)
+      cabinets.push_unique(path[step])
+      if again - step > short_loop { is_long = true }
+    }
+
+    if is_long { return Clash { section: index, cabinets } }
+    start = end
+  }
+
+  none
+}
+
+// Ways to settle a clash, which between them allow every route. In the last, the section keeps all
+// of the cabinets. In each other, it keeps just the first few, and gives up the next.
+pub fn settlements(take sections: List<Section>, clash: Clash) -> List<List<Section>> {
+  var found = List<List<Section>>()
+  for cabinet in clash.cabinets {
+    var yielding = copy sections
+    _ = yielding[clash.section].to_goal.swap_remove(cabinet)
+    found.push(yielding)
+    for index, edit section in sections {
+      if index != clash.section { _ = section.to_goal.swap_remove(cabinet) }
+    }
+  }
+
+  found.push(sections)
+  found
+}

@@ -3,26 +3,60 @@ import ./design { CabinetId, Circuit, Design, Microohms }
 import ./network { Cost, Hop, Network }
 import ./plan { Obstacle }
 import ./search { Aim, Stop, Stops, cost_of }
-import ./sections { Section, narrowed, split }
+import ./sections { Section, long_clash, narrowed, settlements, split }
 
 // What all of the searches for one circuit's route share.
 data Terrain { design: read Design, stops: Stops, free: [Int] }
 
-fn Terrain.route(self, sections: [Section], aim: Aim) -> List<Hop>? {
-  search.route_through(@stops, try narrowed(sections, @stops), @design, @free, aim)
+// Each try is a search that lets the sections clash. It takes as many as it needs to find a route,
+// but only this many to look for a cheaper one, or for the best one that a reason can quote.
+const tries_for_cheapest = 40
+const tries_for_reason = 500
+
+// Never misses a route.
+fn Terrain.route(self, whole: [Section]) -> List<Hop>? {
+  var tries = Int.max_value()
+  @explore(whole, :sure, edit tries)
+}
+
+// Settles one clash after another, until it has no `tries` left. If the aim is a sure route, it
+// stops at the first.
+fn Terrain.explore(self, whole: [Section], aim: Aim, edit tries: Int) -> List<Hop>? {
+  var waiting: List<List<Section>> = [copy whole], best: List<Hop>? = none
+  while tries > 0 and waiting.pop() is some(next) {
+    sections = narrowed(next, @stops) else continue
+    tries -= 1
+    hops = search.route_through(@stops, sections, @design, @free, aim) else continue
+    if best is some(kept) and cost_of(kept) <= cost_of(hops) { continue }
+    match long_clash(sections, [sections[0].from] + hops.map(hop => hop.to)) {
+      some(clash) => waiting.append(settlements(sections, clash))
+      none if aim == :sure => return hops
+      none => best = hops
+    }
+  }
+
+  best
 }
 
 // `free` has the number of free terminals in each cabinet.
 pub fn has_route(design: Design, take stops: Stops, circuit: Circuit, free: [Int]) -> Bool {
   whole = split(circuit, stops)
-  Terrain { design, stops, free }.route(whole, :sure) is not none
+  Terrain { design, stops, free }.route(whole) is not none
 }
 
+// The first route that's found may have cable laid needlessly, so it tries without any first.
 pub fn find_route(design: Design, take stops: Stops, circuit: Circuit, free: [Int]) -> List<Hop>? {
   whole = split(circuit, stops)
-  terrain = Terrain { design, stops, free }
-  sure = try terrain.route(whole, :sure)
-  cheap = terrain.route(whole, :cheap) else return sure
+  var laid = copy stops
+  for _, edit stop in laid { stop.hops.retain(hop => hop.cost.new_metres == 0) }
+  Terrain { design, stops: laid, free }.cheapest(whole)
+    else Terrain { design, stops, free }.cheapest(whole)
+}
+
+fn Terrain.cheapest(self, whole: [Section]) -> List<Hop>? {
+  sure = try @route(whole)
+  var tries = tries_for_cheapest
+  cheap = @explore(whole, :cheap, edit tries) else return sure
   if cost_of(sure) < cost_of(cheap) { sure } else { cheap }
 }
 
@@ -44,8 +78,8 @@ pub fn obstacle(design: Design, network: Network, circuit: Circuit, roomy: [Int]
   stops = search.survey(design, network, circuit, roomy, no_limit)
   whole = split(circuit, stops)
   terrain = Terrain { design, stops, free: roomy }
-  loose = terrain.route(limited(whole, 0, 0), :sure)
-    else return missing_link(design, network, circuit, roomy)
+  loose =
+    terrain.route(limited(whole, 0, 0)) else return missing_link(design, network, circuit, roomy)
 
   (index, tried) = terrain.first_unmet(whole, loose)
   least = terrain.least_resistance(tried, index)
@@ -59,23 +93,27 @@ fn Terrain.first_unmet(self, whole: [Section], loose: [Hop]) -> (Size, List<Sect
   for index, section in whole {
     if resistance_to(loose, section.to) <= section.limit { continue }
     tried = limited(whole, index, index + 1)
-    if @route(tried, :sure) is none { return (index, tried) }
+    if @route(tried) is none { return (index, tried) }
   }
 
   index = List
     .filled_by(whole.size, index => index + 1)
-    .partition_point(end => @route(limited(whole, 0, end), :sure) is not none)
+    .partition_point(end => @route(limited(whole, 0, end)) is not none)
   (index, limited(whole, 0, index + 1))
 }
 
-// The least that any route has by the end of one section, whatever its limit there.
+// The least that any route has by the end of a section whose limit none meets. If that takes too
+// long to find, it's a figure over the limit that no route is under.
 fn Terrain.least_resistance(self, take sections: List<Section>, index: Size) -> Microohms {
-  sections[index].limit = no_limit
-  while @route(sections, :sure) is some(hops) {
+  unmet = replace(edit sections[index].limit, no_limit)
+  open = narrowed(sections, @stops) else panic("there's a route without that limit")
+  var tries = tries_for_reason
+  while @explore(sections, :sure, edit tries) is some(hops) {
     sections[index].limit = resistance_to(hops, sections[index].to) - 1
   }
 
-  sections[index].limit + 1
+  if tries > 0 { return sections[index].limit + 1 }
+  max(open[..index + 1].sum(section => section.least()), unmet + 1)
 }
 
 fn resistance_to(hops: [Hop], cabinet: CabinetId) -> Microohms {
@@ -98,7 +136,7 @@ fn missing_link(design: Design, network: Network, circuit: Circuit, roomy: [Int]
   }
 
   whole = limited(split(circuit, stops), 0, 0)
-  path = Terrain { design, stops, free: roomy }.route(whole, :sure) else return :no_way_past_taps
+  path = Terrain { design, stops, free: roomy }.route(whole) else return :no_way_past_taps
   gap = path.find_where(hop => hop.resistance > 0) else panic("there's no route without a gap")
   :no_suitable_cable(if gap == 0 { circuit.from } else { path[gap - 1].to }, path[gap].to)
 }
