@@ -4,7 +4,7 @@
 import ./design { CabinetId, Cable, Core, Design, Wire }
 import ./plan { Plan }
 import ./safety
-import ./terminations { Termination }
+import ./terminations { Connection, Termination }
 
 spec fn lands_on(design: Design, wires: [Wire], cabinet: CabinetId, terminal: Int) -> Bool {
   any wire in wires {
@@ -83,6 +83,85 @@ pub proof fn no_old_wire_is_forgotten(plan: Plan, id: Int, cabinet: CabinetId, h
 
 spec fn is_wired_in_full(design: Design, id: Int) -> Bool {
   design.circuits.get(id) is some(circuit) and circuit.wires.size == circuit.wire_count
+}
+
+// The row shows equipment, whether or not it has a jumper too.
+spec fn shows_equipment(found: Connection) -> Bool { found.jumper is none or found.is_tap }
+
+// A wirer is never sent to connect equipment in a cabinet that the design doesn't name for that
+// wire.
+pub proof fn no_stray_equipment(plan: Plan, cabinet: CabinetId, held: Termination) {
+  require terminations.is_true(plan.after, cabinet, held)
+  claim if held.connection is some(found) and shows_equipment(found) {
+    asked = plan.before.circuits[found.use.circuit]
+    cabinet == asked.from
+      or cabinet == asked.to
+      or (found.use.is_old and asked.old_taps.has(cabinet))
+      or (not found.use.is_old and asked.taps.any(tap => tap.cabinet == cabinet))
+  }
+
+  if held.connection is some(found) {
+    circuit = plan.after.circuits[found.use.circuit]
+    wire = safety.wires_of(circuit, found.use.is_old)[found.use.wire]
+    crosses_cable(plan.after.cables, circuit.from, wire, found.use.step)
+  }
+}
+
+// Even if a wire doubles back, it has just one row that's marked as a tap in each cabinet.
+pub proof fn no_wire_is_tapped_twice(
+  plan: Plan,
+  cabinet: CabinetId,
+  one: Termination,
+  other: Termination,
+) {
+  require terminations.is_true(plan.after, cabinet, one)
+  require terminations.is_true(plan.after, cabinet, other)
+  claim if one.connection is some(a) and other.connection is some(b) and a.is_tap and b.is_tap {
+    if a.use.circuit == b.use.circuit
+        and a.use.is_old == b.use.is_old
+        and a.use.wire == b.use.wire {
+      one.terminal == other.terminal
+    }
+  }
+}
+
+// Wherever the design asks for a tap, each of the circuit's wires has a core that lands there, and
+// whose row is marked as a tap. The reader refuses one in the circuit's first cabinet.
+pub proof fn no_tap_is_left_unfed(plan: Plan, id: Size, tap: Size, wire: Size) {
+  require id < plan.before.circuits.size and tap < plan.before.circuits[id].taps.size
+  require wire < plan.after.circuits[id].wires.size
+
+  spec cabinet = plan.before.circuits[id].taps[tap].cabinet
+  claim cabinet == plan.before.circuits[id].from
+    or any core in plan.after.circuits[id].wires[wire] {
+      safety.terminal_at(plan.after.cables, core, cabinet) is not none
+        and is_marked_as_tap(plan.after, cabinet, core)
+    }
+
+  circuit = plan.after.circuits[id]
+  prove circuit.taps[tap].cabinet == cabinet and terminations.has_tap(circuit, false, cabinet)
+  prove every step, core in circuit.wires[wire] {
+    if safety.first_arrives(
+      plan.after.cables,
+      circuit.from,
+      circuit.wires[wire],
+      step + 1,
+      cabinet,
+    ) {
+      safety.terminal_at(plan.after.cables, core, cabinet) is not none
+        and is_marked_as_tap(plan.after, cabinet, core)
+    }
+  } by {
+    crosses_cable(plan.after.cables, circuit.from, circuit.wires[wire], step)
+  }
+}
+
+spec fn is_marked_as_tap(design: Design, cabinet: CabinetId, core: Core) -> Bool {
+  every connection: Connection? {
+    if terminations.is_connected_by(design, cabinet, core, connection) {
+      connection is some(found) and found.is_tap
+    }
+  }
 }
 
 // A jumper that's fitted as the schedule says carries one wire on, and touches no other.

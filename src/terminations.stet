@@ -187,9 +187,9 @@ fn connection(design: Design, traces: Traces, core: Core, cabinet: CabinetId) ->
   must_disconnect = use.is_old and circuit.is_wired()
   wire = circuit.wires_of(use.is_old)[use.wire]
   paths = if use.is_old { traces.old_paths } else { traces.paths }
-  path = paths[use.circuit][use.wire]
-  is_tap = circuit.is_tapped_at(use.is_old, cabinet) and path.find(cabinet) == use.step + 1
-  enters = path[use.step] == cabinet
+  is_tap = circuit.is_tapped_at(use.is_old, cabinet)
+    and design.cores_to(circuit.from, wire, cabinet) == use.step + 1
+  enters = paths[use.circuit][use.wire][use.step] == cabinet
   neighbor = wire.get(if enters { use.step - 1 } else { use.step + 1 })
     else return Connection { use, jumper: none, is_tap, must_disconnect }
   Connection { use, jumper: design.terminal_of(neighbor, cabinet), is_tap, must_disconnect }
