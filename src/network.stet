@@ -166,6 +166,7 @@ pub fn Network.hops_from(
   free: [Int],
 ) -> List<Hop> {
   var hops = List<Hop>()
+  hops.reserve(@spans_at[cabinet].size * design.sizes.size)
   for id in @spans_at[cabinet] {
     span = @spans[id]
     to = span.stretch.far_end(cabinet)

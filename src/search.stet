@@ -83,6 +83,7 @@ fn end_to_end(circuit: Circuit, stops: Stops) -> Section? {
   if not stops.has(circuit.from) { return none }
 
   var to_goal = Map<CabinetId, Microohms>()
+  to_goal.reserve(stops.size)
   for cabinet, stop in stops { to_goal[cabinet] = stop.to_goal }
   Section { from: circuit.from, to: circuit.to, limit: circuit.limit(), to_goal }
 }
