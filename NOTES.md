@@ -1,7 +1,8 @@
 # Notes
 
 ## Open questions about the spec
-None.
+- Should the search for a route through taps give up after a time? The ticket has no reason for that,
+  so it never does. On a wide mesh, taps that send a route back past itself can keep it from finishing.
 
 ## Rules that must always hold
 1. No core or terminal carries two circuits.

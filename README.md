@@ -25,8 +25,8 @@ Among other things, that prints:
           25  N3:1   LOC2:39  P7-FEED   1     equipment     terminate, connect
 
 Every core has its own terminal at each end, and a circuit crosses a cabinet by jumpers. Under
-Work, `terminate` marks a new cable's core, `connect` a new circuit's link, and `disconnect` the link
-of an old wire that has been replaced.
+Work, `terminate` marks a new cable's core, `connect` a new circuit's link, `tap` a new tap, and
+`disconnect` the link of an old wire that has been replaced.
 
 The program changes no file. When a plan is accepted, add it to the design, so that later runs
 treat it as existing. Until then, an edit to the design may give new circuits different cores.
@@ -42,11 +42,33 @@ treat it as existing. Until then, an edit to the design may give new circuits di
 | 3 | The output couldn't be written. |
 | 141 | The output was piped to a program that stopped reading, such as `head`. |
 
+## Tapping a circuit along its way
+
+A tap has every wire of a circuit also feed equipment in a cabinet between its ends:
+
+    circuit PW power A D 2 wires 12 ohm
+    tap PW B 2 ohm
+    tap PW C
+
+A tap's limit is on the worst loop, or the lone wire, from the circuit's first cabinet to the tap. It
+defaults to the circuit's limit, which still applies from end to end.
+
+A new route passes its taps in their listed order, and never visits a cabinet twice. **It doesn't
+branch, so a tap up a dead end can't be served.** A circuit gets all of its taps, or isn't routed.
+
+On a circuit that has `wire` lines, a tap is made on the wires where they lie, in any order. The design
+is refused if one of them misses the cabinet, or the tap is over its limit.
+
+A tap takes no extra terminal. It's on the one where each wire first arrives in the cabinet, whose Link
+reads `equipment, jumper to 5`. TAPS, after CIRCUITS, gives each tap's resistance. A tap is new work
+until the design has its `tapped` line, which `--additions` prints.
+
 ## Moving a live circuit
 
 To have a circuit routed again, as when one of its cores fails:
 
-1. Change `wire` to `old` on all of its lines, and list any failed core as `faulty`.
+1. Change `wire` to `old` on all of its lines, add `old` to any `tapped` lines that it has, and list
+   any failed core as `faulty`.
 
        faulty C2 2
        old S1-RED 1  C1:1 C2:1
@@ -55,8 +77,9 @@ To have a circuit routed again, as when one of its cores fails:
 2. Run the program, and add the plan to the design with `--additions`. The circuit is routed as any
    new one is, in its listed place, and then has both `old` and `wire` lines.
 3. Wire and test the new route, change over, and take out what the schedules say to `disconnect`.
-4. **Delete the `old` lines only once those wires are out.** The program only knows of wiring that
-   the design lists, and will give their cores to other circuits.
+4. **Delete the `old` lines only once those wires are out,** and their old `tapped` lines with them.
+   The program only knows of wiring that the design lists, and will give their cores to other
+   circuits.
 
 Until then, old wires count as live. Their cores aren't spares, and no new wire takes one, or its twin
 in a paired cable. For sharing, the circuit is still in their cables. Its own new wires may go there
@@ -64,7 +87,8 @@ too, even if its kind is `alone`.
 
 A schedule shows them as `old 1`, `old 2` and so on, even on a faulty core. If the circuit can't be
 routed, it's reported as not routed, and nothing says to disconnect it. CIRCUITS and `--additions`
-leave old wires out.
+leave old wires out. The new route only serves the circuit's `tap` lines, so equipment that has just
+an old tap loses its feed when the old wires come out.
 
 ## The design file
 
@@ -85,6 +109,8 @@ starts a comment, and a name has to be declared before it's used.
 | `circuit S1 signal RR LOC2 2 wires 30 ohm` | A circuit, and the limit on its loop resistance, out and back. Wires 1 and 2 are a pair, then 3 and 4. With `1 wire`, the limit is on that wire alone. |
 | `wire S1 1 C1:1 C2:1` | The existing cores of wire 1, starting from the circuit's first cabinet. List all of a circuit's wires, or none to have it routed. |
 | `old S1 1 C1:1 C2:1` | The same, for a wire that's still connected but is to be taken out. List all of a circuit's old wires or none, numbered apart from its `wire` lines. They're checked as those are, but may be on faulty cores or over the limit. |
+| `tap S1 LOC1 20 ohm` | Every wire of the circuit also feeds equipment in this cabinet, which can't be one of its ends. The limit is optional. |
+| `tapped S1 LOC1` | That tap, whose line has to come first, is already connected to the circuit's `wire` lines. With `old` at the end, it's on the old wires instead: it needs no `tap` and has no limit, but every old wire has to pass the cabinet. |
 
 ## What's proved, checked and tested
 
@@ -96,10 +122,14 @@ past those checks unless:
 - each cable joins two cabinets, and has one of each cabinet's terminals for every core;
 - each wire leads from one end of its circuit to the other, and unless it's old, does so on working
   cores, within the limit;
+- each wire of a wired circuit passes all of its taps, and as far as where the wires first arrive at
+  one, their worst loop is within that tap's limit. Each old wire passes all of the old taps;
+- a new circuit that has taps passes them in order, and visits no cabinet twice;
+- a circuit's taps are all connected if it has wires, and none is if it hasn't;
 - every two circuits in a cable are allowed to share it, even if they only have old wires there;
 - each cable that gets new wires is left with its required spares, and old wires aren't spares;
-- every existing cable, terminal and wire, old or not, is where it was, and no rule or requirement
-  has changed;
+- every existing cable, terminal, wire and tap, old or not, is where it was, and no rule or
+  requirement has changed;
 - a new circuit's wires all take the same cables, which are paired if its kind needs that. In a
   paired cable, each of its pairs is on one twisted pair, with no other circuit, no old wire and no
   faulty core;
@@ -111,7 +141,8 @@ past those checks unless:
 [src/safety.stet](src/safety.stet) states those rules, and shares no code with the checks.
 
 **Proved of the schedules.** Every core has a row at both of its ends. Each row's terminal, core, far
-end, circuit, wire and jumper are those of the checked plan, for old wires too. That proof, in
+end, circuit, wire and jumper are those of the checked plan, for old wires too. A row is marked as a
+tap just where its wire first arrives in a cabinet in which it's tapped. That proof, in
 [src/terminations.stet](src/terminations.stet), stops at the row's values, before they become text.
 
 From those, [src/harms.stet](src/harms.stet) proves that no terminal joins two circuits, no existing
@@ -122,11 +153,17 @@ spares was there before and has lost none. Of old wires, it proves that:
 - a row is marked to be disconnected if it's an old wire's, and that circuit has all of its other
   wires, and no other row is. Printing that mark as `disconnect` is only tested.
 
+Of taps, it proves that:
+- each wire of a wired circuit has one row that's marked as a tap at each of its taps;
+- a row has no jumper, or is marked as a tap, only in one of its circuit's end cabinets or where the
+  design has a tap for that wire. Printing those rows as `equipment` is only tested.
+
 **Only tested.** Most of these tests use random sites of four or five cabinets, with faulty cores,
 reserved and scattered terminals, and existing wires that split up or double back.
-- Reading the design, including its `old` lines. The proofs are about the design as it was read.
+- Reading the design, including its `old`, `tap` and `tapped` lines, and refusing a tap that's
+  repeated or at one of the circuit's ends. The proofs are about the design as it was read.
 - Printing the report and the additions, including the labels of unused cores, the reserved
-  terminals, the Work column and the order's totals. One test rebuilds each plan from its printed
+  terminals, the Work column, the TAPS table and the order's totals. One test rebuilds each plan from its printed
   report, and another follows every wire of a 200-cabinet railway through its schedules.
 - That safe wiring is accepted, and that routes are found. Checks that refused everything, or a plan
   that left every circuit out, would satisfy the proofs.
@@ -138,8 +175,11 @@ reserved and scattered terminals, and existing wires that split up or double bac
   and that the report shows them as described above. The tests of printing, of circuits that are
   left out and of a single circuit's best plan also run on sites that have old wires. One more moves
   300 of the railway's circuits at once.
-- That a design with no `old` lines gets the plan that it always did. The tests only fix some whole
-  reports, and the figures below.
+- That a circuit with taps is routed if it can be, and that its reason is true if it isn't. The same
+  tests run on sites that have taps, and another tries every route through yards of 15 or 16 cabinets.
+  One more follows feeds that are tapped at each of 200 cabinets, and moves one of them.
+- That a design with no `old` lines or no taps gets the plan that it always did. The tests only fix
+  some whole reports, and the figures below.
 - How good the plans are. On those sites, a single circuit gets the best plan there is. With no old
   wires, so do 98% of the plans for three circuits, and 96% of those for five. The tests fail if
   those results change, or if the railway orders more cable.
@@ -151,3 +191,10 @@ can be ordered, it may leave out a circuit that another arrangement would fit.
 
 Planning 1,500 circuits among 200 cabinets takes about 2 seconds, and 20,000 among 2,000 about 25.
 Very long circuits, very loose limits and nearly full cabinets take longer.
+
+A feed that's tapped at each of 200 cabinets takes under a second. But where taps send a route back
+past itself, on several parallel lines that are linked at every cabinet, there are too many routes to
+try. The one that's chosen may then not be the cheapest, and a reason's "at least" may be well under
+the best route's resistance. The search for some route never gives up, so on four such lines of 50
+cabinets, or with a limit that's close to the best route's resistance, it may not finish in any useful
+time.
