@@ -184,6 +184,7 @@ pub fn Design.cabinets_along(self, start: CabinetId, wire: [Core]) -> List<Cabin
 
   var visited: List<CabinetId> = [start]
   for step, core in wire {
+    // Each cabinet so far is where that many of the cores lead.
     invariant every done, cabinet in visited {
       if safety.leads_to(@cables, start, wire[..done]) is some(reached) { cabinet == reached }
     }
