@@ -211,19 +211,10 @@ pub proof fn no_cable_is_left_short(plan: Plan, id: Size, cable: Cable, number: 
 
   // Without this lemma, the proof needs the longer search.
   gets_no_new_circuit(plan.before, plan.after, id, cable)
-  stays_free(plan.before, plan.after, id, cable, number)
-  stays_free(plan.before, plan.after, id, cable, 2 * ((number + 1) / 2) - 1)
-  stays_free(plan.before, plan.after, id, cable, 2 * ((number + 1) / 2))
 }
 
 proof fn gets_no_new_circuit(before: Design, after: Design, id: Size, cable: Cable) {
   require safety.keeps_spares(before, after)
   require after.cables.get(id) == cable and not safety.has_required_spares(after, id, cable)
   claim not safety.carries_new_circuit(before, after, id)
-}
-
-proof fn stays_free(before: Design, after: Design, id: Int, cable: Cable, number: Int) {
-  require safety.keeps_existing(before, after)
-  require not safety.carries_new_circuit(before, after, id)
-  claim if safety.is_free(before, id, cable, number) { safety.is_free(after, id, cable, number) }
 }
