@@ -1,8 +1,7 @@
 # Notes
 
 ## Open questions about the spec
-- Should the search for a route through taps give up after a time? The ticket has no reason for that,
-  so it never does. On a wide mesh, taps that send a route back past itself can keep it from finishing.
+None.
 
 ## Rules that must always hold
 1. No core or terminal carries two circuits.
@@ -16,7 +15,8 @@
 8. A new circuit never shares a twisted pair with another circuit, or with a faulty core.
 9. A cable joins two cabinets, and has one of each cabinet's terminals for every core.
 10. A new cable is of a size that can be ordered, lies where cable may be laid, and is as long as its
-    `stretch`, or else the longest cable beside it. It carries a circuit, and has a name of its own.
+    `stretch` and its slack, or else the longest cable beside it, with no slack. It carries a circuit,
+    and has a name of its own.
 11. No new wire is put on a core or terminal that an old wire holds, or on its twin in a paired
     cable, even if both are of one circuit.
 12. No circuit shares a cable with an old wire of a circuit that it may not share with.
@@ -29,6 +29,10 @@
 17. A schedule shows `equipment` on a wire at its two ends and its own taps, and nowhere else.
 18. A design with no `tap` or `tapped` lines gets the same plan as it did before there were such
     statements, as quickly.
+19. A design with no `slack` line gets the same plan as it did before there was such a statement,
+    unless a search gives up.
+20. The search for a route through taps gives up after a fixed amount of work, the same on every run.
+    A circuit that has no route by then isn't routed, and the others are planned as usual.
 
 ## Other rules that a user would notice
 - Spares are counted for each cable, and not over all the cables between two cabinets. A cable that
@@ -62,8 +66,10 @@
   far end.
 - A `tapped` line may come before or after the wires that it's on.
 - A circuit takes a long way round in existing cables, within its limit, before it has cable laid.
-- Nothing is added to a new cable for slack or tails, and it never runs past a cabinet unless a
-  stretch or a cable does.
+- A new cable never runs past a cabinet unless a stretch or a cable does.
+- Slack counts toward resistance, so it can call for a thicker cable, or put a circuit over its limit.
+- A stretch that's too long with its slack is refused even if no cable would be laid on it. That's
+  only reported once every line has been read.
 - A new cable takes the first run of free terminals that holds it, or else the lowest free ones.
 - New cables are named N1, N2 and so on, skipping names that are in use.
 - A `wire` line on a faulty core is broken, so the design is refused.
