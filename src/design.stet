@@ -36,6 +36,13 @@ pub fn SpareRule.required(self, cores: Count) -> Int {
   max(@minimum, (cores * @percent).ceil_div(100))
 }
 
+// What's added to each new cable on a listed stretch: a share of its length, and some fixed metres.
+pub data SlackRule { percent: Percent = 0, metres: Size = 0 }
+
+pub fn SlackRule.added_to(self, surveyed: Count) -> Int {
+  surveyed + (surveyed * @percent).ceil_div(100) + @metres
+}
+
 // In a paired cable, cores 1 and 2 are twisted together, then 3 and 4, and so on.
 pub data CableSize {
   name: Text,
@@ -159,11 +166,12 @@ pub fn Circuit.resistance_in(self, size: CableSize, metres: Count) -> Microohms 
 
 pub data Design {
   spares: SpareRule = SpareRule { percent: 0, minimum: 0 },
+  slack: SlackRule = SlackRule {},
   kinds: List<Kind> = [],
   sharing: Set<(KindId, KindId)> = Set(),  // different kinds that may share, in both orders
   sizes: List<CableSize> = [],
   cabinets: List<Cabinet> = [],
-  stretches: List<Stretch> = [],
+  stretches: List<Stretch> = [],  // as surveyed, with no slack
   cables: List<Cable> = [],
   circuits: List<Circuit> = [],
 }
@@ -219,6 +227,11 @@ expect ohms_text(5_000_000) == "5.000 ohm" and ohms_text(5_000_001) == "5.001 oh
 test "spares are rounded up, and never fewer than the minimum" {
   rule = SpareRule { percent: 20, minimum: 2 }
   expect rule.required(4) == 2 and rule.required(12) == 3 and rule.required(20) == 4
+}
+
+test "slack is rounded up to a whole metre" {
+  rule = SlackRule { percent: 5, metres: 6 }
+  expect rule.added_to(450) == 479 and rule.added_to(200) == 216 and rule.added_to(1) == 8
 }
 
 test "450 m of a 12.1 ohm/km core is 5.445 ohms" {

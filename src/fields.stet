@@ -12,6 +12,11 @@ pub fn count(word: Str) -> Count {
   fail mistake("expected a whole number from 1 to 999999, but found {word}")
 }
 
+pub fn count_or_zero(word: Str) -> Size {
+  if word.parse_digits(10) is some(number) and number <= 999_999 { return Size(number) }
+  fail mistake("expected a whole number from 0 to 999999, but found {word}")
+}
+
 pub fn measure(word: Str) -> Measure {
   if Thousandths.read(word) is some(number) and Measure.of(number) is some(valid) { return valid }
   fail mistake("expected a number from 0.001 to 999999.999, but found {word}")

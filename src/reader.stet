@@ -1,8 +1,8 @@
 // Reads a design file, which has one statement on each line. Whether the wiring that it describes
 // is safe is a question for the audit.
 import ./design {
-  Cabinet, CabinetId, Cable, CableEnd, CableSize, Circuit, Core, Count, Design, Kind, SpareRule,
-  Stretch, Tap,
+  Cabinet, CabinetId, Cable, CableEnd, CableSize, Circuit, Core, Count, Design, Kind, SlackRule,
+  SpareRule, Stretch, Tap,
 }
 import ./fields { Names, mistake }
 
@@ -21,11 +21,13 @@ table Statement | usage: Str {
   old           | "CIRCUIT NUMBER CABLE:CORE..."
   tap           | "CIRCUIT CABINET [LIMIT ohm]"
   tapped        | "CIRCUIT CABINET [old]"
+  slack         | "PERCENT% [plus LENGTH m]"
 }
 
 type Reader {
   design: Design = Design {},
   has_spare_rule: Bool = false,
+  has_slack_rule: Bool = false,
   kinds: Names = Names("kind"),
   sizes: Names = Names("size"),
   cabinets: Names = Names("cabinet"),
@@ -43,7 +45,21 @@ pub fn read_design(text: Str) -> Design {
     fail mistake("a rule for spares is missing, such as: spares 20%")
   }
 
+  check_slack_fits(reader.design)
   take reader.design
+}
+
+// The rule for slack may come after the stretches, so this waits for the whole design.
+fn check_slack_fits(design: Design) {
+  for stretch in design.stretches {
+    metres = design.slack.added_to(stretch.metres)
+    if Count.of(metres) is none {
+      ends = "{design.cabinets[stretch.from].name} and {design.cabinets[stretch.to].name}"
+      fail mistake(
+        "the stretch between {ends} comes to {metres} m with slack, which is over 999999 m"
+      )
+    }
+  }
 }
 
 fn Reader.read_line(edit self, line: Str) {
@@ -77,6 +93,7 @@ fn Reader.read_statement(edit self, words: [Str]) {
     :wire | :old => @read_wire(statement, rest)
     :tap => @read_tap(rest)
     :tapped => @read_tapped(rest)
+    :slack => @read_slack(rest)
   }
 }
 
@@ -94,6 +111,18 @@ fn Reader.read_spares(edit self, words: [Str]) {
 
   @design.spares = SpareRule { percent: fields.percent(words[0]), minimum }
   @has_spare_rule = true
+}
+
+fn Reader.read_slack(edit self, words: [Str]) {
+  if @has_slack_rule { fail mistake("there is already a rule for slack") }
+  metres: Size = match words {
+    [_] => 0
+    [_, "plus", length, "m"] => fields.count_or_zero(length)
+    else => fail malformed(:slack)
+  }
+
+  @design.slack = SlackRule { percent: fields.percent(words[0]), metres }
+  @has_slack_rule = true
 }
 
 fn Reader.read_kind(edit self, words: [Str]) {

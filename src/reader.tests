@@ -175,3 +175,40 @@ test "only an old tap needs no tap line above it, and it counts apart" {
   expect tap_complaint("tapped T1 C\ntap T1 C") == "T1 has no tap at C above this line"
   expect tap_complaint("tapped T1 C old\ntap T1 C\ntapped T1 C") == "accepted"
 }
+
+test "the rule for slack may come anywhere, and its fixed metres are optional" {
+  line = "slack 5% plus 6 m"
+  found = read_design(each("{line}\n{sample}", "{sample}\n{line}"))
+  expect found == Design { ..read_design(sample), slack: SlackRule { percent: 5, metres: 6 } }
+  expect read_design("{sample}\nslack 100%").slack == SlackRule { percent: 100, metres: 0 }
+  expect read_design("{sample}\nslack 0% plus 0 m") == read_design(sample)
+}
+
+test "a rule for slack that's malformed or repeated is refused" {
+  expect complaint(
+    each("slack", "slack plus 6 m", "slack 5% 6 m", "slack 5% plus 6", "slack 5% plus 6 km")
+  ) == "expected: slack PERCENT% [plus LENGTH m]"
+  share = each("5", "101%", "-1%", "2.5%")
+  expect complaint("slack {share}") == "expected 0% to 100%, but found {share}"
+  length = each("-1", "0.5", "1000000")
+  expect complaint("slack 5% plus {length} m")
+    == "expected a whole number from 0 to 999999, but found {length}"
+  expect read_design("slack 0%\n\nslack 0%") fails fields.Mistake {
+    message: "line 3: there is already a rule for slack",
+  }
+}
+
+test "a stretch may come to 999999 m with its slack, but no more" {
+  long = sample.replace("400 m", "990000 m")
+  expect read_design("{long}\nslack 1% plus 99 m").stretches[0].metres == 990_000
+
+  line = "slack 1% plus 100 m"
+  expect read_design(each("{line}\n{long}", "{long}\n{line}")) fails fields.Mistake {
+    message: "the stretch between A and B comes to 1000000 m with slack, which is over 999999 m",
+  }
+}
+
+test "an existing cable isn't too long for the rule for slack" {
+  expect read_design(sample.replace("450 m", "999999 m") + "\nslack 100%").cables[0].metres
+    == 999_999
+}
