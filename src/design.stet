@@ -40,6 +40,8 @@ pub fn SpareRule.required(self, cores: Count) -> Int {
 pub data SlackRule { percent: Percent = 0, metres: Size = 0 }
 
 pub fn SlackRule.added_to(self, surveyed: Count) -> Int {
+  claim safety.has_its_slack(self, surveyed, result)
+
   surveyed + (surveyed * @percent).ceil_div(100) + @metres
 }
 

@@ -50,7 +50,7 @@ pub fn Hop.is_as_good_as(self, other: Hop) -> Bool {
     and @cost <= other.cost
 }
 
-// A stretch, and the cables on it.
+// A stretch, at the length that a new cable there would have, and the cables on it.
 data Span { stretch: Stretch, cables: List<CableId> = [], proposals: List<ProposalId> = [] }
 
 // The cores that an existing cable can give before it reaches its required spares, which is
@@ -93,9 +93,11 @@ pub fn Network.new(design: Design) -> Network {
     carried,
   }
 
-  // The first length that a span is given holds: a listed stretch's, or else its longest cable's.
+  // The first length that a span is given holds: a listed stretch's with its slack, or else its
+  // longest cable's.
+  listed = design.stretches.map(way => Stretch { ..way, metres: design.slack.added_to(way.metres) })
   laid = design.cables.map(cable => cable.stretch())
-  for stretch in design.stretches + laid.sorted_by(stretch => -stretch.metres) {
+  for stretch in listed + laid.sorted_by(stretch => -stretch.metres) {
     _ = network.span_for(stretch)
   }
 

@@ -1,7 +1,7 @@
 // Checks a plan's new cables against the design. The audit takes a cable's size and length as
 // given, so this is what its resistances rest on.
 import ./audit { fault }
-import ./design { Cable, Count, Design, Stretch }
+import ./design { Cable, Design, Stretch }
 import ./safety
 
 pub fn check_new_cables(before: Design, after: Design) {
@@ -51,10 +51,10 @@ fn check_length(site: Design, cable: Cable) {
   }
 }
 
-// The network works this out too, in its own way, so that one slip can't change both.
-fn length_to_lay(site: Design, way: Stretch) -> Count? {
+// The network picks the length too, in its own way, so that one slip can't change both.
+fn length_to_lay(site: Design, way: Stretch) -> Int? {
   if site.stretches.first_where(listed => listed.joins(way.from, way.to)) is some(listed) {
-    return listed.metres
+    return site.slack.added_to(listed.metres)
   }
 
   site.cables.filter(laid => laid.stretch().joins(way.from, way.to)).map(laid => laid.metres).max()

@@ -33,6 +33,15 @@ test "it's as long as its stretch, or else the longest cable beside it" {
   expect verdict("2C 120 m A:9-10 B:9-10", "stretch A B 90 m") == "N is 120 m, not 90 m"
 }
 
+test "it has slack on a listed stretch, but none beside a cable where there's no stretch" {
+  slack = "slack 5% plus 6 m"
+  expect verdict("2C 59 m B:9-10 C:1-2", slack) == "fair"
+  metres = each(50, 58, 60)
+  expect verdict("2C {metres} m B:9-10 C:1-2", slack) == "N is {metres} m, not 59 m"
+  expect verdict("2C 120 m A:9-10 B:9-10", slack) == "fair"
+  expect verdict("2C 132 m A:9-10 B:9-10", slack) == "N is 132 m, not 120 m"
+}
+
 test "it's of a standard size that's on sale, with the resistance that's listed" {
   refusal = "N isn't a cable that can be ordered"
   expect verdict("old4 50 m B:9-12 C:1-4") == refusal

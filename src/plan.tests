@@ -33,7 +33,7 @@ test "a plan may change nothing else" {
   expect verdict([pair], [pair.replace("9", "99"), good_wires]) == changed
   expect verdict([each(pair, "faulty AB 1", "reserved A 9", "cable X old4 9 m A:5-8 C:7-10")], [])
     == changed
-  expect verdict([], ["share points lamp"]) == changed
+  expect verdict([], [each("share points lamp", "slack 1%")]) == changed
 }
 
 test "a plan may not move a cable to other terminals, or swap two wires" {

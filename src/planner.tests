@@ -96,6 +96,19 @@ test "thick cable goes only where the limit needs it" {
     == ["N1 4C 100 m", "N2 4C-thick 300 m"]
 }
 
+test "slack counts toward a circuit's resistance" {
+  site = "stretch A B 100 m\ncircuit S signal A B 2 wires 2 ohm"
+  expect plan_with_catalog([site]).ordered() == ["N1 4C 100 m"]
+  expect plan_with_catalog([site, "slack 1%"]).ordered() == ["N1 4C-thick 101 m"]
+  expect plan_with_catalog([site, "slack 100% plus 1 m"]).unrouted.get(0) == :over_limit(2_010_000)
+}
+
+test "a cable has its slack once, however many circuits it carries" {
+  circuits = "circuit S signal A B 3 wires 9 ohm\ncircuit T signal A B 1 wire 9 ohm"
+  expect plan_with_catalog(["slack 5% plus 6 m", "stretch A B 100 m", circuits]).ordered()
+    == ["N1 12C 111 m"]
+}
+
 test "a cable doesn't grow into a size that's too thin for a circuit in it" {
   made = plan_with_catalog([
     "stretch A B 100 m",

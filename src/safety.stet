@@ -1,7 +1,7 @@
 // The safety rules, said as plainly as possible. None of this runs. The audit and the plan check
 // the same rules quickly, and are proved to pass nothing that breaks them. Nothing here may call
 // their code, or one slip would change both a rule and its check.
-import ./design { CabinetId, Cable, Circuit, CircuitId, Core, Design, Tap }
+import ./design { CabinetId, Cable, Circuit, CircuitId, Core, Design, SlackRule, Tap }
 import ./plan { Obstacle }
 
 pub spec fn is_safe(design: Design) -> Bool {
@@ -224,6 +224,7 @@ pub spec fn keeps_existing(before: Design, after: Design) -> Bool {
 
 pub spec fn has_same_site(before: Design, after: Design) -> Bool {
   after.spares == before.spares
+    and after.slack == before.slack
     and after.kinds == before.kinds
     and after.sharing == before.sharing
     and after.sizes == before.sizes
@@ -270,11 +271,12 @@ pub spec fn can_be_ordered(site: Design, cable: Cable) -> Bool {
   cable.faulty.size == 0 and any size in site.sizes { size == cable.size and not size.is_obsolete }
 }
 
-// It's as long as the stretch that's listed for it, or if none is, as the longest cable beside it.
+// It's as long as the stretch that's listed for it and its slack, or if none is, as the longest
+// cable beside it.
 pub spec fn fits_its_stretch(site: Design, cable: Cable) -> Bool {
   if any way in site.stretches { joins(cable, way.from, way.to) } {
     any way in site.stretches {
-      joins(cable, way.from, way.to) and cable.metres == way.metres
+      joins(cable, way.from, way.to) and has_its_slack(site.slack, way.metres, cable.metres)
     }
   } else {
     (any laid in site.cables { is_beside(cable, laid) and cable.metres == laid.metres })
@@ -282,6 +284,12 @@ pub spec fn fits_its_stretch(site: Design, cable: Cable) -> Bool {
         if is_beside(cable, laid) { cable.metres >= laid.metres }
       }
   }
+}
+
+// Apart from the stretch and the fixed metres, it has the fewest that make up the percentage.
+pub spec fn has_its_slack(rule: SlackRule, surveyed: Int, metres: Int) -> Bool {
+  share = metres - surveyed - rule.metres
+  (share - 1) * 100 < surveyed * rule.percent <= share * 100
 }
 
 pub spec fn is_beside(cable: Cable, other: Cable) -> Bool {
