@@ -1,7 +1,7 @@
 // What must never happen to the people who work from a plan. These are worded from their side and
 // not as the checks are, so a hole in one of safety.stet's rules would show up here. None of it
 // runs.
-import ./design { CabinetId, Cable, Core, Design, Wire }
+import ./design { CabinetId, Cable, Core, Design, Stretch, Wire }
 import ./plan { Plan }
 import ./safety
 import ./terminations { Connection, Termination }
@@ -198,6 +198,23 @@ proof fn crosses_cable(cables: [Cable], start: CabinetId, wire: [Core], step: In
     and safety.leads_to(cables, start, wire[..step]) is some(from)
     and safety.leads_to(cables, start, wire[..step + 1]) is some(to)
     and safety.joins(cable, from, to)
+}
+
+// Whoever lays a cable on a listed stretch finds that it reaches, with all of the company's slack,
+// and that less than a metre is left over.
+pub proof fn no_cable_is_cut_wrong(plan: Plan, id: Size, cable: Cable, way: Stretch) {
+  require id >= plan.before.cables.size and plan.after.cables.get(id) == cable
+  require plan.before.stretches.has(way) and safety.joins(cable, way.from, way.to)
+
+  // The reader refuses a second stretch between the same cabinets.
+  require every other in plan.before.stretches {
+    if safety.joins(cable, other.from, other.to) { other == way }
+  }
+
+  spec slack = plan.before.slack
+  spec centimetres = way.metres * (100 + slack.percent) + slack.metres * 100
+  claim cable.metres >= way.metres
+  claim centimetres <= cable.metres * 100 < centimetres + 100
 }
 
 // A cable that ends up short of spares was there before, and hasn't lost one.

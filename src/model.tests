@@ -41,6 +41,10 @@ pub fn Ground.new(site: Design, first_ordered: Size) -> Ground {
   })
 
   var ways = copy site.stretches
+  for edit way in ways {
+    way.metres = (way.metres * (100 + site.slack.percent) + 99) / 100 + site.slack.metres
+  }
+
   for duct in ducts.sorted_by(duct => -duct.way.metres) {
     if not ways.any(way => other_end(way, duct.way.from) == duct.way.to) { ways.push(duct.way) }
   }

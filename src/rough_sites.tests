@@ -4,8 +4,8 @@
 import random { Rng }
 import ./additions { additions }
 import ./design {
-  Cabinet, CabinetId, Cable, CableEnd, CableSize, Circuit, Core, Design, Kind, Measure, SpareRule,
-  Stretch, Tap, Thousandths, Wire,
+  Cabinet, CabinetId, Cable, CableEnd, CableSize, Circuit, Core, Design, Kind, Measure, SlackRule,
+  SpareRule, Stretch, Tap, Thousandths, Wire,
 }
 import ./planner { make_plan }
 import ./reader { read_design }
@@ -135,14 +135,25 @@ fn all_pass(site: Design, wires: [Wire], cabinet: CabinetId) -> Bool {
   })
 }
 
+// A rough site whose company has a rule for slack.
+fn slack_site(edit rng: Rng, cabinets: Size, new_circuits: Size) -> Design {
+  slack = SlackRule {
+    percent: rng.below(if rng.chance(0.8) { 11 } else { 101 }),
+    metres: rng.below(30),
+  }
+
+  Design { ..rough_site(edit rng, cabinets, new_circuits), slack }
+}
+
 // For tests that try every sort of site.
-pub type Sites = rough | changing | tapped
+pub type Sites = rough | changing | tapped | slack
 
 pub fn Sites.draw(self, edit rng: Rng, cabinets: Size, new_circuits: Size) -> Design {
   match self {
     :rough => rough_site(edit rng, cabinets, new_circuits)
     :changing => changing_site(edit rng, cabinets, new_circuits)
     :tapped => tapped_site(edit rng, cabinets, new_circuits)
+    :slack => slack_site(edit rng, cabinets, new_circuits)
   }
 }
 
@@ -286,6 +297,10 @@ fn design_text(site: Design) -> Text {
   }
 
   for way in site.stretches { text.add("stretch L{way.from} L{way.to} {way.metres} m\n") }
+  if site.slack != (SlackRule {}) {
+    text.add("slack {site.slack.percent}% plus {site.slack.metres} m\n")
+  }
+
   for cable in site.cables {
     ends = cable.ends.map(end => "L{end.cabinet}:{commas(end.terminals)}").join(" ")
     text.add("cable {cable.name} {cable.size.name} {cable.metres} m {ends}\n")
