@@ -14,6 +14,7 @@ pub type Obstacle =
   | over_limit(least: Microohms)
   | no_way_past_taps
   | over_tap_limit(tap: Size, least: Microohms)
+  | gave_up
 
 pub type Plan {
   pub readonly before: Design,

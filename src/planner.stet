@@ -5,8 +5,9 @@
 import ./audit
 import ./design { CircuitId, Design }
 import ./network { Cost, Hop, Network }
-import ./plan { Plan }
+import ./plan { Obstacle, Plan }
 import ./search
+import ./taps { Allowance }
 import ./wiring
 
 const max_attempts = 8
@@ -17,23 +18,32 @@ data Attempt { network: Network, unrouted: Set<CircuitId> = Set() }
 data Setbacks { unrouted: Int = 0, new_metres: Int = 0 }
 
 // Fails if the existing wiring breaks a rule, since no plan could mend that without moving it.
-pub fn make_plan(design: Design) -> Plan {
+// Each circuit that has taps gets the `allowance` once, for all of the searches below.
+pub fn make_plan(design: Design, allowance: Allowance = Allowance {}) -> Plan {
   claim if succeeds { identical(result.before, design) }
 
   audit.check_wiring(design)
-  var best = best_attempt(design)
-  best.retry_unrouted(design)
-  while best.favor_first_listed(design) { best.retry_unrouted(design) }
-  unrouted = Map.of(
-    best.unrouted.keys(),
-    id => (id, search.obstacle(design, best.network, design.circuits[id])),
-  )
+  var allowances = List.filled(design.circuits.size, allowance)
+  var best = best_attempt(design, edit allowances)
+  best.retry_unrouted(design, edit allowances)
+  while best.favor_first_listed(design, edit allowances) {
+    best.retry_unrouted(design, edit allowances)
+  }
+
+  var unrouted = Map<CircuitId, Obstacle>()
+  for id in best.unrouted {
+    edit effort = allowances[id].reason
+    unrouted[id] = search.obstacle(design, best.network, design.circuits[id], edit effort) catch _ {
+      :gave_up
+    }
+  }
+
   Plan.checked(design, wiring.wire_up(design, best.network), unrouted) catch e {
     panic("the plan failed its check: {e.message}")
   }
 }
 
-fn best_attempt(design: Design) -> Attempt {
+fn best_attempt(design: Design, edit allowances: [Allowance]) -> Attempt {
   var order = List<CircuitId>(), best: Attempt? = none
   for id, circuit in design.circuits {
     if not circuit.is_wired() { order.push(id) }
@@ -42,7 +52,7 @@ fn best_attempt(design: Design) -> Attempt {
   untouched = Network(design)
   var setbacks = List.filled(design.circuits.size, Setbacks {})
   for _ in 0..max_attempts {
-    attempt = route_in_order(design, untouched, order, edit setbacks)
+    attempt = route_in_order(design, untouched, order, edit setbacks, edit allowances)
     if not (best is some(kept) and kept.score(design) <= attempt.score(design)) { best = attempt }
     next = order.sorted_by(id => (-setbacks[id].unrouted, -setbacks[id].new_metres))
     if next == order { break }
@@ -57,10 +67,11 @@ fn route_in_order(
   take network: Network,
   order: [CircuitId],
   edit setbacks: [Setbacks],
+  edit allowances: [Allowance],
 ) -> Attempt {
   var attempt = Attempt { network }
   for id in order {
-    match attempt.route(design, id) {
+    match attempt.route(design, id, edit allowances[id]) {
       some(new_metres) => setbacks[id].new_metres += new_metres
       none => setbacks[id].unrouted += 1
     }
@@ -71,8 +82,8 @@ fn route_in_order(
 }
 
 // Returns the length of cable that the circuit had laid, or none if it has no route.
-fn Attempt.route(edit self, design: Design, id: CircuitId) -> Int? {
-  hops = search.find_route(design, @network, design.circuits[id]) else {
+fn Attempt.route(edit self, design: Design, id: CircuitId, edit allowance: Allowance) -> Int? {
+  hops = search.find_route(design, @network, design.circuits[id], edit allowance) else {
     @unrouted.add(id)
     return none
   }
@@ -83,11 +94,12 @@ fn Attempt.route(edit self, design: Design, id: CircuitId) -> Int? {
 }
 
 // Cables change size after a circuit has been left out, which may make room for it. The last round
-// here changes nothing, so what's still left out has no route in the plan that's printed.
-fn Attempt.retry_unrouted(edit self, design: Design) {
+// here changes nothing, so what's still left out has no route in the plan that's printed,
+// unless its search has given up.
+fn Attempt.retry_unrouted(edit self, design: Design, edit allowances: [Allowance]) {
   loop {
     left_out = @unrouted.keys().sorted()
-    for id in left_out { _ = @route(design, id) }
+    for id in left_out { _ = @route(design, id, edit allowances[id]) }
     if @unrouted.size == left_out.size { return }
     @network.lighten(design)
   }
@@ -95,33 +107,39 @@ fn Attempt.retry_unrouted(edit self, design: Design) {
 
 // An attempt that was kept for its gains in one place may have let a circuit jump the queue in
 // another. Returns whether any circuit got its place back.
-fn Attempt.favor_first_listed(edit self, design: Design) -> Bool {
+fn Attempt.favor_first_listed(edit self, design: Design, edit allowances: [Allowance]) -> Bool {
   if @unrouted.is_empty() { return false }
 
   untouched = Network(design)
   var has_changed = false
   for id, circuit in design.circuits {
     // If it has no route with the site to itself, there's no use in trying its rivals.
-    if @unrouted.has(id) and search.find_route(design, untouched, circuit) is not none {
-      if @displace_later(design, id) { has_changed = true }
+    if @unrouted.has(id)
+        and search.find_route(design, untouched, circuit, edit allowances[id]) is not none {
+      if @displace_later(design, id, edit allowances[id]) { has_changed = true }
     }
   }
 
   if not has_changed { return false }
 
-  while @order_less(design) {}
+  while @order_less(design, edit allowances) {}
   @network.drop_canceled(design)
   @network.lighten(design)
   true
 }
 
 // Routes a circuit instead of the last listed one that can make way without adding to the order.
-fn Attempt.displace_later(edit self, design: Design, id: CircuitId) -> Bool {
+fn Attempt.displace_later(
+  edit self,
+  design: Design,
+  id: CircuitId,
+  edit allowance: Allowance,
+) -> Bool {
   circuit = design.circuits[id]
   for rival in reverse search.rivals(design, @network, circuit).keys().sorted() {
     if rival < id or design.circuits[rival].is_wired() { continue }
     removal = @network.remove_route(design, rival)
-    if search.find_route(design, @network, circuit) is some(hops)
+    if search.find_route(design, @network, circuit, edit allowance) is some(hops)
         and ordered(hops) <= removal.saving {
       @network.add_route(design, id, hops)
       _ = @unrouted.swap_remove(id)
@@ -137,12 +155,13 @@ fn Attempt.displace_later(edit self, design: Design, id: CircuitId) -> Bool {
 
 // A displaced circuit leaves cores free, which may save another from having cable laid. Returns
 // whether any circuit moved.
-fn Attempt.order_less(edit self, design: Design) -> Bool {
+fn Attempt.order_less(edit self, design: Design, edit allowances: [Allowance]) -> Bool {
   var has_moved = false
   for id in @network.routes.keys().sorted() {
     removal = @network.remove_route(design, id)
     if removal.saving.new_metres > 0
-        and search.find_route(design, @network, design.circuits[id]) is some(hops)
+        and search.find_route(design, @network, design.circuits[id], edit allowances[id])
+          is some(hops)
         and ordered(hops) < removal.saving {
       @network.add_route(design, id, hops)
       has_moved = true

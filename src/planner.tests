@@ -162,10 +162,10 @@ test "a cable isn't ordered if the circuit that made way has left room in an exi
     "circuit Y signal A C 4 wires 9 ohm",
     "circuit Z signal B C 4 wires 9 ohm",
   ])
-  var setbacks = List.filled(3, Setbacks {})
-  var attempt = route_in_order(site, Network(site), [1, 0, 2], edit setbacks)
+  var setbacks = List.filled(3, Setbacks {}), allowances = List.filled(3, Allowance {})
+  var attempt = route_in_order(site, Network(site), [1, 0, 2], edit setbacks, edit allowances)
   expect attempt.unrouted.keys() == [0] and attempt.network.proposals.size == 1
-  expect attempt.favor_first_listed(site)
+  expect attempt.favor_first_listed(site, edit allowances)
   expect attempt.unrouted.keys() == [1] and attempt.network.proposals.is_empty()
 }
 
@@ -218,7 +218,8 @@ test "a lightened network knows its free terminals, and lets no cable get thinne
   var rng = random.new(1)
   for _ in 0..2000 {
     site = rough_site(edit rng, cabinets: 4, new_circuits: 8)
-    network = best_attempt(site).network
+    var allowances = List.filled(site.circuits.size, Allowance {})
+    network = best_attempt(site, edit allowances).network
     wired = wiring.wire_up(site, network)
     for cabinet, free in network.free_terminals {
       expect free == free_terminals(wired, cabinet).size
@@ -240,9 +241,14 @@ test "a cable that's lightened to fewer cores gives its terminals back" {
     "circuit S signal A C 2 wires 7 ohm",
     "circuit T signal B C 1 wire 2 ohm",
   ])
-  var setbacks = List.filled(2, Setbacks {})
-  expect route_in_order(site, Network(site), [0, 1], edit setbacks).network.free_terminals
-    == [36, 30, 34]
+  var setbacks = List.filled(2, Setbacks {}), allowances = List.filled(2, Allowance {})
+  expect route_in_order(
+    site,
+    Network(site),
+    [0, 1],
+    edit setbacks,
+    edit allowances,
+  ).network.free_terminals == [36, 30, 34]
 }
 
 test "a circuit with only old wires is routed in its listed place, on other cores" {

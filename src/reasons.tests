@@ -44,6 +44,7 @@ pub fn is_true(ground: Ground, circuit: Circuit, obstacle: Obstacle) -> Bool {
     :over_limit(least) => limit_to_blame(ground, circuit) == (circuit.taps.size, Int(least))
     :over_tap_limit(tap, least) =>
       tap < circuit.taps.size and limit_to_blame(ground, circuit) == (tap, Int(least))
+    :gave_up => false  // No site that the model can cope with takes that much work.
   }
 }
 

@@ -42,6 +42,7 @@ fn explain(design: Design, circuit: Circuit, obstacle: Obstacle) -> Text {
     :over_limit(least) =>
       "its best route is at least {ohms_text(least)}, and its limit is {ohms_text(circuit.limit())}"
     :no_way_past_taps => "no route passes its taps in order without visiting a cabinet twice"
+    :gave_up => "the search for a route through its taps gave up, so check their order"
     :over_tap_limit(index, least) => {
       tap = circuit.taps[index]
       "its best route to {design.cabinets[tap.cabinet].name} is at least {ohms_text(least)}, "

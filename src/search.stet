@@ -4,10 +4,11 @@
 // follows each dearer way in that has less.
 import graph
 import ./design { CabinetId, Circuit, CircuitId, Design, Microohms }
+import ./effort { Effort, lookup }
 import ./network { Cost, Hop, Network }
 import ./plan { Obstacle }
 import ./sections { Section, long_clash }
-import ./taps
+import ./taps { Allowance }
 
 // A cabinet from which the circuit's far end can be reached, and the least resistance that takes.
 pub data Stop { to_goal: Microohms, hops: List<Hop> }
@@ -59,23 +60,53 @@ type Search {
   waiting: Heap<(Cost, Microohms, ArrivalId)> = Heap(),
 }
 
-pub fn find_route(design: Design, network: Network, circuit: Circuit) -> List<Hop>? {
+// Only a circuit that has taps spends its allowance.
+pub fn find_route(
+  design: Design,
+  network: Network,
+  circuit: Circuit,
+  edit allowance: Allowance,
+) -> List<Hop>? {
   free = network.free_terminals
   stops = survey(design, network, circuit, free, circuit.limit())
-  if not circuit.taps.is_empty() { return taps.find_route(design, stops, circuit, free) }
+  if not circuit.taps.is_empty() {
+    return taps.find_route(design, stops, circuit, free, edit allowance)
+  }
 
-  whole = [try end_to_end(circuit, stops)]
-  sure = try route_through(stops, whole, design, free, :sure)
-  cheap = route_through(stops, whole, design, free, :cheap) else return sure
+  whole = try end_to_end(circuit, stops)
+  sure = try untapped_route(stops, whole, design, free, :sure)
+  cheap = untapped_route(stops, whole, design, free, :cheap) else return sure
   if cost_of(sure) < cost_of(cheap) { sure } else { cheap }
 }
 
-fn has_route(design: Design, network: Network, circuit: Circuit, free: [Int]) -> Bool {
+fn has_route(
+  design: Design,
+  network: Network,
+  circuit: Circuit,
+  free: [Int],
+  edit effort: Effort,
+) -> Bool {
   stops = survey(design, network, circuit, free, circuit.limit())
-  if not circuit.taps.is_empty() { return taps.has_route(design, stops, circuit, free) }
+  if not circuit.taps.is_empty() {
+    return taps.has_route(design, stops, circuit, free, edit effort)
+  }
 
   end_to_end(circuit, stops) is some(whole)
-    and route_through(stops, [whole], design, free, :sure) is not none
+    and untapped_route(stops, whole, design, free, :sure) is not none
+}
+
+// A circuit that has no taps is never given up on.
+fn untapped_route(
+  stops: Stops,
+  whole: Section,
+  design: Design,
+  free: [Int],
+  aim: Aim,
+) -> List<Hop>? {
+  var effort = Effort.unlimited()
+  route_through(stops, [whole], design, free, aim, edit effort) catch _ {
+    panic("its effort is unlimited")
+  }
 }
 
 // The only section of a circuit that has no taps, if the survey reached its start.
@@ -106,6 +137,7 @@ pub fn route_through(
   design: Design,
   free: [Int],
   aim: Aim,
+  edit effort: Effort,
 ) -> List<Hop>? {
   var slacks = List<Microohms>(), least: Microohms = 0
   for section in sections {
@@ -123,16 +155,16 @@ pub fn route_through(
       watched,
     }
 
-    hops = try search.run(stops, free)
+    hops = try search.run(stops, free, edit effort)
     path = [sections[0].from] + hops.map(hop => hop.to)
     loops = outer_loops(path)
     if loops.is_empty() or long_clash(sections, path) is not none { return hops }
 
     // That reaches twice as far as the loop did, so that ever longer loops don't take a run each.
     for (cabinet, length) in loops {
-      for near in cabinets_near(stops, cabinet, hops: length) {
-        watched.get_or_insert(near, Set()).add(cabinet)
-      }
+      nearby = cabinets_near(stops, cabinet, hops: length)
+      effort.spend(length * nearby.size * lookup)
+      for near in nearby { watched.get_or_insert(near, Set()).add(cabinet) }
     }
   }
 }
@@ -161,12 +193,12 @@ fn cabinets_near(stops: Stops, middle: CabinetId, hops: Int) -> Set<CabinetId> {
   found
 }
 
-fn Search.run(edit self, stops: Stops, free: [Int]) -> List<Hop>? {
+fn Search.run(edit self, stops: Stops, free: [Int], edit effort: Effort) -> List<Hop>? {
   start = @sections[0].from
-  @offer(Arrival { cabinet: start, terminals_left: free[start] })
+  @offer(Arrival { cabinet: start, terminals_left: free[start] }, edit effort)
   while @waiting.pop((a, b) => a < b) is some((_, _, id)) {
     if @arrivals[id].section == @sections.size { return @hops_to(id) }
-    if @is_still_best(id) { @follow(id, stops, free) }
+    if @is_still_best(id) { @follow(id, stops, free, edit effort) }
   }
 
   none
@@ -176,11 +208,12 @@ fn Search.is_still_best(self, id: ArrivalId) -> Bool {
   @best_at.get((@arrivals[id].section, @arrivals[id].cabinet)) is some(best) and best.has(id)
 }
 
-fn Search.follow(edit self, id: ArrivalId, stops: Stops, free: [Int]) {
+fn Search.follow(edit self, id: ArrivalId, stops: Stops, free: [Int], edit effort: Effort) {
   arrival = @arrivals[id]
   here = stops.get(arrival.cabinet) else panic("every arrival is at a stop")
   section = @sections[arrival.section]
   slack = @slacks[arrival.section]
+  effort.spend(here.hops.size * lookup)
   for hop in here.hops {
     if arrival.passed.has(hop.to) { continue }
     to_goal = section.to_goal.get(hop.to) else continue
@@ -188,17 +221,20 @@ fn Search.follow(edit self, id: ArrivalId, stops: Stops, free: [Int]) {
     slack_left = section.limit - resistance - to_goal
     if slack_left < 0 or hop.terminals > arrival.terminals_left { continue }
 
-    @offer(Arrival {
-      cabinet: hop.to,
-      section: arrival.section + if hop.to == section.to { 1 } else { 0 },
-      cost: @aim.weigh(arrival.cost.plus(hop.cost)),
-      resistance,
-      band: Int((slack - slack_left) * bands / (slack + 1)),
-      // To leave more than any cable needs is no advantage.
-      terminals_left: min(free[hop.to] - hop.terminals, @largest_cable),
-      passed: @remembered(arrival, hop.to),
-      via: (id, hop),
-    })
+    @offer(
+      Arrival {
+        cabinet: hop.to,
+        section: arrival.section + if hop.to == section.to { 1 } else { 0 },
+        cost: @aim.weigh(arrival.cost.plus(hop.cost)),
+        resistance,
+        band: Int((slack - slack_left) * bands / (slack + 1)),
+        // To leave more than any cable needs is no advantage.
+        terminals_left: min(free[hop.to] - hop.terminals, @largest_cable),
+        passed: @remembered(arrival, hop.to),
+        via: (id, hop),
+      },
+      edit effort,
+    )
   }
 }
 
@@ -210,8 +246,9 @@ fn Search.remembered(self, arrival: Arrival, next: CabinetId) -> List<CabinetId>
     + [arrival.cabinet]
 }
 
-fn Search.offer(edit self, arrival: Arrival) {
+fn Search.offer(edit self, arrival: Arrival, edit effort: Effort) {
   edit best = @best_at.get_or_insert((arrival.section, arrival.cabinet), [])
+  effort.spend(lookup * (1 + arrival.passed.size) + best.size)
   is_exact = @aim == :sure or best.size < exact_arrivals
   if best.any(id => @arrivals[id].is_as_good_as(arrival, is_exact)) { return }
   best.retain(id => not arrival.is_as_good_as(@arrivals[id], is_exact))
@@ -293,15 +330,28 @@ fn circuits_near(design: Design, network: Network, circuit: Circuit) -> Set<Circ
 const plenty = 2 * 999_999
 
 // Says why `find_route` found nothing. Terminals are only blamed if more of them would help.
-pub fn obstacle(design: Design, network: Network, circuit: Circuit) -> Obstacle {
+pub fn obstacle(
+  design: Design,
+  network: Network,
+  circuit: Circuit,
+  edit effort: Effort,
+) -> Obstacle {
   roomy = List.filled(design.cabinets.size, plenty)
   in_reach = survey(design, network, circuit, roomy, circuit.limit())
   is_tapped = not circuit.taps.is_empty()
-  if in_reach.has(circuit.from) and (not is_tapped or has_route(design, network, circuit, roomy)) {
-    return :no_terminals(crowded_cabinet(design, network, circuit, in_reach.keys()))
+  if in_reach.has(circuit.from)
+      and (not is_tapped or has_route(design, network, circuit, roomy, edit effort)) {
+    // If it has a route as things are, then `find_route` ran out of work before it came to that.
+    if is_tapped and has_route(design, network, circuit, network.free_terminals, edit effort) {
+      return :gave_up
+    }
+
+    return :no_terminals(crowded_cabinet(design, network, circuit, in_reach.keys(), edit effort))
   }
 
-  if is_tapped { return taps.obstacle(design, network, circuit, roomy) }
+  if is_tapped {
+    return taps.obstacle(design, network, circuit, roomy, edit effort)
+  }
 
   layout = graph.Graph.filled_by(design.cabinets.size, (edit edges, cabinet) => {
     for neighbor in network.neighbors(cabinet) { edges.add(neighbor) }
@@ -323,13 +373,18 @@ fn crowded_cabinet(
   network: Network,
   circuit: Circuit,
   suspects: [CabinetId],
+  edit effort: Effort,
 ) -> CabinetId {
   var too_few = 0, enough = suspects.size
   while enough - too_few > 1 {
     count = (too_few + enough) / 2
     var free = copy network.free_terminals
     for cabinet in suspects[..count] { free[cabinet] = plenty }
-    if has_route(design, network, circuit, free) { enough = count } else { too_few = count }
+    if has_route(design, network, circuit, free, edit effort) {
+      enough = count
+    } else {
+      too_few = count
+    }
   }
 
   suspects[too_few]

@@ -3,10 +3,16 @@ import ./samples { cable_ab, cable_bc, line_with }
 type Outcome = through(List<CabinetId>) | blocked(Obstacle)
 
 // Routes the design's first circuit.
+fn first_route(line: Design) -> List<Hop>? {
+  var allowance = Allowance {}
+  find_route(line, Network(line), line.circuits[0], edit allowance)
+}
+
 fn outcome(statements: [Str], spares: Str = "0%") -> Outcome {
   line = line_with(statements, spares)
-  hops = find_route(line, Network(line), line.circuits[0])
-    else return :blocked(obstacle(line, Network(line), line.circuits[0]))
+  var effort = Effort.unlimited()
+  hops = first_route(line)
+    else return :blocked(obstacle(line, Network(line), line.circuits[0], edit effort))
   :through(hops.map(hop => hop.to))
 }
 
@@ -129,7 +135,7 @@ test "a long route is found at its very limit, among more mixes of cable than ar
   milliohms = total * each(10..=20)
   limit = "{milliohms / 1000}.{(milliohms % 1000).zero_pad(3)}"
   line = line_with([statements.join("\n"), "circuit S signal L0 L16 1 wire {limit} ohm"])
-  hops = find_route(line, Network(line), line.circuits[0]) else panic("there's a route")
+  hops = first_route(line) else panic("there's a route")
   resistance = hops.sum(hop => hop.resistance)
 
   // It's no thicker than it has to be, to within 2% of the limit.
@@ -191,6 +197,6 @@ test "no cable is laid for a long route that's just within its limit in existing
     }),
     "circuit S signal L0 L16 1 wire 19.04 ohm",
   ])
-  hops = find_route(line, Network(line), line.circuits[0]) else panic("there's a route")
+  hops = first_route(line) else panic("there's a route")
   expect hops.all(hop => hop.way is :existing(_))
 }

@@ -1,6 +1,7 @@
 // A circuit's taps cut its route into sections. This works out where each of them might run, and
 // how much resistance the route may have by its end.
 import ./design { CabinetId, Circuit, Microohms }
+import ./effort { Effort, lookup }
 import ./search { Stops }
 
 pub data Section {
@@ -27,24 +28,27 @@ pub fn split(circuit: Circuit, stops: Stops) -> List<Section> {
 }
 
 // Rules out what no route could do. Returns none if that leaves a section with no way through.
-pub fn narrowed(take sections: List<Section>, stops: Stops) -> List<Section>? {
+pub fn narrowed(take sections: List<Section>, stops: Stops, edit effort: Effort) -> List<Section>? {
   loop {
-    if not keep_apart(edit sections, stops) { return none }
+    if not keep_apart(edit sections, stops, edit effort) { return none }
     had = sections.sum(section => section.to_goal.size)
-    if not keep_within_limits(edit sections, stops) { return none }
+    if not keep_within_limits(edit sections, stops, edit effort) { return none }
     if sections.sum(section => section.to_goal.size) == had { return sections }
   }
 }
 
 // A cabinet that one section can't avoid is closed to the others, which may leave them less choice
 // in turn. Returns whether they all still have a way through.
-fn keep_apart(edit sections: [Section], stops: Stops) -> Bool {
+fn keep_apart(edit sections: [Section], stops: Stops, edit effort: Effort) -> Bool {
   var owners = Map<CabinetId, Size>()
   loop {
     had = owners.size
     for index, edit section in sections {
+      effort.spend(section.to_goal.size)
       section.to_goal.retain((cabinet, _) => (owners.get(cabinet) else index) == index)
-      for cabinet in section.drop_dead_ends(stops) else return false { owners[cabinet] = index }
+      for cabinet in section.drop_dead_ends(stops, edit effort) else return false {
+        owners[cabinet] = index
+      }
     }
 
     if owners.size == had { return true }
@@ -60,8 +64,8 @@ data Visit {
 
 // Drops each cabinet that can only be left the way it was reached. Returns those that every way
 // through has to pass, or none if there's no way.
-fn Section.drop_dead_ends(edit self, stops: Stops) -> List<CabinetId>? {
-  visits = @walk(stops)
+fn Section.drop_dead_ends(edit self, stops: Stops, edit effort: Effort) -> List<CabinetId>? {
+  visits = @walk(stops, edit effort)
   var at = try visits.find_where(visit => visit.cabinet == @to)
   var kept = Set.of([@from]), unavoidable = List<CabinetId>()
   while at > 0 {
@@ -80,12 +84,13 @@ fn Section.drop_dead_ends(edit self, stops: Stops) -> List<CabinetId>? {
   unavoidable
 }
 
-fn Section.walk(self, stops: Stops) -> List<Visit> {
+fn Section.walk(self, stops: Stops, edit effort: Effort) -> List<Visit> {
   var visits = List<Visit>(), positions = Map<CabinetId, Size>()
   var waiting: List<(CabinetId, Size)> = [(@from, 0)]
   while waiting.pop() is some((cabinet, parent)) {
     if positions.has(cabinet) or not @to_goal.has(cabinet) { continue }
     stop = stops.get(cabinet) else panic("a section only has stops")
+    effort.spend((1 + stop.hops.size) * lookup)
     var earliest = parent
     for hop in stop.hops {
       match positions.get(hop.to) {
@@ -107,8 +112,10 @@ fn Section.walk(self, stops: Stops) -> List<Visit> {
 }
 
 // Drops each cabinet that's too far out of the way. Returns whether the limits might still be met.
-fn keep_within_limits(edit sections: [Section], stops: Stops) -> Bool {
-  for edit section in sections { section.to_goal = section.resistances(stops, section.to) }
+fn keep_within_limits(edit sections: [Section], stops: Stops, edit effort: Effort) -> Bool {
+  for edit section in sections {
+    section.to_goal = section.resistances(stops, section.to, edit effort)
+  }
 
   // Each section has to leave enough for those after it.
   for index in reverse 1..sections.size {
@@ -121,7 +128,7 @@ fn keep_within_limits(edit sections: [Section], stops: Stops) -> Bool {
     allowed = section.limit - so_far
     if section.least() > allowed { return false }
     so_far += section.least()
-    from_start = section.resistances(stops, section.from)
+    from_start = section.resistances(stops, section.from, edit effort)
     section.to_goal.retain((cabinet, rest) => {
       from_start.get(cabinet) is some(there) and there + rest <= allowed
     })
@@ -131,12 +138,18 @@ fn keep_within_limits(edit sections: [Section], stops: Stops) -> Bool {
 }
 
 // The least resistance from `origin` to each of the section's cabinets that it can reach.
-fn Section.resistances(self, stops: Stops, origin: CabinetId) -> Map<CabinetId, Microohms> {
+fn Section.resistances(
+  self,
+  stops: Stops,
+  origin: CabinetId,
+  edit effort: Effort,
+) -> Map<CabinetId, Microohms> {
   var found = Map<CabinetId, Microohms>(), waiting = Heap<(Microohms, CabinetId)>()
   waiting.push((0, origin), (a, b) => a < b)
   while waiting.pop((a, b) => a < b) is some((so_far, cabinet)) {
     if found.has(cabinet) { continue }
     stop = stops.get(cabinet) else panic("a section only has stops")
+    effort.spend((1 + stop.hops.size) * lookup)
     found[cabinet] = so_far
     for hop in stop.hops {
       if @to_goal.has(hop.to) and not found.has(hop.to) {
@@ -176,7 +189,12 @@ pub fn long_clash(sections: [Section], path: [CabinetId]) -> Clash? {
 
 // Ways to settle a clash, which between them allow every route. In the last, the section keeps all
 // of the cabinets. In each other, it keeps just the first few, and gives up the next.
-pub fn settlements(take sections: List<Section>, clash: Clash) -> List<List<Section>> {
+pub fn settlements(
+  take sections: List<Section>,
+  clash: Clash,
+  edit effort: Effort,
+) -> List<List<Section>> {
+  effort.spend(clash.cabinets.size * sections.sum(section => section.to_goal.size) * lookup)
   var found = List<List<Section>>()
   for cabinet in clash.cabinets {
     var yielding = copy sections

@@ -7,7 +7,8 @@ fn left_open(statements: [Str]) -> List<Text>? {
   site = line_with(statements)
   (circuit, network) = (site.circuits[0], Network(site))
   stops = search.survey(site, network, circuit, network.free_terminals, circuit.limit())
-  sections = try narrowed(split(circuit, stops), stops)
+  var effort = Effort.unlimited()
+  sections = try narrowed(split(circuit, stops), stops, edit effort)
   sections.map(section => {
     section.to_goal.keys().map(id => site.cabinets[id].name).sorted().join("")
   })

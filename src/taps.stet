@@ -1,5 +1,6 @@
 // Finds a route through a circuit's taps, or says why there's none.
 import ./design { CabinetId, Circuit, Design, Microohms }
+import ./effort { Effort }
 import ./network { Cost, Hop, Network }
 import ./plan { Obstacle }
 import ./search { Aim, Stop, Stops, cost_of }
@@ -8,55 +9,98 @@ import ./sections { Section, long_clash, narrowed, settlements, split }
 // What all of the searches for one circuit's route share.
 data Terrain { design: read Design, stops: Stops, free: [Int] }
 
-// Each try is a search that lets the sections clash. It takes as many as it needs to find a route,
-// but only this many to look for a cheaper one, or for the best one that a reason can quote.
+// About a second's work.
+const steps_for_route = 300_000_000
+
+// The work that's left for one circuit, however many more times it's routed. Each purpose has its
+// own, so that one which is hopeless can't starve the next.
+pub data Allowance {
+  without_laying: Effort = Effort { steps: steps_for_route },
+  anywhere: Effort = Effort { steps: steps_for_route },
+  cheaper_route: Effort = Effort { steps: 2 * steps_for_route },
+  reason: Effort = Effort { steps: steps_for_route },
+}
+
+// Each try is a search that lets the sections clash. It takes as many as its effort allows to find
+// a route, but only this many to look for a cheaper one, or for the best one that a reason can
+// quote.
 const tries_for_cheapest = 40
 const tries_for_reason = 500
 
-// Never misses a route.
-fn Terrain.route(self, whole: [Section]) -> List<Hop>? {
+// Never misses a route, but may give up.
+fn Terrain.route(self, whole: [Section], edit effort: Effort) -> List<Hop>? {
   var tries = Int.max_value()
-  @explore(whole, :sure, edit tries)
+  @explore(whole, :sure, edit tries, edit effort)
 }
 
 // Settles one clash after another, until it has no `tries` left. If the aim is a sure route, it
-// stops at the first.
-fn Terrain.explore(self, whole: [Section], aim: Aim, edit tries: Int) -> List<Hop>? {
+// stops at the first. If its effort runs out, it only fails if it has no route to show for it.
+fn Terrain.explore(
+  self,
+  whole: [Section],
+  aim: Aim,
+  edit tries: Int,
+  edit effort: Effort,
+) -> List<Hop>? {
   var waiting: List<List<Section>> = [copy whole], best: List<Hop>? = none
-  while tries > 0 and waiting.pop() is some(next) {
-    sections = narrowed(next, @stops) else continue
-    tries -= 1
-    hops = search.route_through(@stops, sections, @design, @free, aim) else continue
-    if best is some(kept) and cost_of(kept) <= cost_of(hops) { continue }
-    match long_clash(sections, [sections[0].from] + hops.map(hop => hop.to)) {
-      some(clash) => waiting.append(settlements(sections, clash))
-      none if aim == :sure => return hops
-      none => best = hops
+  {
+    while tries > 0 and waiting.pop() is some(next) {
+      sections = narrowed(next, @stops, edit effort) else continue
+      tries -= 1
+      hops = search.route_through(@stops, sections, @design, @free, aim, edit effort) else continue
+      if best is some(kept) and cost_of(kept) <= cost_of(hops) { continue }
+      match long_clash(sections, [sections[0].from] + hops.map(hop => hop.to)) {
+        some(clash) => waiting.append(settlements(sections, clash, edit effort))
+        none if aim == :sure => return hops
+        none => best = hops
+      }
     }
+  } catch gave_up {
+    if best is none { fail gave_up }
   }
 
   best
 }
 
 // `free` has the number of free terminals in each cabinet.
-pub fn has_route(design: Design, take stops: Stops, circuit: Circuit, free: [Int]) -> Bool {
+pub fn has_route(
+  design: Design,
+  take stops: Stops,
+  circuit: Circuit,
+  free: [Int],
+  edit effort: Effort,
+) -> Bool {
   whole = split(circuit, stops)
-  Terrain { design, stops, free }.route(whole) is not none
+  Terrain { design, stops, free }.route(whole, edit effort) is not none
 }
 
 // The first route that's found may have cable laid needlessly, so it tries without any first.
-pub fn find_route(design: Design, take stops: Stops, circuit: Circuit, free: [Int]) -> List<Hop>? {
+// Returns none if there's no route, or if it gives up.
+pub fn find_route(
+  design: Design,
+  take stops: Stops,
+  circuit: Circuit,
+  free: [Int],
+  edit allowance: Allowance,
+) -> List<Hop>? {
   whole = split(circuit, stops)
   var laid = copy stops
   for _, edit stop in laid { stop.hops.retain(hop => hop.cost.new_metres == 0) }
-  Terrain { design, stops: laid, free }.cheapest(whole)
-    else Terrain { design, stops, free }.cheapest(whole)
+  without_laying = Terrain { design, stops: laid, free }
+  anywhere = Terrain { design, stops, free }
+  without_laying.cheapest(whole, edit allowance.without_laying, edit allowance.cheaper_route)
+    else anywhere.cheapest(whole, edit allowance.anywhere, edit allowance.cheaper_route)
 }
 
-fn Terrain.cheapest(self, whole: [Section]) -> List<Hop>? {
-  sure = try @route(whole)
+fn Terrain.cheapest(
+  self,
+  whole: [Section],
+  edit to_find: Effort,
+  edit to_improve: Effort,
+) -> List<Hop>? {
+  sure = try (@route(whole, edit to_find) catch _ { none })
   var tries = tries_for_cheapest
-  cheap = @explore(whole, :cheap, edit tries) else return sure
+  cheap = (@explore(whole, :cheap, edit tries, edit to_improve) catch _ { none }) else return sure
   if cost_of(sure) < cost_of(cheap) { sure } else { cheap }
 }
 
@@ -74,46 +118,63 @@ fn limited(whole: [Section], first: Size, end: Size) -> List<Section> {
 }
 
 // Says why there's no route, even though every cabinet is `roomy`.
-pub fn obstacle(design: Design, network: Network, circuit: Circuit, roomy: [Int]) -> Obstacle {
+pub fn obstacle(
+  design: Design,
+  network: Network,
+  circuit: Circuit,
+  roomy: [Int],
+  edit effort: Effort,
+) -> Obstacle {
   stops = search.survey(design, network, circuit, roomy, no_limit)
   whole = split(circuit, stops)
   terrain = Terrain { design, stops, free: roomy }
-  loose =
-    terrain.route(limited(whole, 0, 0)) else return missing_link(design, network, circuit, roomy)
+  loose = terrain.route(limited(whole, 0, 0), edit effort)
+    else return missing_link(design, network, circuit, roomy, edit effort)
 
-  (index, tried) = terrain.first_unmet(whole, loose)
-  least = terrain.least_resistance(tried, index)
+  (index, tried) = terrain.first_unmet(whole, loose, edit effort)
+  least = terrain.least_resistance(tried, index, edit effort)
   if index == circuit.taps.size { :over_limit(least) } else { :over_tap_limit(index, least) }
 }
 
 // The first section whose limit no route meets, or if each can be met, the first that can't be
 // along with those before it. Also returns the sections with just those limits. `loose` is any
 // route.
-fn Terrain.first_unmet(self, whole: [Section], loose: [Hop]) -> (Size, List<Section>) {
+fn Terrain.first_unmet(
+  self,
+  whole: [Section],
+  loose: [Hop],
+  edit effort: Effort,
+) -> (Size, List<Section>) {
   for index, section in whole {
     if resistance_to(loose, section.to) <= section.limit { continue }
     tried = limited(whole, index, index + 1)
-    if @route(tried) is none { return (index, tried) }
+    if @route(tried, edit effort) is none { return (index, tried) }
   }
 
   index = List
     .filled_by(whole.size, index => index + 1)
-    .partition_point(end => @route(limited(whole, 0, end)) is not none)
+    .partition_point(end => @route(limited(whole, 0, end), edit effort) is not none)
   (index, limited(whole, 0, index + 1))
 }
 
 // The least that any route has by the end of a section whose limit none meets. If that takes too
 // long to find, it's a figure over the limit that no route is under.
-fn Terrain.least_resistance(self, take sections: List<Section>, index: Size) -> Microohms {
+fn Terrain.least_resistance(
+  self,
+  take sections: List<Section>,
+  index: Size,
+  edit effort: Effort,
+) -> Microohms {
   unmet = replace(edit sections[index].limit, no_limit)
-  open = narrowed(sections, @stops) else panic("there's a route without that limit")
+  open = narrowed(sections, @stops, edit effort) else panic("there's a route without that limit")
+  floor = max(open[..index + 1].sum(section => section.least()), unmet + 1)
   var tries = tries_for_reason
-  while @explore(sections, :sure, edit tries) is some(hops) {
+  loop {
+    hops = (@explore(sections, :sure, edit tries, edit effort) catch _ { return floor }) else break
     sections[index].limit = resistance_to(hops, sections[index].to) - 1
   }
 
-  if tries > 0 { return sections[index].limit + 1 }
-  max(open[..index + 1].sum(section => section.least()), unmet + 1)
+  if tries > 0 { sections[index].limit + 1 } else { floor }
 }
 
 fn resistance_to(hops: [Hop], cabinet: CabinetId) -> Microohms {
@@ -122,7 +183,13 @@ fn resistance_to(hops: [Hop], cabinet: CabinetId) -> Microohms {
 }
 
 // Looks for a path along any cables and stretches, with few that can't take the circuit.
-fn missing_link(design: Design, network: Network, circuit: Circuit, roomy: [Int]) -> Obstacle {
+fn missing_link(
+  design: Design,
+  network: Network,
+  circuit: Circuit,
+  roomy: [Int],
+  edit effort: Effort,
+) -> Obstacle {
   var stops: Stops = Map()
   for cabinet in 0..design.cabinets.size {
     usable = Set.of(network.hops_from(design, circuit, cabinet, roomy).map(hop => hop.to))
@@ -136,7 +203,8 @@ fn missing_link(design: Design, network: Network, circuit: Circuit, roomy: [Int]
   }
 
   whole = limited(split(circuit, stops), 0, 0)
-  path = Terrain { design, stops, free: roomy }.route(whole) else return :no_way_past_taps
+  path =
+    Terrain { design, stops, free: roomy }.route(whole, edit effort) else return :no_way_past_taps
   gap = path.find_where(hop => hop.resistance > 0) else panic("there's no route without a gap")
   :no_suitable_cable(if gap == 0 { circuit.from } else { path[gap - 1].to }, path[gap].to)
 }

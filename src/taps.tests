@@ -3,8 +3,8 @@ import ./report { unrouted_lines }
 import ./samples { line_with }
 
 // The cabinets that circuit S visits after its first, or why it isn't routed.
-fn outcome(statements: [Str]) -> Text {
-  made = make_plan(line_with(statements))
+fn outcome(statements: [Str], allowance: Allowance = Allowance {}) -> Text {
+  made = make_plan(line_with(statements), allowance)
   circuit = made.after.circuits[0]
   wire = circuit.wires.first() else return unrouted_lines(made)[0].trim_prefix("S: ")
   made.after.cabinets_along(circuit.from, wire)[1..]
@@ -79,4 +79,41 @@ test "the other reasons are about routes through the taps" {
     "circuit S track A C 2 wires 9 ohm",
     "tap S B",
   ]) == "no cable between B and C can take it, and nor can any standard size"
+}
+
+const spent = Effort { steps: 0 }
+const gave_up = "the search for a route through its taps gave up, so check their order"
+
+test "a circuit that has no route when its work runs out isn't routed, but one without taps is" {
+  nothing = Allowance { anywhere: spent, reason: each(spent, Effort.unlimited()) }
+  expect outcome([line, "tap S B"], nothing) == gave_up
+  expect outcome([line], nothing) == "B C D"
+}
+
+test "a reason is given if it can be worked out, even after the search has given up" {
+  backward = "{line}\ntap S C\ntap S B"
+  expect outcome([backward], Allowance { anywhere: spent }) == no_way
+  expect outcome([backward], Allowance { reason: spent }) == gave_up
+}
+
+test "a route is kept if the search for a cheaper one gives up" {
+  expect outcome([line, "tap S B"], Allowance { cheaper_route: spent }) == "B C D"
+}
+
+test "the searches with and without new cable don't use up each other's work" {
+  cables = "cable AC old4 900 m A:1-4 C:1-4\ncable CD old4 100 m C:5-8 D:1-4"
+  expect outcome([line, "tap S C", cables], Allowance { anywhere: spent }) == "C D"
+  expect outcome([line, "tap S C"], Allowance { without_laying: spent }) == "B C D"
+}
+
+test "one allowance has to do for all of a circuit's searches" {
+  site = line_with([line, "tap S B"])
+  var allowance = Allowance { anywhere: Effort { steps: 10_000 } }, found = 0
+  for _ in 0..100 {
+    if search.find_route(site, Network(site), site.circuits[0], edit allowance) is not none {
+      found += 1
+    }
+  }
+
+  expect 0 < found < 100
 }
