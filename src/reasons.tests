@@ -19,7 +19,7 @@ fn is_in_the_way(ground: Ground, circuit: Circuit, cabinet: CabinetId) -> Bool {
 
 // The limit to blame, as a position among the taps and then the far end, and the best reading
 // there.
-fn limit_to_blame(ground: Ground, circuit: Circuit) -> (Int, Int)? {
+pub fn limit_to_blame(ground: Ground, circuit: Circuit) -> (Int, Int)? {
   allowed = limits(circuit)
   for must_keep_earlier in [false, true] {
     var left = ground.routes(circuit).map(route => readings(circuit, route))

@@ -1,5 +1,8 @@
+import random
+import ./additions { additions }
 import ./planner { make_plan }
 import ./report { unrouted_lines }
+import ./rough_sites { tapped_site }
 import ./samples { line_with }
 
 // The cabinets that circuit S visits after its first, or why it isn't routed.
@@ -116,4 +119,21 @@ test "one allowance has to do for all of a circuit's searches" {
   }
 
   expect 0 < found < 100
+}
+
+test "the other circuits are planned as if those that were given up on weren't there" {
+  var rng = random.new(1), given_up = 0
+  for _ in 0..500 {
+    var site = tapped_site(edit rng, cabinets: 4, new_circuits: 6)
+
+    // Old wires would be in the others' way, whether or not their circuit is routed.
+    site.circuits.retain(circuit => circuit.old_wires.is_empty())
+    made = make_plan(site, Allowance { without_laying: spent, anywhere: spent })
+    var others = copy site
+    others.circuits.retain(circuit => circuit.is_wired() or circuit.taps.is_empty())
+    expect additions(made) == additions(make_plan(others))
+    given_up += made.unrouted.count((_, obstacle) => obstacle == :gave_up)
+  }
+
+  expect given_up > 100
 }

@@ -1,11 +1,13 @@
 // Grids of cabinets, where the sections of a tapped route have room to clash far apart, as they
 // never can on a rough site. Each has one circuit.
 import random { Rng }
-import ./design { Design }
-import ./model { Ground }
+import ./design { Circuit, Design, Microohms }
+import ./effort { Effort }
+import ./model { Ground, limits }
 import ./planner { make_plan }
 import ./reader { read_design }
-import ./reasons { is_true }
+import ./reasons { is_true, limit_to_blame }
+import ./taps { Allowance }
 
 // Cabinets are numbered across the yard, and then along it. `link` joins each to the two before it.
 fn grid(width: Int, length: Int, link: fn(Int, Int) -> Text) -> Text {
@@ -62,6 +64,47 @@ test "in a yard, a tapped circuit has as little cable laid as it can, or a reaso
   }
 
   expect seen.size == 6 and seen.all((_, count) => count > 5)
+}
+
+// It's over that limit, which is the one to blame, and no route is under it.
+fn is_fair_figure(ground: Ground, circuit: Circuit, limit: Size, figure: Microohms) -> Bool {
+  limit_to_blame(ground, circuit) is some((blamed, least))
+    and blamed == limit
+    and limits(circuit)[limit] < figure <= least
+}
+
+fn some_effort(edit rng: Rng) -> Effort { Effort { steps: rng.below(1 << rng.between(12, 20)) } }
+
+// `make_plan` panics if its plan breaks one of the rules in NOTES.md.
+test "wherever its work runs out, a search gives a lawful route, a true reason, or says that it gave up" {
+  set_time_limit(120s)
+  var rng = random.new(2), seen = Map<Text, Int>()
+  for _ in 0..600 {
+    site = yard(edit rng)
+    made = make_plan(site, Allowance {
+      without_laying: some_effort(edit rng),
+      anywhere: some_effort(edit rng),
+      cheaper_route: some_effort(edit rng),
+      reason: some_effort(edit rng),
+    })
+
+    obstacle = made.unrouted.get(0) else {
+      seen.increment("routed")
+      continue
+    }
+
+    (ground, circuit) = (Ground(site, first_ordered: site.cables.size), site.circuits[0])
+    expect match obstacle {
+      :gave_up => true
+      :over_limit(least) => is_fair_figure(ground, circuit, circuit.taps.size, least)
+      :over_tap_limit(tap, least) => is_fair_figure(ground, circuit, tap, least)
+      else => ground.lawful_routes(circuit).is_empty() and is_true(ground, circuit, obstacle)
+    }
+
+    seen.increment("{obstacle}".cut('(').0)
+  }
+
+  expect seen.size == 6 and seen.all((_, count) => count > 2)
 }
 
 // The first line is the shortest, so every section would like to take it.

@@ -1,0 +1,49 @@
+#!/usr/bin/env python3
+"""Plans feeds whose taps send them back past themselves, on four lines that are linked at every
+cabinet. There are too many routes to try, so the search has to give up, and soon."""
+import os
+import subprocess
+
+GAVE_UP = "the search for a route through its taps gave up, so check their order"
+SIGNAL = "circuit S1 signal A1 B1 2 wires 100 ohm\n"
+
+
+def layout(length):
+    lines = ["spares 20% min 2", "kind signal", "kind power alone", "size 4C 4 cores 7.41 ohm/km"]
+    lines += [f"cabinet {row}{at} 40 terminals" for row in "ABCD" for at in range(1, length + 1)]
+    lines += [f"stretch {row}{at} {row}{at + 1} {200 + (start - 30 * at) % 400} m"
+              for row, start in zip("ABCD", (350, 60, 170, 280)) for at in range(1, length)]
+    lines += [f"stretch {row}{at} {other}{at} 20 m" for row, other in zip("ABC", "BCD") for at in range(1, length + 1)]
+    return "\n".join(lines) + "\n"
+
+
+def feed(length, ohms=9000):
+    return f"circuit FEED power A1 A{length} 2 wires {ohms} ohm\ntap FEED A{length - 2}\ntap FEED A3\n"
+
+
+def additions(design):
+    """Each run takes 2 or 3 seconds. The limit allows for a machine that's slow and busy."""
+    done = subprocess.run([os.environ["PROGRAM"], "--additions", "-"], input=design, capture_output=True,
+                          text=True, timeout=30)
+    return done.returncode, done.stdout, done.stderr
+
+
+def without_feed(added):
+    return 1, added, f"coreplan: not routed: FEED: {GAVE_UP}\n"
+
+
+def main():
+    added = "\ncable N1 4C 20 m A1:1-4 B1:1-4\nwire S1 1 N1:1\nwire S1 2 N1:2\n"
+    assert additions(layout(50) + feed(50) + SIGNAL) == without_feed(added)
+    assert additions(layout(500) + feed(500) + SIGNAL) == without_feed(added)
+
+    # It's plain that no route meets this limit, so it's the search for a reason that gives up.
+    assert additions(layout(50) + feed(50, ohms=1) + SIGNAL) == without_feed(added)
+
+    # These make the planner try all of its orders, and the feed is in each of them.
+    others = "".join(f"circuit S{at} signal B{1 + at % 40} C{4 + at % 43} 1 wire 100 ohm\n" for at in range(60))
+    code, added, _ = additions(layout(50) + others)
+    assert code == 0 and additions(layout(50) + feed(50) + others) == without_feed(added)
+
+
+main()
