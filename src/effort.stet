@@ -11,8 +11,10 @@ pub const lookup = 8
 
 pub fn Effort.unlimited() -> Effort { Effort { steps: Int.max_value() } }
 
+pub fn Effort.is_spent(self) -> Bool { @steps < 0 }
+
 // Once it has failed, it always does.
 pub fn Effort.spend(edit self, steps: Size) {
   @steps -= steps
-  if @steps < 0 { fail GaveUp {} }
+  if @is_spent() { fail GaveUp {} }
 }

@@ -19,6 +19,7 @@ pub data Allowance {
   anywhere: Effort = Effort { steps: steps_for_route },
   cheaper_route: Effort = Effort { steps: 2 * steps_for_route },
   reason: Effort = Effort { steps: steps_for_route },
+  last_path: List<CabinetId> = [],  // of the route that was last found, to fall back on
 }
 
 // Each try is a search that lets the sections clash. It takes as many as its effort allows to find
@@ -84,12 +85,34 @@ pub fn find_route(
   edit allowance: Allowance,
 ) -> List<Hop>? {
   whole = split(circuit, stops)
-  var laid = copy stops
-  for _, edit stop in laid { stop.hops.retain(hop => hop.cost.new_metres == 0) }
-  without_laying = Terrain { design, stops: laid, free }
   anywhere = Terrain { design, stops, free }
-  without_laying.cheapest(whole, edit allowance.without_laying, edit allowance.cheaper_route)
+  laid = anywhere.with_only((_, hop) => hop.cost.new_metres == 0)
+  hops = laid.cheapest(whole, edit allowance.without_laying, edit allowance.cheaper_route)
     else anywhere.cheapest(whole, edit allowance.anywhere, edit allowance.cheaper_route)
+    else anywhere.retrace(whole, edit allowance)
+    else return none
+
+  allowance.last_path = [circuit.from] + hops.map(hop => hop.to)
+  hops
+}
+
+// Keeps the hops that are wanted, given the cabinet that each leaves.
+fn Terrain.with_only(self, is_wanted: fn(CabinetId, Hop) -> Bool) -> Terrain {
+  var stops = copy @stops
+  for cabinet, edit stop in stops { stop.hops.retain(hop => is_wanted(cabinet, hop)) }
+  Terrain { design: @design, stops, free: @free }
+}
+
+// A circuit doesn't lose a route that it has found just because there's no work left to find it
+// again. A single path has no clashes to settle, so it needs no limit.
+fn Terrain.retrace(self, whole: [Section], edit allowance: Allowance) -> List<Hop>? {
+  path = allowance.last_path
+  if path.is_empty() or not allowance.anywhere.is_spent() { return none }
+
+  legs = Set.of(List.filled_by(path.size - 1, step => (path[step], path[step + 1])))
+  along = @with_only((from, hop) => legs.has((from, hop.to)) or legs.has((hop.to, from)))
+  var effort = Effort.unlimited()
+  along.cheapest(whole, edit effort, edit allowance.cheaper_route)
 }
 
 fn Terrain.cheapest(

@@ -109,16 +109,18 @@ test "the searches with and without new cable don't use up each other's work" {
   expect outcome([line, "tap S C"], Allowance { without_laying: spent }) == "B C D"
 }
 
-test "one allowance has to do for all of a circuit's searches" {
-  site = line_with([line, "tap S B"])
-  var allowance = Allowance { anywhere: Effort { steps: 10_000 } }, found = 0
-  for _ in 0..100 {
-    if search.find_route(site, Network(site), site.circuits[0], edit allowance) is not none {
-      found += 1
-    }
-  }
+fn hop_count(site: Design, edit allowance: Allowance) -> Int? {
+  search.find_route(site, Network(site), site.circuits[0], edit allowance)?.size
+}
 
-  expect 0 < found < 100
+test "one allowance has to do for all of a circuit's searches, and then it can only go the way it went" {
+  (statements, shortcut) = ("{line}\ntap S B", "stretch B D 1 m")
+  (site, shorter) = (line_with([statements]), line_with([statements, shortcut]))
+  var allowance = Allowance { anywhere: Effort { steps: 10_000 } }
+  expect hop_count(shorter, edit allowance) == 2
+  for _ in 0..100 { expect hop_count(site, edit allowance) == 3 }
+  expect hop_count(shorter, edit allowance) == 3
+  expect hop_count(line_with([statements, shortcut, "reserved C 1-40"]), edit allowance) is none
 }
 
 test "the other circuits are planned as if those that were given up on weren't there" {
