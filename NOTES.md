@@ -65,7 +65,14 @@ None.
 - A tap's limit may be above its circuit's. A tap with no limit of its own is still named ahead of the
   far end.
 - A `tapped` line may come before or after the wires that it's on.
-- A circuit takes a long way round in existing cables, within its limit, before it has cable laid.
+- A circuit takes a long way round in existing cables, within its limit, before it has cable laid,
+  unless the search for that way gives up.
+- The fixed amount of work is for each circuit that has taps, over all the times that it's routed in
+  one run. Once that's spent, it can still take the path that it last found, if that has room. A
+  circuit with no taps is never given up on.
+- Working out why a tapped circuit wasn't routed has a fixed amount of work too. If that runs out, the
+  reason is that the search gave up, even if the limit is plainly too low. If it doesn't, and shows
+  that there's no route, the usual reason is given.
 - A new cable never runs past a cabinet unless a stretch or a cable does.
 - Slack counts toward resistance, so it can call for a thicker cable, or put a circuit over its limit.
 - A stretch that's too long with its slack is refused even if no cable would be laid on it. That's

@@ -42,6 +42,21 @@ treat it as existing. Until then, an edit to the design may give new circuits di
 | 3 | The output couldn't be written. |
 | 141 | The output was piped to a program that stopped reading, such as `head`. |
 
+## Ordering cable with slack
+
+A cable that's cut to the surveyed length won't follow the troughing or reach the terminals. One line,
+anywhere in the design, adds to every new cable on a listed `stretch`:
+
+    slack 5% plus 6 m
+
+That's 5% of the stretch, rounded up to a whole metre, and then 6 m for each cable. So 450 m becomes
+479 m. It's the cable's length in the order, its totals, CABLES and `--additions`, and when the program
+works out resistances and looks for the fewest metres.
+
+Existing cables are as long as they're listed. A new cable beside them, where there's no `stretch`,
+gets no slack, since theirs is in their length. The design is refused if it has a second `slack` line,
+or a stretch that would come to over 999999 m.
+
 ## Tapping a circuit along its way
 
 A tap has every wire of a circuit also feed equipment in a cabinet between its ends:
@@ -62,6 +77,16 @@ is refused if one of them misses the cabinet, or the tap is over its limit.
 A tap takes no extra terminal. It's on the one where each wire first arrives in the cabinet, whose Link
 reads `equipment, jumper to 5`. TAPS, after CIRCUITS, gives each tap's resistance. A tap is new work
 until the design has its `tapped` line, which `--additions` prints.
+
+Where taps send a route back past itself, on several parallel lines that are linked at every cabinet,
+there can be too many routes to try. So the search gives up after a fixed amount of work for each
+circuit, which takes a few seconds at most, and is the same on every run and every machine. If it has
+found a route by then, that's used, though it may not be the cheapest. If not, the other circuits are
+planned as usual, and this one is reported:
+
+    FEED: the search for a route through its taps gave up, so check their order
+
+That doesn't mean that there's no route, only that none was found.
 
 ## Moving a live circuit
 
@@ -98,12 +123,13 @@ starts a comment, and a name has to be declared before it's used.
 | Statement | Meaning |
 |-|-|
 | `spares 20% min 2` | Each cable keeps 20% of its cores spare, rounded up, and at least 2. This line is required, but `min` is optional. |
+| `slack 5% plus 6 m` | Each new cable on a listed stretch is longer by that share of it, from 0% to 100% and rounded up, plus those metres. This line is optional, and so is `plus`. |
 | `kind signal` | A kind of circuit. Add `twisted` if it needs paired cable, and `alone` if each circuit needs a cable to itself. |
 | `share signal points` | Any two of these kinds may share a cable. Otherwise a kind only shares with itself. |
 | `size 12C 12 cores 12.1 ohm/km` | A standard size, and the resistance of one core. For twisted pairs, write `5 pairs`. Add `obsolete` if it can't be ordered. |
 | `cabinet RR 60 terminals` | A cabinet. |
 | `reserved RR 1-4,9` | Terminals that belong to other equipment. |
-| `stretch RR LOC1 450 m` | New cable of this length may be laid here. It may also go beside any existing cable. |
+| `stretch RR LOC1 450 m` | New cable of this length, and any slack, may be laid here. It may also go beside any existing cable. |
 | `cable C1 12C 450 m RR:11-22 LOC1:1-12` | An existing cable, and its cores' terminals at each end. |
 | `faulty C1 3,7` | Cores that can't be used, and aren't spares. |
 | `circuit S1 signal RR LOC2 2 wires 30 ohm` | A circuit, and the limit on its loop resistance, out and back. Wires 1 and 2 are a pair, then 3 and 4. With `1 wire`, the limit is on that wire alone. |
@@ -134,7 +160,8 @@ past those checks unless:
   paired cable, each of its pairs is on one twisted pair, with no other circuit, no old wire and no
   faulty core;
 - each new cable is of a standard size that can be ordered, lies where cable may be laid, is as long
-  as its stretch (or else the longest cable beside it), carries a new circuit and has its own name;
+  as its stretch and its slack (or else the longest cable beside it, with none), carries a new circuit
+  and has its own name;
 - each circuit either has all of its wires, or has none and is recorded as not routed. Apart from
   those, it has a full set of old wires or none.
 
@@ -147,7 +174,8 @@ tap just where its wire first arrives in a cabinet in which it's tapped. That pr
 
 From those, [src/harms.stet](src/harms.stet) proves that no terminal joins two circuits, no existing
 circuit leaves a terminal, a jumper only joins a wire to itself, and a cable that ends up short of
-spares was there before and has lost none. Of old wires, it proves that:
+spares was there before and has lost none. It proves that a new cable on a listed stretch has all of
+its slack, and less than a metre more. Of old wires, it proves that:
 - no other wire lands on one's terminal, even a wire of the same circuit;
 - none shares a cable with a circuit that its own may not share with;
 - a row is marked to be disconnected if it's an old wire's, and that circuit has all of its other
@@ -160,8 +188,9 @@ Of taps, it proves that:
 
 **Only tested.** Most of these tests use random sites of four or five cabinets, with faulty cores,
 reserved and scattered terminals, and existing wires that split up or double back.
-- Reading the design, including its `old`, `tap` and `tapped` lines, and refusing a tap that's
-  repeated or at one of the circuit's ends. The proofs are about the design as it was read.
+- Reading the design, including its `old`, `tap`, `tapped` and `slack` lines, and refusing a tap that's
+  repeated or at one of the circuit's ends, a second stretch between two cabinets, or one that's too
+  long with its slack. The proofs are about the design as it was read.
 - Printing the report and the additions, including the labels of unused cores, the reserved
   terminals, the Work column, the TAPS table and the order's totals. One test rebuilds each plan from its printed
   report, and another follows every wire of a 200-cabinet railway through its schedules.
@@ -178,8 +207,13 @@ reserved and scattered terminals, and existing wires that split up or double bac
 - That a circuit with taps is routed if it can be, and that its reason is true if it isn't. The same
   tests run on sites that have taps, and another tries every route through yards of 15 or 16 cabinets.
   One more follows feeds that are tapped at each of 200 cabinets, and moves one of them.
-- That a design with no `old` lines or no taps gets the plan that it always did. The tests only fix
-  some whole reports, and the figures below.
+- That slack counts in choosing a route. The tests of printing, of circuits that are left out and of a
+  single circuit's best plan also run on sites that have a rule for it.
+- That a search gives up in good time, on four linked lines of 50 and of 500 cabinets, and that the
+  other circuits are planned as if that one weren't there. On the yards, searches are also cut short
+  at random points, and any other reason that they give still has to be true.
+- That a design with no `old` lines, no taps or no `slack` gets the plan that it always did, unless a
+  search gives up. The tests only fix some whole reports, and the figures below.
 - How good the plans are. On those sites, a single circuit gets the best plan there is. With no old
   wires, so do 98% of the plans for three circuits, and 96% of those for five. The tests fail if
   those results change, or if the railway orders more cable.
@@ -192,9 +226,7 @@ can be ordered, it may leave out a circuit that another arrangement would fit.
 Planning 1,500 circuits among 200 cabinets takes about 2 seconds, and 20,000 among 2,000 about 25.
 Very long circuits, very loose limits and nearly full cabinets take longer.
 
-A feed that's tapped at each of 200 cabinets takes under a second. But where taps send a route back
-past itself, on several parallel lines that are linked at every cabinet, there are too many routes to
-try. The one that's chosen may then not be the cheapest, and a reason's "at least" may be well under
-the best route's resistance. The search for some route never gives up, so on four such lines of 50
-cabinets, or with a limit that's close to the best route's resistance, it may not finish in any useful
-time.
+A feed that's tapped at each of 200 cabinets takes under a second. One whose search gives up takes 2
+to 4 seconds, or about 7 on a grid of 2,000 cabinets. Where there are too many routes to try, the one
+that's chosen may not be the cheapest, and a reason's "at least" may be well under the best route's
+resistance.
