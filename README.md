@@ -141,59 +141,64 @@ starts a comment, and a name has to be declared before it's used.
 ## What's proved, checked and tested
 
 **Checked on every run, by checks that are proved.** The search isn't proved. Its plan is checked
-before anything is printed, and the program would stop if it failed. It's proved that no plan gets
-past those checks unless:
-- no core carries two circuits or wires, old or not, and no terminal holds two cores, or any if it's
-  reserved;
-- each cable joins two cabinets, and has one of each cabinet's terminals for every core;
-- each wire leads from one end of its circuit to the other, and unless it's old, does so on working
-  cores, within the limit;
-- each wire of a wired circuit passes all of its taps, and as far as where the wires first arrive at
-  one, their worst loop is within that tap's limit. Each old wire passes all of the old taps;
-- a new circuit that has taps passes them in order, and visits no cabinet twice;
-- a circuit's taps are all connected if it has wires, and none is if it hasn't;
-- every two circuits in a cable are allowed to share it, even if they only have old wires there;
-- each cable that gets new wires is left with its required spares, and old wires aren't spares;
-- every existing cable, terminal, wire and tap, old or not, is where it was, and no rule or
-  requirement has changed;
-- a new circuit's wires all take the same cables, which are paired if its kind needs that. In a
+before anything is printed, and the program would stop if it failed. It's proved that a plan only gets
+past those checks if all of this is true:
+- No core carries two wires, old or not. No terminal holds two cores, and a reserved one holds none.
+- Each cable joins two cabinets, and has a terminal in both for every core.
+- Each circuit has all of its wires, or has none and is recorded as not routed. It also has all of its
+  old wires, or none.
+- Each wire leads from one end of its circuit to the other. Old wires aside, it's on working cores, and
+  the circuit's worst loop, or its lone wire, is within its limit.
+- A wired circuit has every tap connected, on every wire, and within that tap's limit. A circuit with
+  no wires has none connected. Each old wire passes all of its circuit's old taps.
+- A new circuit that has taps passes them in order, and visits no cabinet twice.
+- Circuits only share a cable if the rules allow it, even if they only have old wires there.
+- Each cable that gets new wires is left with its required spares. Old wires' cores aren't spares.
+- Every existing cable, terminal, wire and tap, old or not, is where it was, and no rule or
+  requirement has changed.
+- A new circuit's wires all take the same cables, which are paired if its kind needs that. In a
   paired cable, each of its pairs is on one twisted pair, with no other circuit, no old wire and no
-  faulty core;
-- each new cable is of a standard size that can be ordered, lies where cable may be laid, is as long
-  as its stretch and its slack (or else the longest cable beside it, with none), carries a new circuit
-  and has its own name;
-- each circuit either has all of its wires, or has none and is recorded as not routed. Apart from
-  those, it has a full set of old wires or none.
+  faulty core.
+- Each new cable is of a size that can be ordered, lies where cable may be laid, carries a new circuit
+  and has its own name.
+- A new cable on a listed stretch is as long as that stretch and its slack. Any other is as long as the
+  longest cable beside it.
+
+Those limits count only the resistance of the cores, so **take any margin for terminals and jumpers
+off the limit.** And **nothing proves that a new cable is needed:** a plan can pass while it orders
+cable beside one that has room. [REVIEWS.md](REVIEWS.md) has a tapped circuit that orders 16 km where
+100 m would do.
 
 [src/safety.stet](src/safety.stet) states those rules, and shares no code with the checks.
 
-**Proved of the schedules.** Every core has a row at both of its ends. Each row's terminal, core, far
-end, circuit, wire and jumper are those of the checked plan, for old wires too. A row is marked as a
-tap just where its wire first arrives in a cabinet in which it's tapped. That proof, in
-[src/terminations.stet](src/terminations.stet), stops at the row's values, before they become text.
+**Proved of the schedules.** These proofs are about the values in each row. Turning them into text,
+such as `equipment` and `disconnect`, is only tested.
+- Every core has a row at both of its ends. Each row's terminal, core, far end, circuit, wire and jumper
+  are those of the checked plan, for old wires too.
+- No terminal joins two circuits, and no existing circuit leaves a terminal. No other wire lands on an
+  old wire's terminal, even one of the same circuit.
+- A jumper only joins a wire to itself.
+- Each wire of a wired circuit is marked as a tap at each of its taps, on the terminal where it first
+  arrives in that cabinet.
+- A wire only shows equipment at its circuit's two ends, and where the design taps that wire.
+- An old wire is marked to be disconnected once its circuit has all of its new wires, and nothing else
+  is. That doesn't keep all equipment fed: an old tap with no `tap` line gets no new feed.
 
-From those, [src/harms.stet](src/harms.stet) proves that no terminal joins two circuits, no existing
-circuit leaves a terminal, a jumper only joins a wire to itself, and a cable that ends up short of
-spares was there before and has lost none. It proves that a new cable on a listed stretch has all of
-its slack, and less than a metre more. Of old wires, it proves that:
-- no other wire lands on one's terminal, even a wire of the same circuit;
-- none shares a cable with a circuit that its own may not share with;
-- a row is marked to be disconnected if it's an old wire's, and that circuit has all of its other
-  wires, and no other row is. Printing that mark as `disconnect` is only tested.
-
-Of taps, it proves that:
-- each wire of a wired circuit has one row that's marked as a tap at each of its taps;
-- a row has no jumper, or is marked as a tap, only in one of its circuit's end cabinets or where the
-  design has a tap for that wire. Printing those rows as `equipment` is only tested.
+Those are in [src/terminations.stet](src/terminations.stet) and [src/harms.stet](src/harms.stet). As a
+second check on the rules above, harms.stet also proves that:
+- a cable that ends up short of spares was there before, and has lost none;
+- an old wire never shares a cable with a circuit that its own may not share with;
+- a new cable on a listed stretch has all of its slack, and less than a metre more.
 
 **Only tested.** Most of these tests use random sites of four or five cabinets, with faulty cores,
 reserved and scattered terminals, and existing wires that split up or double back.
 - Reading the design, including its `old`, `tap`, `tapped` and `slack` lines, and refusing a tap that's
   repeated or at one of the circuit's ends, a second stretch between two cabinets, or one that's too
   long with its slack. The proofs are about the design as it was read.
-- Printing the report and the additions, including the labels of unused cores, the reserved
-  terminals, the Work column, the TAPS table and the order's totals. One test rebuilds each plan from its printed
-  report, and another follows every wire of a 200-cabinet railway through its schedules.
+- The exit code, and printing the report and the additions. That includes naming the circuits that
+  weren't routed, the labels of unused cores, the reserved terminals, the Work column, the TAPS table
+  and the order's totals. One test rebuilds each plan from its printed report, and another follows
+  every wire of a 200-cabinet railway through its schedules.
 - That safe wiring is accepted, and that routes are found. Checks that refused everything, or a plan
   that left every circuit out, would satisfy the proofs.
 - That a circuit that's left out has no route in the finished plan, and that its reason is true. Both
