@@ -663,6 +663,9 @@ test "a circuit that's moved keeps its old tap until it's disconnected" with sce
     tapped PW B old
     """
   stdout = """
+    WARNINGS
+    PW: the equipment in B loses its feed when the old wires come out
+
     CABLE ORDER
     Cable  Size  From  To  Length
     N1     2C    A     X    150 m
@@ -983,4 +986,149 @@ test "a stretch that's too long with its slack is refused" with scenarios {
     """
   message = "the stretch between NEAR and FAR comes to 1000000 m with slack, which is over 999999 m"
   with_tool(() => { expect run_on(text) == refusal(message) })
+}
+
+test "a move that forgets a tap gets a warning, and the same plan" with scenarios {
+  text = """
+    spares 20%
+    kind signal
+    size 12C 12 cores 12.1 ohm/km
+    cabinet A 24 terminals
+    cabinet B 24 terminals
+    cabinet C 24 terminals
+    cable C1 12C 100 m A:1-12 B:1-12
+    cable C2 12C 100 m B:13-24 C:1-12
+    circuit X signal A C 2 wires 30 ohm
+    faulty C2 2
+    old X 1 C1:1 C2:1
+    old X 2 C1:2 C2:2
+    tapped X B old
+    """
+  stdout = """
+    WARNINGS
+    X: the equipment in B loses its feed when the old wires come out
+
+    CABLE ORDER
+    Nothing to order.
+
+    CIRCUITS
+    Circuit  Status  Kind    Wires  Resistance       Limit  Path
+    X        new     signal      2   4.840 ohm  30.000 ohm  A (C1) B (C2) C
+
+    CABLES
+    Cable  Size  From  To  Length  Status    Cores  Spare  Required
+    C1     12C   A     B    100 m  existing     12      8         3
+    C2     12C   B     C    100 m  existing     12      8         3
+
+    CABINET A: 12 of 24 terminals free
+    Terminal  Core   Far end  Circuit  Wire   Link       Work
+           1  C1:1   B:1      X        old 1  equipment  disconnect
+           2  C1:2   B:2      X        old 2  equipment  disconnect
+           3  C1:3   B:3      X        1      equipment  connect
+           4  C1:4   B:4      X        2      equipment  connect
+           5  C1:5   B:5      (spare)
+           6  C1:6   B:6      (spare)
+           7  C1:7   B:7      (spare)
+           8  C1:8   B:8      (spare)
+           9  C1:9   B:9      (spare)
+          10  C1:10  B:10     (spare)
+          11  C1:11  B:11     (spare)
+          12  C1:12  B:12     (spare)
+
+    CABINET B: 0 of 24 terminals free
+    Terminal  Core   Far end  Circuit  Wire   Link                     Work
+           1  C1:1   A:1      X        old 1  equipment, jumper to 13  disconnect
+           2  C1:2   A:2      X        old 2  equipment, jumper to 14  disconnect
+           3  C1:3   A:3      X        1      jumper to 15             connect
+           4  C1:4   A:4      X        2      jumper to 16             connect
+           5  C1:5   A:5      (spare)
+           6  C1:6   A:6      (spare)
+           7  C1:7   A:7      (spare)
+           8  C1:8   A:8      (spare)
+           9  C1:9   A:9      (spare)
+          10  C1:10  A:10     (spare)
+          11  C1:11  A:11     (spare)
+          12  C1:12  A:12     (spare)
+          13  C2:1   C:1      X        old 1  jumper to 1              disconnect
+          14  C2:2   C:2      X        old 2  jumper to 2              disconnect
+          15  C2:3   C:3      X        1      jumper to 3              connect
+          16  C2:4   C:4      X        2      jumper to 4              connect
+          17  C2:5   C:5      (spare)
+          18  C2:6   C:6      (spare)
+          19  C2:7   C:7      (spare)
+          20  C2:8   C:8      (spare)
+          21  C2:9   C:9      (spare)
+          22  C2:10  C:10     (spare)
+          23  C2:11  C:11     (spare)
+          24  C2:12  C:12     (spare)
+
+    CABINET C: 12 of 24 terminals free
+    Terminal  Core   Far end  Circuit  Wire   Link       Work
+           1  C2:1   B:13     X        old 1  equipment  disconnect
+           2  C2:2   B:14     X        old 2  equipment  disconnect
+           3  C2:3   B:15     X        1      equipment  connect
+           4  C2:4   B:16     X        2      equipment  connect
+           5  C2:5   B:17     (spare)
+           6  C2:6   B:18     (spare)
+           7  C2:7   B:19     (spare)
+           8  C2:8   B:20     (spare)
+           9  C2:9   B:21     (spare)
+          10  C2:10  B:22     (spare)
+          11  C2:11  B:23     (spare)
+          12  C2:12  B:24     (spare)
+
+    """
+  added = "\nwire X 1 C1:3 C2:3\nwire X 2 C1:4 C2:4\n"
+  with_tool(() => {
+    expect run_on(text) == CommandResult { stdout }
+    expect run_on(text, "--additions") == CommandResult { stdout: added }
+  })
+}
+
+test "lost feeds follow the other warnings, by circuit and then by tapped line" with scenarios {
+  text = """
+    spares 20%
+    kind signal
+    size 7C 7 cores 10 ohm/km
+    size 2C 2 cores 10 ohm/km obsolete
+    cabinet A 14 terminals
+    cabinet B 14 terminals
+    cabinet C 14 terminals
+    cabinet D 14 terminals
+    cabinet E 14 terminals
+    cable C1 7C 100 m A:1-7 B:1-7
+    cable C2 7C 100 m B:8-14 C:1-7
+    cable C3 7C 100 m C:8-14 D:1-7
+    cable C4 2C 100 m D:8-9 E:1-2
+    faulty C4 1-2
+    circuit Y signal A D 1 wire 10 ohm
+    circuit X signal A D 1 wire 10 ohm
+    circuit Z signal A D 1 wire 2 ohm
+    old X 1 C1:1 C2:1 C3:1
+    wire X 1 C1:4 C2:4 C3:4
+    tapped X C old
+    tapped X B old
+    old Y 1 C1:2 C2:2 C3:2
+    tap Y B
+    tapped Y B old
+    tapped Y C old
+    old Z 1 C1:3 C2:3 C3:3
+    tapped Z B old
+    """
+  start = """
+    NOT ROUTED
+    Z: its best route is at least 3.000 ohm, and its limit is 2.000 ohm
+
+    WARNINGS
+    C4 is already short of spares: it has 0, and needs 1
+    Y: the equipment in C loses its feed when the old wires come out
+    X: the equipment in C loses its feed when the old wires come out
+    X: the equipment in B loses its feed when the old wires come out
+
+    CABLE ORDER
+    """
+  with_tool(() => {
+    outcome = run_on(text)
+    expect outcome.exit_code == 1 and outcome.stdout.starts_with(start)
+  })
 }
