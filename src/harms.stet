@@ -3,6 +3,7 @@
 // runs.
 import ./design { CabinetId, Cable, Core, Design, Stretch, Wire }
 import ./plan { Plan }
+import ./report
 import ./safety
 import ./terminations { Connection, Termination }
 
@@ -71,6 +72,17 @@ pub proof fn no_circuit_is_cut_off(plan: Plan, cabinet: CabinetId, held: Termina
   claim if held.connection is some(found) and found.must_disconnect {
     has_old_wire_on(plan.after, found.use.circuit, cabinet, held.terminal)
       and is_wired_in_full(plan.after, found.use.circuit)
+  }
+}
+
+// Where a row says to disconnect a tap, the circuit's other wires are tapped in that cabinet too,
+// or else a warning names the circuit and the cabinet.
+pub proof fn no_feed_is_lost_silently(plan: Plan, cabinet: CabinetId, held: Termination) {
+  require terminations.is_true(plan.after, cabinet, held)
+  claim if held.connection is some(found) and found.is_tap and found.must_disconnect {
+    circuit = plan.after.circuits[found.use.circuit]
+    terminations.has_tap(circuit, false, cabinet)
+      or report.warnings(plan).has(report.lost_feed(plan.after, circuit, cabinet))
   }
 }
 

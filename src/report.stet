@@ -9,7 +9,7 @@ import ./spares
 pub fn report(plan: Plan) -> Text {
   sections: List<Text> = [
     list_section("NOT ROUTED", unrouted_lines(plan)),
-    list_section("WARNINGS", warnings(plan.before)),
+    list_section("WARNINGS", warnings(plan)),
     order_section(plan),
     circuit_section(plan),
     tap_section(plan),
@@ -56,7 +56,8 @@ fn both(design: Design, one: CabinetId, other: CabinetId) -> Text {
 }
 
 // What the existing wiring does that new wiring may not.
-fn warnings(design: Design) -> List<Text> {
+pub fn warnings(plan: Plan) -> List<Text> {
+  design = plan.before
   var lines = List<Text>()
   spare = spares.spare_cores(design)
   for id, cable in design.cables {
@@ -77,6 +78,11 @@ fn warnings(design: Design) -> List<Text> {
   }
 
   lines
+}
+
+pub fn lost_feed(design: Design, circuit: Circuit, cabinet: CabinetId) -> Text {
+  place = design.cabinets[cabinet].name
+  "{circuit.name}: the equipment in {place} loses its feed when the old wires come out"
 }
 
 // Each new cable, and then the total for each size.

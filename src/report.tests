@@ -68,7 +68,7 @@ test "the order lists the new cables, and adds them up by size" {
 
 test "old wires get no warning of a split pair, but can leave a cable short of spares" {
   split = "{cable_bc}\ncircuit S signal B C 2 wires 9 ohm\nold S 1 BC:2\nold S 2 BC:3"
-  expect warnings(line_with([split])) == []
-  expect warnings(line_with([split], "50%"))
+  expect warnings(make_plan(line_with([split]))) == []
+  expect warnings(make_plan(line_with([split], "50%")))
     == ["BC is already short of spares: it has 2, and needs 3"]
 }

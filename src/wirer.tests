@@ -115,8 +115,9 @@ fn build(site: Design, printed: Str) -> Design {
   for order in rows_under(printed, "CABLE ORDER") { built.cables.push(lay(site, sheets, order)) }
 
   listed = rows_under(printed, "CIRCUITS").map(row => copy row[0])
+  left_out = if printed.starts_with("NOT ROUTED\n") { printed.cut_text("\n\n").0 } else { "" }
   for id, circuit in site.circuits {
-    expect listed.has(circuit.name) != printed.contains("\n{circuit.name}: ")
+    expect listed.has(circuit.name) != left_out.contains("\n{circuit.name}: ")
     count = if listed.has(circuit.name) { circuit.wire_count } else { 0 }
     tapped = circuit.taps.map(tap => tap.cabinet)
     built.circuits[id].wires =
@@ -326,4 +327,43 @@ test "a wirer who follows the printed report builds the plan that was checked" {
   }
 
   expect jumpers > 2000
+}
+
+// Whether the circuit has a tap in this cabinet's schedule that's to be disconnected, or else kept.
+fn shows_tap(sheets: Sheets, cabinet: CabinetId, circuit: Circuit, is_cut: Bool) -> Bool {
+  sheets.any((key, cells) => {
+    key.0 == cabinet
+      and cells[2] == circuit.name
+      and cells.get(4)?.starts_with("equipment, ") == true
+      and cells[5..].has("disconnect") == is_cut
+  })
+}
+
+test "a wirer is warned of just the equipment that the schedules cut off for good" {
+  var rng = random.new(1), lost = 0, fed_again = 0
+  for _ in 0..2000 {
+    site = Sites.tapped.draw(edit rng, cabinets: 4, new_circuits: 6)
+    if site.circuits.all(circuit => circuit.old_taps.is_empty()) { continue }
+    printed = report(make_plan(site))
+    sheets = read_sheets(printed, site)
+    var lines = ""
+    for circuit in site.circuits {
+      for cabinet in circuit.old_taps {
+        if not shows_tap(sheets, cabinet, circuit, is_cut: true) { continue }
+        if shows_tap(sheets, cabinet, circuit, is_cut: false) {
+          fed_again += 1
+          continue
+        }
+
+        lines.add("{circuit.name}: the equipment in L{cabinet} loses its feed")
+        lines.add(" when the old wires come out\n")
+        lost += 1
+      }
+    }
+
+    expect printed.contains("{lines}\nCABLE ORDER") or lines.is_empty()
+    expect printed.count("loses its feed") == lines.count("loses its feed")
+  }
+
+  expect lost > 50 and fed_again > 20
 }
