@@ -33,6 +33,7 @@ None.
     unless a search gives up.
 20. The search for a route through taps gives up after a fixed amount of work, the same on every run.
     A circuit that has no route by then isn't routed, and the others are planned as usual.
+21. No schedule cuts off tapped equipment for good without a warning that names it.
 
 ## Other rules that a user would notice
 - Spares are counted for each cable, and not over all the cables between two cabinets. A cable that
@@ -51,6 +52,7 @@ None.
   least copper. The planner aims for that and may miss it.
 - Old wires get no warning of a split pair. Their cores aren't spares, so they can leave a cable
   short, with the usual warning.
+- Warnings of lost feeds are in the order of the circuits, and then of each one's `tapped` lines.
 - A core whose twin is used or faulty shows as `(unpaired)`, and isn't a spare.
 - New circuits take the lowest spare cores, in the order they're listed.
 - If two circuits compete for the last cores or terminals, the first listed wins, unless putting it

@@ -112,8 +112,15 @@ too, even if its kind is `alone`.
 
 A schedule shows them as `old 1`, `old 2` and so on, even on a faulty core. If the circuit can't be
 routed, it's reported as not routed, and nothing says to disconnect it. CIRCUITS and `--additions`
-leave old wires out. The new route only serves the circuit's `tap` lines, so equipment that has just
-an old tap loses its feed when the old wires come out.
+leave old wires out.
+
+The new route only serves the circuit's `tap` lines. If an old tap is to be disconnected, and its
+circuit has no `tap` in that cabinet, the last lines of WARNINGS say so:
+
+    X: the equipment in B loses its feed when the old wires come out
+
+You may mean to retire that equipment, so the plan, the exit code and `--additions` are the same either
+way. `--additions` prints no warnings, so read the report first.
 
 ## The design file
 
@@ -182,7 +189,10 @@ such as `equipment` and `disconnect`, is only tested.
   arrives in that cabinet.
 - A wire only shows equipment at its circuit's two ends, and where the design taps that wire.
 - An old wire is marked to be disconnected once its circuit has all of its new wires, and nothing else
-  is. That doesn't keep all equipment fed: an old tap with no `tap` line gets no new feed.
+  is.
+- Where a tap is marked to be disconnected, the circuit's other wires are tapped in that cabinet, or
+  else there's a warning for that circuit and cabinet. The warnings' words and order, and that there
+  are no false ones, are only tested.
 
 Those are in [src/terminations.stet](src/terminations.stet) and [src/harms.stet](src/harms.stet). As a
 second check on the rules above, harms.stet also proves that:

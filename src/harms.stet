@@ -79,10 +79,12 @@ pub proof fn no_circuit_is_cut_off(plan: Plan, cabinet: CabinetId, held: Termina
 // or else a warning names the circuit and the cabinet.
 pub proof fn no_feed_is_lost_silently(plan: Plan, cabinet: CabinetId, held: Termination) {
   require terminations.is_true(plan.after, cabinet, held)
-  claim if held.connection is some(found) and found.is_tap and found.must_disconnect {
-    circuit = plan.after.circuits[found.use.circuit]
-    terminations.has_tap(circuit, false, cabinet)
-      or report.warnings(plan).has(report.lost_feed(plan.after, circuit, cabinet))
+  claim if report.warnings(plan) returns lines {
+    if held.connection is some(found) and found.is_tap and found.must_disconnect {
+      circuit = plan.after.circuits[found.use.circuit]
+      terminations.has_tap(circuit, false, cabinet)
+        or lines.has(report.lost_feed(plan.after, circuit, cabinet))
+    }
   }
 }
 

@@ -55,7 +55,7 @@ fn both(design: Design, one: CabinetId, other: CabinetId) -> Text {
   "{design.cabinets[one].name} and {design.cabinets[other].name}"
 }
 
-// What the existing wiring does that new wiring may not.
+// What the existing wiring does that new wiring may not, and then what the plan cuts off.
 pub fn warnings(plan: Plan) -> List<Text> {
   design = plan.before
   var lines = List<Text>()
@@ -74,6 +74,28 @@ pub fn warnings(plan: Plan) -> List<Text> {
       lines.push(
         "{circuit.name} is already split between cables, or isn't on twisted pairs where it should be"
       )
+    }
+  }
+
+  lines + lost_feeds(plan.after)
+}
+
+// Old wires only come out once their circuit has others.
+fn lost_feeds(design: Design) -> List<Text> {
+  claim every circuit in design.circuits {
+    every cabinet in circuit.old_taps {
+      if circuit.is_wired() and not circuit.is_tapped_at(false, cabinet) {
+        result.has(lost_feed(design, circuit, cabinet))
+      }
+    }
+  }
+
+  var lines = List<Text>()
+  for circuit in design.circuits {
+    for cabinet in circuit.old_taps {
+      if circuit.is_wired() and not circuit.is_tapped_at(false, cabinet) {
+        lines.push(lost_feed(design, circuit, cabinet))
+      }
     }
   }
 
