@@ -22,18 +22,19 @@ None.
 12. No circuit shares a cable with an old wire of a circuit that it may not share with.
 13. A schedule says `disconnect` on every terminal of an old wire whose circuit is otherwise wired in
     full, and nowhere else.
-14. A design with no `old` lines gets the same plan as it did before there was such a statement.
+14. The rules for old wires change nothing in the plan of a design that has no `old` lines.
 15. Every wire of a wired circuit can be traced unbroken to each of its taps, within that tap's limit.
     Every old wire passes the cabinets where it's tapped, with no limit.
 16. A new route passes its taps in their listed order, and never visits a cabinet twice.
 17. A schedule shows `equipment` on a wire at its two ends and its own taps, and nowhere else.
-18. A design with no `tap` or `tapped` lines gets the same plan as it did before there were such
-    statements, as quickly.
-19. A design with no `slack` line gets the same plan as it did before there was such a statement,
-    unless a search gives up.
+18. The rules for taps neither change nor slow the plan of a design that has no `tap` or `tapped`
+    lines.
+19. The rule for slack changes nothing in the plan of a design that has no `slack` line.
 20. The search for a route through taps gives up after a fixed amount of work, the same on every run.
     A circuit that has no route by then isn't routed, and the others are planned as usual.
 21. No schedule cuts off tapped equipment for good without a warning that names it.
+22. No cable is ordered whose circuits could all go in one existing cable between the same cabinets,
+    with the rest of the plan as it is and every rule kept. That holds even if a search gives up.
 
 ## Other rules that a user would notice
 - Spares are counted for each cable, and not over all the cables between two cabinets. A cable that

@@ -172,9 +172,7 @@ past those checks if all of this is true:
   longest cable beside it.
 
 Those limits count only the resistance of the cores, so **take any margin for terminals and jumpers
-off the limit.** And **nothing proves that a new cable is needed:** a plan can pass while it orders
-cable beside one that has room. [REVIEWS.md](REVIEWS.md) has a tapped circuit that orders 16 km where
-100 m would do.
+off the limit.** That a new cable is needed is only tested.
 
 [src/safety.stet](src/safety.stet) states those rules, and shares no code with the checks.
 
@@ -213,6 +211,9 @@ reserved and scattered terminals, and existing wires that split up or double bac
   that left every circuit out, would satisfy the proofs.
 - That a circuit that's left out has no route in the finished plan, and that its reason is true. Both
   are compared with trying every route. So is whether it could have had a later circuit's place.
+- That no cable is ordered if one existing cable beside it could take all of its circuits, with the
+  rest of the plan as it is. The test makes each such move, and the checks above have to refuse it.
+  It also runs on yards of 12 cabinets, where searches are cut short.
 - That on a line of 24 cabinets, a single circuit is routed whenever it can be, even at its very
   limit, and has no cable ordered if the existing ones will do.
 - That a circuit with old wires is routed if it can be, even beside its own in a kind that's `alone`,
@@ -227,8 +228,8 @@ reserved and scattered terminals, and existing wires that split up or double bac
 - That a search gives up in good time, on four linked lines of 50 and of 500 cabinets, and that the
   other circuits are planned as if that one weren't there. On the yards, searches are also cut short
   at random points, and any other reason that they give still has to be true.
-- That a design with no `old` lines, no taps or no `slack` gets the plan that it always did, unless a
-  search gives up. The tests only fix some whole reports, and the figures below.
+- That the rules for `old` lines, taps and `slack` change nothing for a design that has none. The tests
+  only fix some whole reports, and the figures below.
 - How good the plans are. On those sites, a single circuit gets the best plan there is. With no old
   wires, so do 98% of the plans for three circuits, and 96% of those for five. The tests fail if
   those results change, or if the railway orders more cable.

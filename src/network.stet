@@ -326,7 +326,7 @@ fn Network.add_demand(edit self, design: Design, circuit: Circuit, route: [Cable
 // A route that has been taken out, and the cost of the proposals that only it needed.
 pub data Removal { circuit: CircuitId, route: List<CableId>, saving: Cost }
 
-// Follow this with `restore_route`, or else `drop_canceled` before the network is lightened.
+// Follow this with `restore_route`, or else with `trim_order` before the network is wired.
 pub fn Network.remove_route(edit self, design: Design, id: CircuitId) -> Removal {
   route = @routes.swap_remove(id) else panic("the circuit has a route")
   for cable in route {
@@ -369,7 +369,7 @@ fn cores_for(design: Design, size: CableSize, circuits: [CircuitId]) -> Int {
 }
 
 // Numbers the proposals afresh, without those that were canceled.
-pub fn Network.drop_canceled(edit self, design: Design) {
+fn Network.drop_canceled(edit self, design: Design) {
   for edit span in @spans { span.proposals.clear() }
   var numbers = Map<CableId, CableId>()
   carried = @carried.split_off(design.cables.size)
@@ -385,18 +385,57 @@ pub fn Network.drop_canceled(edit self, design: Design) {
   for _, edit route in @routes { route = route.map(cable => numbers.get(cable) else cable) }
 }
 
-// A circuit's slack was shared out before it was known which of its cables could use it. So once
-// every circuit has a route, each proposal gets the lightest size that the real slack allows. That
-// may use the slack up, so a circuit that joins it later can't make it any thinner.
-pub fn Network.lighten(edit self, design: Design) {
+// A route was chosen, and its slack shared out, before it was known what else its cables would
+// carry. So once every circuit has a route, the real slack goes first to doing without cables, and
+// then to making the rest lighter.
+pub fn Network.trim_order(edit self, design: Design) {
   // One cable's change may leave slack or terminals for another that has had its turn.
-  while @lighten_each(design) {}
+  while @cancel_needless(design) or @lighten_each(design) {}
+  @drop_canceled(design)
 }
 
-// Returns whether any size changed.
+// Moves each proposal's circuits into an existing cable beside it, if one can take them all.
+// Returns whether any moved.
+fn Network.cancel_needless(edit self, design: Design) -> Bool {
+  var has_changed = false
+  for id in 0..@proposals.size {
+    if @proposals[id].is_canceled() { continue }
+    span = @span_for(@proposals[id].stretch)
+    laid = @spans[span].cables.first_where(cable => @can_replace(design, cable, id)) else continue
+    cable = design.cables.size + id
+    for circuit in @carried[cable] {
+      edit route = @routes.get(circuit) else panic("the circuit has a route")
+      route = route.map(other => if other == cable { laid } else { other })
+    }
+
+    @reload(design, laid, @carried[laid] + @carried[cable])
+    @reload(design, cable, [])
+    has_changed = true
+  }
+
+  has_changed
+}
+
+// Whether an existing cable could take all of a proposal's circuits, which already suit each other.
+fn Network.can_replace(self, design: Design, laid: CableId, id: ProposalId) -> Bool {
+  Proposal { stretch, size, .. } = @proposals[id]
+  cable = design.cables.size + id
+  cores_for(design, design.cables[laid].size, @carried[cable]) <= @rooms[laid].cores
+    and @carried[cable].all(carried => {
+      circuit = design.circuits[carried]
+      var hops = List<Hop>()
+      @offer_existing(design, circuit, laid, stretch.to, edit hops)
+      had = circuit.resistance_in(design.sizes[size], stretch.metres)
+      hops.any(hop => hop.resistance - had <= @slack(design, carried, cable))
+    })
+}
+
+// Gives each proposal the lightest size that the real slack allows. That may use the slack up, so a
+// circuit that joins it later can't make it any thinner. Returns whether any size changed.
 fn Network.lighten_each(edit self, design: Design) -> Bool {
   var has_changed = false
   for id in 0..@proposals.size {
+    if @proposals[id].is_canceled() { continue }
     size = @lightest_size(design, @proposals[id], design.cables.size + id)
     if size != @proposals[id].size { has_changed = true }
     extra_cores = design.sizes[size].cores - design.sizes[@proposals[id].size].cores

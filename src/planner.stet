@@ -77,7 +77,7 @@ fn route_in_order(
     }
   }
 
-  attempt.network.lighten(design)
+  attempt.network.trim_order(design)
   attempt
 }
 
@@ -101,7 +101,7 @@ fn Attempt.retry_unrouted(edit self, design: Design, edit allowances: [Allowance
     left_out = @unrouted.keys().sorted()
     for id in left_out { _ = @route(design, id, edit allowances[id]) }
     if @unrouted.size == left_out.size { return }
-    @network.lighten(design)
+    @network.trim_order(design)
   }
 }
 
@@ -123,8 +123,7 @@ fn Attempt.favor_first_listed(edit self, design: Design, edit allowances: [Allow
   if not has_changed { return false }
 
   while @order_less(design, edit allowances) {}
-  @network.drop_canceled(design)
-  @network.lighten(design)
+  @network.trim_order(design)
   true
 }
 
