@@ -1205,3 +1205,27 @@ test "a cable is ordered beside an empty one that's too thin for a tap" with sce
     expect run_on(text, "--additions") == CommandResult { stdout }
   })
 }
+
+test "a long feed is left out for a shorter circuit at a crowded cabinet" with scenarios {
+  var text = "spares 20%\nkind signal\nkind power alone\n"
+  for cores in [4, 12, 48] { text.add("size {cores}C {cores} cores 12.1 ohm/km\n") }
+  for at in 1..=30 {
+    text.add("cabinet L{at} {if at == 29 { 12 } else { 400 }} terminals\n")
+  }
+
+  for at in 1..30 { text.add("stretch L{at} L{at + 1} 400 m\n") }
+  text.add("circuit F power L1 L30 2 wires 20000 ohm\ntap F L10\ntap F L20\n")
+  text.add("circuit P power L28 L30 2 wires 40 ohm\n")
+  stdout = """
+
+    cable N1 4C 400 m L28:1-4 L29:1-4
+    cable N2 4C 400 m L29:5-8 L30:1-4
+    wire P 1 N1:1 N2:1
+    wire P 2 N1:2 N2:2
+
+    """
+  stderr = "coreplan: not routed: F: L29 has too few free terminals for the cable that it needs\n"
+  with_tool(() => {
+    expect run_on(text, "--additions") == CommandResult { exit_code: 1, stdout, stderr }
+  })
+}
