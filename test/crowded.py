@@ -1,5 +1,5 @@
 #!/usr/bin/env python3
-"""Plans a long, busy line on which a tapped feed is left out. That should only cost a few seconds,
+"""Plans long, busy lines on which a tapped feed is left out. That should only cost a few seconds,
 however many circuits it might have displaced."""
 import os
 import subprocess
@@ -22,7 +22,7 @@ def feed(taps_every=10):
 
 
 def short_circuits():
-    starts = [number % (CABINETS - 5) + 1 for number in range(1, 10 * CABINETS + 1)]
+    starts = [number % (CABINETS - 6) + 2 for number in range(1, 10 * CABINETS + 1)]
     return "".join(f"circuit S{number} signal L{at} L{at + 3} 2 wires 40 ohm\n" for number, at in enumerate(starts))
 
 
@@ -33,13 +33,63 @@ def additions(design):
     return done.returncode, done.stdout, done.stderr
 
 
+def short_of_terminals(cabinet):
+    return f"F: L{cabinet} has too few free terminals for the cable that it needs"
+
+
+def rival(kind="power"):
+    return f"circuit P {kind} L{CABINETS - 2} L{CABINETS} 2 wires 40 ohm\n"
+
+
+def crowded_cabinet(taps_every):
+    return line({CABINETS - 1: 12}) + feed(taps_every) + rival(), short_of_terminals(CABINETS - 1)
+
+
+def crowded_tap():
+    """But for its tap there, the feed could go round the crowded cabinet."""
+    bypass = f"stretch L{CABINETS - 2} L{CABINETS} 900 m\n"
+    taps = f"tap F L{CABINETS - 1}\n", f"tap P L{CABINETS - 1}\n"
+    return line({CABINETS - 1: 12}) + bypass + feed() + taps[0] + rival() + taps[1], short_of_terminals(CABINETS - 1)
+
+
+def thick_cable_taken():
+    """The feed can get everywhere, but it only meets its limit in the cable that P needs too."""
+    cable = "size thick 4 cores 1 ohm/km obsolete\nkind pump alone\ncabinet END 40 terminals\n"
+    cable += f"cable T thick 9000 m L{CABINETS}:1-4 END:1-4\n"
+    tight = feed().replace(f"L{CABINETS} 2 wires 20000", "END 2 wires 19400")
+    reason = "F: its best route is at least 19568.120 ohm, and its limit is 19400.000 ohm"
+    return line({}) + cable + tight + f"circuit P pump L{CABINETS} END 2 wires 20 ohm\n", reason
+
+
+def full_relay_room(rivals=5000):
+    """Any one of thousands of circuits could make way for the feed, but that would add to the order."""
+    rooms = "".join(f"cabinet R{at} 4 terminals\nstretch L1 R{at} 10 m\n" for at in range(rivals))
+    others = "".join(f"circuit P{at} power L1 R{at} 2 wires 1 ohm\n" for at in range(rivals))
+    return line({1: 4 * rivals}) + rooms + feed() + others, short_of_terminals(1)
+
+
+def place_won_back():
+    """The feed and P want the last cores of one cable. The best attempt, which is the one that fits
+    TIGHT, gives them to P. The feed is listed first, so it has to find P among all of the others."""
+    last = CABINETS - 1
+    text = line({last: 12}) + "kind lamp\n"
+    text += "".join(f"cable E{at} 4C 400 m L{at}:1-4 L{at + 1}:5-8\n" for at in range(1, CABINETS))
+    text += f"circuit W lamp L1 L{CABINETS} 1 wire 20000 ohm\n"
+    text += "wire W 1 " + " ".join(f"E{at}:1" for at in range(1, CABINETS)) + "\n"
+    text += feed().replace("power", "lamp") + rival("lamp")
+    text += "cabinet X 8 terminals\ncabinet Y 8 terminals\n"
+    text += "cable NEAR 4C 100 m X:1-4 Y:1-4\ncable FAR 4C 400 m X:5-8 Y:5-8\n"
+    text += "circuit EASY signal X Y 2 wires 40 ohm\ncircuit TIGHT signal X Y 2 wires 3 ohm\n"
+    return text, short_of_terminals(last).replace("F:", "P:")
+
+
 def main():
-    site = line({CABINETS - 1: 12})
-    others = f"circuit P power L{CABINETS - 2} L{CABINETS} 2 wires 40 ohm\n" + short_circuits()
-    code, added, complaint = additions(site + feed() + others)
-    reason = f"L{CABINETS - 1} has too few free terminals for the cable that it needs"
-    assert (code, complaint) == (1, f"coreplan: not routed: F: {reason}\n")
-    assert added.count("\nwire ") == 2 * others.count("circuit ")
+    for design, left_out in (crowded_cabinet(taps_every=10), crowded_cabinet(taps_every=1), crowded_tap(),
+                             thick_cable_taken(), full_relay_room(), place_won_back()):
+        design += short_circuits()
+        code, added, complaint = additions(design)
+        assert (code, complaint) == (1, f"coreplan: not routed: {left_out}\n"), complaint
+        assert added.count("\nwire S") == 2 * 10 * CABINETS
 
 
 main()
