@@ -73,6 +73,8 @@ None.
 - The fixed amount of work is for each circuit that has taps, over all the times that it's routed in
   one run. Once that's spent, it can still take the path that it last found, if that has room. A
   circuit with no taps is never given up on.
+- Trying a tapped circuit in the places of later ones has a fixed amount of work too. Once that's
+  spent, it stays left out, with the usual reason.
 - Working out why a tapped circuit wasn't routed has a fixed amount of work too. If that runs out, the
   reason is that the search gave up, even if the limit is plainly too low. If it doesn't, and shows
   that there's no route, the usual reason is given.

@@ -228,6 +228,8 @@ reserved and scattered terminals, and existing wires that split up or double bac
 - That a search gives up in good time, on four linked lines of 50 and of 500 cabinets, and that the
   other circuits are planned as if that one weren't there. On the yards, searches are also cut short
   at random points, and any other reason that they give still has to be true.
+- That a tapped feed that's left out only costs a few seconds, on lines of 2,000 cabinets and 20,000
+  circuits, and that it still finds the one circuit among them whose place it should have.
 - That the rules for `old` lines, taps and `slack` change nothing for a design that has none. The tests
   only fix some whole reports, and the figures below.
 - How good the plans are. On those sites, a single circuit gets the best plan there is. With no old
@@ -243,6 +245,7 @@ Planning 1,500 circuits among 200 cabinets takes about 2 seconds, and 20,000 amo
 Very long circuits, very loose limits and nearly full cabinets take longer.
 
 A feed that's tapped at each of 200 cabinets takes under a second. One whose search gives up takes 2
-to 4 seconds, or about 7 on a grid of 2,000 cabinets. Where there are too many routes to try, the one
+to 4 seconds, or about 7 on a grid of 2,000 cabinets. One that's left out at a crowded cabinet adds
+about a second among 20,000 other circuits, or 5 if thousands of them end in that cabinet. Where there are too many routes to try, the one
 that's chosen may not be the cheapest, and a reason's "at least" may be well under the best route's
 resistance.

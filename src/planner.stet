@@ -6,6 +6,7 @@ import ./audit
 import ./design { CircuitId, Design }
 import ./network { Cost, Hop, Network }
 import ./plan { Obstacle, Plan }
+import ./rivals { Contest }
 import ./search
 import ./taps { Allowance }
 import ./wiring
@@ -116,7 +117,7 @@ fn Attempt.favor_first_listed(edit self, design: Design, edit allowances: [Allow
     // If it has no route with the site to itself, there's no use in trying its rivals.
     if @unrouted.has(id)
         and search.find_route(design, untouched, circuit, edit allowances[id]) is not none {
-      if @displace_later(design, id, edit allowances[id]) { has_changed = true }
+      if @displace_later(design, untouched, id, edit allowances[id]) { has_changed = true }
     }
   }
 
@@ -131,18 +132,22 @@ fn Attempt.favor_first_listed(edit self, design: Design, edit allowances: [Allow
 fn Attempt.displace_later(
   edit self,
   design: Design,
+  untouched: Network,
   id: CircuitId,
   edit allowance: Allowance,
 ) -> Bool {
   circuit = design.circuits[id]
-  for rival in reverse search.rivals(design, @network, circuit).keys().sorted() {
-    if rival < id or design.circuits[rival].is_wired() { continue }
-    removal = @network.remove_route(design, rival)
-    if search.find_route(design, @network, circuit, edit allowance) is some(hops)
+  contest = Contest { design, untouched, id }
+  for rival in reverse contest.rivals(@network, edit allowance.rivals) {
+    if allowance.setting_out.is_spent() { break }
+    openings = contest.openings(@network, rival)
+    removal = @network.remove_route(design, rival.id)
+    if not contest.is_as_blocked(@network, rival, openings)
+        and search.find_route(design, @network, circuit, edit allowance) is some(hops)
         and ordered(hops) <= removal.saving {
       @network.add_route(design, id, hops)
       _ = @unrouted.swap_remove(id)
-      @unrouted.add(rival)
+      @unrouted.add(rival.id)
       return true
     }
 

@@ -3,7 +3,7 @@
 // The cheapest way into a cabinet may have too much resistance to finish from, so the search also
 // follows each dearer way in that has less.
 import graph
-import ./design { CabinetId, Circuit, CircuitId, Design, Microohms }
+import ./design { CabinetId, Circuit, Design, Microohms }
 import ./effort { Effort, lookup }
 import ./network { Cost, Hop, Network }
 import ./plan { Obstacle }
@@ -87,6 +87,16 @@ fn has_route(
   edit effort: Effort,
 ) -> Bool {
   stops = survey(design, network, circuit, free, circuit.limit())
+  has_route_among(design, stops, circuit, free, edit effort)
+}
+
+pub fn has_route_among(
+  design: Design,
+  take stops: Stops,
+  circuit: Circuit,
+  free: [Int],
+  edit effort: Effort,
+) -> Bool {
   if not circuit.taps.is_empty() {
     return taps.has_route(design, stops, circuit, free, edit effort)
   }
@@ -296,11 +306,19 @@ pub fn survey(
   free: [Int],
   reach: Microohms,
 ) -> Stops {
+  survey_by(circuit, reach, cabinet => network.hops_from(design, circuit, cabinet, free))
+}
+
+pub fn survey_by(
+  circuit: Circuit,
+  reach: Microohms,
+  hops_from: fn(CabinetId) -> List<Hop>,
+) -> Stops {
   var stops = Map<CabinetId, Stop>(), waiting = Heap<(Microohms, CabinetId)>()
   waiting.push((0, circuit.to), (a, b) => a < b)
   while waiting.pop((a, b) => a < b) is some((to_goal, cabinet)) and to_goal <= reach {
     if stops.has(cabinet) { continue }
-    hops = best_hops(network.hops_from(design, circuit, cabinet, free))
+    hops = best_hops(hops_from(cabinet))
     for hop in hops {
       if not stops.has(hop.to) {
         waiting.push((to_goal + hop.resistance, hop.to), (a, b) => a < b)
@@ -311,19 +329,6 @@ pub fn survey(
   }
 
   stops
-}
-
-// The circuits that may be all that's in the way of this one. Each touches a cabinet that can be
-// reached from its one end, or is next to one, and likewise from the other.
-pub fn rivals(design: Design, network: Network, circuit: Circuit) -> Set<CircuitId> {
-  turned = Circuit { ..circuit, from: circuit.to, to: circuit.from }
-  circuits_near(design, network, circuit).intersection(circuits_near(design, network, turned))
-}
-
-fn circuits_near(design: Design, network: Network, circuit: Circuit) -> Set<CircuitId> {
-  reached = survey(design, network, circuit, network.free_terminals, circuit.limit()).keys()
-  cabinets = Set.of(reached + reached.flat_map(cabinet => network.neighbors(cabinet)))
-  Set.of(cabinets.keys().flat_map(cabinet => network.circuits_at(design, cabinet)))
 }
 
 // Enough terminals for any cable in and any cable out.

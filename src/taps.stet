@@ -1,6 +1,6 @@
 // Finds a route through a circuit's taps, or says why there's none.
 import ./design { CabinetId, Circuit, Design, Microohms }
-import ./effort { Effort }
+import ./effort { Effort, lookup }
 import ./network { Cost, Hop, Network }
 import ./plan { Obstacle }
 import ./search { Aim, Stop, Stops, cost_of }
@@ -19,6 +19,10 @@ pub data Allowance {
   anywhere: Effort = Effort { steps: steps_for_route },
   cheaper_route: Effort = Effort { steps: 2 * steps_for_route },
   reason: Effort = Effort { steps: steps_for_route },
+  rivals: Effort = Effort { steps: steps_for_route },  // to rule out those whose place is no use
+  // Every search has some work that it can't give up on. Once that has used this up, the circuit
+  // isn't tried in any more of the others' places.
+  setting_out: Effort = Effort { steps: steps_for_route },
   last_path: List<CabinetId> = [],  // of the route that was last found, to fall back on
 }
 
@@ -27,6 +31,11 @@ pub data Allowance {
 // quote.
 const tries_for_cheapest = 40
 const tries_for_reason = 500
+
+// About what it takes to survey the stops, split them into sections and retrace a path.
+pub fn steps_to_set_out(circuit: Circuit, stops: Stops) -> Size {
+  stops.map((_, stop) => 2 * circuit.taps.size + 20 * lookup * (1 + stop.hops.size)).sum()
+}
 
 // Never misses a route, but may give up.
 fn Terrain.route(self, whole: [Section], edit effort: Effort) -> List<Hop>? {
@@ -84,6 +93,7 @@ pub fn find_route(
   free: [Int],
   edit allowance: Allowance,
 ) -> List<Hop>? {
+  allowance.setting_out.steps -= steps_to_set_out(circuit, stops)
   whole = split(circuit, stops)
   anywhere = Terrain { design, stops, free }
   laid = anywhere.with_only((_, hop) => hop.cost.new_metres == 0)

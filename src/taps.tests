@@ -139,3 +139,13 @@ test "the other circuits are planned as if those that were given up on weren't t
 
   expect given_up > 100
 }
+
+test "ruling out a left-out circuit's rivals changes no plan, wherever that work runs out" {
+  set_time_limit(120s)
+  var rng = random.new(1)
+  for _ in 0..1000 {
+    site = tapped_site(edit rng, cabinets: 5, new_circuits: 8)
+    rivals = Effort { steps: rng.below(1 << rng.between(1, 16)) }
+    expect additions(make_plan(site, Allowance { rivals })) == additions(make_plan(site))
+  }
+}

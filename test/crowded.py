@@ -5,6 +5,7 @@ import os
 import subprocess
 
 CABINETS = 2000
+SIDE_CIRCUITS = 4000
 
 
 def line(terminals):
@@ -61,22 +62,32 @@ def thick_cable_taken():
     return line({}) + cable + tight + f"circuit P pump L{CABINETS} END 2 wires 20 ohm\n", reason
 
 
-def full_relay_room(rivals=5000):
-    """Any one of thousands of circuits could make way for the feed, but that would add to the order."""
-    rooms = "".join(f"cabinet R{at} 4 terminals\nstretch L1 R{at} 10 m\n" for at in range(rivals))
-    others = "".join(f"circuit P{at} power L1 R{at} 2 wires 1 ohm\n" for at in range(rivals))
-    return line({1: 4 * rivals}) + rooms + feed() + others, short_of_terminals(1)
+def side_room(cables, kind):
+    """Thousands of circuits go from the crowded cabinet to a room beside it, in existing cables."""
+    cores = 4 * SIDE_CIRCUITS // cables
+    text = f"size side {cores} cores 12.1 ohm/km obsolete\ncabinet R {4 * SIDE_CIRCUITS + 8} terminals\n"
+    for number in range(cables):
+        terminals = f"{9 + number * cores}-{8 + (number + 1) * cores}"
+        text += f"cable R{number} side 10 m R:{terminals} L{CABINETS - 1}:{terminals}\n"
+    return text + "".join(f"circuit Q{number} {kind} L{CABINETS - 1} R 2 wires 1 ohm\n"
+                          for number in range(SIDE_CIRCUITS))
+
+
+def many_rivals():
+    """Each of the side room's circuits would leave a cable free, though not one that's of any use."""
+    site = line({CABINETS - 1: 4 * SIDE_CIRCUITS + 12})
+    return site + feed() + rival() + side_room(SIDE_CIRCUITS, "power"), short_of_terminals(CABINETS - 1)
 
 
 def place_won_back():
     """The feed and P want the last cores of one cable. The best attempt, which is the one that fits
     TIGHT, gives them to P. The feed is listed first, so it has to find P among all of the others."""
     last = CABINETS - 1
-    text = line({last: 12}) + "kind lamp\n"
+    text = line({last: 4 * SIDE_CIRCUITS + 12}) + "kind lamp\n"
     text += "".join(f"cable E{at} 4C 400 m L{at}:1-4 L{at + 1}:5-8\n" for at in range(1, CABINETS))
     text += f"circuit W lamp L1 L{CABINETS} 1 wire 20000 ohm\n"
     text += "wire W 1 " + " ".join(f"E{at}:1" for at in range(1, CABINETS)) + "\n"
-    text += feed().replace("power", "lamp") + rival("lamp")
+    text += feed().replace("power", "lamp") + rival("lamp") + side_room(10, "signal")
     text += "cabinet X 8 terminals\ncabinet Y 8 terminals\n"
     text += "cable NEAR 4C 100 m X:1-4 Y:1-4\ncable FAR 4C 400 m X:5-8 Y:5-8\n"
     text += "circuit EASY signal X Y 2 wires 40 ohm\ncircuit TIGHT signal X Y 2 wires 3 ohm\n"
@@ -85,7 +96,7 @@ def place_won_back():
 
 def main():
     for design, left_out in (crowded_cabinet(taps_every=10), crowded_cabinet(taps_every=1), crowded_tap(),
-                             thick_cable_taken(), full_relay_room(), place_won_back()):
+                             thick_cable_taken(), many_rivals(), place_won_back()):
         design += short_circuits()
         code, added, complaint = additions(design)
         assert (code, complaint) == (1, f"coreplan: not routed: {left_out}\n"), complaint
