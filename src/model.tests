@@ -73,10 +73,10 @@ fn with_circuit(site: Design, duct: Duct, circuit: Circuit) -> Duct? {
   Duct { ..duct, spare, circuits: duct.circuits + [circuit] }
 }
 
-// The duct in each size that holds its circuits and is no thinner, including its own.
-fn in_other_sizes(site: Design, duct: Duct) -> List<Duct> {
+// The duct in each size that holds its circuits, including its own.
+pub fn in_other_sizes(site: Design, duct: Duct) -> List<Duct> {
   site.sizes.filter_map(size => {
-    if size.is_obsolete or size.ohms_per_km > duct.size.ohms_per_km { return none }
+    if size.is_obsolete { return none }
     var other = Duct { way: duct.way, size, spare: size.cores }
     for circuit in duct.circuits { other = try with_circuit(site, other, circuit) }
     other
@@ -89,6 +89,7 @@ pub fn Ground.legs(self, circuit: Circuit, from: CabinetId, to: CabinetId) -> Li
     if other_end(laid.way, from) != to { continue }
     choices = if position < @first_ordered { [laid] } else { in_other_sizes(@site, laid) }
     for duct in choices.filter_map(choice => with_circuit(@site, choice, circuit)) {
+      if duct.size.ohms_per_km > laid.size.ohms_per_km { continue }
       found.push(Leg { duct, position, terminals: max(duct.size.cores - laid.size.cores, 0) })
     }
   }
