@@ -57,7 +57,9 @@ None.
 - A core whose twin is used or faulty shows as `(unpaired)`, and isn't a spare.
 - New circuits take the lowest spare cores, in the order they're listed.
 - If two circuits compete for the last cores or terminals, the first listed wins, unless putting it
-  in the other's place would add to the order.
+  in the other's place would add to the order: more metres, or as many and more copper. For that, the
+  new cables on both routes get the sizes that they'd then need, and other circuits stay in their
+  cables. Where a circuit's limit lets only some of its cables get thinner, not every choice is tried.
 - The reason for leaving a circuit out is about the finished plan, with the other circuits in place.
   Terminals are blamed only if more of them would give it a route. If several cabinets are short,
   one is named. The resistance given for its best route supposes that every cabinet has room.

@@ -210,7 +210,9 @@ reserved and scattered terminals, and existing wires that split up or double bac
 - That safe wiring is accepted, and that routes are found. Checks that refused everything, or a plan
   that left every circuit out, would satisfy the proofs.
 - That a circuit that's left out has no route in the finished plan, and that its reason is true. Both
-  are compared with trying every route. So is whether it could have had a later circuit's place.
+  are compared with trying every route. So is whether it could have had a later circuit's place
+  without adding to the order, in every size of the new cables that the later one would leave. The
+  planner doesn't try all of those sizes, and in longer runs it missed a place on about 1 site in 30,000.
 - That no cable is ordered if one existing cable beside it could take all of its circuits, with the
   rest of the plan as it is. The test makes each such move, and the checks above have to refuse it.
   It also runs on yards of 12 cabinets, where searches are cut short.
@@ -240,6 +242,12 @@ reserved and scattered terminals, and existing wires that split up or double bac
 metres of new cable, then the least copper. But it routes one circuit at a time, in up to eight
 different orders. So it may order more than it has to, and where cabinets are nearly full or no size
 can be ordered, it may leave out a circuit that another arrangement would fit.
+
+- **Listing a circuit first doesn't protect it from one that needs less cable.** If only one of two
+  fits, the first listed wins, unless that adds to the order, with the new cables at the sizes that
+  they'd then need. So a long feed can be left out for a short circuit.
+- **"Too few free terminals" is about the sizes that were chosen** for the other circuits' new cables.
+  Other sizes might fit.
 
 Planning 1,500 circuits among 200 cabinets takes about 2 seconds, and 20,000 among 2,000 about 25.
 Very long circuits, very loose limits and nearly full cabinets take longer.

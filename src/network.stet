@@ -302,9 +302,6 @@ fn Network.take_terminals(edit self, stretch: Stretch, count: Int) {
   @free_terminals[stretch.to] -= count
 }
 
-// Later circuits may change the route's proposals to thinner sizes. So the resistance that this
-// circuit has to spare under each limit is shared out by length, and it stays within them all even
-// if every proposal changes.
 fn Network.add_demand(edit self, design: Design, circuit: Circuit, route: [CableId]) {
   for cable in route {
     edit proposal = @proposals.get(cable - design.cables.size) else continue
@@ -312,8 +309,21 @@ fn Network.add_demand(edit self, design: Design, circuit: Circuit, route: [Cable
     proposal.demand = proposal.demand.plus(design, circuit)
   }
 
+  @share_slack(design, circuit, route, _ => true)
+}
+
+// Later circuits may change the route's proposals to thinner sizes. So the resistance that this
+// circuit has to spare under each limit is shared out by length, and it stays within them all even
+// if every proposal changes that may.
+fn Network.share_slack(
+  edit self,
+  design: Design,
+  circuit: Circuit,
+  route: [CableId],
+  may_change: fn(ProposalId) -> Bool,
+) {
   for margin in @margins(design, circuit, route) {
-    joined = route[..margin.cables].filter_map(cable => ProposalId.of(cable - design.cables.size))
+    joined = proposals_on(design, route[..margin.cables]).filter(may_change)
     wire_metres = joined.sum(id => @proposals[id].stretch.metres * circuit.wires_in_loop())
     for id in joined {
       edit proposal = @proposals[id]
@@ -323,8 +333,17 @@ fn Network.add_demand(edit self, design: Design, circuit: Circuit, route: [Cable
   }
 }
 
-// A route that has been taken out, and the cost of the proposals that only it needed.
-pub data Removal { circuit: CircuitId, route: List<CableId>, saving: Cost }
+fn proposals_on(design: Design, route: [CableId]) -> List<ProposalId> {
+  route.filter_map(cable => ProposalId.of(cable - design.cables.size))
+}
+
+// A route that has been taken out.
+pub data Removal {
+  circuit: CircuitId,
+  route: List<CableId>,
+  sizes: Map<ProposalId, SizeId>,  // that its proposals had
+  saving: Cost,                    // of the proposals that only it needed
+}
 
 // Follow this with `restore_route`, or else with `trim_order` before the network is wired.
 pub fn Network.remove_route(edit self, design: Design, id: CircuitId) -> Removal {
@@ -333,14 +352,78 @@ pub fn Network.remove_route(edit self, design: Design, id: CircuitId) -> Removal
     @reload(design, cable, @carried[cable].filter(other => other != id))
   }
 
-  proposals = route.filter_map(cable => @proposals.get(cable - design.cables.size))
-  saving = cost_to_order(design, proposals.filter(proposal => proposal.is_canceled()))
-  Removal { circuit: id, route, saving }
+  ids = proposals_on(design, route)
+  sizes = Map.of(ids, nth => (nth, @proposals[nth].size))
+  canceled = ids.map(nth => @proposals[nth]).filter(proposal => proposal.is_canceled())
+  Removal { circuit: id, route, sizes, saving: cost_to_order(design, canceled) }
 }
 
 pub fn Network.restore_route(edit self, design: Design, take removal: Removal) {
   for cable in removal.route { @reload(design, cable, @carried[cable] + [removal.circuit]) }
+  for id, size in removal.sizes { @resize(design, id, size) }
   @routes[removal.circuit] = removal.route
+}
+
+// Gives the proposals that a route has left as few cores as their other circuits allow. Returns
+// whether any size changed. This and the next two need a network in which no other proposal may get
+// thinner, as `trim_order` and `replace_route` leave it.
+pub fn Network.slim(edit self, design: Design, removal: Removal) -> Bool {
+  @fit_each(design, removal.sizes.keys(), :slimmest)
+}
+
+// Lets the proposals that a route has left get as thin as their other circuits allow.
+pub fn Network.loosen(edit self, design: Design, removal: Removal) {
+  ids = removal.sizes.keys()
+  for id in ids { @proposals[id].demand.max_milliohms_per_km = none }
+  for circuit in Set.of(ids.flat_map(id => @carried[design.cables.size + id])) {
+    route = @routes.get(circuit) else panic("the circuit has a route")
+    @share_slack(design, design.circuits[circuit], route, id => removal.sizes.has(id))
+  }
+}
+
+// Gives a circuit these hops in place of the route that was taken out, unless that adds to the
+// order once the proposals on both have been trimmed. Returns whether it did.
+pub fn Network.replace_route(
+  edit self,
+  design: Design,
+  removal: Removal,
+  id: CircuitId,
+  hops: [Hop],
+) -> Bool {
+  var sizes = copy removal.sizes
+  for hop in hops {
+    if hop.way is :join(joined, _) { _ = sizes.get_or_insert(joined, @proposals[joined].size) }
+  }
+
+  had = cost_to_order(design, sizes.map((nth, size) => Proposal { ..@proposals[nth], size }))
+  first_laid = @proposals.size
+  @add_route(design, id, hops)
+  laid = List.filled_by(@proposals.size - first_laid, nth => ProposalId(first_laid + nth))
+  changed = sizes.keys() + laid
+  while @cancel_needless(design, laid) or @fit_each(design, changed, :lightest) {}
+  kept = changed.map(nth => @proposals[nth]).filter(proposal => not proposal.is_canceled())
+
+  // Each metre's copper is rounded down, and that mustn't break a tie.
+  allowed = Cost { ..had, new_copper: had.new_copper + had.new_metres }
+  if cost_to_order(design, kept) <= allowed { return true }
+
+  _ = @remove_route(design, id)
+  for nth, size in sizes { @resize(design, nth, size) }
+  for nth in laid {
+    _ = @spans[@span_for(@proposals[nth].stretch)].proposals.pop()
+  }
+
+  @proposals.truncate(first_laid)
+  @carried.truncate(design.cables.size + first_laid)
+  false
+}
+
+// The new size may use up the slack, so a circuit that joins it later can't make it any thinner.
+fn Network.resize(edit self, design: Design, id: ProposalId, size: SizeId) {
+  extra_cores = design.sizes[size].cores - design.sizes[@proposals[id].size].cores
+  if not @proposals[id].is_canceled() { @take_terminals(@proposals[id].stretch, extra_cores) }
+  @proposals[id].size = size
+  @proposals[id].demand.max_milliohms_per_km = design.sizes[size].ohms_per_km.units
 }
 
 // Changes which circuits a cable carries, but not its size or how thin it may get.
@@ -390,15 +473,16 @@ fn Network.drop_canceled(edit self, design: Design) {
 // then to making the rest lighter.
 pub fn Network.trim_order(edit self, design: Design) {
   // One cable's change may leave slack or terminals for another that has had its turn.
-  while @cancel_needless(design) or @lighten_each(design) {}
+  ids = List.filled_by(@proposals.size, id => ProposalId(id))
+  while @cancel_needless(design, ids) or @fit_each(design, ids, :lightest) {}
   @drop_canceled(design)
 }
 
 // Moves each proposal's circuits into an existing cable beside it, if one can take them all.
 // Returns whether any moved.
-fn Network.cancel_needless(edit self, design: Design) -> Bool {
+fn Network.cancel_needless(edit self, design: Design, ids: [ProposalId]) -> Bool {
   var has_changed = false
-  for id in 0..@proposals.size {
+  for id in ids {
     if @proposals[id].is_canceled() { continue }
     span = @span_for(@proposals[id].stretch)
     laid = @spans[span].cables.first_where(cable => @can_replace(design, cable, id)) else continue
@@ -430,24 +514,31 @@ fn Network.can_replace(self, design: Design, laid: CableId, id: ProposalId) -> B
     })
 }
 
-// Gives each proposal the lightest size that the real slack allows. That may use the slack up, so a
-// circuit that joins it later can't make it any thinner. Returns whether any size changed.
-fn Network.lighten_each(edit self, design: Design) -> Bool {
+// Which size is best for a proposal: the one with the least copper, or with the fewest cores.
+type Fit = lightest | slimmest
+
+// Lower is better. Of two that are as slim, the thicker leaves more slack.
+fn Fit.rank(self, size: CableSize) -> (i128, Int) {
+  match self {
+    :lightest => (copper(size, 1), 0)
+    :slimmest => (size.cores, size.ohms_per_km.units)
+  }
+}
+
+// Gives each proposal the best size that the real slack allows. Returns whether any size changed.
+fn Network.fit_each(edit self, design: Design, ids: [ProposalId], fit: Fit) -> Bool {
   var has_changed = false
-  for id in 0..@proposals.size {
+  for id in ids {
     if @proposals[id].is_canceled() { continue }
-    size = @lightest_size(design, @proposals[id], design.cables.size + id)
+    size = @best_size(design, @proposals[id], design.cables.size + id, fit)
     if size != @proposals[id].size { has_changed = true }
-    extra_cores = design.sizes[size].cores - design.sizes[@proposals[id].size].cores
-    @take_terminals(@proposals[id].stretch, extra_cores)
-    @proposals[id].size = size
-    @proposals[id].demand.max_milliohms_per_km = design.sizes[size].ohms_per_km.units
+    @resize(design, id, size)
   }
 
   has_changed
 }
 
-fn Network.lightest_size(self, design: Design, proposal: Proposal, cable: CableId) -> SizeId {
+fn Network.best_size(self, design: Design, proposal: Proposal, cable: CableId, fit: Fit) -> SizeId {
   current = design.sizes[proposal.size]
   Stretch { from, to, metres } = proposal.stretch
   var demand = Demand { ..proposal.demand, max_milliohms_per_km: none }
@@ -457,13 +548,13 @@ fn Network.lightest_size(self, design: Design, proposal: Proposal, cable: CableI
   }
 
   max_cores = current.cores + min(@free_terminals[from], @free_terminals[to])
-  var lightest = proposal.size
+  var best = proposal.size
   for id, size in design.sizes {
     fits = size.cores <= max_cores and demand.is_met_by(size, design.spares)
-    if fits and copper(size, metres) < copper(design.sizes[lightest], metres) { lightest = id }
+    if fits and fit.rank(size) < fit.rank(design.sizes[best]) { best = id }
   }
 
-  lightest
+  best
 }
 
 // How far a routed circuit is under the nearest of the limits that one of its cables counts toward.

@@ -117,7 +117,9 @@ fn Attempt.favor_first_listed(edit self, design: Design, edit allowances: [Allow
     // If it has no route with the site to itself, there's no use in trying its rivals.
     if @unrouted.has(id)
         and search.find_route(design, untouched, circuit, edit allowances[id]) is not none {
-      if @displace_later(design, untouched, id, edit allowances[id]) { has_changed = true }
+      if @displace_later(Contest { design, untouched, id }, edit allowances[id]) {
+        has_changed = true
+      }
     }
   }
 
@@ -129,26 +131,25 @@ fn Attempt.favor_first_listed(edit self, design: Design, edit allowances: [Allow
 }
 
 // Routes a circuit instead of the last listed one that can make way without adding to the order.
-fn Attempt.displace_later(
-  edit self,
-  design: Design,
-  untouched: Network,
-  id: CircuitId,
-  edit allowance: Allowance,
-) -> Bool {
-  circuit = design.circuits[id]
-  contest = Contest { design, untouched, id }
+fn Attempt.displace_later(edit self, contest: Contest, edit allowance: Allowance) -> Bool {
+  design = contest.design
   for rival in reverse contest.rivals(@network, edit allowance.rivals) {
-    if allowance.setting_out.is_spent() { break }
+    if allowance.places.is_spent() { break }
     openings = contest.openings(@network, rival)
     removal = @network.remove_route(design, rival.id)
-    if not contest.is_as_blocked(@network, rival, openings)
-        and search.find_route(design, @network, circuit, edit allowance) is some(hops)
-        and ordered(hops) <= removal.saving {
-      @network.add_route(design, id, hops)
-      _ = @unrouted.swap_remove(id)
-      @unrouted.add(rival.id)
-      return true
+
+    // Fewer cores free some terminals, but may use up slack, so the sizes are first tried as they
+    // are.
+    for must_slim in [false, true] {
+      if must_slim and not @network.slim(design, removal) { break }
+      @network.loosen(design, removal)
+      if contest.is_as_blocked(@network, rival, openings) { continue }
+      hops = contest.route(@network, removal.saving.new_metres, edit allowance) else continue
+      if @network.replace_route(design, removal, contest.id, hops) {
+        _ = @unrouted.swap_remove(contest.id)
+        @unrouted.add(rival.id)
+        return true
+      }
     }
 
     @network.restore_route(design, removal)

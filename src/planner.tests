@@ -315,3 +315,54 @@ test "a cable doesn't grow into a size that's too thin for a tap" {
   expect make_plan(line_with([thin_or_thick, "tap S B 19.999 ohm", later])).ordered()
     == ["N1 thicker 500 m", "N2 thin 500 m"]
 }
+
+// The circuits that are left out, and the order, if they're routed in this order and the first
+// listed then get their places back.
+fn favored(statements: [Str], order: [CircuitId]) -> (List<CircuitId>, List<Text>) {
+  site = line_with(statements)
+  var setbacks = List.filled(order.size, Setbacks {})
+  var allowances = List.filled(order.size, Allowance {})
+  var attempt = route_in_order(site, Network(site), order, edit setbacks, edit allowances)
+  expect attempt.unrouted.keys() == [0]
+  _ = attempt.favor_first_listed(site, edit allowances)
+  (
+    attempt.unrouted.keys(),
+    attempt.network.proposals.map(cable => copy site.sizes[cable.size].name),
+  )
+}
+
+// A has 8 terminals, which FAR and NEAR fill with one cable.
+const feed_or_far = """
+  size 8C 8 cores 20 ohm/km
+  reserved A 9-40
+  stretch A B 100 m
+  stretch B C 900 m
+  circuit FEED power A B 2 wires 99 ohm
+  circuit FAR signal A C 4 wires 99 ohm
+  circuit NEAR signal A B 4 wires 4 ohm
+  """
+
+test "a cable that a rival leaves gets fewer cores to make room, even if it's then heavier" {
+  expect favored([feed_or_far, "size 4C 4 cores 5 ohm/km"], [2, 1, 0]) == ([1], ["4C", "4C"])
+}
+
+test "but it doesn't get too thin for a circuit that's still in it" {
+  expect favored([feed_or_far, "size 4C 4 cores 20.001 ohm/km"], [2, 1, 0]) == ([0], ["8C", "4C"])
+}
+
+test "the first listed may use the copper that a smaller cable saves, but no more" {
+  site = """
+    size 4C 4 cores 12.1 ohm/km
+    size 8C 8 cores 12.1 ohm/km
+    size 12C 12 cores 12.1 ohm/km
+    size 12T 12 cores 12.09 ohm/km
+    reserved B 17-40
+    stretch A B 100 m
+    stretch B C 100 m
+    circuit FIRST power B C 12 wires 2.42 ohm
+    circuit LONG signal A C 5 wires 99 ohm
+    circuit SHORT signal A B 3 wires 99 ohm
+    """
+  expect favored([site], [2, 1, 0]) == ([1], ["4C", "12C"])
+  expect favored([site.replace("2.42", "2.419")], [2, 1, 0]) == ([0], ["8C", "8C"])
+}

@@ -4,7 +4,7 @@ import ./design { CabinetId, Circuit, CircuitId, Design }
 import ./effort { Effort }
 import ./network { Hop, Network }
 import ./search { survey }
-import ./taps
+import ./taps { Allowance }
 
 // A circuit that was left out, and the network as it was before any new circuit had a route.
 pub data Contest { design: read Design, untouched: read Network, id: CircuitId }
@@ -50,6 +50,29 @@ pub fn Contest.openings(self, network: Network, rival: Rival) -> Openings {
 // searching.
 pub fn Contest.is_as_blocked(self, network: Network, rival: Rival, had: Openings) -> Bool {
   not had.is_empty() and @openings(network, rival) == had
+}
+
+// The circuit's route, with no cable laid that's longer than all that its rival has saved.
+pub fn Contest.route(
+  self,
+  network: Network,
+  saved_metres: Int,
+  edit allowance: Allowance,
+) -> List<Hop>? {
+  circuit = @circuit()
+  free = network.free_terminals
+  stops = search.survey_by(circuit, circuit.limit(), cabinet => {
+    network.hops_from(@design, circuit, cabinet, free)
+      .filter(hop => hop.cost.new_metres <= saved_metres)
+  })
+
+  steps = taps.steps_to_set_out(circuit, stops)
+  hops = search.find_route_among(@design, stops, circuit, free, edit allowance)
+
+  // To size each cable of a route, the network looks at all of the others.
+  cables = hops?.size else 0
+  if not circuit.taps.is_empty() { allowance.places.steps -= steps + 4 * cables * cables }
+  hops
 }
 
 // Those that touch a cabinet that can be reached from the far end, or is next to one.

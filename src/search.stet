@@ -69,6 +69,16 @@ pub fn find_route(
 ) -> List<Hop>? {
   free = network.free_terminals
   stops = survey(design, network, circuit, free, circuit.limit())
+  find_route_among(design, stops, circuit, free, edit allowance)
+}
+
+pub fn find_route_among(
+  design: Design,
+  take stops: Stops,
+  circuit: Circuit,
+  free: [Int],
+  edit allowance: Allowance,
+) -> List<Hop>? {
   if not circuit.taps.is_empty() {
     return taps.find_route(design, stops, circuit, free, edit allowance)
   }

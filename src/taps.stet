@@ -20,9 +20,9 @@ pub data Allowance {
   cheaper_route: Effort = Effort { steps: 2 * steps_for_route },
   reason: Effort = Effort { steps: steps_for_route },
   rivals: Effort = Effort { steps: steps_for_route },  // to rule out those whose place is no use
-  // Every search has some work that it can't give up on. Once that has used this up, the circuit
-  // isn't tried in any more of the others' places.
-  setting_out: Effort = Effort { steps: steps_for_route },
+  // Each try in a rival's place has some work that it can't give up on. Once that has used this up,
+  // there are no more tries.
+  places: Effort = Effort { steps: steps_for_route },
   last_path: List<CabinetId> = [],  // of the route that was last found, to fall back on
 }
 
@@ -93,7 +93,6 @@ pub fn find_route(
   free: [Int],
   edit allowance: Allowance,
 ) -> List<Hop>? {
-  allowance.setting_out.steps -= steps_to_set_out(circuit, stops)
   whole = split(circuit, stops)
   anywhere = Terrain { design, stops, free }
   laid = anywhere.with_only((_, hop) => hop.cost.new_metres == 0)
