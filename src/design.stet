@@ -117,9 +117,19 @@ pub data Tap {
 
 pub fn Tap.limit(self) -> Microohms { @limit_ohms.units * 1000 }
 
+// What a schedule has in place of a circuit's name, on a terminal that carries no wire.
+pub table Label | text: Str {
+  spare         | "(spare)"
+  faulty        | "(faulty)"
+  unpaired      | "(unpaired)"
+  reserved      | "(reserved)"
+}
+
+pub type CircuitName = Text where not Label.all.any(label => it.equals_no_case_ascii(label.text))
+
 // Wires 1 and 2 are a pair, then 3 and 4, and so on.
 pub data Circuit {
-  name: Text,
+  name: CircuitName,
   kind: KindId,
   from: CabinetId,
   to: CabinetId,

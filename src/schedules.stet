@@ -1,7 +1,7 @@
 // Terminal schedules: what a wirer should find on each terminal of each cabinet.
 import unicode
 import ./audit { CoreUses }
-import ./design { Cabinet, CabinetId, Cable, Core }
+import ./design { Cabinet, CabinetId, Cable, Core, Label }
 import ./plan { Plan }
 import ./spares
 import ./terminations { Connection, Termination, terminations }
@@ -19,7 +19,7 @@ pub fn schedules(plan: Plan) -> List<Text> {
 }
 
 fn schedule(cabinet: Cabinet, take rows: List<(Int, List<Text>)>) -> Text {
-  for terminal in cabinet.reserved { rows.push((terminal, ["-", "-", "(reserved)"])) }
+  for terminal in cabinet.reserved { rows.push((terminal, ["-", "-", Label.reserved.text])) }
   title = "CABINET {cabinet.name}: {cabinet.terminals - rows.size} of {cabinet.terminals} terminals free\n"
   if rows.is_empty() { return title }
 
@@ -48,13 +48,13 @@ fn core_cells(plan: Plan, cabinet: CabinetId, held: Termination, carried: CoreUs
     if is_tap and not use.is_old and plan.is_new_tap(use.circuit, cabinet) { work.push("tap") }
     if must_disconnect { work.push("disconnect") }
   } else {
-    cells.append([unused_label(design.cables[held.core.cable], held.core, carried), "", ""])
+    cells.append([unused_label(design.cables[held.core.cable], held.core, carried).text, "", ""])
   }
 
   cells + [work.join(", ")]
 }
 
-fn unused_label(cable: Cable, core: Core, carried: CoreUses) -> Text {
-  if cable.faulty.has(core.number) { return "(faulty)" }
-  if spares.is_spare(cable, core, carried) { "(spare)" } else { "(unpaired)" }
+fn unused_label(cable: Cable, core: Core, carried: CoreUses) -> Label {
+  if cable.faulty.has(core.number) { return :faulty }
+  if spares.is_spare(cable, core, carried) { :spare } else { :unpaired }
 }

@@ -1,9 +1,12 @@
 // Rebuilds a plan from the printed report alone, as a wirer would, and compares the two.
 import random
 import ./design { Cable, CableEnd, CabinetId, Circuit, Core, Design, Tap, Wire }
+import ./fields { Mistake }
 import ./planner { make_plan }
+import ./reader { read_design }
 import ./report { report }
 import ./rough_sites { Sites, free_terminals, is_used }
+import ./samples { line_text }
 
 type Cells = List<Text>
 
@@ -366,4 +369,22 @@ test "a wirer is warned of just the equipment that the schedules cut off for goo
   }
 
   expect lost > 50 and fed_again > 20
+}
+
+test "whatever a schedule calls a terminal that has no wire, no circuit can be called that" {
+  var rng = random.new(1), labels = Set<Text>()
+  for _ in 0..100 {
+    site = Sites.changing.draw(edit rng, cabinets: 4, new_circuits: 6)
+    for _, cells in read_sheets(report(make_plan(site)), site) {
+      if not site.circuits.any(circuit => circuit.name == cells[2]) { labels.add(cells[2]) }
+    }
+  }
+
+  expect labels.size >= 4
+  for label in labels {
+    for capitals in 0..=label.size {
+      name = label[..capitals].upper_ascii() + label[capitals..]
+      expect read_design(line_text(["circuit {name} signal A B 1 wire 9 ohm"])) fails Mistake { .. }
+    }
+  }
 }
