@@ -35,6 +35,7 @@ None.
 21. No schedule cuts off tapped equipment for good without a warning that names it.
 22. No cable is ordered whose circuits could all go in one existing cable between the same cabinets,
     with the rest of the plan as it is and every rule kept. That holds even if a search gives up.
+23. No core that carries a wire is labeled as unused.
 
 ## Other rules that a user would notice
 - Spares are counted for each cable, and not over all the cables between two cabinets. A cable that

@@ -125,7 +125,8 @@ way. `--additions` prints no warnings, so read the report first.
 ## The design file
 
 [examples/junction.txt](examples/junction.txt) is a whole design. Each line has one statement, `#`
-starts a comment, and a name has to be declared before it's used.
+starts a comment, and a name has to be declared before it's used. A circuit can't be named `(spare)`,
+`(faulty)`, `(unpaired)` or `(reserved)`, in any mix of capitals, since those are the schedules' labels.
 
 | Statement | Meaning |
 |-|-|
@@ -202,7 +203,8 @@ second check on the rules above, harms.stet also proves that:
 reserved and scattered terminals, and existing wires that split up or double back.
 - Reading the design, including its `old`, `tap`, `tapped` and `slack` lines, and refusing a tap that's
   repeated or at one of the circuit's ends, a second stretch between two cabinets, or one that's too
-  long with its slack. The proofs are about the design as it was read.
+  long with its slack. So is refusing a circuit that's named like a label, though the type of a name
+  also rules that out. The proofs are about the design as it was read.
 - The exit code, and printing the report and the additions. That includes naming the circuits that
   weren't routed, the labels of unused cores, the reserved terminals, the Work column, the TAPS table
   and the order's totals. One test rebuilds each plan from its printed report, and another follows

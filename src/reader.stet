@@ -1,8 +1,8 @@
 // Reads a design file, which has one statement on each line. Whether the wiring that it describes
 // is safe is a question for the audit.
 import ./design {
-  Cabinet, CabinetId, Cable, CableEnd, CableSize, Circuit, Core, Count, Design, Kind, SlackRule,
-  SpareRule, Stretch, Tap,
+  Cabinet, CabinetId, Cable, CableEnd, CableSize, Circuit, CircuitName, Core, Count, Design, Kind,
+  SlackRule, SpareRule, Stretch, Tap,
 }
 import ./fields { Names, mistake }
 
@@ -235,7 +235,8 @@ fn Reader.read_circuit(edit self, words: [Str]) {
   [name, kind, from, to, count, "wire" | "wires", limit, "ohm"] =
     words else fail malformed(:circuit)
   circuit = Circuit {
-    name,
+    name: CircuitName.of(name)
+      else fail mistake("a circuit can't be named {name}, which is a label in the schedules"),
     kind: @kinds.id(kind),
     from: @cabinets.id(from),
     to: @cabinets.id(to),
