@@ -114,6 +114,9 @@ A schedule shows them as `old 1`, `old 2` and so on, even on a faulty core. If t
 routed, it's reported as not routed, and nothing says to disconnect it. CIRCUITS and `--additions`
 leave old wires out.
 
+**A circuit can't be moved again until its old wires are out.** It has only one set of them, so if a
+core of its new route fails before then, the design is refused.
+
 The new route only serves the circuit's `tap` lines. If an old tap is to be disconnected, and its
 circuit has no `tap` in that cabinet, the last lines of WARNINGS say so:
 
@@ -214,7 +217,7 @@ reserved and scattered terminals, and existing wires that split up or double bac
 - That a circuit that's left out has no route in the finished plan, and that its reason is true. Both
   are compared with trying every route. So is whether it could have had a later circuit's place
   without adding to the order, in every size of the new cables that the later one would leave. The
-  planner doesn't try all of those sizes, and in longer runs it missed a place on about 1 site in 30,000.
+  planner doesn't try all of those sizes. In longer runs, it missed a place on about 1 site in 30,000.
 - That no cable is ordered if one existing cable beside it could take all of its circuits, with the
   rest of the plan as it is. The test makes each such move, and the checks above have to refuse it.
   It also runs on yards of 12 cabinets, where searches are cut short.
@@ -254,8 +257,8 @@ can be ordered, it may leave out a circuit that another arrangement would fit.
 Planning 1,500 circuits among 200 cabinets takes about 2 seconds, and 20,000 among 2,000 about 25.
 Very long circuits, very loose limits and nearly full cabinets take longer.
 
-A feed that's tapped at each of 200 cabinets takes under a second. One whose search gives up takes 2
-to 4 seconds, or about 7 on a grid of 2,000 cabinets. One that's left out at a crowded cabinet adds
-about a second among 20,000 other circuits, or 5 if thousands of them end in that cabinet. Where there are too many routes to try, the one
-that's chosen may not be the cheapest, and a reason's "at least" may be well under the best route's
-resistance.
+A feed that's tapped at each of 200 cabinets takes under a second. One whose search gives up takes 2 to
+4 seconds, or about 7 on a grid of 2,000 cabinets. One that's left out at a crowded cabinet adds about
+a second among 20,000 other circuits, or 5 if thousands of them end in that cabinet. Where there are
+too many routes to try, the one that's chosen may not be the cheapest, and a reason's "at least" may be
+well under the best route's resistance.

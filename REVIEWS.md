@@ -1,5 +1,8 @@
 # Reviews
 
+The three bugs below have since been fixed, and a move that cuts off equipment now gets a warning. On
+the other questions, the owner has kept the program as it is.
+
 ## 2027-01-09, of e89f49a
 
 **Tried**
