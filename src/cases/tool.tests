@@ -1,0 +1,15 @@
+// Runs the real main on a simulated machine. The other files here use this to try whole designs.
+import server/scenarios { CommandResult, run_command, write_file }
+import ../main
+
+pub fn with_tool(scene: fn()) { scenarios.run(main.main, autostart: false, scene) }
+
+// Runs the tool on a design that's saved as design.txt.
+pub fn run_on(text: Str, options: Str = "") -> CommandResult {
+  write_file("design.txt", text)
+  run_command("{options} design.txt")
+}
+
+pub fn refusal(message: Str) -> CommandResult {
+  CommandResult { exit_code: 2, stderr: "coreplan: {message}\n" }
+}
