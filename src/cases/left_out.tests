@@ -1,8 +1,10 @@
 // Which circuits are left out, and why.
 import server/scenarios { CommandResult }
-import ./tool { run_on, with_tool }
+import ./tool { run_on }
 
-test "a long feed is left out for a shorter circuit at a crowded cabinet" with scenarios {
+with scenarios
+
+test "a long feed is left out for a shorter circuit at a crowded cabinet" {
   var text = "spares 20%\nkind signal\nkind power alone\n"
   for cores in [4, 12, 48] { text.add("size {cores}C {cores} cores 12.1 ohm/km\n") }
   for at in 1..=30 {
@@ -21,13 +23,10 @@ test "a long feed is left out for a shorter circuit at a crowded cabinet" with s
 
     """
   stderr = "coreplan: not routed: F: L29 has too few free terminals for the cable that it needs\n"
-  with_tool(() => {
-    expect run_on(text, "--additions") == CommandResult { exit_code: 1, stdout, stderr }
-  })
+  expect run_on(text, "--additions") == CommandResult { exit_code: 1, stdout, stderr }
 }
 
-test "the first listed circuit gets the terminals of a cable that would be smaller without its rival"
-    with scenarios {
+test "the first listed circuit gets the terminals of a cable that would be smaller without its rival" {
   text = """
     spares 20%
     kind signal
@@ -59,7 +58,5 @@ test "the first listed circuit gets the terminals of a cable that would be small
     """
   short = "A has too few free terminals for the cable that it needs"
   stderr = "coreplan: not routed: FAR: {short}\ncoreplan: not routed: BIG: {short}\n"
-  with_tool(() => {
-    expect run_on(text, "--additions") == CommandResult { exit_code: 1, stdout, stderr }
-  })
+  expect run_on(text, "--additions") == CommandResult { exit_code: 1, stdout, stderr }
 }

@@ -1,6 +1,8 @@
 // Moving a live circuit, whose old wires stay in until it has new ones.
 import server/scenarios { CommandResult }
-import ./tool { refusal, run_on, with_tool }
+import ./tool { refusal, run_on }
+
+with scenarios
 
 const off_a_faulty_core = """
   spares 20% min 2
@@ -17,7 +19,7 @@ const off_a_faulty_core = """
   old S1 2 C1:2 C2:2
   """
 
-test "a circuit is moved off a faulty core, and its old wires are disconnected" with scenarios {
+test "a circuit is moved off a faulty core, and its old wires are disconnected" {
   stdout = """
     CABLE ORDER
     Nothing to order.
@@ -69,10 +71,10 @@ test "a circuit is moved off a faulty core, and its old wires are disconnected" 
            7  C2:7  B:14     (spare)
 
     """
-  with_tool(() => { expect run_on(off_a_faulty_core) == CommandResult { stdout } })
+  expect run_on(off_a_faulty_core) == CommandResult { stdout }
 }
 
-test "old wires are still to be disconnected once the additions are in the design" with scenarios {
+test "old wires are still to be disconnected once the additions are in the design" {
   added = "\nwire S1 1 C1:3 C2:3\nwire S1 2 C1:4 C2:4\n"
   stdout = """
     CABLE ORDER
@@ -125,24 +127,20 @@ test "old wires are still to be disconnected once the additions are in the desig
            7  C2:7  B:14     (spare)
 
     """
-  with_tool(() => {
-    expect run_on(off_a_faulty_core, "--additions") == CommandResult { stdout: added }
-    expect run_on(off_a_faulty_core + added) == CommandResult { stdout }
-  })
+  expect run_on(off_a_faulty_core, "--additions") == CommandResult { stdout: added }
+  expect run_on(off_a_faulty_core + added) == CommandResult { stdout }
 }
 
-test "old wires that break a rule are refused" with scenarios {
-  with_tool(() => {
-    expect run_on(off_a_faulty_core + "\ncircuit S2 signal A B 1 wire 10 ohm\nwire S2 1 C1:2")
-      == refusal(
-        "the existing wiring breaks a rule: core C1:2 carries both old wire 2 of S1 and wire 1 of S2"
-      )
-    expect run_on(off_a_faulty_core.trim_suffix("old S1 2 C1:2 C2:2"))
-      == refusal("the existing wiring breaks a rule: S1 has 1 of its 2 wires listed as old")
-  })
+test "old wires that break a rule are refused" {
+  expect run_on(off_a_faulty_core + "\ncircuit S2 signal A B 1 wire 10 ohm\nwire S2 1 C1:2")
+    == refusal(
+      "the existing wiring breaks a rule: core C1:2 carries both old wire 2 of S1 and wire 1 of S2"
+    )
+  expect run_on(off_a_faulty_core.trim_suffix("old S1 2 C1:2 C2:2"))
+    == refusal("the existing wiring breaks a rule: S1 has 1 of its 2 wires listed as old")
 }
 
-test "no signal goes beside the old wires of a power circuit" with scenarios {
+test "no signal goes beside the old wires of a power circuit" {
   text = """
     spares 0%
     kind signal
@@ -205,10 +203,10 @@ test "no signal goes beside the old wires of a power circuit" with scenarios {
           11  N1:4  A:11     (spare)                    terminate
 
     """
-  with_tool(() => { expect run_on(text) == CommandResult { stdout } })
+  expect run_on(text) == CommandResult { stdout }
 }
 
-test "an old wire may be over its limit, and no new wire takes its twin" with scenarios {
+test "an old wire may be over its limit, and no new wire takes its twin" {
   text = """
     spares 0%
     kind track twisted
@@ -255,10 +253,10 @@ test "an old wire may be over its limit, and no new wire takes its twin" with sc
            6  T2:2  A:6      (unpaired)
 
     """
-  with_tool(() => { expect run_on(text) == CommandResult { stdout } })
+  expect run_on(text) == CommandResult { stdout }
 }
 
-test "nothing is disconnected from a circuit that has no other route" with scenarios {
+test "nothing is disconnected from a circuit that has no other route" {
   text = """
     spares 20% min 2
     kind signal
@@ -302,12 +300,10 @@ test "nothing is disconnected from a circuit that has no other route" with scena
 
     """
   stderr = "coreplan: not routed: {stdout.lines()[1]}\n"
-  with_tool(() => {
-    expect run_on(text) == CommandResult { exit_code: 1, stdout, stderr }
-  })
+  expect run_on(text) == CommandResult { exit_code: 1, stdout, stderr }
 }
 
-test "a circuit that's moved keeps its old tap until it's disconnected" with scenarios {
+test "a circuit that's moved keeps its old tap until it's disconnected" {
   text = """
     spares 0%
     kind power alone
@@ -382,10 +378,10 @@ test "a circuit that's moved keeps its old tap until it's disconnected" with sce
            4  N2:2  C:4      PW       2     jumper to 2             terminate, connect
 
     """
-  with_tool(() => { expect run_on(text) == CommandResult { stdout } })
+  expect run_on(text) == CommandResult { stdout }
 }
 
-test "a move that forgets a tap gets a warning, and the same plan" with scenarios {
+test "a move that forgets a tap gets a warning, and the same plan" {
   text = """
     spares 20%
     kind signal
@@ -476,13 +472,11 @@ test "a move that forgets a tap gets a warning, and the same plan" with scenario
 
     """
   added = "\nwire X 1 C1:3 C2:3\nwire X 2 C1:4 C2:4\n"
-  with_tool(() => {
-    expect run_on(text) == CommandResult { stdout }
-    expect run_on(text, "--additions") == CommandResult { stdout: added }
-  })
+  expect run_on(text) == CommandResult { stdout }
+  expect run_on(text, "--additions") == CommandResult { stdout: added }
 }
 
-test "lost feeds follow the other warnings, by circuit and then by tapped line" with scenarios {
+test "lost feeds follow the other warnings, by circuit and then by tapped line" {
   text = """
     spares 20%
     kind signal
@@ -524,8 +518,6 @@ test "lost feeds follow the other warnings, by circuit and then by tapped line" 
 
     CABLE ORDER
     """
-  with_tool(() => {
-    outcome = run_on(text)
-    expect outcome.exit_code == 1 and outcome.stdout.starts_with(start)
-  })
+  outcome = run_on(text)
+  expect outcome.exit_code == 1 and outcome.stdout.starts_with(start)
 }

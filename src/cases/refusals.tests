@@ -1,9 +1,10 @@
 // Designs that get no plan.
 import server/scenarios { CommandResult }
-import ./tool { refusal, run_on, with_tool }
+import ./tool { refusal, run_on }
 
-test "a circuit can't be named like an unused core, but other names may have brackets"
-    with scenarios {
+with scenarios
+
+test "a circuit can't be named like an unused core, but other names may have brackets" {
   site = """
     spares 20%
     kind signal
@@ -19,11 +20,9 @@ test "a circuit can't be named like an unused core, but other names may have bra
     circuit spare signal A B 1 wire 30 ohm
     """
   why = "which is a label in the schedules"
-  with_tool(() => {
-    expect run_on("{site}\ncircuit (spare) signal A C 2 wires 30 ohm")
-      == refusal("line 9: a circuit can't be named (spare), {why}")
-    expect run_on("{site}\n{others}\ncircuit (Reserved) signal A B 1 wire 30 ohm")
-      == refusal("line 11: a circuit can't be named (Reserved), {why}")
-    expect run_on("{site}\n{others}").exit_code == 0
-  })
+  expect run_on("{site}\ncircuit (spare) signal A C 2 wires 30 ohm")
+    == refusal("line 9: a circuit can't be named (spare), {why}")
+  expect run_on("{site}\n{others}\ncircuit (Reserved) signal A B 1 wire 30 ohm")
+    == refusal("line 11: a circuit can't be named (Reserved), {why}")
+  expect run_on("{site}\n{others}").exit_code == 0
 }

@@ -1,8 +1,10 @@
 // Which cables and cores a circuit gets, and which cables are ordered for it.
 import server/scenarios { CommandResult }
-import ./tool { run_on, with_tool }
+import ./tool { run_on }
 
-test "a cable is ordered beside an empty one that's too thin for a tap" with scenarios {
+with scenarios
+
+test "a cable is ordered beside an empty one that's too thin for a tap" {
   text = """
     spares 20%
     kind signal
@@ -24,9 +26,7 @@ test "a cable is ordered beside an empty one that's too thin for a tap" with sce
     tapped F B
 
     """
-  with_tool(() => {
-    expect run_on(text, "--additions") == CommandResult { stdout }
-  })
+  expect run_on(text, "--additions") == CommandResult { stdout }
 }
 
 // Three lines of 15 cabinets, which are linked at every cabinet. Every cable is empty.
@@ -52,7 +52,7 @@ fn linked_lines() -> Text {
   text
 }
 
-test "a feed that doubles back has cable ordered only where there's none" with scenarios {
+test "a feed that doubles back has cable ordered only where there's none" {
   text = linked_lines() + """
     cabinet NEW 40 terminals
     stretch A15 NEW 100 m
@@ -70,7 +70,5 @@ test "a feed that doubles back has cable ordered only where there's none" with s
   }
 
   stdout.add("tapped F B12\ntapped F A3\n")
-  with_tool(() => {
-    expect run_on(text, "--additions") == CommandResult { stdout }
-  })
+  expect run_on(text, "--additions") == CommandResult { stdout }
 }

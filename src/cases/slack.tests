@@ -1,18 +1,23 @@
 // The extra metres that a new cable is ordered with.
 import server/scenarios { CommandResult }
-import ./tool { refusal, run_on, with_tool }
+import ./tool { refusal, run_on }
 
-test "new cables are added with their slack, and stay that long once they're in the design"
-    with scenarios {
+with scenarios
+
+const site = """
+  spares 20% min 2
+  kind signal
+  kind power alone
+  size 4C 4 cores 7.41 ohm/km
+  cabinet A 40 terminals
+  cabinet B 40 terminals
+  cabinet C 40 terminals
+  """
+
+test "new cables are added with their slack, and stay that long once they're in the design" {
   text = """
     slack 5% plus 6 m
-    spares 20% min 2
-    kind signal
-    kind power alone
-    size 4C 4 cores 7.41 ohm/km
-    cabinet A 40 terminals
-    cabinet B 40 terminals
-    cabinet C 40 terminals
+    {site}
     stretch A B 450 m
     stretch B C 200 m
     circuit S1 signal A C 2 wires 100 ohm
@@ -64,21 +69,13 @@ test "new cables are added with their slack, and stay that long once they're in 
            4  N2:4  B:8      (spare)
 
     """
-  with_tool(() => {
-    expect run_on(text, "--additions") == CommandResult { stdout }
-    expect run_on(text + stdout) == CommandResult { stdout: built }
-  })
+  expect run_on(text, "--additions") == CommandResult { stdout }
+  expect run_on(text + stdout) == CommandResult { stdout: built }
 }
 
-test "a percentage of slack is rounded up, and its line may come last" with scenarios {
+test "a percentage of slack is rounded up, and its line may come last" {
   text = """
-    spares 20% min 2
-    kind signal
-    kind power alone
-    size 4C 4 cores 7.41 ohm/km
-    cabinet A 40 terminals
-    cabinet B 40 terminals
-    cabinet C 40 terminals
+    {site}
     stretch A B 100 m
     stretch B C 101 m
     circuit S1 signal A C 2 wires 100 ohm
@@ -92,21 +89,13 @@ test "a percentage of slack is rounded up, and its line may come last" with scen
     wire S1 2 N1:2 N2:2
 
     """
-  with_tool(() => {
-    expect run_on(text, "--additions") == CommandResult { stdout }
-  })
+  expect run_on(text, "--additions") == CommandResult { stdout }
 }
 
-test "a new cable only has slack where there's a listed stretch" with scenarios {
+test "a new cable only has slack where there's a listed stretch" {
   text = """
-    spares 20% min 2
-    kind signal
-    kind power alone
-    size 4C 4 cores 7.41 ohm/km
+    {site}
     slack 10% plus 4 m
-    cabinet A 40 terminals
-    cabinet B 40 terminals
-    cabinet C 40 terminals
     cable C1 4C 300 m A:1-4 B:1-4
     cable C2 4C 520 m B:5-8 C:1-4
     stretch B C 500 m
@@ -123,21 +112,13 @@ test "a new cable only has slack where there's a listed stretch" with scenarios 
     wire P1 2 N1:2 N2:2
 
     """
-  with_tool(() => {
-    expect run_on(text, "--additions") == CommandResult { stdout }
-  })
+  expect run_on(text, "--additions") == CommandResult { stdout }
 }
 
-test "one long cable beats two short ones if their slack adds up to more" with scenarios {
+test "one long cable beats two short ones if their slack adds up to more" {
   text = """
-    spares 20% min 2
-    kind signal
-    kind power alone
-    size 4C 4 cores 7.41 ohm/km
+    {site}
     slack 0% plus 10 m
-    cabinet A 40 terminals
-    cabinet B 40 terminals
-    cabinet C 40 terminals
     stretch A B 100 m
     stretch B C 100 m
     stretch A C 205 m
@@ -150,41 +131,28 @@ test "one long cable beats two short ones if their slack adds up to more" with s
     wire S1 2 N1:2
 
     """
-  with_tool(() => {
-    expect run_on(text, "--additions") == CommandResult { stdout }
-  })
+  expect run_on(text, "--additions") == CommandResult { stdout }
 }
 
-test "a second rule for slack is refused" with scenarios {
+test "a second rule for slack is refused" {
   text = """
-    spares 20% min 2
-    kind signal
-    kind power alone
-    size 4C 4 cores 7.41 ohm/km
+    {site}
     slack 5%
-    cabinet A 40 terminals
-    cabinet B 40 terminals
-    cabinet C 40 terminals
     slack 5% plus 6 m
     stretch A C 100 m
     circuit S1 signal A C 2 wires 100 ohm
     """
-  with_tool(() => {
-    expect run_on(text) == refusal("line 9: there is already a rule for slack")
-  })
+  expect run_on(text) == refusal("line 9: there is already a rule for slack")
 }
 
-test "a stretch that's too long with its slack is refused" with scenarios {
+test "a stretch that's too long with its slack is refused" {
   text = """
-    spares 20% min 2
-    kind signal
-    kind power alone
-    size 4C 4 cores 7.41 ohm/km
+    {site}
     cabinet NEAR 40 terminals
     cabinet FAR 40 terminals
     stretch NEAR FAR 999994 m
     slack 0% plus 6 m
     """
   message = "the stretch between NEAR and FAR comes to 1000000 m with slack, which is over 999999 m"
-  with_tool(() => { expect run_on(text) == refusal(message) })
+  expect run_on(text) == refusal(message)
 }

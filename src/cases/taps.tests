@@ -1,16 +1,22 @@
 // Taps on new circuits, and then on live ones.
 import server/scenarios { CommandResult }
-import ./tool { refusal, run_on, with_tool }
+import ./tool { refusal, run_on }
 
-test "a feed goes by way of its taps, and each is within its limit" with scenarios {
+with scenarios
+
+const four_cabinets = """
+  spares 20% min 2
+  kind power alone
+  size 4C 4 cores 10 ohm/km
+  cabinet A 20 terminals
+  cabinet B 20 terminals
+  cabinet C 20 terminals
+  cabinet D 20 terminals
+  """
+
+test "a feed goes by way of its taps, and each is within its limit" {
   text = """
-    spares 20% min 2
-    kind power alone
-    size 4C 4 cores 10 ohm/km
-    cabinet A 20 terminals
-    cabinet B 20 terminals
-    cabinet C 20 terminals
-    cabinet D 20 terminals
+    {four_cabinets}
     stretch A B 100 m
     stretch B C 200 m
     stretch C D 300 m
@@ -81,11 +87,10 @@ test "a feed goes by way of its taps, and each is within its limit" with scenari
            4  N3:4  C:8      (spare)                   terminate
 
     """
-  with_tool(() => { expect run_on(text) == CommandResult { stdout } })
+  expect run_on(text) == CommandResult { stdout }
 }
 
-test "a new circuit's taps are added after its wires, in a cable that's thick enough"
-    with scenarios {
+test "a new circuit's taps are added after its wires, in a cable that's thick enough" {
   text = """
     spares 20% min 2
     kind signal
@@ -111,13 +116,11 @@ test "a new circuit's taps are added after its wires, in a cable that's thick en
     wire S2 2 N1:4 N2:4
 
     """
-  with_tool(() => {
-    expect run_on(text, "--additions") == CommandResult { stdout }
-    expect run_on(text + stdout, "--additions") == CommandResult {}
-  })
+  expect run_on(text, "--additions") == CommandResult { stdout }
+  expect run_on(text + stdout, "--additions") == CommandResult {}
 }
 
-test "a circuit gets all of its taps, or isn't routed" with scenarios {
+test "a circuit gets all of its taps, or isn't routed" {
   text = """
     spares 0%
     kind signal
@@ -192,30 +195,26 @@ test "a circuit gets all of its taps, or isn't routed" with scenarios {
 
     """
   stderr = stdout.lines()[1..4].map(line => "coreplan: not routed: {line}\n").join("")
-  with_tool(() => {
-    expect run_on(text) == CommandResult { exit_code: 1, stdout, stderr }
-  })
+  expect run_on(text) == CommandResult { exit_code: 1, stdout, stderr }
 }
 
-test "a new tap on a live circuit is on the terminals where its wires arrive" with scenarios {
-  text = """
-    spares 20% min 2
-    kind power alone
-    size 4C 4 cores 10 ohm/km
-    cabinet A 20 terminals
-    cabinet B 20 terminals
-    cabinet C 20 terminals
-    cabinet D 20 terminals
+// PW is already wired. It comes to 6 ohm at C, and 10 ohm at B.
+fn live_feed(taps: Str) -> Text {
+  """
+    {four_cabinets}
     cable C1 4C 100 m A:1-4 B:1-4
     cable C2 4C 200 m B:5-8 C:1-4
     cable C3 4C 300 m C:5-8 D:1-4
     circuit PW power D A 2 wires 15 ohm
-    tap PW C
-    tap PW B 10 ohm
+    {taps}
     wire PW 1 C3:1 C2:1 C1:1
     wire PW 2 C3:2 C2:2 C1:2
-    tapped PW C
     """
+}
+
+const one_tap_to_add = live_feed(taps: "tap PW C\ntap PW B 10 ohm") + "\ntapped PW C"
+
+test "a new tap on a live circuit is on the terminals where its wires arrive" {
   stdout = """
     CABLE ORDER
     Nothing to order.
@@ -272,58 +271,23 @@ test "a new tap on a live circuit is on the terminals where its wires arrive" wi
            4  C3:4  C:8      (spare)
 
     """
-  with_tool(() => { expect run_on(text) == CommandResult { stdout } })
+  expect run_on(one_tap_to_add) == CommandResult { stdout }
 }
 
-test "only the new tap of a live circuit is added" with scenarios {
-  text = """
-    spares 20% min 2
-    kind power alone
-    size 4C 4 cores 10 ohm/km
-    cabinet A 20 terminals
-    cabinet B 20 terminals
-    cabinet C 20 terminals
-    cabinet D 20 terminals
-    cable C1 4C 100 m A:1-4 B:1-4
-    cable C2 4C 200 m B:5-8 C:1-4
-    cable C3 4C 300 m C:5-8 D:1-4
-    circuit PW power D A 2 wires 15 ohm
-    tap PW C
-    tap PW B 10 ohm
-    wire PW 1 C3:1 C2:1 C1:1
-    wire PW 2 C3:2 C2:2 C1:2
-    tapped PW C
-    """
+test "only the new tap of a live circuit is added" {
   stdout = "\ntapped PW B\n"
-  with_tool(() => {
-    expect run_on(text, "--additions") == CommandResult { stdout }
-    expect run_on(text + stdout, "--additions") == CommandResult {}
-  })
+  expect run_on(one_tap_to_add, "--additions") == CommandResult { stdout }
+  expect run_on(one_tap_to_add + stdout, "--additions") == CommandResult {}
 }
 
-test "a live circuit can't be tapped over the tap's limit" with scenarios {
-  text = """
-    spares 20% min 2
-    kind power alone
-    size 4C 4 cores 10 ohm/km
-    cabinet A 20 terminals
-    cabinet B 20 terminals
-    cabinet C 20 terminals
-    cabinet D 20 terminals
-    cable C1 4C 100 m A:1-4 B:1-4
-    cable C2 4C 200 m B:5-8 C:1-4
-    cable C3 4C 300 m C:5-8 D:1-4
-    circuit PW power D A 2 wires 15 ohm
-    tap PW B 9.999 ohm
-    wire PW 1 C3:1 C2:1 C1:1
-    wire PW 2 C3:2 C2:2 C1:2
-    """
+test "a live circuit can't be tapped over the tap's limit" {
+  text = live_feed(taps: "tap PW B 9.999 ohm")
   message =
     "the existing wiring breaks a rule: PW is 10.000 ohm at B, over its limit there of 9.999 ohm"
-  with_tool(() => { expect run_on(text) == refusal(message) })
+  expect run_on(text) == refusal(message)
 }
 
-test "a live circuit can't be tapped where one of its wires doesn't go" with scenarios {
+test "a live circuit can't be tapped where one of its wires doesn't go" {
   text = """
     spares 0%
     kind power alone
@@ -340,5 +304,5 @@ test "a live circuit can't be tapped where one of its wires doesn't go" with sce
     wire PW 2 C3:1
     """
   message = "the existing wiring breaks a rule: wire 2 of PW misses its tap at LOC1"
-  with_tool(() => { expect run_on(text) == refusal(message) })
+  expect run_on(text) == refusal(message)
 }

@@ -6,8 +6,13 @@ pub fn with_tool(scene: fn()) { scenarios.run(main.main, autostart: false, scene
 
 // Runs the tool on a design that's saved as design.txt.
 pub fn run_on(text: Str, options: Str = "") -> CommandResult {
-  write_file("design.txt", text)
-  run_command("{options} design.txt")
+  var outcome: CommandResult? = none
+  with_tool(() => {
+    write_file("design.txt", text)
+    outcome = run_command("{options} design.txt")
+  })
+
+  outcome else panic("the command was run")
 }
 
 pub fn refusal(message: Str) -> CommandResult {
