@@ -12,6 +12,36 @@ test "a design comes from a file or from standard input" with scenarios {
   })
 }
 
+test "a design may have comments, blank lines and Windows line ends" with scenarios {
+  text = """
+    # Track circuits
+    spares 20%
+    kind track twisted
+    size 5P 5 pairs 27.5 ohm/km
+
+    cabinet A 20 terminals
+    cabinet B 20 terminals
+    cable T1 5P 200 m A:1-10 B:1-10
+    faulty T1 2  # failed its test
+    circuit X track A B 3 wires 11 ohm
+    circuit Y track B A 2 wires 11 ohm
+
+    """
+  stdout = """
+
+    wire X 1 T1:3
+    wire X 2 T1:4
+    wire X 3 T1:5
+    wire Y 1 T1:7
+    wire Y 2 T1:8
+
+    """
+  with_tool(() => {
+    input = text.replace("\n", "\r\n")
+    expect run_command("--additions -", input: input) == CommandResult { stdout }
+  })
+}
+
 test "a design that can't be used prints no plan" with scenarios {
   with_tool(() => {
     expect run_command("x") == refusal("\"x\": no such file or folder")

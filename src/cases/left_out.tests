@@ -4,6 +4,53 @@ import ./tool { run_on }
 
 with scenarios
 
+test "a circuit is left out if no one cable can take it within its limit, or its ends aren't joined" {
+  text = """
+    spares 0%
+    kind signal
+    size 1C 1 core 10 ohm/km obsolete
+    size 2C 2 cores 10 ohm/km
+    cabinet A 6 terminals
+    cabinet B 6 terminals
+    cabinet C 6 terminals
+    cable C1 1C 100 m A:1 B:1
+    cable C2 1C 900 m A:2 B:2
+    circuit S signal A B 2 wires 10 ohm
+    circuit T signal A C 1 wire 10 ohm
+    """
+  stdout = """
+    NOT ROUTED
+    S: its best route is at least 18.000 ohm, and its limit is 10.000 ohm
+    T: no cables or stretches join A and C
+
+    CABLE ORDER
+    Nothing to order.
+
+    CIRCUITS
+    Circuit  Status  Kind  Wires  Resistance  Limit  Path
+
+    CABLES
+    Cable  Size  From  To  Length  Status    Cores  Spare  Required
+    C1     1C    A     B    100 m  existing      1      1         0
+    C2     1C    A     B    900 m  existing      1      1         0
+
+    CABINET A: 4 of 6 terminals free
+    Terminal  Core  Far end  Circuit  Wire  Link  Work
+           1  C1:1  B:1      (spare)
+           2  C2:1  B:2      (spare)
+
+    CABINET B: 4 of 6 terminals free
+    Terminal  Core  Far end  Circuit  Wire  Link  Work
+           1  C1:1  A:1      (spare)
+           2  C2:1  A:2      (spare)
+
+    CABINET C: 6 of 6 terminals free
+
+    """
+  stderr = stdout.lines()[1..3].map(line => "coreplan: not routed: {line}\n").join("")
+  expect run_on(text) == CommandResult { exit_code: 1, stdout, stderr }
+}
+
 test "a long feed is left out for a shorter circuit at a crowded cabinet" {
   var text = "spares 20%\nkind signal\nkind power alone\n"
   for cores in [4, 12, 48] { text.add("size {cores}C {cores} cores 12.1 ohm/km\n") }

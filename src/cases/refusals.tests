@@ -4,6 +4,29 @@ import ./tool { refusal, run_on }
 
 with scenarios
 
+const one_live_wire = """
+  spares 0%
+  kind signal
+  kind points
+  size 4C 4 cores 10 ohm/km
+  cabinet A 6 terminals
+  cabinet B 6 terminals
+  cable C1 4C 100 m A:1-4 B:1-4
+  circuit S signal A B 1 wire 10 ohm
+  wire S 1 C1:1
+  """
+
+test "a design is refused if kinds that may not share are already in one cable" {
+  text = one_live_wire + "\ncircuit P points A B 1 wire 10 ohm\nwire P 1 C1:2"
+  message = "the existing wiring breaks a rule: S and P may not share cable C1"
+  expect run_on(text) == refusal(message)
+}
+
+test "a design is refused if a cable is on a reserved terminal" {
+  message = "the existing wiring breaks a rule: terminal B:4 is reserved, but holds a core of C1"
+  expect run_on(one_live_wire + "\nreserved B 4-6") == refusal(message)
+}
+
 test "a circuit can't be named like an unused core, but other names may have brackets" {
   site = """
     spares 20%

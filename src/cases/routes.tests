@@ -4,6 +4,62 @@ import ./tool { run_on }
 
 with scenarios
 
+test "a circuit goes a long way round in existing cables before it has one laid" {
+  text = """
+    spares 20% min 2
+    kind signal
+    size 4C 4 cores 10 ohm/km
+    cabinet A 20 terminals
+    cabinet B 20 terminals
+    cabinet C 20 terminals
+    stretch A B 100 m
+    cable C1 4C 400 m A:1-4 C:1-4
+    cable C2 4C 400 m C:5-8 B:1-4
+    circuit S signal A B 2 wires 16 ohm
+    """
+  stdout = """
+
+    wire S 1 C1:1 C2:1
+    wire S 2 C1:2 C2:2
+
+    """
+  expect run_on(text, "--additions") == CommandResult { stdout }
+}
+
+test "two kinds that may each share with a third get a cable each" {
+  text = """
+    spares 20% min 2
+    kind signal
+    kind points
+    kind lamp
+    share signal points
+    share signal lamp
+    size 4C 4 cores 12.1 ohm/km
+    size 7C 7 cores 12.1 ohm/km
+    size 12C 12 cores 12.1 ohm/km
+    cabinet A 20 terminals
+    cabinet B 20 terminals
+    stretch A B 100 m
+    circuit S signal A B 2 wires 30 ohm
+    circuit P points A B 3 wires 30 ohm
+    circuit L lamp A B 2 wires 30 ohm
+    """
+  stdout = """
+
+    cable N1 7C 100 m A:1-7 B:1-7
+    cable N2 4C 100 m A:8-11 B:8-11
+    wire S 1 N1:1
+    wire S 2 N1:2
+    wire P 1 N1:3
+    wire P 2 N1:4
+    wire P 3 N1:5
+    wire L 1 N2:1
+    wire L 2 N2:2
+
+    """
+  expect run_on(text, "--additions") == CommandResult { stdout }
+}
+
 test "a cable is ordered beside an empty one that's too thin for a tap" {
   text = """
     spares 20%
