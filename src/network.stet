@@ -309,13 +309,13 @@ fn Network.add_demand(edit self, design: Design, circuit: Circuit, route: [Cable
     proposal.demand = proposal.demand.plus(design, circuit)
   }
 
-  @share_slack(design, circuit, route, _ => true)
+  @share_margins(design, circuit, route, _ => true)
 }
 
 // Later circuits may change the route's proposals to thinner sizes. So the resistance that this
 // circuit has to spare under each limit is shared out by length, and it stays within them all even
 // if every proposal changes that may.
-fn Network.share_slack(
+fn Network.share_margins(
   edit self,
   design: Design,
   circuit: Circuit,
@@ -327,8 +327,8 @@ fn Network.share_slack(
     wire_metres = joined.sum(id => @proposals[id].stretch.metres * circuit.wires_in_loop())
     for id in joined {
       edit proposal = @proposals[id]
-      allowance = Int(margin.slack / wire_metres)
-      proposal.demand.limit_resistance(design.sizes[proposal.size].ohms_per_km.units + allowance)
+      to_spare = Int(margin.resistance / wire_metres)
+      proposal.demand.limit_resistance(design.sizes[proposal.size].ohms_per_km.units + to_spare)
     }
   }
 }
@@ -345,7 +345,7 @@ pub data Removal {
   saving: Cost,                    // of the proposals that only it needed
 }
 
-// Follow this with `restore_route`, or else with `trim_order` before the network is wired.
+// Follow this with `restore_route`, or else with `trim_cable_order` before the network is wired.
 pub fn Network.remove_route(edit self, design: Design, id: CircuitId) -> Removal {
   route = @routes.swap_remove(id) else panic("the circuit has a route")
   for cable in route {
@@ -366,7 +366,7 @@ pub fn Network.restore_route(edit self, design: Design, take removal: Removal) {
 
 // Gives the proposals that a route has left as few cores as their other circuits allow. Returns
 // whether any size changed. This and the next two need a network in which no other proposal may get
-// thinner, as `trim_order` and `replace_route` leave it.
+// thinner, as `trim_cable_order` and `replace_route` leave it.
 pub fn Network.slim(edit self, design: Design, removal: Removal) -> Bool {
   @fit_each(design, removal.sizes.keys(), :slimmest)
 }
@@ -377,7 +377,7 @@ pub fn Network.loosen(edit self, design: Design, removal: Removal) {
   for id in ids { @proposals[id].demand.max_milliohms_per_km = none }
   for circuit in Set.of(ids.flat_map(id => @carried[design.cables.size + id])) {
     route = @routes.get(circuit) else panic("the circuit has a route")
-    @share_slack(design, design.circuits[circuit], route, id => removal.sizes.has(id))
+    @share_margins(design, design.circuits[circuit], route, id => removal.sizes.has(id))
   }
 }
 
@@ -418,7 +418,7 @@ pub fn Network.replace_route(
   false
 }
 
-// The new size may use up the slack, so a circuit that joins it later can't make it any thinner.
+// The new size may use up a margin, so a circuit that joins it later can't make it any thinner.
 fn Network.resize(edit self, design: Design, id: ProposalId, size: SizeId) {
   extra_cores = design.sizes[size].cores - design.sizes[@proposals[id].size].cores
   if not @proposals[id].is_canceled() { @take_terminals(@proposals[id].stretch, extra_cores) }
@@ -468,11 +468,11 @@ fn Network.drop_canceled(edit self, design: Design) {
   for _, edit route in @routes { route = route.map(cable => numbers.get(cable) else cable) }
 }
 
-// A route was chosen, and its slack shared out, before it was known what else its cables would
-// carry. So once every circuit has a route, the real slack goes first to doing without cables, and
+// A route was chosen, and its margins shared out, before it was known what else its cables would
+// carry. So once every circuit has a route, the real margins go first to doing without cables, and
 // then to making the rest lighter.
-pub fn Network.trim_order(edit self, design: Design) {
-  // One cable's change may leave slack or terminals for another that has had its turn.
+pub fn Network.trim_cable_order(edit self, design: Design) {
+  // One cable's change may leave a margin or terminals for another that has had its turn.
   ids = List.filled_by(@proposals.size, id => ProposalId(id))
   while @cancel_needless(design, ids) or @fit_each(design, ids, :lightest) {}
   @drop_canceled(design)
@@ -510,14 +510,14 @@ fn Network.can_replace(self, design: Design, laid: CableId, id: ProposalId) -> B
       var hops = List<Hop>()
       @offer_existing(design, circuit, laid, stretch.to, edit hops)
       had = circuit.resistance_in(design.sizes[size], stretch.metres)
-      hops.any(hop => hop.resistance - had <= @slack(design, carried, cable))
+      hops.any(hop => hop.resistance - had <= @margin(design, carried, cable))
     })
 }
 
 // Which size is best for a proposal: the one with the least copper, or with the fewest cores.
 type Fit = lightest | slimmest
 
-// Lower is better. Of two that are as slim, the thicker leaves more slack.
+// Lower is better. Of two that are as slim, the thicker leaves more of a margin.
 fn Fit.rank(self, size: CableSize) -> (i128, Int) {
   match self {
     :lightest => (copper(size, 1), 0)
@@ -525,7 +525,7 @@ fn Fit.rank(self, size: CableSize) -> (i128, Int) {
   }
 }
 
-// Gives each proposal the best size that the real slack allows. Returns whether any size changed.
+// Gives each proposal the best size that the real margins allow. Returns whether any size changed.
 fn Network.fit_each(edit self, design: Design, ids: [ProposalId], fit: Fit) -> Bool {
   var has_changed = false
   for id in ids {
@@ -543,8 +543,8 @@ fn Network.best_size(self, design: Design, proposal: Proposal, cable: CableId, f
   Stretch { from, to, metres } = proposal.stretch
   var demand = Demand { ..proposal.demand, max_milliohms_per_km: none }
   for id in @carried[cable] {
-    allowance = Int(@slack(design, id, cable) / (metres * design.circuits[id].wires_in_loop()))
-    demand.limit_resistance(current.ohms_per_km.units + allowance)
+    to_spare = Int(@margin(design, id, cable) / (metres * design.circuits[id].wires_in_loop()))
+    demand.limit_resistance(current.ohms_per_km.units + to_spare)
   }
 
   max_cores = current.cores + min(@free_terminals[from], @free_terminals[to])
@@ -558,17 +558,17 @@ fn Network.best_size(self, design: Design, proposal: Proposal, cable: CableId, f
 }
 
 // How far a routed circuit is under the nearest of the limits that one of its cables counts toward.
-fn Network.slack(self, design: Design, id: CircuitId, cable: CableId) -> Microohms {
+fn Network.margin(self, design: Design, id: CircuitId, cable: CableId) -> Microohms {
   route = @routes.get(id) else panic("the circuit has a route")
   step = route.find(cable) else panic("the cable is on its route")
   @margins(design, design.circuits[id], route)
-      .filter_map(margin => if margin.cables > step { margin.slack } else { none })
+      .filter_map(margin => if margin.cables > step { margin.resistance } else { none })
       .min()
     else panic("every cable counts toward the far end's limit")
 }
 
 // How far a route's first few cables are under the limit where they end.
-data Margin { cables: Size, slack: Microohms }
+data Margin { cables: Size, resistance: Microohms }
 
 // At each of the circuit's taps and then at its far end, with the proposals at their present sizes.
 fn Network.margins(self, design: Design, circuit: Circuit, route: [CableId]) -> List<Margin> {
@@ -584,10 +584,10 @@ fn Network.margins(self, design: Design, circuit: Circuit, route: [CableId]) -> 
     }
 
     if circuit.taps.get(found.size) is some(tap) and tap.cabinet == here {
-      found.push(Margin { cables: step + 1, slack: tap.limit() - resistance })
+      found.push(Margin { cables: step + 1, resistance: tap.limit() - resistance })
     }
   }
 
-  found.push(Margin { cables: route.size, slack: circuit.limit() - resistance })
+  found.push(Margin { cables: route.size, resistance: circuit.limit() - resistance })
   found
 }

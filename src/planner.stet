@@ -45,40 +45,40 @@ pub fn make_plan(design: Design, allowance: Allowance = Allowance {}) -> Plan {
 }
 
 fn best_attempt(design: Design, edit allowances: [Allowance]) -> Attempt {
-  var order = List<CircuitId>(), best: Attempt? = none
+  var sequence = List<CircuitId>(), best: Attempt? = none
   for id, circuit in design.circuits {
-    if not circuit.is_wired() { order.push(id) }
+    if not circuit.is_wired() { sequence.push(id) }
   }
 
   untouched = Network(design)
   var setbacks = List.filled(design.circuits.size, Setbacks {})
   for _ in 0..max_attempts {
-    attempt = route_in_order(design, untouched, order, edit setbacks, edit allowances)
+    attempt = route_in_sequence(design, untouched, sequence, edit setbacks, edit allowances)
     if not (best is some(kept) and kept.score(design) <= attempt.score(design)) { best = attempt }
-    next = order.sorted_by(id => (-setbacks[id].unrouted, -setbacks[id].new_metres))
-    if next == order { break }
-    order = next
+    next = sequence.sorted_by(id => (-setbacks[id].unrouted, -setbacks[id].new_metres))
+    if next == sequence { break }
+    sequence = next
   }
 
   best else panic("there was at least one attempt")
 }
 
-fn route_in_order(
+fn route_in_sequence(
   design: Design,
   take network: Network,
-  order: [CircuitId],
+  sequence: [CircuitId],
   edit setbacks: [Setbacks],
   edit allowances: [Allowance],
 ) -> Attempt {
   var attempt = Attempt { network }
-  for id in order {
+  for id in sequence {
     match attempt.route(design, id, edit allowances[id]) {
       some(new_metres) => setbacks[id].new_metres += new_metres
       none => setbacks[id].unrouted += 1
     }
   }
 
-  attempt.network.trim_order(design)
+  attempt.network.trim_cable_order(design)
   attempt
 }
 
@@ -102,7 +102,7 @@ fn Attempt.retry_unrouted(edit self, design: Design, edit allowances: [Allowance
     left_out = @unrouted.keys().sorted()
     for id in left_out { _ = @route(design, id, edit allowances[id]) }
     if @unrouted.size == left_out.size { return }
-    @network.trim_order(design)
+    @network.trim_cable_order(design)
   }
 }
 
@@ -125,12 +125,13 @@ fn Attempt.favor_first_listed(edit self, design: Design, edit allowances: [Allow
 
   if not has_changed { return false }
 
-  while @order_less(design, edit allowances) {}
-  @network.trim_order(design)
+  while @reroute_to_save_cable(design, edit allowances) {}
+  @network.trim_cable_order(design)
   true
 }
 
-// Routes a circuit instead of the last listed one that can make way without adding to the order.
+// Routes a circuit instead of the last listed one that can make way without adding to the cable
+// order.
 fn Attempt.displace_later(edit self, contest: Contest, edit allowance: Allowance) -> Bool {
   design = contest.design
   for rival in reverse contest.rivals(@network, edit allowance.rivals) {
@@ -138,8 +139,8 @@ fn Attempt.displace_later(edit self, contest: Contest, edit allowance: Allowance
     openings = contest.openings(@network, rival)
     removal = @network.remove_route(design, rival.id)
 
-    // Fewer cores free some terminals, but may use up slack, so the sizes are first tried as they
-    // are.
+    // Fewer cores free some terminals, but may use up a margin, so the sizes are first tried as
+    // they are.
     for must_slim in [false, true] {
       if must_slim and not @network.slim(design, removal) { break }
       @network.loosen(design, removal)
@@ -160,7 +161,7 @@ fn Attempt.displace_later(edit self, contest: Contest, edit allowance: Allowance
 
 // A displaced circuit leaves cores free, which may save another from having cable laid. Returns
 // whether any circuit moved.
-fn Attempt.order_less(edit self, design: Design, edit allowances: [Allowance]) -> Bool {
+fn Attempt.reroute_to_save_cable(edit self, design: Design, edit allowances: [Allowance]) -> Bool {
   var has_moved = false
   for id in @network.routes.keys().sorted() {
     removal = @network.remove_route(design, id)
@@ -178,7 +179,7 @@ fn Attempt.order_less(edit self, design: Design, edit allowances: [Allowance]) -
   has_moved
 }
 
-// What a route adds to the order.
+// What a route adds to the cable order.
 fn ordered(hops: [Hop]) -> Cost { Cost { ..search.cost_of(hops), metres: 0, narrowed: 0 } }
 
 // Lower is better.

@@ -138,7 +138,7 @@ test "of two circuits that want the same cores, the first listed gets them" {
   expect made.unrouted.keys() == [1]
 }
 
-test "the first listed still gets them if circuits elsewhere do better in another order" {
+test "the first listed still gets them if circuits elsewhere do better in another sequence" {
   made = make_plan(line_with([
     "cabinet D 40 terminals",
     cable_ab,
@@ -163,7 +163,7 @@ test "a cable isn't ordered if the circuit that made way has left room in an exi
     "circuit Z signal B C 4 wires 9 ohm",
   ])
   var setbacks = List.filled(3, Setbacks {}), allowances = List.filled(3, Allowance {})
-  var attempt = route_in_order(site, Network(site), [1, 0, 2], edit setbacks, edit allowances)
+  var attempt = route_in_sequence(site, Network(site), [1, 0, 2], edit setbacks, edit allowances)
   expect attempt.unrouted.keys() == [0] and attempt.network.proposals.size == 1
   expect attempt.favor_first_listed(site, edit allowances)
   expect attempt.unrouted.keys() == [1] and attempt.network.proposals.is_empty()
@@ -242,7 +242,7 @@ test "a cable that's lightened to fewer cores gives its terminals back" {
     "circuit T signal B C 1 wire 2 ohm",
   ])
   var setbacks = List.filled(2, Setbacks {}), allowances = List.filled(2, Allowance {})
-  expect route_in_order(
+  expect route_in_sequence(
     site,
     Network(site),
     [0, 1],
@@ -316,13 +316,13 @@ test "a cable doesn't grow into a size that's too thin for a tap" {
     == ["N1 thicker 500 m", "N2 thin 500 m"]
 }
 
-// The circuits that are left out, and the order, if they're routed in this order and the first
-// listed then get their places back.
-fn favored(statements: [Str], order: [CircuitId]) -> (List<CircuitId>, List<Text>) {
+// The circuits that are left out, and the cable order, if they're routed in this sequence and the
+// first listed then get their places back.
+fn favored(statements: [Str], sequence: [CircuitId]) -> (List<CircuitId>, List<Text>) {
   site = line_with(statements)
-  var setbacks = List.filled(order.size, Setbacks {})
-  var allowances = List.filled(order.size, Allowance {})
-  var attempt = route_in_order(site, Network(site), order, edit setbacks, edit allowances)
+  var setbacks = List.filled(sequence.size, Setbacks {})
+  var allowances = List.filled(sequence.size, Allowance {})
+  var attempt = route_in_sequence(site, Network(site), sequence, edit setbacks, edit allowances)
   expect attempt.unrouted.keys() == [0]
   _ = attempt.favor_first_listed(site, edit allowances)
   (

@@ -251,7 +251,7 @@ pub spec fn keeps_circuit(was: Circuit, now: Circuit) -> Bool {
     }
 }
 
-// Each new cable can be bought and laid, is needed, and can't be mistaken for another.
+// Each new cable can be bought and laid, carries a new circuit, and can't be mistaken for another.
 pub spec fn orders_fairly(before: Design, after: Design) -> Bool {
   every id, cable in after.cables {
     if id >= before.cables.size {

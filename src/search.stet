@@ -21,7 +21,7 @@ data Arrival {
   section: Size = 0,  // the one that it goes on in, which is how many taps it has passed
   cost: Cost = Cost {},
   resistance: Microohms = 0,
-  band: Int = 0,                  // roughly how much of the circuit's slack it has used
+  band: Int = 0,                  // roughly how much of the circuit's margin it has used
   terminals_left: Int,            // in this cabinet, for the cable that leads on
   passed: List<CabinetId> = [],   // the cabinets that it remembers, and won't go back to
   via: (ArrivalId, Hop)? = none,  // the arrival that it continues, and the hop from there
@@ -52,7 +52,7 @@ fn Aim.weigh(self, cost: Cost) -> Cost {
 type Search {
   aim: Aim,
   sections: [Section],
-  slacks: [Microohms],  // how far the route of least resistance is under each section's limit
+  margins: [Microohms],  // how far the route of least resistance is under each section's limit
   largest_cable: Int,
   watched: Watched,
   arrivals: List<Arrival> = [],
@@ -159,10 +159,10 @@ pub fn route_through(
   aim: Aim,
   edit effort: Effort,
 ) -> List<Hop>? {
-  var slacks = List<Microohms>(), least: Microohms = 0
+  var margins = List<Microohms>(), least: Microohms = 0
   for section in sections {
     least += section.least()
-    slacks.push(section.limit - least)
+    margins.push(section.limit - least)
   }
 
   var watched: Watched = Map()
@@ -170,7 +170,7 @@ pub fn route_through(
     var search = Search {
       aim,
       sections,
-      slacks,
+      margins,
       largest_cable: design.sizes.map(size => Int(size.cores)).max() else 0,
       watched,
     }
@@ -232,14 +232,14 @@ fn Search.follow(edit self, id: ArrivalId, stops: Stops, free: [Int], edit effor
   arrival = @arrivals[id]
   here = stops.get(arrival.cabinet) else panic("every arrival is at a stop")
   section = @sections[arrival.section]
-  slack = @slacks[arrival.section]
+  margin = @margins[arrival.section]
   effort.spend(here.hops.size * lookup)
   for hop in here.hops {
     if arrival.passed.has(hop.to) { continue }
     to_goal = section.to_goal.get(hop.to) else continue
     resistance = arrival.resistance + hop.resistance
-    slack_left = section.limit - resistance - to_goal
-    if slack_left < 0 or hop.terminals > arrival.terminals_left { continue }
+    margin_left = section.limit - resistance - to_goal
+    if margin_left < 0 or hop.terminals > arrival.terminals_left { continue }
 
     @offer(
       Arrival {
@@ -247,7 +247,7 @@ fn Search.follow(edit self, id: ArrivalId, stops: Stops, free: [Int], edit effor
         section: arrival.section + if hop.to == section.to { 1 } else { 0 },
         cost: @aim.weigh(arrival.cost.plus(hop.cost)),
         resistance,
-        band: Int((slack - slack_left) * bands / (slack + 1)),
+        band: Int((margin - margin_left) * bands / (margin + 1)),
         // To leave more than any cable needs is no advantage.
         terminals_left: min(free[hop.to] - hop.terminals, @largest_cable),
         passed: @remembered(arrival, hop.to),

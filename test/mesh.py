@@ -40,7 +40,7 @@ def main():
     # It's plain that no route meets this limit, so it's the search for a reason that gives up.
     assert additions(layout(50) + feed(50, ohms=1) + SIGNAL) == without_feed(added)
 
-    # These make the planner try all of its orders, and the feed is in each of them.
+    # These make the planner try all of its sequences, and the feed is in each of them.
     others = "".join(f"circuit S{at} signal B{1 + at % 40} C{4 + at % 43} 1 wire 100 ohm\n" for at in range(60))
     code, added, _ = additions(layout(50) + others)
     assert code == 0 and additions(layout(50) + feed(50) + others) == without_feed(added)
