@@ -4,6 +4,7 @@ import ./audit
 import ./design {
   CabinetId, CableId, CableSize, Circuit, CircuitId, Design, KindId, Microohms, SizeId, Stretch,
 }
+import ./load { Load }
 import ./sizing { Demand, copper }
 import ./spares
 import ./terminals
@@ -50,28 +51,34 @@ pub fn Hop.is_as_good_as(self, other: Hop) -> Bool {
     and @cost <= other.cost
 }
 
+pub fn total(costs: [Cost]) -> Cost {
+  var sum = Cost {}
+  for cost in costs { sum = sum.plus(cost) }
+  sum
+}
+
 // A stretch, at the length that a new cable there would have, and the cables on it.
 data Span { stretch: Stretch, cables: List<CableId> = [], proposals: List<ProposalId> = [] }
 
-// The cores that an existing cable can give before it reaches its required spares, which is
-// negative if it's already short, and the kinds that it carries.
+// An existing cable.
 data Room {
-  cores: Int,
-  kinds: List<KindId>,
-  // They have old wires here, which stay whatever becomes of their routes.
-  leaving: List<CircuitId>,
+  cores: Int,  // that it can give to new circuits, which is negative if it's short of spares
+  load: Load,
 }
 
 // A cable that has to be ordered.
-pub data Proposal {
-  stretch: Stretch,
-  size: SizeId,
-  demand: Demand = Demand {},
-  kinds: List<KindId> = [],
+pub data Proposal { stretch: Stretch, size: SizeId, load: Load = Load {} }
+
+// It has no circuits. So it holds no terminals, and `drop_canceled` will drop it.
+fn Proposal.is_canceled(self) -> Bool { @load.circuits.is_empty() }
+
+// What it would add to the cable order, in this size.
+fn Proposal.cost_in(self, size: CableSize) -> Cost {
+  Cost { new_metres: @stretch.metres, new_copper: copper(size, @stretch.metres) }
 }
 
-// Its last circuit has been taken out. It holds no terminals, and is about to be dropped.
-fn Proposal.is_canceled(self) -> Bool { @kinds.is_empty() }
+// One of the cables of a route.
+pub type Carrier = existing(CableId) | proposed(ProposalId)
 
 pub type Network {
   spans: List<Span> = [],
@@ -79,18 +86,14 @@ pub type Network {
   pub readonly free_terminals: List<Int>,  // for each cabinet
   rooms: List<Room>,                       // for each existing cable
   pub readonly proposals: List<Proposal> = [],
-  // In these two, the proposals are numbered on from the existing cables.
-  carried: List<List<CircuitId>>,  // for each cable, apart from old wires
-  pub readonly routes: Map<CircuitId, List<CableId>> = Map(),
+  pub readonly routes: Map<CircuitId, List<Carrier>> = Map(),
 }
 
 pub fn Network.new(design: Design) -> Network {
-  carried = audit.circuits_by_cable(design)
   var network = Network {
     spans_at: List.filled(design.cabinets.size, List<SpanId>()),
     free_terminals: terminals.free_runs(design).map(runs => runs.sum(run => run.size)),
-    rooms: existing_rooms(design, carried),
-    carried,
+    rooms: existing_rooms(design),
   }
 
   // The first length that a span is given holds: a listed stretch's with its slack, or else its
@@ -109,18 +112,17 @@ pub fn Network.new(design: Design) -> Network {
   network
 }
 
-fn existing_rooms(design: Design, carried: [List<CircuitId>]) -> List<Room> {
+fn existing_rooms(design: Design) -> List<Room> {
   spare = spares.spare_cores(design)
+  wired = audit.circuits_by_cable(design)
   leaving = audit.circuits_by_cable(design, is_old: true)
-  List.filled_by(design.cables.size, id => Room {
-    cores: spare[id].size - design.spares.required(design.cables[id].size.cores),
-    kinds: kinds_of(design, carried[id] + leaving[id]),
-    leaving: leaving[id],
+  List.filled_by(design.cables.size, id => {
+    live_kinds = Set.of((wired[id] + leaving[id]).map(live => design.circuits[live].kind)).keys()
+    Room {
+      cores: spare[id].size - design.spares.required(design.cables[id].size.cores),
+      load: Load(live_kinds),
+    }
   })
-}
-
-fn kinds_of(design: Design, circuits: [CircuitId]) -> List<KindId> {
-  Set.of(circuits.map(id => design.circuits[id].kind)).keys()
 }
 
 // Finds the span between this stretch's cabinets, or adds it.
@@ -140,23 +142,30 @@ pub fn Network.neighbors(self, cabinet: CabinetId) -> List<CabinetId> {
   @spans_at[cabinet].map(id => @spans[id].stretch.far_end(cabinet))
 }
 
-// The circuits in the cables that end in this cabinet.
-pub fn Network.circuits_at(self, design: Design, cabinet: CabinetId) -> List<CircuitId> {
-  @spans_at[cabinet]
-    .flat_map(id => @spans[id].cables + @spans[id].proposals.map(nth => design.cables.size + nth))
-    .flat_map(cable => @carried[cable])
+// The new circuits in the cables that end in this cabinet.
+pub fn Network.circuits_at(self, cabinet: CabinetId) -> List<CircuitId> {
+  var found = List<CircuitId>()
+  for span in @spans_at[cabinet] {
+    for id in @spans[span].cables { found.extend(@rooms[id].load.circuits) }
+    for id in @spans[span].proposals { found.extend(@proposals[id].load.circuits) }
+  }
+
+  found
+}
+
+// Whether an existing cable can give this many more cores, and keep its required spares.
+fn Network.has_cores(self, design: Design, id: CableId, cores: Int) -> Bool {
+  @rooms[id].load.demand.cores_in(design.cables[id].size) + cores <= @rooms[id].cores
 }
 
 // The cost of all the cable that has been proposed.
-pub fn Network.order_cost(self, design: Design) -> Cost { cost_to_order(design, @proposals) }
+pub fn Network.order_cost(self, design: Design) -> Cost {
+  total(@proposals.map(proposal => proposal.cost_in(design.sizes[proposal.size])))
+}
 
-fn cost_to_order(design: Design, proposals: [Proposal]) -> Cost {
-  Cost {
-    new_metres: proposals.sum(proposal => Int(proposal.stretch.metres)),
-    new_copper: proposals.sum(
-      proposal => copper(design.sizes[proposal.size], proposal.stretch.metres)
-    ),
-  }
+// What these proposals add to the cable order at their present sizes.
+fn Network.cost_to_order(self, design: Design, ids: [ProposalId]) -> Cost {
+  total(ids.map(id => @proposals[id].cost_in(design.sizes[@proposals[id].size])))
 }
 
 // Every way that the rules let this circuit leave a cabinet, given each cabinet's free terminals.
@@ -190,16 +199,15 @@ fn Network.offer_existing(
   edit hops: List<Hop>,
 ) {
   cable = design.cables[id]
-  room = @rooms[id]
   if design.kinds[circuit.kind].needs_twisted_pairs and not cable.size.is_paired { return }
-  if cable.size.cores_for(circuit.wire_count) > room.cores { return }
+  if not @has_cores(design, id, cable.size.cores_for(circuit.wire_count)) { return }
 
   // A circuit that's in the cable already suits the others there, and may join itself even if its
   // kind is alone.
   cost = if circuit.has_old_wire_in(id) {
     Cost { metres: cable.metres }
   } else {
-    cost_of_sharing(design, circuit, room.kinds, cable.metres) else return
+    cost_of_sharing(design, circuit, @rooms[id].load.kinds, cable.metres) else return
   }
 
   resistance = circuit.resistance_in(cable.size, cable.metres)
@@ -218,8 +226,8 @@ fn Network.offer_joining(
   if proposal.is_canceled() { return }
 
   metres = proposal.stretch.metres
-  cost = cost_of_sharing(design, circuit, proposal.kinds, metres) else return
-  demand = proposal.demand.plus(design, circuit)
+  cost = cost_of_sharing(design, circuit, proposal.load.kinds, metres) else return
+  demand = proposal.load.demand.plus(design, circuit)
   current = design.sizes[proposal.size]
   for size_id, size in design.sizes {
     if not demand.is_met_by(size, design.spares) { continue }
@@ -263,53 +271,66 @@ fn cost_of_sharing(design: Design, circuit: Circuit, kinds: [KindId], metres: In
 }
 
 pub fn Network.add_route(edit self, design: Design, id: CircuitId, hops: [Hop]) {
-  circuit = design.circuits[id]
-  var route = List<CableId>()
+  var route = List<Carrier>()
   for hop in hops {
-    proposal = match hop.way {
-      :existing(cable) => {
-        @rooms[cable].cores -= design.cables[cable].size.cores_for(circuit.wire_count)
-        @rooms[cable].kinds.push_unique(circuit.kind)
-        route.push(cable)
-        continue
+    route.push(match hop.way {
+      :existing(cable) => :existing(cable)
+      :join(proposal, size) => {
+        @set_size(design, proposal, size)
+        :proposed(proposal)
       }
-      :join(earlier, size) => {
-        @proposals[earlier].size = size
-        earlier
-      }
-      :lay(span, size) => @propose(span, size)
-    }
-
-    @take_terminals(@proposals[proposal].stretch, hop.terminals)
-    route.push(design.cables.size + proposal)
+      :lay(span, size) => :proposed(@propose(span, size))
+    })
   }
 
-  @add_demand(design, circuit, route)
-  for cable in route { @carried[cable].push(id) }
+  for carrier in route { @book(design, carrier, id) }
+  @share_margins(design, design.circuits[id], route, _ => true)
   @routes[id] = route
+}
+
+// A proposal takes its terminals with its first circuit.
+fn Network.book(edit self, design: Design, carrier: Carrier, circuit: CircuitId) {
+  match carrier {
+    :existing(id) => @rooms[id].load.add(design, circuit)
+    :proposed(id) => {
+      if @proposals[id].is_canceled() {
+        @take_terminals(id, design.sizes[@proposals[id].size].cores)
+      }
+
+      @proposals[id].load.add(design, circuit)
+    }
+  }
+}
+
+// A proposal gives its terminals back with its last circuit.
+fn Network.unbook(edit self, design: Design, carrier: Carrier, is_leaving: fn(CircuitId) -> Bool) {
+  match carrier {
+    :existing(id) => @rooms[id].load.remove(design, is_leaving)
+    :proposed(id) => {
+      @proposals[id].load.remove(design, is_leaving)
+      if @proposals[id].is_canceled() {
+        @take_terminals(id, -design.sizes[@proposals[id].size].cores)
+      }
+    }
+  }
 }
 
 fn Network.propose(edit self, span: SpanId, size: SizeId) -> ProposalId {
   id = @proposals.size
   @proposals.push(Proposal { stretch: @spans[span].stretch, size })
   @spans[span].proposals.push(id)
-  @carried.push([])
   id
 }
 
-fn Network.take_terminals(edit self, stretch: Stretch, count: Int) {
-  @free_terminals[stretch.from] -= count
-  @free_terminals[stretch.to] -= count
+fn Network.set_size(edit self, design: Design, id: ProposalId, size: SizeId) {
+  extra_cores = design.sizes[size].cores - design.sizes[@proposals[id].size].cores
+  if not @proposals[id].is_canceled() { @take_terminals(id, extra_cores) }
+  @proposals[id].size = size
 }
 
-fn Network.add_demand(edit self, design: Design, circuit: Circuit, route: [CableId]) {
-  for cable in route {
-    edit proposal = @proposals.get(cable - design.cables.size) else continue
-    proposal.kinds.push_unique(circuit.kind)
-    proposal.demand = proposal.demand.plus(design, circuit)
-  }
-
-  @share_margins(design, circuit, route, _ => true)
+fn Network.take_terminals(edit self, id: ProposalId, count: Int) {
+  @free_terminals[@proposals[id].stretch.from] -= count
+  @free_terminals[@proposals[id].stretch.to] -= count
 }
 
 // Later circuits may change the route's proposals to thinner sizes. So the resistance that this
@@ -319,28 +340,30 @@ fn Network.share_margins(
   edit self,
   design: Design,
   circuit: Circuit,
-  route: [CableId],
+  route: [Carrier],
   may_change: fn(ProposalId) -> Bool,
 ) {
   for margin in @margins(design, circuit, route) {
-    joined = proposals_on(design, route[..margin.cables]).filter(may_change)
+    joined = proposals_on(route[..margin.cables]).filter(may_change)
     wire_metres = joined.sum(id => @proposals[id].stretch.metres * circuit.wires_in_loop())
     for id in joined {
       edit proposal = @proposals[id]
       to_spare = Int(margin.resistance / wire_metres)
-      proposal.demand.limit_resistance(design.sizes[proposal.size].ohms_per_km.units + to_spare)
+      proposal.load.demand.limit_resistance(
+        design.sizes[proposal.size].ohms_per_km.units + to_spare
+      )
     }
   }
 }
 
-fn proposals_on(design: Design, route: [CableId]) -> List<ProposalId> {
-  route.filter_map(cable => ProposalId.of(cable - design.cables.size))
+fn proposals_on(route: [Carrier]) -> List<ProposalId> {
+  route.filter_map(carrier => if carrier is :proposed(id) { id } else { none })
 }
 
 // A route that has been taken out.
 pub data Removal {
   circuit: CircuitId,
-  route: List<CableId>,
+  route: List<Carrier>,
   sizes: Map<ProposalId, SizeId>,  // that its proposals had
   saving: Cost,                    // of the proposals that only it needed
 }
@@ -348,18 +371,16 @@ pub data Removal {
 // Follow this with `restore_route`, or else with `trim_cable_order` before the network is wired.
 pub fn Network.remove_route(edit self, design: Design, id: CircuitId) -> Removal {
   route = @routes.swap_remove(id) else panic("the circuit has a route")
-  for cable in route {
-    @reload(design, cable, @carried[cable].filter(other => other != id))
-  }
+  for carrier in route { @unbook(design, carrier, other => other == id) }
 
-  ids = proposals_on(design, route)
+  ids = proposals_on(route)
   sizes = Map.of(ids, nth => (nth, @proposals[nth].size))
-  canceled = ids.map(nth => @proposals[nth]).filter(proposal => proposal.is_canceled())
-  Removal { circuit: id, route, sizes, saving: cost_to_order(design, canceled) }
+  canceled = ids.filter(nth => @proposals[nth].is_canceled())
+  Removal { circuit: id, route, sizes, saving: @cost_to_order(design, canceled) }
 }
 
 pub fn Network.restore_route(edit self, design: Design, take removal: Removal) {
-  for cable in removal.route { @reload(design, cable, @carried[cable] + [removal.circuit]) }
+  for carrier in removal.route { @book(design, carrier, removal.circuit) }
   for id, size in removal.sizes { @resize(design, id, size) }
   @routes[removal.circuit] = removal.route
 }
@@ -374,8 +395,8 @@ pub fn Network.slim(edit self, design: Design, removal: Removal) -> Bool {
 // Lets the proposals that a route has left get as thin as their other circuits allow.
 pub fn Network.loosen(edit self, design: Design, removal: Removal) {
   ids = removal.sizes.keys()
-  for id in ids { @proposals[id].demand.max_milliohms_per_km = none }
-  for circuit in Set.of(ids.flat_map(id => @carried[design.cables.size + id])) {
+  for id in ids { @proposals[id].load.demand.max_milliohms_per_km = none }
+  for circuit in Set.of(ids.flat_map(id => @proposals[id].load.circuits)) {
     route = @routes.get(circuit) else panic("the circuit has a route")
     @share_margins(design, design.circuits[circuit], route, id => removal.sizes.has(id))
   }
@@ -395,17 +416,17 @@ pub fn Network.replace_route(
     if hop.way is :join(joined, _) { _ = sizes.get_or_insert(joined, @proposals[joined].size) }
   }
 
-  had = cost_to_order(design, sizes.map((nth, size) => Proposal { ..@proposals[nth], size }))
+  had = total(sizes.map((nth, size) => @proposals[nth].cost_in(design.sizes[size])))
   first_laid = @proposals.size
   @add_route(design, id, hops)
   laid = List.filled_by(@proposals.size - first_laid, nth => ProposalId(first_laid + nth))
   changed = sizes.keys() + laid
   while @cancel_needless(design, laid) or @fit_each(design, changed, :lightest) {}
-  kept = changed.map(nth => @proposals[nth]).filter(proposal => not proposal.is_canceled())
+  kept = changed.filter(nth => not @proposals[nth].is_canceled())
 
   // Each metre's copper is rounded down, and that mustn't break a tie.
   allowed = Cost { ..had, new_copper: had.new_copper + had.new_metres }
-  if cost_to_order(design, kept) <= allowed { return true }
+  if @cost_to_order(design, kept) <= allowed { return true }
 
   _ = @remove_route(design, id)
   for nth, size in sizes { @resize(design, nth, size) }
@@ -414,58 +435,46 @@ pub fn Network.replace_route(
   }
 
   @proposals.truncate(first_laid)
-  @carried.truncate(design.cables.size + first_laid)
   false
 }
 
 // The new size may use up a margin, so a circuit that joins it later can't make it any thinner.
 fn Network.resize(edit self, design: Design, id: ProposalId, size: SizeId) {
-  extra_cores = design.sizes[size].cores - design.sizes[@proposals[id].size].cores
-  if not @proposals[id].is_canceled() { @take_terminals(@proposals[id].stretch, extra_cores) }
-  @proposals[id].size = size
-  @proposals[id].demand.max_milliohms_per_km = design.sizes[size].ohms_per_km.units
-}
-
-// Changes which circuits a cable carries, but not its size or how thin it may get.
-fn Network.reload(edit self, design: Design, cable: CableId, take circuits: List<CircuitId>) {
-  if design.cables.get(cable) is some(laid) {
-    @rooms[cable].cores += cores_for(design, laid.size, @carried[cable])
-      - cores_for(design, laid.size, circuits)
-    @rooms[cable].kinds = kinds_of(design, circuits + @rooms[cable].leaving)
-  } else {
-    id = cable - design.cables.size
-    was = copy @proposals[id]
-    var demand = Demand { max_milliohms_per_km: was.demand.max_milliohms_per_km }
-    for circuit in circuits { demand = demand.plus(design, design.circuits[circuit]) }
-    @proposals[id] = Proposal { ..was, demand, kinds: kinds_of(design, circuits) }
-
-    cores = design.sizes[was.size].cores
-    if was.is_canceled() { @take_terminals(was.stretch, cores) }
-    if circuits.is_empty() { @take_terminals(was.stretch, -cores) }
-  }
-
-  @carried[cable] = circuits
-}
-
-fn cores_for(design: Design, size: CableSize, circuits: [CircuitId]) -> Int {
-  circuits.sum(id => size.cores_for(design.circuits[id].wire_count))
+  @set_size(design, id, size)
+  @proposals[id].load.demand.max_milliohms_per_km = design.sizes[size].ohms_per_km.units
 }
 
 // Numbers the proposals afresh, without those that were canceled.
-fn Network.drop_canceled(edit self, design: Design) {
+fn Network.drop_canceled(edit self) {
   for edit span in @spans { span.proposals.clear() }
-  var numbers = Map<CableId, CableId>()
-  carried = @carried.split_off(design.cables.size)
-  for was, proposal in replace(edit @proposals, []) {
+  var new_ids = Map<ProposalId, ProposalId>()
+  for id, proposal in take replace(edit @proposals, []) {
     if proposal.is_canceled() { continue }
-    numbers[design.cables.size + was] = @carried.size
+    new_ids[id] = @proposals.size
     span = @span_for(proposal.stretch)
     @spans[span].proposals.push(@proposals.size)
     @proposals.push(proposal)
-    @carried.push(carried[was])
   }
 
-  for _, edit route in @routes { route = route.map(cable => numbers.get(cable) else cable) }
+  for _, edit route in @routes {
+    for edit carrier in route {
+      if carrier is :proposed(id) {
+        carrier = :proposed(new_ids.get(id) else panic("it carries a circuit"))
+      }
+    }
+  }
+}
+
+// Moves all of a proposal's circuits into an existing cable, which cancels it.
+fn Network.move_circuits(edit self, design: Design, from: ProposalId, to: CableId) {
+  for circuit in copy @proposals[from].load.circuits {
+    edit route = @routes.get(circuit) else panic("the circuit has a route")
+    step = route.find(:proposed(from)) else panic("the proposal is on its route")
+    route[step] = :existing(to)
+    @book(design, :existing(to), circuit)
+  }
+
+  @unbook(design, :proposed(from), _ => true)
 }
 
 // A route was chosen, and its margins shared out, before it was known what else its cables would
@@ -475,7 +484,7 @@ pub fn Network.trim_cable_order(edit self, design: Design) {
   // One cable's change may leave a margin or terminals for another that has had its turn.
   ids = List.filled_by(@proposals.size, id => ProposalId(id))
   while @cancel_needless(design, ids) or @fit_each(design, ids, :lightest) {}
-  @drop_canceled(design)
+  @drop_canceled()
 }
 
 // Moves each proposal's circuits into an existing cable beside it, if one can take them all.
@@ -486,14 +495,7 @@ fn Network.cancel_needless(edit self, design: Design, ids: [ProposalId]) -> Bool
     if @proposals[id].is_canceled() { continue }
     span = @span_for(@proposals[id].stretch)
     laid = @spans[span].cables.first_where(cable => @can_replace(design, cable, id)) else continue
-    cable = design.cables.size + id
-    for circuit in @carried[cable] {
-      edit route = @routes.get(circuit) else panic("the circuit has a route")
-      route = route.map(other => if other == cable { laid } else { other })
-    }
-
-    @reload(design, laid, @carried[laid] + @carried[cable])
-    @reload(design, cable, [])
+    @move_circuits(design, id, laid)
     has_changed = true
   }
 
@@ -502,15 +504,14 @@ fn Network.cancel_needless(edit self, design: Design, ids: [ProposalId]) -> Bool
 
 // Whether an existing cable could take all of a proposal's circuits, which already suit each other.
 fn Network.can_replace(self, design: Design, laid: CableId, id: ProposalId) -> Bool {
-  Proposal { stretch, size, .. } = @proposals[id]
-  cable = design.cables.size + id
-  cores_for(design, design.cables[laid].size, @carried[cable]) <= @rooms[laid].cores
-    and @carried[cable].all(carried => {
+  Proposal { stretch, size, load } = @proposals[id]
+  @has_cores(design, laid, load.demand.cores_in(design.cables[laid].size))
+    and load.circuits.all(carried => {
       circuit = design.circuits[carried]
       var hops = List<Hop>()
       @offer_existing(design, circuit, laid, stretch.to, edit hops)
       had = circuit.resistance_in(design.sizes[size], stretch.metres)
-      hops.any(hop => hop.resistance - had <= @margin(design, carried, cable))
+      hops.any(hop => hop.resistance - had <= @margin(design, carried, id))
     })
 }
 
@@ -530,7 +531,7 @@ fn Network.fit_each(edit self, design: Design, ids: [ProposalId], fit: Fit) -> B
   var has_changed = false
   for id in ids {
     if @proposals[id].is_canceled() { continue }
-    size = @best_size(design, @proposals[id], design.cables.size + id, fit)
+    size = @best_size(design, id, fit)
     if size != @proposals[id].size { has_changed = true }
     @resize(design, id, size)
   }
@@ -538,29 +539,32 @@ fn Network.fit_each(edit self, design: Design, ids: [ProposalId], fit: Fit) -> B
   has_changed
 }
 
-fn Network.best_size(self, design: Design, proposal: Proposal, cable: CableId, fit: Fit) -> SizeId {
+fn Network.best_size(self, design: Design, id: ProposalId, fit: Fit) -> SizeId {
+  proposal = @proposals[id]
   current = design.sizes[proposal.size]
   Stretch { from, to, metres } = proposal.stretch
-  var demand = Demand { ..proposal.demand, max_milliohms_per_km: none }
-  for id in @carried[cable] {
-    to_spare = Int(@margin(design, id, cable) / (metres * design.circuits[id].wires_in_loop()))
+  var demand = Demand { ..proposal.load.demand, max_milliohms_per_km: none }
+  for circuit in proposal.load.circuits {
+    to_spare =
+      Int(@margin(design, circuit, id) / (metres * design.circuits[circuit].wires_in_loop()))
     demand.limit_resistance(current.ohms_per_km.units + to_spare)
   }
 
   max_cores = current.cores + min(@free_terminals[from], @free_terminals[to])
   var best = proposal.size
-  for id, size in design.sizes {
+  for size_id, size in design.sizes {
     fits = size.cores <= max_cores and demand.is_met_by(size, design.spares)
-    if fits and fit.rank(size) < fit.rank(design.sizes[best]) { best = id }
+    if fits and fit.rank(size) < fit.rank(design.sizes[best]) { best = size_id }
   }
 
   best
 }
 
-// How far a routed circuit is under the nearest of the limits that one of its cables counts toward.
-fn Network.margin(self, design: Design, id: CircuitId, cable: CableId) -> Microohms {
+// How far a routed circuit is under the nearest of the limits that one of its proposals counts
+// toward.
+fn Network.margin(self, design: Design, id: CircuitId, proposal: ProposalId) -> Microohms {
   route = @routes.get(id) else panic("the circuit has a route")
-  step = route.find(cable) else panic("the cable is on its route")
+  step = route.find(:proposed(proposal)) else panic("the proposal is on its route")
   @margins(design, design.circuits[id], route)
       .filter_map(margin => if margin.cables > step { margin.resistance } else { none })
       .min()
@@ -571,16 +575,20 @@ fn Network.margin(self, design: Design, id: CircuitId, cable: CableId) -> Microo
 data Margin { cables: Size, resistance: Microohms }
 
 // At each of the circuit's taps and then at its far end, with the proposals at their present sizes.
-fn Network.margins(self, design: Design, circuit: Circuit, route: [CableId]) -> List<Margin> {
+fn Network.margins(self, design: Design, circuit: Circuit, route: [Carrier]) -> List<Margin> {
   var found = List<Margin>(), here = circuit.from, resistance: Microohms = 0
-  for step, cable in route {
-    if design.cables.get(cable) is some(laid) {
-      resistance += circuit.resistance_in(laid.size, laid.metres)
-      here = laid.stretch().far_end(here)
-    } else {
-      proposal = @proposals[cable - design.cables.size]
-      resistance += circuit.resistance_in(design.sizes[proposal.size], proposal.stretch.metres)
-      here = proposal.stretch.far_end(here)
+  for step, carrier in route {
+    match carrier {
+      :existing(id) => {
+        cable = design.cables[id]
+        resistance += circuit.resistance_in(cable.size, cable.metres)
+        here = cable.stretch().far_end(here)
+      }
+      :proposed(id) => {
+        proposal = @proposals[id]
+        resistance += circuit.resistance_in(design.sizes[proposal.size], proposal.stretch.metres)
+        here = proposal.stretch.far_end(here)
+      }
     }
 
     if circuit.taps.get(found.size) is some(tap) and tap.cabinet == here {

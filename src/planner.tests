@@ -227,7 +227,7 @@ test "a lightened network knows its free terminals, and lets no cable get thinne
 
     for proposal in network.proposals {
       thinner = site.sizes.filter(size => size.ohms_per_km > site.sizes[proposal.size].ohms_per_km)
-      expect not thinner.any(size => proposal.demand.is_met_by(size, site.spares))
+      expect not thinner.any(size => proposal.load.demand.is_met_by(size, site.spares))
     }
   }
 }

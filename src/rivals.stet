@@ -22,13 +22,13 @@ pub fn Contest.rivals(self, network: Network, edit effort: Effort) -> List<Rival
   circuit = @circuit()
   turned = Circuit { ..circuit, from: circuit.to, to: circuit.from }
   near = @circuits_near(network, circuit).intersection(@circuits_near(network, turned))
-  later = near.keys().filter(id => id > @id and not @design.circuits[id].is_wired()).sorted()
+  later = near.keys().filter(id => id > @id).sorted()
   if later.is_empty() { return [] }
 
   var found = Map.of(later, id => (id, Rival { id }))
   bottleneck = @bottleneck(network, edit effort) else return found.values()
   for cabinet in bottleneck {
-    for id in network.circuits_at(@design, cabinet) {
+    for id in network.circuits_at(cabinet) {
       if edit found.get(id) is some(rival) { rival.cabinets.push_unique(cabinet) }
     }
   }
@@ -79,7 +79,7 @@ pub fn Contest.route(
 fn Contest.circuits_near(self, network: Network, circuit: Circuit) -> Set<CircuitId> {
   reached = survey(@design, network, circuit, network.free_terminals, circuit.limit()).keys()
   cabinets = Set.of(reached + reached.flat_map(cabinet => network.neighbors(cabinet)))
-  Set.of(cabinets.keys().flat_map(cabinet => network.circuits_at(@design, cabinet)))
+  Set.of(cabinets.keys().flat_map(cabinet => network.circuits_at(cabinet)))
 }
 
 // Cabinets that would keep the circuit out even if all the others were cleared of new work. So a

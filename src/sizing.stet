@@ -22,11 +22,14 @@ pub fn Demand.limit_resistance(edit self, milliohms_per_km: Int) {
   @max_milliohms_per_km = min(@max_milliohms_per_km else milliohms_per_km, milliohms_per_km)
 }
 
+pub fn Demand.cores_in(self, size: CableSize) -> Int {
+  if size.is_paired { 2 * @pairs } else { @wires }
+}
+
 pub fn Demand.is_met_by(self, size: CableSize, spares: SpareRule) -> Bool {
   if size.is_obsolete or (@needs_twisted_pairs and not size.is_paired) { return false }
   if @max_milliohms_per_km is some(limit) and size.ohms_per_km.units > limit { return false }
-  used = if size.is_paired { 2 * @pairs } else { @wires }
-  used + spares.required(size.cores) <= size.cores
+  @cores_in(size) + spares.required(size.cores) <= size.cores
 }
 
 // In proportion to the cable's weight of copper, since a core's area varies inversely with its

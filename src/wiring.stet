@@ -1,6 +1,6 @@
 // Turns routes into wiring, by choosing the numbered terminals and cores.
-import ./design { Cable, CableEnd, Core, Design }
-import ./network { Network }
+import ./design { Cable, CableEnd, CableId, Core, Design }
+import ./network { Carrier, Network }
 import ./spares
 import ./terminals
 
@@ -11,7 +11,8 @@ pub fn wire_up(before: Design, network: Network) -> Design {
   spare = spares.spare_cores(after)
   var taken = List.filled(after.cables.size, 0)
   for id, circuit in before.circuits {
-    route = network.routes.get(id) else continue
+    carriers = network.routes.get(id) else continue
+    route = carriers.map(carrier => cable_id(before, carrier))
     after.circuits[id].wires = List.filled_by(circuit.wire_count, wire => {
       route.map(cable => Core { cable, number: spare[cable][taken[cable] + wire] })
     })
@@ -23,6 +24,14 @@ pub fn wire_up(before: Design, network: Network) -> Design {
 
   for edit circuit in after.circuits { circuit.taps = circuit.taps_on(circuit.wires) }
   after
+}
+
+// The new cables are listed after the existing ones.
+fn cable_id(before: Design, carrier: Carrier) -> CableId {
+  match carrier {
+    :existing(id) => id
+    :proposed(id) => before.cables.size + id
+  }
 }
 
 // They're named N1, N2 and so on, apart from any of those names that's in use.
