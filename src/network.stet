@@ -2,75 +2,29 @@
 // they get their numbers once every circuit has a route.
 import ./audit
 import ./design {
-  CabinetId, CableId, CableSize, Circuit, CircuitId, Design, KindId, Microohms, SizeId, Stretch,
+  CabinetId, CableId, CableSize, Circuit, CircuitId, Design, Microohms, SizeId, Stretch,
 }
+import ./hops { Cost, Hop, ProposalId, SpanId, total }
 import ./load { Load }
-import ./sizing { Demand, copper }
+import ./sizing { copper }
 import ./spares
 import ./terminals
-
-// What a route costs. Each field only breaks ties in those above it.
-pub data Cost {
-  new_metres: Int = 0,
-  new_copper: i128 = 0,
-  metres: Int = 0,
-  narrowed: Int = 0,  // cables that get a kind they didn't carry, and so may be closed to others
-}
-
-pub Cost is Ordered
-
-pub fn Cost.plus(self, other: Cost) -> Cost {
-  Cost {
-    new_metres: @new_metres + other.new_metres,
-    new_copper: @new_copper + other.new_copper,
-    metres: @metres + other.metres,
-    narrowed: @narrowed + other.narrowed,
-  }
-}
-
-// Positions in the Network's lists.
-pub type SpanId = Size
-pub type ProposalId = Size
-
-// A circuit may join a cable that was proposed for another, and change its size.
-pub type Way = existing(CableId) | join(ProposalId, SizeId) | lay(SpanId, SizeId)
-
-// One way for a circuit to reach the next cabinet.
-pub data Hop {
-  to: CabinetId,
-  way: Way,
-  resistance: Microohms,  // of the circuit's loop
-  cost: Cost,
-  terminals: Int = 0,  // how many more it takes at each end
-}
-
-pub fn Hop.is_as_good_as(self, other: Hop) -> Bool {
-  @to == other.to
-    and @resistance <= other.resistance
-    and @terminals <= other.terminals
-    and @cost <= other.cost
-}
-
-pub fn total(costs: [Cost]) -> Cost {
-  var sum = Cost {}
-  for cost in costs { sum = sum.plus(cost) }
-  sum
-}
+import ./trimming
 
 // A stretch, at the length that a new cable there would have, and the cables on it.
-data Span { stretch: Stretch, cables: List<CableId> = [], proposals: List<ProposalId> = [] }
+pub data Span { stretch: Stretch, cables: List<CableId> = [], proposals: List<ProposalId> = [] }
 
 // An existing cable.
-data Room {
+pub data Room {
   cores: Int,  // that it can give to new circuits, which is negative if it's short of spares
   load: Load,
 }
 
 // A cable that has to be ordered.
-pub data Proposal { stretch: Stretch, size: SizeId, load: Load = Load {} }
+pub data Proposal { span: SpanId, stretch: Stretch, size: SizeId, load: Load = Load {} }
 
 // It has no circuits. So it holds no terminals, and `drop_canceled` will drop it.
-fn Proposal.is_canceled(self) -> Bool { @load.circuits.is_empty() }
+pub fn Proposal.is_canceled(self) -> Bool { @load.circuits.is_empty() }
 
 // What it would add to the cable order, in this size.
 fn Proposal.cost_in(self, size: CableSize) -> Cost {
@@ -81,10 +35,10 @@ fn Proposal.cost_in(self, size: CableSize) -> Cost {
 pub type Carrier = existing(CableId) | proposed(ProposalId)
 
 pub type Network {
-  spans: List<Span> = [],
-  spans_at: List<List<SpanId>>,            // for each cabinet
-  pub readonly free_terminals: List<Int>,  // for each cabinet
-  rooms: List<Room>,                       // for each existing cable
+  pub readonly spans: List<Span> = [],
+  pub readonly spans_at: List<List<SpanId>>,  // for each cabinet
+  pub readonly free_terminals: List<Int>,     // for each cabinet
+  pub readonly rooms: List<Room>,             // for each existing cable
   pub readonly proposals: List<Proposal> = [],
   pub readonly routes: Map<CircuitId, List<Carrier>> = Map(),
 }
@@ -154,7 +108,7 @@ pub fn Network.circuits_at(self, cabinet: CabinetId) -> List<CircuitId> {
 }
 
 // Whether an existing cable can give this many more cores, and keep its required spares.
-fn Network.has_cores(self, design: Design, id: CableId, cores: Int) -> Bool {
+pub fn Network.has_cores(self, design: Design, id: CableId, cores: Int) -> Bool {
   @rooms[id].load.demand.cores_in(design.cables[id].size) + cores <= @rooms[id].cores
 }
 
@@ -166,108 +120,6 @@ pub fn Network.order_cost(self, design: Design) -> Cost {
 // What these proposals add to the cable order at their present sizes.
 fn Network.cost_to_order(self, design: Design, ids: [ProposalId]) -> Cost {
   total(ids.map(id => @proposals[id].cost_in(design.sizes[@proposals[id].size])))
-}
-
-// Every way that the rules let this circuit leave a cabinet, given each cabinet's free terminals.
-pub fn Network.hops_from(
-  self,
-  design: Design,
-  circuit: Circuit,
-  cabinet: CabinetId,
-  free: [Int],
-) -> List<Hop> {
-  var hops = List<Hop>()
-  hops.reserve(@spans_at[cabinet].size * design.sizes.size)
-  for id in @spans_at[cabinet] {
-    span = @spans[id]
-    to = span.stretch.far_end(cabinet)
-    for cable in span.cables { @offer_existing(design, circuit, cable, to, edit hops) }
-    for proposal in span.proposals { @offer_joining(design, circuit, proposal, to, edit hops) }
-    @offer_laying(design, circuit, id, to, edit hops)
-  }
-
-  hops.retain(hop => hop.terminals <= min(free[cabinet], free[hop.to]))
-  hops
-}
-
-fn Network.offer_existing(
-  self,
-  design: Design,
-  circuit: Circuit,
-  id: CableId,
-  to: CabinetId,
-  edit hops: List<Hop>,
-) {
-  cable = design.cables[id]
-  if design.kinds[circuit.kind].needs_twisted_pairs and not cable.size.is_paired { return }
-  if not @has_cores(design, id, cable.size.cores_for(circuit.wire_count)) { return }
-
-  // A circuit that's in the cable already suits the others there, and may join itself even if its
-  // kind is alone.
-  cost = if circuit.has_old_wire_in(id) {
-    Cost { metres: cable.metres }
-  } else {
-    cost_of_sharing(design, circuit, @rooms[id].load.kinds, cable.metres) else return
-  }
-
-  resistance = circuit.resistance_in(cable.size, cable.metres)
-  hops.push(Hop { to, way: :existing(id), resistance, cost })
-}
-
-fn Network.offer_joining(
-  self,
-  design: Design,
-  circuit: Circuit,
-  id: ProposalId,
-  to: CabinetId,
-  edit hops: List<Hop>,
-) {
-  proposal = @proposals[id]
-  if proposal.is_canceled() { return }
-
-  metres = proposal.stretch.metres
-  cost = cost_of_sharing(design, circuit, proposal.load.kinds, metres) else return
-  demand = proposal.load.demand.plus(design, circuit)
-  current = design.sizes[proposal.size]
-  for size_id, size in design.sizes {
-    if not demand.is_met_by(size, design.spares) { continue }
-    hops.push(Hop {
-      to,
-      way: :join(id, size_id),
-      resistance: circuit.resistance_in(size, metres),
-      // A saving earns no credit, since the search can't take a negative cost.
-      cost: Cost { ..cost, new_copper: max(copper(size, metres) - copper(current, metres), 0) },
-      terminals: size.cores - current.cores,
-    })
-  }
-}
-
-fn Network.offer_laying(
-  self,
-  design: Design,
-  circuit: Circuit,
-  id: SpanId,
-  to: CabinetId,
-  edit hops: List<Hop>,
-) {
-  metres = @spans[id].stretch.metres
-  demand = Demand {}.plus(design, circuit)
-  for size_id, size in design.sizes {
-    if not demand.is_met_by(size, design.spares) { continue }
-    hops.push(Hop {
-      to,
-      way: :lay(id, size_id),
-      resistance: circuit.resistance_in(size, metres),
-      cost: Cost { new_metres: metres, new_copper: copper(size, metres), metres },
-      terminals: size.cores,
-    })
-  }
-}
-
-// The cost of a cable that already carries these kinds, or none if the circuit may not join them.
-fn cost_of_sharing(design: Design, circuit: Circuit, kinds: [KindId], metres: Int) -> Cost? {
-  if not kinds.all(kind => design.may_share(kind, circuit.kind)) { return none }
-  Cost { metres, narrowed: if kinds.has(circuit.kind) { 0 } else { 1 } }
 }
 
 pub fn Network.add_route(edit self, design: Design, id: CircuitId, hops: [Hop]) {
@@ -317,7 +169,7 @@ fn Network.unbook(edit self, design: Design, carrier: Carrier, is_leaving: fn(Ci
 
 fn Network.propose(edit self, span: SpanId, size: SizeId) -> ProposalId {
   id = @proposals.size
-  @proposals.push(Proposal { stretch: @spans[span].stretch, size })
+  @proposals.push(Proposal { span, stretch: @spans[span].stretch, size })
   @spans[span].proposals.push(id)
   id
 }
@@ -389,7 +241,7 @@ pub fn Network.restore_route(edit self, design: Design, take removal: Removal) {
 // whether any size changed. This and the next two need a network in which no other proposal may get
 // thinner, as `trim_cable_order` and `replace_route` leave it.
 pub fn Network.slim(edit self, design: Design, removal: Removal) -> Bool {
-  @fit_each(design, removal.sizes.keys(), :slimmest)
+  trimming.fit_each(design, edit self, removal.sizes.keys(), :slimmest)
 }
 
 // Lets the proposals that a route has left get as thin as their other circuits allow.
@@ -421,7 +273,7 @@ pub fn Network.replace_route(
   @add_route(design, id, hops)
   laid = List.filled_by(@proposals.size - first_laid, nth => ProposalId(first_laid + nth))
   changed = sizes.keys() + laid
-  while @cancel_needless(design, laid) or @fit_each(design, changed, :lightest) {}
+  trimming.trim(design, edit self, to_cancel: laid, to_lighten: changed)
   kept = changed.filter(nth => not @proposals[nth].is_canceled())
 
   // Each metre's copper is rounded down, and that mustn't break a tie.
@@ -430,29 +282,26 @@ pub fn Network.replace_route(
 
   _ = @remove_route(design, id)
   for nth, size in sizes { @resize(design, nth, size) }
-  for nth in laid {
-    _ = @spans[@span_for(@proposals[nth].stretch)].proposals.pop()
-  }
+  for nth in laid { _ = @spans[@proposals[nth].span].proposals.pop() }
 
   @proposals.truncate(first_laid)
   false
 }
 
 // The new size may use up a margin, so a circuit that joins it later can't make it any thinner.
-fn Network.resize(edit self, design: Design, id: ProposalId, size: SizeId) {
+pub fn Network.resize(edit self, design: Design, id: ProposalId, size: SizeId) {
   @set_size(design, id, size)
   @proposals[id].load.demand.max_milliohms_per_km = design.sizes[size].ohms_per_km.units
 }
 
 // Numbers the proposals afresh, without those that were canceled.
-fn Network.drop_canceled(edit self) {
+pub fn Network.drop_canceled(edit self) {
   for edit span in @spans { span.proposals.clear() }
   var new_ids = Map<ProposalId, ProposalId>()
   for id, proposal in take replace(edit @proposals, []) {
     if proposal.is_canceled() { continue }
     new_ids[id] = @proposals.size
-    span = @span_for(proposal.stretch)
-    @spans[span].proposals.push(@proposals.size)
+    @spans[proposal.span].proposals.push(@proposals.size)
     @proposals.push(proposal)
   }
 
@@ -466,7 +315,7 @@ fn Network.drop_canceled(edit self) {
 }
 
 // Moves all of a proposal's circuits into an existing cable, which cancels it.
-fn Network.move_circuits(edit self, design: Design, from: ProposalId, to: CableId) {
+pub fn Network.move_circuits(edit self, design: Design, from: ProposalId, to: CableId) {
   for circuit in copy @proposals[from].load.circuits {
     edit route = @routes.get(circuit) else panic("the circuit has a route")
     step = route.find(:proposed(from)) else panic("the proposal is on its route")
@@ -477,92 +326,9 @@ fn Network.move_circuits(edit self, design: Design, from: ProposalId, to: CableI
   @unbook(design, :proposed(from), _ => true)
 }
 
-// A route was chosen, and its margins shared out, before it was known what else its cables would
-// carry. So once every circuit has a route, the real margins go first to doing without cables, and
-// then to making the rest lighter.
-pub fn Network.trim_cable_order(edit self, design: Design) {
-  // One cable's change may leave a margin or terminals for another that has had its turn.
-  ids = List.filled_by(@proposals.size, id => ProposalId(id))
-  while @cancel_needless(design, ids) or @fit_each(design, ids, :lightest) {}
-  @drop_canceled()
-}
-
-// Moves each proposal's circuits into an existing cable beside it, if one can take them all.
-// Returns whether any moved.
-fn Network.cancel_needless(edit self, design: Design, ids: [ProposalId]) -> Bool {
-  var has_changed = false
-  for id in ids {
-    if @proposals[id].is_canceled() { continue }
-    span = @span_for(@proposals[id].stretch)
-    laid = @spans[span].cables.first_where(cable => @can_replace(design, cable, id)) else continue
-    @move_circuits(design, id, laid)
-    has_changed = true
-  }
-
-  has_changed
-}
-
-// Whether an existing cable could take all of a proposal's circuits, which already suit each other.
-fn Network.can_replace(self, design: Design, laid: CableId, id: ProposalId) -> Bool {
-  Proposal { stretch, size, load } = @proposals[id]
-  @has_cores(design, laid, load.demand.cores_in(design.cables[laid].size))
-    and load.circuits.all(carried => {
-      circuit = design.circuits[carried]
-      var hops = List<Hop>()
-      @offer_existing(design, circuit, laid, stretch.to, edit hops)
-      had = circuit.resistance_in(design.sizes[size], stretch.metres)
-      hops.any(hop => hop.resistance - had <= @margin(design, carried, id))
-    })
-}
-
-// Which size is best for a proposal: the one with the least copper, or with the fewest cores.
-type Fit = lightest | slimmest
-
-// Lower is better. Of two that are as slim, the thicker leaves more of a margin.
-fn Fit.rank(self, size: CableSize) -> (i128, Int) {
-  match self {
-    :lightest => (copper(size, 1), 0)
-    :slimmest => (size.cores, size.ohms_per_km.units)
-  }
-}
-
-// Gives each proposal the best size that the real margins allow. Returns whether any size changed.
-fn Network.fit_each(edit self, design: Design, ids: [ProposalId], fit: Fit) -> Bool {
-  var has_changed = false
-  for id in ids {
-    if @proposals[id].is_canceled() { continue }
-    size = @best_size(design, id, fit)
-    if size != @proposals[id].size { has_changed = true }
-    @resize(design, id, size)
-  }
-
-  has_changed
-}
-
-fn Network.best_size(self, design: Design, id: ProposalId, fit: Fit) -> SizeId {
-  proposal = @proposals[id]
-  current = design.sizes[proposal.size]
-  Stretch { from, to, metres } = proposal.stretch
-  var demand = Demand { ..proposal.load.demand, max_milliohms_per_km: none }
-  for circuit in proposal.load.circuits {
-    to_spare =
-      Int(@margin(design, circuit, id) / (metres * design.circuits[circuit].wires_in_loop()))
-    demand.limit_resistance(current.ohms_per_km.units + to_spare)
-  }
-
-  max_cores = current.cores + min(@free_terminals[from], @free_terminals[to])
-  var best = proposal.size
-  for size_id, size in design.sizes {
-    fits = size.cores <= max_cores and demand.is_met_by(size, design.spares)
-    if fits and fit.rank(size) < fit.rank(design.sizes[best]) { best = size_id }
-  }
-
-  best
-}
-
 // How far a routed circuit is under the nearest of the limits that one of its proposals counts
 // toward.
-fn Network.margin(self, design: Design, id: CircuitId, proposal: ProposalId) -> Microohms {
+pub fn Network.margin(self, design: Design, id: CircuitId, proposal: ProposalId) -> Microohms {
   route = @routes.get(id) else panic("the circuit has a route")
   step = route.find(:proposed(proposal)) else panic("the proposal is on its route")
   @margins(design, design.circuits[id], route)

@@ -4,11 +4,13 @@
 // further attempt therefore starts with the circuits that have fared worst, and the best is kept.
 import ./audit
 import ./design { CircuitId, Design }
-import ./network { Cost, Hop, Network }
+import ./hops { Cost, Hop, cost_of }
+import ./network { Network }
 import ./plan { Obstacle, Plan }
 import ./rivals { Contest }
 import ./search
 import ./taps { Allowance }
+import ./trimming { trim_cable_order }
 import ./wiring
 
 const max_attempts = 8
@@ -78,7 +80,7 @@ fn route_in_sequence(
     }
   }
 
-  attempt.network.trim_cable_order(design)
+  trim_cable_order(design, edit attempt.network)
   attempt
 }
 
@@ -102,7 +104,7 @@ fn Attempt.retry_unrouted(edit self, design: Design, edit allowances: [Allowance
     left_out = @unrouted.keys().sorted()
     for id in left_out { _ = @route(design, id, edit allowances[id]) }
     if @unrouted.size == left_out.size { return }
-    @network.trim_cable_order(design)
+    trim_cable_order(design, edit @network)
   }
 }
 
@@ -126,7 +128,7 @@ fn Attempt.favor_first_listed(edit self, design: Design, edit allowances: [Allow
   if not has_changed { return false }
 
   while @reroute_to_save_cable(design, edit allowances) {}
-  @network.trim_cable_order(design)
+  trim_cable_order(design, edit @network)
   true
 }
 
@@ -180,7 +182,7 @@ fn Attempt.reroute_to_save_cable(edit self, design: Design, edit allowances: [Al
 }
 
 // What a route adds to the cable order.
-fn ordered(hops: [Hop]) -> Cost { Cost { ..search.cost_of(hops), metres: 0, narrowed: 0 } }
+fn ordered(hops: [Hop]) -> Cost { Cost { ..cost_of(hops), metres: 0, narrowed: 0 } }
 
 // Lower is better.
 fn Attempt.score(self, design: Design) -> (Int, Cost) {

@@ -2,7 +2,9 @@
 // Each try is a whole search, so it pays to rule most of them out first.
 import ./design { CabinetId, Circuit, CircuitId, Design }
 import ./effort { Effort }
-import ./network { Hop, Network }
+import ./hops { Hop }
+import ./network { Network }
+import ./offers { hops_from }
 import ./search { survey }
 import ./taps { Allowance }
 
@@ -42,7 +44,7 @@ pub type Openings = List<(Int, List<Hop>)>
 pub fn Contest.openings(self, network: Network, rival: Rival) -> Openings {
   roomy = @untouched.free_terminals
   rival.cabinets.map(cabinet => {
-    (network.free_terminals[cabinet], network.hops_from(@design, @circuit(), cabinet, roomy))
+    (network.free_terminals[cabinet], hops_from(@design, network, @circuit(), cabinet, roomy))
   })
 }
 
@@ -62,7 +64,7 @@ pub fn Contest.route(
   circuit = @circuit()
   free = network.free_terminals
   stops = search.survey_by(circuit, circuit.limit(), cabinet => {
-    network.hops_from(@design, circuit, cabinet, free)
+    hops_from(@design, network, circuit, cabinet, free)
       .filter(hop => hop.cost.new_metres <= saved_metres)
   })
 
@@ -122,9 +124,9 @@ fn Contest.has_route(self, network: Network, cleared: Set<CabinetId>, edit effor
   var free = copy network.free_terminals
   for cabinet in cleared { free[cabinet] = @untouched.free_terminals[cabinet] }
   stops = search.survey_by(circuit, circuit.limit(), cabinet => {
-    hops = network.hops_from(@design, circuit, cabinet, free)
+    hops = hops_from(@design, network, circuit, cabinet, free)
     if not cleared.has(cabinet) { return hops }
-    hops + @untouched.hops_from(@design, circuit, cabinet, free).filter(hop => cleared.has(hop.to))
+    hops + hops_from(@design, @untouched, circuit, cabinet, free).filter(hop => cleared.has(hop.to))
   })
 
   if not circuit.taps.is_empty() { effort.spend(taps.steps_to_set_out(circuit, stops)) }

@@ -5,7 +5,9 @@
 import graph
 import ./design { CabinetId, Circuit, Design, Microohms }
 import ./effort { Effort, lookup }
-import ./network { Cost, Hop, Network }
+import ./hops { Cost, Hop, cost_of }
+import ./network { Network }
+import ./offers { hops_from }
 import ./plan { Obstacle }
 import ./sections { Section, long_clash }
 import ./taps { Allowance }
@@ -137,12 +139,6 @@ fn end_to_end(circuit: Circuit, stops: Stops) -> Section? {
   to_goal.reserve(stops.size)
   for cabinet, stop in stops { to_goal[cabinet] = stop.to_goal }
   Section { from: circuit.from, to: circuit.to, limit: circuit.limit(), to_goal }
-}
-
-pub fn cost_of(hops: [Hop]) -> Cost {
-  var total = Cost {}
-  for hop in hops { total = total.plus(hop.cost) }
-  total
 }
 
 // `free` has the number of free terminals in each cabinet.
@@ -316,19 +312,19 @@ pub fn survey(
   free: [Int],
   reach: Microohms,
 ) -> Stops {
-  survey_by(circuit, reach, cabinet => network.hops_from(design, circuit, cabinet, free))
+  survey_by(circuit, reach, cabinet => hops_from(design, network, circuit, cabinet, free))
 }
 
 pub fn survey_by(
   circuit: Circuit,
   reach: Microohms,
-  hops_from: fn(CabinetId) -> List<Hop>,
+  ways_out: fn(CabinetId) -> List<Hop>,
 ) -> Stops {
   var stops = Map<CabinetId, Stop>(), waiting = Heap<(Microohms, CabinetId)>()
   waiting.push((0, circuit.to), (a, b) => a < b)
   while waiting.pop((a, b) => a < b) is some((to_goal, cabinet)) and to_goal <= reach {
     if stops.has(cabinet) { continue }
-    hops = best_hops(hops_from(cabinet))
+    hops = best_hops(ways_out(cabinet))
     for hop in hops {
       if not stops.has(hop.to) {
         waiting.push((to_goal + hop.resistance, hop.to), (a, b) => a < b)

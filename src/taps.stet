@@ -1,9 +1,11 @@
 // Finds a route through a circuit's taps, or says why there's none.
 import ./design { CabinetId, Circuit, Design, Microohms }
 import ./effort { Effort, lookup }
-import ./network { Cost, Hop, Network }
+import ./hops { Cost, Hop, cost_of }
+import ./network { Network }
+import ./offers { hops_from }
 import ./plan { Obstacle }
-import ./search { Aim, Stop, Stops, cost_of }
+import ./search { Aim, Stop, Stops }
 import ./sections { Section, long_clash, narrowed, settlements, split }
 
 // What all of the searches for one circuit's route share.
@@ -224,7 +226,7 @@ fn missing_link(
 ) -> Obstacle {
   var stops: Stops = Map()
   for cabinet in 0..design.cabinets.size {
-    usable = Set.of(network.hops_from(design, circuit, cabinet, roomy).map(hop => hop.to))
+    usable = Set.of(hops_from(design, network, circuit, cabinet, roomy).map(hop => hop.to))
 
     // These are never wired, so their way means nothing, and their resistance just counts the gaps.
     hops = network.neighbors(cabinet).map(to => {

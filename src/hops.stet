@@ -1,0 +1,52 @@
+// The steps that a route is made of, and what they cost.
+import ./design { CabinetId, CableId, Microohms, SizeId }
+
+// What a route costs. Each field only breaks ties in those above it.
+pub data Cost {
+  new_metres: Int = 0,
+  new_copper: i128 = 0,
+  metres: Int = 0,
+  narrowed: Int = 0,  // cables that get a kind they didn't carry, and so may be closed to others
+}
+
+pub Cost is Ordered
+
+pub fn Cost.plus(self, other: Cost) -> Cost {
+  Cost {
+    new_metres: @new_metres + other.new_metres,
+    new_copper: @new_copper + other.new_copper,
+    metres: @metres + other.metres,
+    narrowed: @narrowed + other.narrowed,
+  }
+}
+
+pub fn total(costs: [Cost]) -> Cost {
+  var sum = Cost {}
+  for cost in costs { sum = sum.plus(cost) }
+  sum
+}
+
+// Positions in the Network's lists.
+pub type SpanId = Size
+pub type ProposalId = Size
+
+// A circuit may join a cable that was proposed for another, and change its size.
+pub type Way = existing(CableId) | join(ProposalId, SizeId) | lay(SpanId, SizeId)
+
+// One way for a circuit to reach the next cabinet.
+pub data Hop {
+  to: CabinetId,
+  way: Way,
+  resistance: Microohms,  // of the circuit's loop
+  cost: Cost,
+  terminals: Int = 0,  // how many more it takes at each end
+}
+
+pub fn Hop.is_as_good_as(self, other: Hop) -> Bool {
+  @to == other.to
+    and @resistance <= other.resistance
+    and @terminals <= other.terminals
+    and @cost <= other.cost
+}
+
+pub fn cost_of(hops: [Hop]) -> Cost { total(hops.map(hop => hop.cost)) }
