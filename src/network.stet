@@ -1,5 +1,5 @@
-// The room that's left in the cables while circuits are being routed. It only counts cores, and
-// they get their numbers once every circuit has a route.
+// The routes that have been booked, and the room that they leave in the cables and the cabinets. It
+// only counts cores and terminals, which get their numbers once every circuit has a route.
 import ./audit
 import ./design {
   CabinetId, CableId, CableSize, Circuit, CircuitId, Design, Microohms, SizeId, Stretch,
@@ -9,7 +9,6 @@ import ./load { Load }
 import ./sizing { copper }
 import ./spares
 import ./terminals
-import ./trimming
 
 // A stretch, at the length that a new cable there would have, and the cables on it.
 pub data Span { stretch: Stretch, cables: List<CableId> = [], proposals: List<ProposalId> = [] }
@@ -27,12 +26,16 @@ pub data Proposal { span: SpanId, stretch: Stretch, size: SizeId, load: Load = L
 pub fn Proposal.is_canceled(self) -> Bool { @load.circuits.is_empty() }
 
 // What it would add to the cable order, in this size.
-fn Proposal.cost_in(self, size: CableSize) -> Cost {
+pub fn Proposal.cost_in(self, size: CableSize) -> Cost {
   Cost { new_metres: @stretch.metres, new_copper: copper(size, @stretch.metres) }
 }
 
 // One of the cables of a route.
 pub type Carrier = existing(CableId) | proposed(ProposalId)
+
+fn proposals_on(route: [Carrier]) -> List<ProposalId> {
+  route.filter_map(carrier => if carrier is :proposed(id) { id } else { none })
+}
 
 pub type Network {
   pub readonly spans: List<Span> = [],
@@ -118,7 +121,7 @@ pub fn Network.order_cost(self, design: Design) -> Cost {
 }
 
 // What these proposals add to the cable order at their present sizes.
-fn Network.cost_to_order(self, design: Design, ids: [ProposalId]) -> Cost {
+pub fn Network.cost_to_order(self, design: Design, ids: [ProposalId]) -> Cost {
   total(ids.map(id => @proposals[id].cost_in(design.sizes[@proposals[id].size])))
 }
 
@@ -185,107 +188,65 @@ fn Network.take_terminals(edit self, id: ProposalId, count: Int) {
   @free_terminals[@proposals[id].stretch.to] -= count
 }
 
-// Later circuits may change the route's proposals to thinner sizes. So the resistance that this
-// circuit has to spare under each limit is shared out by length, and it stays within them all even
-// if every proposal changes that may.
-fn Network.share_margins(
-  edit self,
-  design: Design,
-  circuit: Circuit,
-  route: [Carrier],
-  may_change: fn(ProposalId) -> Bool,
-) {
-  for margin in @margins(design, circuit, route) {
-    joined = proposals_on(route[..margin.cables]).filter(may_change)
-    wire_metres = joined.sum(id => @proposals[id].stretch.metres * circuit.wires_in_loop())
-    for id in joined {
-      edit proposal = @proposals[id]
-      to_spare = Int(margin.resistance / wire_metres)
-      proposal.load.demand.limit_resistance(
-        design.sizes[proposal.size].ohms_per_km.units + to_spare
-      )
-    }
-  }
-}
-
-fn proposals_on(route: [Carrier]) -> List<ProposalId> {
-  route.filter_map(carrier => if carrier is :proposed(id) { id } else { none })
-}
-
-// A route that has been taken out.
-pub data Removal {
+// A route that has been taken out, with all that it takes to undo that and what has followed.
+pub type Removal {
   circuit: CircuitId,
   route: List<Carrier>,
-  sizes: Map<ProposalId, SizeId>,  // that its proposals had
-  saving: Cost,                    // of the proposals that only it needed
+  pub readonly saving: Cost,  // of the proposals that only it needed
+  // The sizes that its proposals had, and those that the replacement joined. No others may change.
+  pub readonly sizes: Map<ProposalId, SizeId>,
+  proposal_count: Size,  // Any after these are the replacement's own.
+  replacement: CircuitId? = none,
 }
 
-// Follow this with `restore_route`, or else with `trim_cable_order` before the network is wired.
+// The proposals that only this circuit needed are canceled.
 pub fn Network.remove_route(edit self, design: Design, id: CircuitId) -> Removal {
   route = @routes.swap_remove(id) else panic("the circuit has a route")
   for carrier in route { @unbook(design, carrier, other => other == id) }
-
-  ids = proposals_on(route)
-  sizes = Map.of(ids, nth => (nth, @proposals[nth].size))
-  canceled = ids.filter(nth => @proposals[nth].is_canceled())
-  Removal { circuit: id, route, sizes, saving: @cost_to_order(design, canceled) }
-}
-
-pub fn Network.restore_route(edit self, design: Design, take removal: Removal) {
-  for carrier in removal.route { @book(design, carrier, removal.circuit) }
-  for id, size in removal.sizes { @resize(design, id, size) }
-  @routes[removal.circuit] = removal.route
-}
-
-// Gives the proposals that a route has left as few cores as their other circuits allow. Returns
-// whether any size changed. This and the next two need a network in which no other proposal may get
-// thinner, as `trim_cable_order` and `replace_route` leave it.
-pub fn Network.slim(edit self, design: Design, removal: Removal) -> Bool {
-  trimming.fit_each(design, edit self, removal.sizes.keys(), :slimmest)
-}
-
-// Lets the proposals that a route has left get as thin as their other circuits allow.
-pub fn Network.loosen(edit self, design: Design, removal: Removal) {
-  ids = removal.sizes.keys()
-  for id in ids { @proposals[id].load.demand.max_milliohms_per_km = none }
-  for circuit in Set.of(ids.flat_map(id => @proposals[id].load.circuits)) {
-    route = @routes.get(circuit) else panic("the circuit has a route")
-    @share_margins(design, design.circuits[circuit], route, id => removal.sizes.has(id))
+  vacated = proposals_on(route)
+  Removal {
+    circuit: id,
+    route,
+    saving: @cost_to_order(design, vacated.filter(proposal => @proposals[proposal].is_canceled())),
+    sizes: Map.of(vacated, proposal => (proposal, @proposals[proposal].size)),
+    proposal_count: @proposals.size,
   }
 }
 
-// Gives a circuit these hops in place of the route that was taken out, unless that adds to the
-// order once the proposals on both have been trimmed. Returns whether it did.
+// Adds another circuit's route, in such a way that `restore_route` can undo it.
 pub fn Network.replace_route(
   edit self,
   design: Design,
-  removal: Removal,
+  edit removal: Removal,
   id: CircuitId,
   hops: [Hop],
-) -> Bool {
-  var sizes = copy removal.sizes
+) {
+  require removal.replacement is none
+
+  removal.replacement = id
   for hop in hops {
-    if hop.way is :join(joined, _) { _ = sizes.get_or_insert(joined, @proposals[joined].size) }
+    if hop.way is :join(joined, _) {
+      _ = removal.sizes.get_or_insert(joined, @proposals[joined].size)
+    }
   }
 
-  had = total(sizes.map((nth, size) => @proposals[nth].cost_in(design.sizes[size])))
-  first_laid = @proposals.size
   @add_route(design, id, hops)
-  laid = List.filled_by(@proposals.size - first_laid, nth => ProposalId(first_laid + nth))
-  changed = sizes.keys() + laid
-  trimming.trim(design, edit self, to_cancel: laid, to_lighten: changed)
-  kept = changed.filter(nth => not @proposals[nth].is_canceled())
+}
 
-  // Each metre's copper is rounded down, and that mustn't break a tie.
-  allowed = Cost { ..had, new_copper: had.new_copper + had.new_metres }
-  if @cost_to_order(design, kept) <= allowed { return true }
+pub fn Network.proposed_since(self, removal: Removal) -> List<ProposalId> {
+  first = removal.proposal_count
+  List.filled_by(@proposals.size - first, nth => ProposalId(first + nth))
+}
 
-  _ = @remove_route(design, id)
-  for nth, size in sizes { @resize(design, nth, size) }
-  for nth in laid { _ = @spans[@proposals[nth].span].proposals.pop() }
+// Undoes a removal, along with any replacement and any change to their proposals' sizes.
+pub fn Network.restore_route(edit self, design: Design, take removal: Removal) {
+  if removal.replacement is some(id) { _ = @remove_route(design, id) }
+  for id in @proposed_since(removal) { _ = @spans[@proposals[id].span].proposals.pop() }
+  @proposals.truncate(removal.proposal_count)
 
-  @proposals.truncate(first_laid)
-  false
+  for carrier in removal.route { @book(design, carrier, removal.circuit) }
+  for id, size in removal.sizes { @resize(design, id, size) }
+  @routes[removal.circuit] = removal.route
 }
 
 // The new size may use up a margin, so a circuit that joins it later can't make it any thinner.
@@ -324,6 +285,39 @@ pub fn Network.move_circuits(edit self, design: Design, from: ProposalId, to: Ca
   }
 
   @unbook(design, :proposed(from), _ => true)
+}
+
+// Later circuits may change the route's proposals to thinner sizes. So the resistance that this
+// circuit has to spare under each limit is shared out by length, and it stays within them all even
+// if every proposal changes that may.
+fn Network.share_margins(
+  edit self,
+  design: Design,
+  circuit: Circuit,
+  route: [Carrier],
+  may_change: fn(ProposalId) -> Bool,
+) {
+  for margin in @margins(design, circuit, route) {
+    joined = proposals_on(route[..margin.cables]).filter(may_change)
+    wire_metres = joined.sum(id => @proposals[id].stretch.metres * circuit.wires_in_loop())
+    for id in joined {
+      edit proposal = @proposals[id]
+      to_spare = Int(margin.resistance / wire_metres)
+      proposal.load.demand.limit_resistance(
+        design.sizes[proposal.size].ohms_per_km.units + to_spare
+      )
+    }
+  }
+}
+
+// Shares out their circuits' margins afresh, among just these proposals. That's only safe if no
+// other can get thinner.
+pub fn Network.loosen(edit self, design: Design, ids: Set<ProposalId>) {
+  for id in ids { @proposals[id].load.demand.max_milliohms_per_km = none }
+  for circuit in Set.of(ids.keys().flat_map(id => @proposals[id].load.circuits)) {
+    route = @routes.get(circuit) else panic("the circuit has a route")
+    @share_margins(design, design.circuits[circuit], route, id => ids.has(id))
+  }
 }
 
 // How far a routed circuit is under the nearest of the limits that one of its proposals counts

@@ -9,6 +9,7 @@ import ./network { Network }
 import ./plan { Obstacle, Plan }
 import ./rivals { Contest }
 import ./search
+import ./swaps { try_swap }
 import ./taps { Allowance }
 import ./trimming { trim_cable_order }
 import ./wiring
@@ -139,23 +140,16 @@ fn Attempt.displace_later(edit self, contest: Contest, edit allowance: Allowance
   for rival in reverse contest.rivals(@network, edit allowance.rivals) {
     if allowance.places.is_spent() { break }
     openings = contest.openings(@network, rival)
-    removal = @network.remove_route(design, rival.id)
+    is_swapped = try_swap(design, edit @network, contest.id, rival.id, (vacated, saved_metres) => {
+      if contest.is_as_blocked(vacated, rival, openings) { return none }
+      contest.route(vacated, saved_metres, edit allowance)
+    })
 
-    // Fewer cores free some terminals, but may use up a margin, so the sizes are first tried as
-    // they are.
-    for must_slim in [false, true] {
-      if must_slim and not @network.slim(design, removal) { break }
-      @network.loosen(design, removal)
-      if contest.is_as_blocked(@network, rival, openings) { continue }
-      hops = contest.route(@network, removal.saving.new_metres, edit allowance) else continue
-      if @network.replace_route(design, removal, contest.id, hops) {
-        _ = @unrouted.swap_remove(contest.id)
-        @unrouted.add(rival.id)
-        return true
-      }
+    if is_swapped {
+      _ = @unrouted.swap_remove(contest.id)
+      @unrouted.add(rival.id)
+      return true
     }
-
-    @network.restore_route(design, removal)
   }
 
   false
