@@ -6,6 +6,7 @@ import ./audit
 import ./design { CircuitId, Design }
 import ./hops { Cost, Hop, cost_of }
 import ./network { Network }
+import ./obstacles { obstacle }
 import ./plan { Obstacle, Plan }
 import ./rivals { Contest }
 import ./search
@@ -36,10 +37,7 @@ pub fn make_plan(design: Design, allowance: Allowance = Allowance {}) -> Plan {
 
   var unrouted = Map<CircuitId, Obstacle>()
   for id in best.unrouted {
-    edit effort = allowances[id].reason
-    unrouted[id] = search.obstacle(design, best.network, design.circuits[id], edit effort) catch _ {
-      :gave_up
-    }
+    unrouted[id] = obstacle(design, best.network, design.circuits[id], edit allowances[id].reason)
   }
 
   Plan.checked(design, wiring.wire_up(design, best.network), unrouted) catch e {

@@ -5,7 +5,8 @@ import ./effort { Effort }
 import ./hops { Hop }
 import ./network { Network }
 import ./offers { hops_from }
-import ./search { survey }
+import ./search
+import ./stops { survey, survey_by }
 import ./taps { Allowance }
 
 // A circuit that was left out, and the network as it was before any new circuit had a route.
@@ -63,7 +64,7 @@ pub fn Contest.route(
 ) -> List<Hop>? {
   circuit = @circuit()
   free = network.free_terminals
-  stops = search.survey_by(circuit, circuit.limit(), cabinet => {
+  stops = survey_by(circuit, circuit.limit(), cabinet => {
     hops_from(@design, network, circuit, cabinet, free)
       .filter(hop => hop.cost.new_metres <= saved_metres)
   })
@@ -123,7 +124,7 @@ fn Contest.has_route(self, network: Network, cleared: Set<CabinetId>, edit effor
   circuit = @circuit()
   var free = copy network.free_terminals
   for cabinet in cleared { free[cabinet] = @untouched.free_terminals[cabinet] }
-  stops = search.survey_by(circuit, circuit.limit(), cabinet => {
+  stops = survey_by(circuit, circuit.limit(), cabinet => {
     hops = hops_from(@design, network, circuit, cabinet, free)
     if not cleared.has(cabinet) { return hops }
     hops + hops_from(@design, @untouched, circuit, cabinet, free).filter(hop => cleared.has(hop.to))

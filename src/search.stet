@@ -2,20 +2,13 @@
 //
 // The cheapest way into a cabinet may have too much resistance to finish from, so the search also
 // follows each dearer way in that has less.
-import graph
 import ./design { CabinetId, Circuit, Design, Microohms }
 import ./effort { Effort, lookup }
 import ./hops { Cost, Hop, cost_of }
 import ./network { Network }
-import ./offers { hops_from }
-import ./plan { Obstacle }
 import ./sections { Section, long_clash }
+import ./stops { Stops, survey }
 import ./taps { Allowance }
-
-// A cabinet from which the circuit's far end can be reached, and the least resistance that takes.
-pub data Stop { to_goal: Microohms, hops: List<Hop> }
-
-pub type Stops = Map<CabinetId, Stop>
 
 // A route as far as one cabinet.
 data Arrival {
@@ -89,17 +82,6 @@ pub fn find_route_among(
   sure = try untapped_route(stops, whole, design, free, :sure)
   cheap = untapped_route(stops, whole, design, free, :cheap) else return sure
   if cost_of(sure) < cost_of(cheap) { sure } else { cheap }
-}
-
-fn has_route(
-  design: Design,
-  network: Network,
-  circuit: Circuit,
-  free: [Int],
-  edit effort: Effort,
-) -> Bool {
-  stops = survey(design, network, circuit, free, circuit.limit())
-  has_route_among(design, stops, circuit, free, edit effort)
 }
 
 pub fn has_route_among(
@@ -290,113 +272,4 @@ fn Search.hops_to(self, end: ArrivalId) -> List<Hop> {
 
   hops.reverse()
   hops
-}
-
-// Leaves out each hop that another to the same cabinet is as good as.
-fn best_hops(hops: [Hop]) -> List<Hop> {
-  var best = List<Hop>()
-  for hop in hops {
-    if best.any(other => other.is_as_good_as(hop)) { continue }
-    best.retain(other => not hop.is_as_good_as(other))
-    best.push(hop)
-  }
-
-  best
-}
-
-// Works back from the circuit's far end, as far as the resistance `reach`.
-pub fn survey(
-  design: Design,
-  network: Network,
-  circuit: Circuit,
-  free: [Int],
-  reach: Microohms,
-) -> Stops {
-  survey_by(circuit, reach, cabinet => hops_from(design, network, circuit, cabinet, free))
-}
-
-pub fn survey_by(
-  circuit: Circuit,
-  reach: Microohms,
-  ways_out: fn(CabinetId) -> List<Hop>,
-) -> Stops {
-  var stops = Map<CabinetId, Stop>(), waiting = Heap<(Microohms, CabinetId)>()
-  waiting.push((0, circuit.to), (a, b) => a < b)
-  while waiting.pop((a, b) => a < b) is some((to_goal, cabinet)) and to_goal <= reach {
-    if stops.has(cabinet) { continue }
-    hops = best_hops(ways_out(cabinet))
-    for hop in hops {
-      if not stops.has(hop.to) {
-        waiting.push((to_goal + hop.resistance, hop.to), (a, b) => a < b)
-      }
-    }
-
-    stops[cabinet] = Stop { to_goal, hops }
-  }
-
-  stops
-}
-
-// Enough terminals for any cable in and any cable out.
-const plenty = 2 * 999_999
-
-// Says why `find_route` found nothing. Terminals are only blamed if more of them would help.
-pub fn obstacle(
-  design: Design,
-  network: Network,
-  circuit: Circuit,
-  edit effort: Effort,
-) -> Obstacle {
-  roomy = List.filled(design.cabinets.size, plenty)
-  in_reach = survey(design, network, circuit, roomy, circuit.limit())
-  is_tapped = not circuit.taps.is_empty()
-  if in_reach.has(circuit.from)
-      and (not is_tapped or has_route(design, network, circuit, roomy, edit effort)) {
-    // If it has a route as things are, then `find_route` ran out of work before it came to that.
-    if is_tapped and has_route(design, network, circuit, network.free_terminals, edit effort) {
-      return :gave_up
-    }
-
-    return :no_terminals(crowded_cabinet(design, network, circuit, in_reach.keys(), edit effort))
-  }
-
-  if is_tapped {
-    return taps.obstacle(design, network, circuit, roomy, edit effort)
-  }
-
-  layout = graph.Graph.filled_by(design.cabinets.size, (edit edges, cabinet) => {
-    for neighbor in network.neighbors(cabinet) { edges.add(neighbor) }
-  })
-
-  direct =
-    layout.shortest_path(circuit.from, cabinet => cabinet == circuit.to) else return :not_joined
-  stops = survey(design, network, circuit, roomy, i128.max_value())
-  if stops.get(circuit.from) is some(start) { return :over_limit(start.to_goal) }
-
-  reached = direct.find_where(cabinet => stops.has(cabinet)) else panic("the far end is a stop")
-  :no_suitable_cable(direct[reached - 1], direct[reached])
-}
-
-// There would be a route if all of the suspects were enlarged. Returns the one that makes the
-// difference, if they're enlarged in order.
-fn crowded_cabinet(
-  design: Design,
-  network: Network,
-  circuit: Circuit,
-  suspects: [CabinetId],
-  edit effort: Effort,
-) -> CabinetId {
-  var too_few = 0, enough = suspects.size
-  while enough - too_few > 1 {
-    count = (too_few + enough) / 2
-    var free = copy network.free_terminals
-    for cabinet in suspects[..count] { free[cabinet] = plenty }
-    if has_route(design, network, circuit, free, edit effort) {
-      enough = count
-    } else {
-      too_few = count
-    }
-  }
-
-  suspects[too_few]
 }

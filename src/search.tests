@@ -1,3 +1,5 @@
+import ./obstacles { obstacle }
+import ./plan { Obstacle }
 import ./samples { cable_ab, cable_bc, line_with }
 
 type Outcome = through(List<CabinetId>) | blocked(Obstacle)

@@ -2,7 +2,7 @@
 // how much resistance the route may have by its end.
 import ./design { CabinetId, Circuit, Microohms }
 import ./effort { Effort, lookup }
-import ./search { Stops }
+import ./stops { Stops }
 
 pub data Section {
   from: CabinetId,

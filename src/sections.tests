@@ -1,12 +1,12 @@
 import ./network { Network }
 import ./samples { line_with }
-import ./search
+import ./stops { survey }
 
 // The cabinets that are left to each section of the first circuit.
 fn left_open(statements: [Str]) -> List<Text>? {
   site = line_with(statements)
   (circuit, network) = (site.circuits[0], Network(site))
-  stops = search.survey(site, network, circuit, network.free_terminals, circuit.limit())
+  stops = survey(site, network, circuit, network.free_terminals, circuit.limit())
   var effort = Effort.unlimited()
   sections = try narrowed(split(circuit, stops), stops, edit effort)
   sections.map(section => {

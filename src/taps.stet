@@ -1,15 +1,13 @@
-// Finds a route through a circuit's taps, or says why there's none.
-import ./design { CabinetId, Circuit, Design, Microohms }
+// Finds a route through a circuit's taps.
+import ./design { CabinetId, Circuit, Design }
 import ./effort { Effort, lookup }
-import ./hops { Cost, Hop, cost_of }
-import ./network { Network }
-import ./offers { hops_from }
-import ./plan { Obstacle }
-import ./search { Aim, Stop, Stops }
+import ./hops { Hop, cost_of }
+import ./search { Aim }
 import ./sections { Section, long_clash, narrowed, settlements, split }
+import ./stops { Stops }
 
 // What all of the searches for one circuit's route share.
-data Terrain { design: read Design, stops: Stops, free: [Int] }
+pub data Terrain { design: read Design, stops: Stops, free: [Int] }
 
 // About a second's work.
 const steps_for_route = 300_000_000
@@ -32,7 +30,7 @@ pub data Allowance {
 // a route, but only this many to look for a cheaper one, or for the best one that a reason can
 // quote.
 const tries_for_cheapest = 40
-const tries_for_reason = 500
+pub const tries_for_reason = 500
 
 // About what it takes to survey the stops, split them into sections and retrace a path.
 pub fn steps_to_set_out(circuit: Circuit, stops: Stops) -> Size {
@@ -40,14 +38,14 @@ pub fn steps_to_set_out(circuit: Circuit, stops: Stops) -> Size {
 }
 
 // Never misses a route, but may give up.
-fn Terrain.route(self, whole: [Section], edit effort: Effort) -> List<Hop>? {
+pub fn Terrain.route(self, whole: [Section], edit effort: Effort) -> List<Hop>? {
   var tries = Int.max_value()
   @explore(whole, :sure, edit tries, edit effort)
 }
 
 // Settles one clash after another, until it has no `tries` left. If the aim is a sure route, it
 // stops at the first. If its effort runs out, it only fails if it has no route to show for it.
-fn Terrain.explore(
+pub fn Terrain.explore(
   self,
   whole: [Section],
   aim: Aim,
@@ -136,109 +134,4 @@ fn Terrain.cheapest(
   var tries = tries_for_cheapest
   cheap = (@explore(whole, :cheap, edit tries, edit to_improve) catch _ { none }) else return sure
   if cost_of(sure) < cost_of(cheap) { sure } else { cheap }
-}
-
-// It's more than any route has.
-const no_limit: Microohms = 1 << 100
-
-// The sections, with only the limits of those in `first..end`.
-fn limited(whole: [Section], first: Size, end: Size) -> List<Section> {
-  var sections = copy whole
-  for index, edit section in sections {
-    if not first <= index < end { section.limit = no_limit }
-  }
-
-  sections
-}
-
-// Says why there's no route, even though every cabinet is `roomy`.
-pub fn obstacle(
-  design: Design,
-  network: Network,
-  circuit: Circuit,
-  roomy: [Int],
-  edit effort: Effort,
-) -> Obstacle {
-  stops = search.survey(design, network, circuit, roomy, no_limit)
-  whole = split(circuit, stops)
-  terrain = Terrain { design, stops, free: roomy }
-  loose = terrain.route(limited(whole, 0, 0), edit effort)
-    else return missing_link(design, network, circuit, roomy, edit effort)
-
-  (index, tried) = terrain.first_unmet(whole, loose, edit effort)
-  least = terrain.least_resistance(tried, index, edit effort)
-  if index == circuit.taps.size { :over_limit(least) } else { :over_tap_limit(index, least) }
-}
-
-// The first section whose limit no route meets, or if each can be met, the first that can't be
-// along with those before it. Also returns the sections with just those limits. `loose` is any
-// route.
-fn Terrain.first_unmet(
-  self,
-  whole: [Section],
-  loose: [Hop],
-  edit effort: Effort,
-) -> (Size, List<Section>) {
-  for index, section in whole {
-    if resistance_to(loose, section.to) <= section.limit { continue }
-    tried = limited(whole, index, index + 1)
-    if @route(tried, edit effort) is none { return (index, tried) }
-  }
-
-  index = List
-    .filled_by(whole.size, index => index + 1)
-    .partition_point(end => @route(limited(whole, 0, end), edit effort) is not none)
-  (index, limited(whole, 0, index + 1))
-}
-
-// The least that any route has by the end of a section whose limit none meets. If that takes too
-// long to find, it's a figure over the limit that no route is under.
-fn Terrain.least_resistance(
-  self,
-  take sections: List<Section>,
-  index: Size,
-  edit effort: Effort,
-) -> Microohms {
-  unmet = replace(edit sections[index].limit, no_limit)
-  open = narrowed(sections, @stops, edit effort) else panic("there's a route without that limit")
-  floor = max(open[..index + 1].sum(section => section.least()), unmet + 1)
-  var tries = tries_for_reason
-  loop {
-    hops = (@explore(sections, :sure, edit tries, edit effort) catch _ { return floor }) else break
-    sections[index].limit = resistance_to(hops, sections[index].to) - 1
-  }
-
-  if tries > 0 { sections[index].limit + 1 } else { floor }
-}
-
-fn resistance_to(hops: [Hop], cabinet: CabinetId) -> Microohms {
-  last = hops.find_where(hop => hop.to == cabinet) else panic("the route passes it")
-  hops[..last + 1].sum(hop => hop.resistance)
-}
-
-// Looks for a path along any cables and stretches, with few that can't take the circuit.
-fn missing_link(
-  design: Design,
-  network: Network,
-  circuit: Circuit,
-  roomy: [Int],
-  edit effort: Effort,
-) -> Obstacle {
-  var stops: Stops = Map()
-  for cabinet in 0..design.cabinets.size {
-    usable = Set.of(hops_from(design, network, circuit, cabinet, roomy).map(hop => hop.to))
-
-    // These are never wired, so their way means nothing, and their resistance just counts the gaps.
-    hops = network.neighbors(cabinet).map(to => {
-      Hop { to, way: :existing(0), resistance: if usable.has(to) { 0 } else { 1 }, cost: Cost {} }
-    })
-
-    stops[cabinet] = Stop { to_goal: 0, hops }
-  }
-
-  whole = limited(split(circuit, stops), 0, 0)
-  path =
-    Terrain { design, stops, free: roomy }.route(whole, edit effort) else return :no_way_past_taps
-  gap = path.find_where(hop => hop.resistance > 0) else panic("there's no route without a gap")
-  :no_suitable_cable(if gap == 0 { circuit.from } else { path[gap - 1].to }, path[gap].to)
 }

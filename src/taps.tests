@@ -1,5 +1,6 @@
 import random
 import ./additions { additions }
+import ./network { Network }
 import ./planner { make_plan }
 import ./report { unrouted_lines }
 import ./rough_sites { tapped_site }
