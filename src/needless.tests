@@ -3,13 +3,12 @@
 import random { Rng }
 import ./audit
 import ./design { Core, Design }
-import ./effort { Effort }
+import ./effort { Allowance, Effort }
 import ./plan { Plan }
 import ./planner { make_plan }
 import ./reader { read_design }
 import ./rough_sites { Sites }
 import ./spares { spare_cores }
-import ./taps { Allowance }
 
 // The design without one cable, whose circuits take spare cores of an earlier one, if it has
 // enough.
@@ -108,8 +107,8 @@ test "nor in a yard, even if a search gives up" {
   for _ in 0..500 {
     site = cabled_yard(edit rng)
     refused += check_order(make_plan(site, Allowance {
-      without_laying: Effort { steps: rng.below(1 << rng.between(8, 20)) },
-      cheaper_route: Effort { steps: rng.below(1 << rng.between(8, 20)) },
+      without_laying: Effort(rng.below(1 << rng.between(8, 20))),
+      cheaper_route: Effort(rng.below(1 << rng.between(8, 20))),
     }))
   }
 

@@ -1,15 +1,14 @@
 // Works out why a circuit that was left out has no route.
 import graph
 import ./design { CabinetId, Circuit, Design, Microohms }
-import ./effort { Effort }
+import ./effort { Effort, tries_for_reason }
 import ./hops { Cost, Hop }
 import ./network { Network }
 import ./offers { hops_from }
 import ./plan { Obstacle }
-import ./search
 import ./sections { Section, narrowed, split }
 import ./stops { Stop, Stops, survey }
-import ./taps { Terrain, tries_for_reason }
+import ./terrain { Terrain }
 
 // Enough terminals for any cable in and any cable out.
 const plenty = 2 * 999_999
@@ -48,7 +47,8 @@ fn Inquiry.survey(self, free: [Int], reach: Microohms) -> Stops {
 }
 
 fn Inquiry.has_route(self, free: [Int], edit effort: Effort) -> Bool {
-  search.has_route_among(@design, @survey(free, @circuit.limit()), @circuit, free, edit effort)
+  stops = @survey(free, @circuit.limit())
+  Terrain { design: @design, stops, free }.has_route(@circuit, edit effort)
 }
 
 // With no taps to pass, the survey's way of least resistance is a route. So it takes no search to

@@ -4,14 +4,14 @@
 // further attempt therefore starts with the circuits that have fared worst, and the best is kept.
 import ./audit
 import ./design { CircuitId, Design }
+import ./effort { Allowance }
 import ./hops { Cost, Hop, cost_of }
 import ./network { Network }
 import ./obstacles { obstacle }
 import ./plan { Obstacle, Plan }
 import ./rivals { Contest }
-import ./search
+import ./router { Router }
 import ./swaps { try_swap }
-import ./taps { Allowance }
 import ./trimming { trim_cable_order }
 import ./wiring
 
@@ -28,16 +28,15 @@ pub fn make_plan(design: Design, allowance: Allowance = Allowance {}) -> Plan {
   claim if succeeds { identical(result.before, design) }
 
   audit.check_wiring(design)
-  var allowances = List.filled(design.circuits.size, allowance)
-  var best = best_attempt(design, edit allowances)
-  best.retry_unrouted(design, edit allowances)
-  while best.favor_first_listed(design, edit allowances) {
-    best.retry_unrouted(design, edit allowances)
-  }
+  var routers = design.circuits.map(circuit => Router(circuit, allowance))
+  var best = best_attempt(design, edit routers)
+  best.retry_unrouted(design, edit routers)
+  while best.favor_first_listed(design, edit routers) { best.retry_unrouted(design, edit routers) }
 
   var unrouted = Map<CircuitId, Obstacle>()
   for id in best.unrouted {
-    unrouted[id] = obstacle(design, best.network, design.circuits[id], edit allowances[id].reason)
+    unrouted[id] =
+      obstacle(design, best.network, design.circuits[id], edit routers[id].allowance.reason)
   }
 
   Plan.checked(design, wiring.wire_up(design, best.network), unrouted) catch e {
@@ -45,7 +44,7 @@ pub fn make_plan(design: Design, allowance: Allowance = Allowance {}) -> Plan {
   }
 }
 
-fn best_attempt(design: Design, edit allowances: [Allowance]) -> Attempt {
+fn best_attempt(design: Design, edit routers: [Router]) -> Attempt {
   var sequence = List<CircuitId>(), best: Attempt? = none
   for id, circuit in design.circuits {
     if not circuit.is_wired() { sequence.push(id) }
@@ -54,7 +53,7 @@ fn best_attempt(design: Design, edit allowances: [Allowance]) -> Attempt {
   untouched = Network(design)
   var setbacks = List.filled(design.circuits.size, Setbacks {})
   for _ in 0..max_attempts {
-    attempt = route_in_sequence(design, untouched, sequence, edit setbacks, edit allowances)
+    attempt = route_in_sequence(design, untouched, sequence, edit setbacks, edit routers)
     if not (best is some(kept) and kept.score(design) <= attempt.score(design)) { best = attempt }
     next = sequence.sorted_by(id => (-setbacks[id].unrouted, -setbacks[id].new_metres))
     if next == sequence { break }
@@ -69,11 +68,11 @@ fn route_in_sequence(
   take network: Network,
   sequence: [CircuitId],
   edit setbacks: [Setbacks],
-  edit allowances: [Allowance],
+  edit routers: [Router],
 ) -> Attempt {
   var attempt = Attempt { network }
   for id in sequence {
-    match attempt.route(design, id, edit allowances[id]) {
+    match attempt.route(design, id, edit routers[id]) {
       some(new_metres) => setbacks[id].new_metres += new_metres
       none => setbacks[id].unrouted += 1
     }
@@ -84,8 +83,8 @@ fn route_in_sequence(
 }
 
 // Returns the length of cable that the circuit had laid, or none if it has no route.
-fn Attempt.route(edit self, design: Design, id: CircuitId, edit allowance: Allowance) -> Int? {
-  hops = search.find_route(design, @network, design.circuits[id], edit allowance) else {
+fn Attempt.route(edit self, design: Design, id: CircuitId, edit router: Router) -> Int? {
+  hops = router.find_route(design, @network, design.circuits[id]) else {
     @unrouted.add(id)
     return none
   }
@@ -98,10 +97,10 @@ fn Attempt.route(edit self, design: Design, id: CircuitId, edit allowance: Allow
 // Cables change size after a circuit has been left out, which may make room for it. The last round
 // here changes nothing, so what's still left out has no route in the plan that's printed,
 // unless its search has given up.
-fn Attempt.retry_unrouted(edit self, design: Design, edit allowances: [Allowance]) {
+fn Attempt.retry_unrouted(edit self, design: Design, edit routers: [Router]) {
   loop {
     left_out = @unrouted.keys().sorted()
-    for id in left_out { _ = @route(design, id, edit allowances[id]) }
+    for id in left_out { _ = @route(design, id, edit routers[id]) }
     if @unrouted.size == left_out.size { return }
     trim_cable_order(design, edit @network)
   }
@@ -109,38 +108,35 @@ fn Attempt.retry_unrouted(edit self, design: Design, edit allowances: [Allowance
 
 // An attempt that was kept for its gains in one place may have let a circuit jump the queue in
 // another. Returns whether any circuit got its place back.
-fn Attempt.favor_first_listed(edit self, design: Design, edit allowances: [Allowance]) -> Bool {
+fn Attempt.favor_first_listed(edit self, design: Design, edit routers: [Router]) -> Bool {
   if @unrouted.is_empty() { return false }
 
   untouched = Network(design)
   var has_changed = false
   for id, circuit in design.circuits {
     // If it has no route with the site to itself, there's no use in trying its rivals.
-    if @unrouted.has(id)
-        and search.find_route(design, untouched, circuit, edit allowances[id]) is not none {
-      if @displace_later(Contest { design, untouched, id }, edit allowances[id]) {
-        has_changed = true
-      }
+    if @unrouted.has(id) and routers[id].find_route(design, untouched, circuit) is not none {
+      if @displace_later(Contest { design, untouched, id }, edit routers[id]) { has_changed = true }
     }
   }
 
   if not has_changed { return false }
 
-  while @reroute_to_save_cable(design, edit allowances) {}
+  while @reroute_to_save_cable(design, edit routers) {}
   trim_cable_order(design, edit @network)
   true
 }
 
 // Routes a circuit instead of the last listed one that can make way without adding to the cable
 // order.
-fn Attempt.displace_later(edit self, contest: Contest, edit allowance: Allowance) -> Bool {
+fn Attempt.displace_later(edit self, contest: Contest, edit router: Router) -> Bool {
   design = contest.design
-  for rival in reverse contest.rivals(@network, edit allowance.rivals) {
-    if allowance.places.is_spent() { break }
+  for rival in reverse contest.rivals(@network, edit router.allowance.rivals) {
+    if router.allowance.places.is_spent() { break }
     openings = contest.openings(@network, rival)
     is_swapped = try_swap(design, edit @network, contest.id, rival.id, (vacated, saved_metres) => {
       if contest.is_as_blocked(vacated, rival, openings) { return none }
-      contest.route(vacated, saved_metres, edit allowance)
+      contest.route(vacated, saved_metres, edit router)
     })
 
     if is_swapped {
@@ -155,13 +151,12 @@ fn Attempt.displace_later(edit self, contest: Contest, edit allowance: Allowance
 
 // A displaced circuit leaves cores free, which may save another from having cable laid. Returns
 // whether any circuit moved.
-fn Attempt.reroute_to_save_cable(edit self, design: Design, edit allowances: [Allowance]) -> Bool {
+fn Attempt.reroute_to_save_cable(edit self, design: Design, edit routers: [Router]) -> Bool {
   var has_moved = false
   for id in @network.routes.keys().sorted() {
     removal = @network.remove_route(design, id)
     if removal.saving.new_metres > 0
-        and search.find_route(design, @network, design.circuits[id], edit allowances[id])
-          is some(hops)
+        and routers[id].find_route(design, @network, design.circuits[id]) is some(hops)
         and ordered(hops) < removal.saving {
       @network.add_route(design, id, hops)
       has_moved = true

@@ -9,6 +9,10 @@ fn Plan.wires(self) -> List<Text> {
   })
 }
 
+fn routers_for(site: Design) -> List<Router> {
+  site.circuits.map(circuit => Router(circuit, Allowance {}))
+}
+
 test "new circuits take the lowest cores that are free and working" {
   made = make_plan(line_with([
     cable_ab,
@@ -162,10 +166,10 @@ test "a cable isn't ordered if the circuit that made way has left room in an exi
     "circuit Y signal A C 4 wires 9 ohm",
     "circuit Z signal B C 4 wires 9 ohm",
   ])
-  var setbacks = List.filled(3, Setbacks {}), allowances = List.filled(3, Allowance {})
-  var attempt = route_in_sequence(site, Network(site), [1, 0, 2], edit setbacks, edit allowances)
+  var setbacks = List.filled(3, Setbacks {}), routers = routers_for(site)
+  var attempt = route_in_sequence(site, Network(site), [1, 0, 2], edit setbacks, edit routers)
   expect attempt.unrouted.keys() == [0] and attempt.network.proposals.size == 1
-  expect attempt.favor_first_listed(site, edit allowances)
+  expect attempt.favor_first_listed(site, edit routers)
   expect attempt.unrouted.keys() == [1] and attempt.network.proposals.is_empty()
 }
 
@@ -218,8 +222,8 @@ test "a lightened network knows its free terminals, and lets no cable get thinne
   var rng = random.new(1)
   for _ in 0..2000 {
     site = rough_site(edit rng, cabinets: 4, new_circuits: 8)
-    var allowances = List.filled(site.circuits.size, Allowance {})
-    network = best_attempt(site, edit allowances).network
+    var routers = routers_for(site)
+    network = best_attempt(site, edit routers).network
     wired = wiring.wire_up(site, network)
     for cabinet, free in network.free_terminals {
       expect free == free_terminals(wired, cabinet).size
@@ -241,13 +245,13 @@ test "a cable that's lightened to fewer cores gives its terminals back" {
     "circuit S signal A C 2 wires 7 ohm",
     "circuit T signal B C 1 wire 2 ohm",
   ])
-  var setbacks = List.filled(2, Setbacks {}), allowances = List.filled(2, Allowance {})
+  var setbacks = List.filled(2, Setbacks {}), routers = routers_for(site)
   expect route_in_sequence(
     site,
     Network(site),
     [0, 1],
     edit setbacks,
-    edit allowances,
+    edit routers,
   ).network.free_terminals == [36, 30, 34]
 }
 
@@ -321,10 +325,10 @@ test "a cable doesn't grow into a size that's too thin for a tap" {
 fn favored(statements: [Str], sequence: [CircuitId]) -> (List<CircuitId>, List<Text>) {
   site = line_with(statements)
   var setbacks = List.filled(sequence.size, Setbacks {})
-  var allowances = List.filled(sequence.size, Allowance {})
-  var attempt = route_in_sequence(site, Network(site), sequence, edit setbacks, edit allowances)
+  var routers = routers_for(site)
+  var attempt = route_in_sequence(site, Network(site), sequence, edit setbacks, edit routers)
   expect attempt.unrouted.keys() == [0]
-  _ = attempt.favor_first_listed(site, edit allowances)
+  _ = attempt.favor_first_listed(site, edit routers)
   (
     attempt.unrouted.keys(),
     attempt.network.proposals.map(cable => copy site.sizes[cable.size].name),

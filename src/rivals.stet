@@ -1,13 +1,13 @@
 // Which circuits are worth taking out, to see whether one that was left out could have their place.
 // Each try is a whole search, so it pays to rule most of them out first.
 import ./design { CabinetId, Circuit, CircuitId, Design }
-import ./effort { Effort }
+import ./effort { Effort, steps_to_set_out, steps_to_size }
 import ./hops { Hop }
 import ./network { Network }
 import ./offers { hops_from }
-import ./search
+import ./router { Router }
 import ./stops { survey, survey_by }
-import ./taps { Allowance }
+import ./terrain { Terrain }
 
 // A circuit that was left out, and the network as it was before any new circuit had a route.
 pub data Contest { design: read Design, untouched: read Network, id: CircuitId }
@@ -56,12 +56,7 @@ pub fn Contest.is_as_blocked(self, network: Network, rival: Rival, had: Openings
 }
 
 // The circuit's route, with no cable laid that's longer than all that its rival has saved.
-pub fn Contest.route(
-  self,
-  network: Network,
-  saved_metres: Int,
-  edit allowance: Allowance,
-) -> List<Hop>? {
+pub fn Contest.route(self, network: Network, saved_metres: Int, edit router: Router) -> List<Hop>? {
   circuit = @circuit()
   free = network.free_terminals
   stops = survey_by(circuit, circuit.limit(), cabinet => {
@@ -69,12 +64,12 @@ pub fn Contest.route(
       .filter(hop => hop.cost.new_metres <= saved_metres)
   })
 
-  steps = taps.steps_to_set_out(circuit, stops)
-  hops = search.find_route_among(@design, stops, circuit, free, edit allowance)
+  terrain = Terrain { design: @design, stops, free }
+  hops = router.find_route_in(terrain, circuit)
 
-  // To size each cable of a route, the network looks at all of the others.
-  cables = hops?.size else 0
-  if not circuit.taps.is_empty() { allowance.places.steps -= steps + 4 * cables * cables }
+  // This try stands even if it uses up the effort. That only stops the next rival from being tried.
+  steps = steps_to_set_out(circuit, terrain.stops) + steps_to_size(cables: hops?.size else 0)
+  router.allowance.places.spend(steps) catch _ {}
   hops
 }
 
@@ -130,6 +125,6 @@ fn Contest.has_route(self, network: Network, cleared: Set<CabinetId>, edit effor
     hops + hops_from(@design, @untouched, circuit, cabinet, free).filter(hop => cleared.has(hop.to))
   })
 
-  if not circuit.taps.is_empty() { effort.spend(taps.steps_to_set_out(circuit, stops)) }
-  search.has_route_among(@design, stops, circuit, free, edit effort)
+  effort.spend(steps_to_set_out(circuit, stops))
+  Terrain { design: @design, stops, free }.has_route(circuit, edit effort)
 }

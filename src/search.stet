@@ -1,14 +1,12 @@
-// Finds one circuit's cheapest route that's within its resistance limit.
+// Finds the cheapest way through a circuit's sections that's within their resistance limits.
 //
 // The cheapest way into a cabinet may have too much resistance to finish from, so the search also
 // follows each dearer way in that has less.
-import ./design { CabinetId, Circuit, Design, Microohms }
+import ./design { CabinetId, Design, Microohms }
 import ./effort { Effort, lookup }
-import ./hops { Cost, Hop, cost_of }
-import ./network { Network }
+import ./hops { Cost, Hop }
 import ./sections { Section, long_clash }
-import ./stops { Stops, survey }
-import ./taps { Allowance }
+import ./stops { Stops }
 
 // A route as far as one cabinet.
 data Arrival {
@@ -55,74 +53,6 @@ type Search {
   waiting: Heap<(Cost, Microohms, ArrivalId)> = Heap(),
 }
 
-// Only a circuit that has taps spends its allowance.
-pub fn find_route(
-  design: Design,
-  network: Network,
-  circuit: Circuit,
-  edit allowance: Allowance,
-) -> List<Hop>? {
-  free = network.free_terminals
-  stops = survey(design, network, circuit, free, circuit.limit())
-  find_route_among(design, stops, circuit, free, edit allowance)
-}
-
-pub fn find_route_among(
-  design: Design,
-  take stops: Stops,
-  circuit: Circuit,
-  free: [Int],
-  edit allowance: Allowance,
-) -> List<Hop>? {
-  if not circuit.taps.is_empty() {
-    return taps.find_route(design, stops, circuit, free, edit allowance)
-  }
-
-  whole = try end_to_end(circuit, stops)
-  sure = try untapped_route(stops, whole, design, free, :sure)
-  cheap = untapped_route(stops, whole, design, free, :cheap) else return sure
-  if cost_of(sure) < cost_of(cheap) { sure } else { cheap }
-}
-
-pub fn has_route_among(
-  design: Design,
-  take stops: Stops,
-  circuit: Circuit,
-  free: [Int],
-  edit effort: Effort,
-) -> Bool {
-  if not circuit.taps.is_empty() {
-    return taps.has_route(design, stops, circuit, free, edit effort)
-  }
-
-  end_to_end(circuit, stops) is some(whole)
-    and untapped_route(stops, whole, design, free, :sure) is not none
-}
-
-// A circuit that has no taps is never given up on.
-fn untapped_route(
-  stops: Stops,
-  whole: Section,
-  design: Design,
-  free: [Int],
-  aim: Aim,
-) -> List<Hop>? {
-  var effort = Effort.unlimited()
-  route_through(stops, [whole], design, free, aim, edit effort) catch _ {
-    panic("its effort is unlimited")
-  }
-}
-
-// The only section of a circuit that has no taps, if the survey reached its start.
-fn end_to_end(circuit: Circuit, stops: Stops) -> Section? {
-  if not stops.has(circuit.from) { return none }
-
-  var to_goal = Map<CabinetId, Microohms>()
-  to_goal.reserve(stops.size)
-  for cabinet, stop in stops { to_goal[cabinet] = stop.to_goal }
-  Section { from: circuit.from, to: circuit.to, limit: circuit.limit(), to_goal }
-}
-
 // `free` has the number of free terminals in each cabinet.
 //
 // A route can't come back to a cabinet, since it would count the free terminals there twice. But to
@@ -137,6 +67,8 @@ pub fn route_through(
   aim: Aim,
   edit effort: Effort,
 ) -> List<Hop>? {
+  if not stops.has(sections[0].from) { return none }
+
   var margins = List<Microohms>(), least: Microohms = 0
   for section in sections {
     least += section.least()

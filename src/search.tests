@@ -1,13 +1,16 @@
+import ./effort { Allowance }
+import ./network { Network }
 import ./obstacles { obstacle }
 import ./plan { Obstacle }
+import ./router { Router }
 import ./samples { cable_ab, cable_bc, line_with }
 
 type Outcome = through(List<CabinetId>) | blocked(Obstacle)
 
 // Routes the design's first circuit.
 fn first_route(line: Design) -> List<Hop>? {
-  var allowance = Allowance {}
-  find_route(line, Network(line), line.circuits[0], edit allowance)
+  var router = Router(line.circuits[0], Allowance {})
+  router.find_route(line, Network(line), line.circuits[0])
 }
 
 fn outcome(statements: [Str], spares: Str = "0%") -> Outcome {

@@ -15,16 +15,28 @@ pub data Section {
 // No way through the section has less resistance.
 pub fn Section.least(self) -> Microohms { @to_goal.get(@from) else panic("it visits its start") }
 
-// No section may visit a tap or an end of the circuit, other than its own two.
+// A circuit that has no taps is one section. No section may visit a tap or an end of the circuit,
+// other than its own two.
 pub fn split(circuit: Circuit, stops: Stops) -> List<Section> {
-  calls = [circuit.from] + circuit.taps.map(tap => tap.cabinet) + [circuit.to]
-  limits = circuit.taps.map(tap => tap.limit()) + [circuit.limit()]
-  called_at = Set.of(calls)
-  List.filled_by(limits.size, index => {
-    (from, to) = (calls[index], calls[index + 1])
-    open = stops.keys().filter(at => at == from or at == to or not called_at.has(at))
-    Section { from, to, limit: limits[index], to_goal: Map.of(open, at => (at, Microohms(0))) }
-  })
+  var sections = List<Section>(), from = circuit.from
+  called_at = Set.of([circuit.from, circuit.to] + circuit.taps.map(tap => tap.cabinet))
+  for index in 0..=circuit.taps.size {
+    tap = circuit.taps.get(index)
+    to = tap?.cabinet else circuit.to
+    var to_goal = Map<CabinetId, Microohms>()
+    to_goal.reserve(max(stops.size - circuit.taps.size, 0))
+    for cabinet, stop in stops {
+      if cabinet != from and cabinet != to and called_at.has(cabinet) { continue }
+
+      // The survey only measured to the far end.
+      to_goal[cabinet] = if tap is none { stop.to_goal } else { 0 }
+    }
+
+    sections.push(Section { from, to, limit: tap?.limit() else circuit.limit(), to_goal })
+    from = to
+  }
+
+  sections
 }
 
 // Rules out what no route could do. Returns none if that leaves a section with no way through.

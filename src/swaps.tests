@@ -1,12 +1,12 @@
 import random
+import ./effort { Allowance }
 import ./rough_sites { rough_site }
-import ./search
-import ./taps { Allowance }
+import ./router { Router }
 import ./trimming { trim_cable_order }
 
 fn route_of(site: Design, network: Network, id: CircuitId) -> List<Hop>? {
-  var allowance = Allowance {}
-  search.find_route(site, network, site.circuits[id], edit allowance)
+  var router = Router(site.circuits[id], Allowance {})
+  router.find_route(site, network, site.circuits[id])
 }
 
 fn routed_as_listed(site: Design) -> Network {

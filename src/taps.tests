@@ -1,9 +1,13 @@
+// Routes through taps, the reasons when there are none, and giving up.
 import random
 import ./additions { additions }
+import ./design { Design }
+import ./effort { Allowance, Effort }
 import ./network { Network }
 import ./planner { make_plan }
 import ./report { unrouted_lines }
 import ./rough_sites { tapped_site }
+import ./router { Router }
 import ./samples { line_with }
 
 // The cabinets that circuit S visits after its first, or why it isn't routed.
@@ -85,7 +89,7 @@ test "the other reasons are about routes through the taps" {
   ]) == "no cable between B and C can take it, and nor can any standard size"
 }
 
-const spent = Effort { steps: 0 }
+const spent = Effort(0)
 const gave_up = "the search for a route through its taps gave up, so check their order"
 
 test "a circuit that has no route when its work runs out isn't routed, but one without taps is" {
@@ -110,18 +114,18 @@ test "the searches with and without new cable don't use up each other's work" {
   expect outcome([line, "tap S C"], Allowance { without_laying: spent }) == "B C D"
 }
 
-fn hop_count(site: Design, edit allowance: Allowance) -> Int? {
-  search.find_route(site, Network(site), site.circuits[0], edit allowance)?.size
+fn hop_count(site: Design, edit router: Router) -> Int? {
+  router.find_route(site, Network(site), site.circuits[0])?.size
 }
 
 test "one allowance has to do for all of a circuit's searches, and then it can only go the way it went" {
   (statements, shortcut) = ("{line}\ntap S B", "stretch B D 1 m")
   (site, shorter) = (line_with([statements]), line_with([statements, shortcut]))
-  var allowance = Allowance { anywhere: Effort { steps: 10_000 } }
-  expect hop_count(shorter, edit allowance) == 2
-  for _ in 0..100 { expect hop_count(site, edit allowance) == 3 }
-  expect hop_count(shorter, edit allowance) == 3
-  expect hop_count(line_with([statements, shortcut, "reserved C 1-40"]), edit allowance) is none
+  var router = Router(site.circuits[0], Allowance { anywhere: Effort(10_000) })
+  expect hop_count(shorter, edit router) == 2
+  for _ in 0..100 { expect hop_count(site, edit router) == 3 }
+  expect hop_count(shorter, edit router) == 3
+  expect hop_count(line_with([statements, shortcut, "reserved C 1-40"]), edit router) is none
 }
 
 test "the other circuits are planned as if those that were given up on weren't there" {
@@ -146,7 +150,7 @@ test "ruling out a left-out circuit's rivals changes no plan, wherever that work
   var rng = random.new(1)
   for _ in 0..1000 {
     site = tapped_site(edit rng, cabinets: 5, new_circuits: 8)
-    rivals = Effort { steps: rng.below(1 << rng.between(1, 16)) }
+    rivals = Effort(rng.below(1 << rng.between(1, 16)))
     expect additions(make_plan(site, Allowance { rivals })) == additions(make_plan(site))
   }
 }

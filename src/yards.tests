@@ -2,12 +2,11 @@
 // never can on a rough site. Each has one circuit.
 import random { Rng }
 import ./design { Circuit, Design, Microohms }
-import ./effort { Effort }
+import ./effort { Allowance, Effort }
 import ./model { Ground, limits }
 import ./planner { make_plan }
 import ./reader { read_design }
 import ./reasons { is_true, limit_to_blame }
-import ./taps { Allowance }
 
 // Cabinets are numbered across the yard, and then along it. `link` joins each to the two before it.
 fn grid(width: Int, length: Int, link: fn(Int, Int) -> Text) -> Text {
@@ -73,7 +72,7 @@ fn is_fair_figure(ground: Ground, circuit: Circuit, limit: Size, figure: Microoh
     and limits(circuit)[limit] < figure <= least
 }
 
-fn some_effort(edit rng: Rng) -> Effort { Effort { steps: rng.below(1 << rng.between(12, 20)) } }
+fn some_effort(edit rng: Rng) -> Effort { Effort(rng.below(1 << rng.between(12, 20))) }
 
 // `make_plan` panics if its plan breaks one of the rules in NOTES.md.
 test "wherever its work runs out, a search gives a lawful route, a true reason, or says that it gave up" {
