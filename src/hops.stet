@@ -3,6 +3,7 @@ import ./design { CabinetId, CableId, Microohms, SizeId }
 
 // What a route costs. Each field only breaks ties in those above it.
 pub data Cost {
+  gaps: Int = 0,  // hops where no cable would do, which only a route that's supposed can have
   new_metres: Int = 0,
   new_copper: i128 = 0,
   metres: Int = 0,
@@ -13,6 +14,7 @@ pub Cost is Ordered
 
 pub fn Cost.plus(self, other: Cost) -> Cost {
   Cost {
+    gaps: @gaps + other.gaps,
     new_metres: @new_metres + other.new_metres,
     new_copper: @new_copper + other.new_copper,
     metres: @metres + other.metres,
@@ -30,8 +32,11 @@ pub fn total(costs: [Cost]) -> Cost {
 pub type SpanId = Size
 pub type ProposalId = Size
 
-// A circuit may join a cable that was proposed for another, and change its size.
-pub type Way = existing(CableId) | join(ProposalId, SizeId) | lay(SpanId, SizeId)
+pub type Way =
+  | existing(CableId)
+  | join(ProposalId, SizeId)  // a cable that was proposed for another circuit, in this size
+  | lay(SpanId, SizeId)
+  | supposed  // in no cable, to find out where a circuit that has no route is stopped
 
 // One way for a circuit to reach the next cabinet.
 pub data Hop {

@@ -135,6 +135,7 @@ pub fn Network.add_route(edit self, design: Design, id: CircuitId, hops: [Hop]) 
         :proposed(proposal)
       }
       :lay(span, size) => :proposed(@propose(span, size))
+      :supposed => panic("the hops were offered")
     })
   }
 

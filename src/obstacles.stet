@@ -104,15 +104,19 @@ fn Inquiry.crowded_cabinet(self, suspects: [CabinetId], edit effort: Effort) -> 
   suspects[too_few]
 }
 
-// Looks for a path along any cables and stretches, with few that can't take the circuit.
+// Supposes that the circuit could go along any cable or stretch, and blames the first gap on a
+// route that has few.
 fn Inquiry.missing_link(self, edit effort: Effort) -> Obstacle {
   var stops: Stops = Map()
   for cabinet in 0..@design.cabinets.size {
     usable = Set.of(hops_from(@design, @network, @circuit, cabinet, @roomy).map(hop => hop.to))
-
-    // These are never wired, so their way means nothing, and their resistance just counts the gaps.
     hops = @network.neighbors(cabinet).map(to => {
-      Hop { to, way: :existing(0), resistance: if usable.has(to) { 0 } else { 1 }, cost: Cost {} }
+      Hop {
+        to,
+        way: :supposed,
+        resistance: 0,
+        cost: Cost { gaps: if usable.has(to) { 0 } else { 1 } },
+      }
     })
 
     stops[cabinet] = Stop { to_goal: 0, hops }
@@ -121,7 +125,7 @@ fn Inquiry.missing_link(self, edit effort: Effort) -> Obstacle {
   whole = limited(split(@circuit, stops), 0, 0)
   terrain = Terrain { design: @design, stops, free: @roomy }
   path = terrain.route(whole, edit effort) else return :no_way_past_taps
-  gap = path.find_where(hop => hop.resistance > 0) else panic("there's no route without a gap")
+  gap = path.find_where(hop => hop.cost.gaps > 0) else panic("there's no route without a gap")
   :no_suitable_cable(if gap == 0 { @circuit.from } else { path[gap - 1].to }, path[gap].to)
 }
 

@@ -31,14 +31,19 @@ const bands = 128
 // At each cabinet, the others that a route goes on remembering, if it has been to them.
 type Watched = Map<CabinetId, Set<CabinetId>>
 
-// A search for a sure route only asks of a cost whether it adds to the order. So it needs no bands,
-// and never misses a route, nor orders cable for a circuit that could do without.
+// A search for a sure route only asks of a cost what gaps it has, and whether it adds to the cable
+// order. So it needs no bands, and never misses a route, nor orders cable for a circuit that could
+// do without.
 pub type Aim = cheap | sure
 
 fn Aim.weigh(self, cost: Cost) -> Cost {
   match self {
     :cheap => cost
-    :sure => Cost { new_metres: cost.new_metres.sign(), new_copper: min(cost.new_copper, 1) }
+    :sure => Cost {
+      gaps: cost.gaps,
+      new_metres: cost.new_metres.sign(),
+      new_copper: min(cost.new_copper, 1),
+    }
   }
 }
 
