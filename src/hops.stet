@@ -54,4 +54,13 @@ pub fn Hop.is_as_good_as(self, other: Hop) -> Bool {
     and @cost <= other.cost
 }
 
-pub fn cost_of(hops: [Hop]) -> Cost { total(hops.map(hop => hop.cost)) }
+pub fn cost_of(hops: [Hop]) -> Cost {
+  var sum = Cost {}
+  for hop in hops { sum = sum.plus(hop.cost) }
+  sum
+}
+
+// The cabinets that a route visits, including its two ends.
+pub fn path_of(start: CabinetId, hops: [Hop]) -> List<CabinetId> {
+  List.filled_by(hops.size + 1, step => if step == 0 { start } else { hops[step - 1].to })
+}

@@ -127,6 +127,7 @@ pub fn Network.cost_to_order(self, design: Design, ids: [ProposalId]) -> Cost {
 
 pub fn Network.add_route(edit self, design: Design, id: CircuitId, hops: [Hop]) {
   var route = List<Carrier>()
+  route.reserve(hops.size)
   for hop in hops {
     route.push(match hop.way {
       :existing(cable) => :existing(cable)
@@ -326,9 +327,9 @@ pub fn Network.loosen(edit self, design: Design, ids: Set<ProposalId>) {
 pub fn Network.margin(self, design: Design, id: CircuitId, proposal: ProposalId) -> Microohms {
   route = @routes.get(id) else panic("the circuit has a route")
   step = route.find(:proposed(proposal)) else panic("the proposal is on its route")
-  @margins(design, design.circuits[id], route)
-      .filter_map(margin => if margin.cables > step { margin.resistance } else { none })
-      .min()
+  margins = @margins(design, design.circuits[id], route)
+  first = margins.partition_point(margin => margin.cables <= step)
+  margins[first..].min_by(margin => margin.resistance)?.resistance
     else panic("every cable counts toward the far end's limit")
 }
 

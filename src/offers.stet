@@ -13,7 +13,9 @@ pub fn hops_from(
   free: [Int],
 ) -> List<Hop> {
   var hops = List<Hop>()
-  hops.reserve(network.spans_at[cabinet].size * design.sizes.size)
+
+  // That's enough to lay a cable and to join one, in every size.
+  hops.reserve(2 * network.spans_at[cabinet].size * design.sizes.size)
   for id in network.spans_at[cabinet] {
     span = network.spans[id]
     to = span.stretch.far_end(cabinet)
@@ -32,7 +34,8 @@ pub fn hops_from(
   hops
 }
 
-pub fn existing_hop(
+// This is inline because a cabinet may have thousands of cables.
+pub inline fn existing_hop(
   design: Design,
   network: Network,
   circuit: Circuit,
@@ -70,6 +73,7 @@ fn offer_joining(
   cost = cost_of_sharing(design, circuit, proposal.load.kinds, metres) else return
   demand = proposal.load.demand.plus(design, circuit)
   current = design.sizes[proposal.size]
+  had = copper(current, metres)
   for size_id, size in design.sizes {
     if not demand.is_met_by(size, design.spares) { continue }
     hops.push(Hop {
@@ -77,7 +81,7 @@ fn offer_joining(
       way: :join(id, size_id),
       resistance: circuit.resistance_in(size, metres),
       // A saving earns no credit, since the search can't take a negative cost.
-      cost: Cost { ..cost, new_copper: max(copper(size, metres) - copper(current, metres), 0) },
+      cost: Cost { ..cost, new_copper: max(copper(size, metres) - had, 0) },
       terminals: size.cores - current.cores,
     })
   }

@@ -1,7 +1,7 @@
 // Routes one circuit, as many times as the planner asks.
 import ./design { CabinetId, Circuit, Design }
 import ./effort { Allowance, Effort }
-import ./hops { Hop }
+import ./hops { Hop, path_of }
 import ./network { Network }
 import ./sections { Section, split }
 import ./stops { survey }
@@ -36,7 +36,7 @@ pub fn Router.find_route_in(edit self, terrain: Terrain, circuit: Circuit) -> Li
     else @retrace(terrain, whole)
     else return none
 
-  @last_path = [circuit.from] + hops.map(hop => hop.to)
+  @last_path = path_of(circuit.from, hops)
   hops
 }
 

@@ -4,7 +4,7 @@
 // follows each dearer way in that has less.
 import ./design { CabinetId, Design, Microohms }
 import ./effort { Effort, lookup }
-import ./hops { Cost, Hop }
+import ./hops { Cost, Hop, path_of }
 import ./sections { Section, long_clash }
 import ./stops { Stops }
 
@@ -14,10 +14,11 @@ data Arrival {
   section: Size = 0,  // the one that it goes on in, which is how many taps it has passed
   cost: Cost = Cost {},
   resistance: Microohms = 0,
-  band: Int = 0,                  // roughly how much of the circuit's margin it has used
-  terminals_left: Int,            // in this cabinet, for the cable that leads on
-  passed: List<CabinetId> = [],   // the cabinets that it remembers, and won't go back to
-  via: (ArrivalId, Hop)? = none,  // the arrival that it continues, and the hop from there
+  band: Int = 0,                 // roughly how much of the circuit's margin it has used
+  terminals_left: Int,           // in this cabinet, for the cable that leads on
+  passed: List<CabinetId> = [],  // the cabinets that it remembers, and won't go back to
+  // the arrival that it continues, and which of the hops from there
+  via: (ArrivalId, Size)? = none,
 }
 
 type ArrivalId = Size
@@ -86,12 +87,12 @@ pub fn route_through(
       aim,
       sections,
       margins,
-      largest_cable: design.sizes.map(size => Int(size.cores)).max() else 0,
+      largest_cable: design.sizes.max_by(size => size.cores)?.cores else 0,
       watched,
     }
 
     hops = try search.run(stops, free, edit effort)
-    path = [sections[0].from] + hops.map(hop => hop.to)
+    path = path_of(sections[0].from, hops)
     loops = outer_loops(path)
     if loops.is_empty() or long_clash(sections, path) is not none { return hops }
 
@@ -132,7 +133,7 @@ fn Search.run(edit self, stops: Stops, free: [Int], edit effort: Effort) -> List
   start = @sections[0].from
   @offer(Arrival { cabinet: start, terminals_left: free[start] }, edit effort)
   while @waiting.pop((a, b) => a < b) is some((_, _, id)) {
-    if @arrivals[id].section == @sections.size { return @hops_to(id) }
+    if @arrivals[id].section == @sections.size { return @hops_to(id, stops) }
     if @is_still_best(id) { @follow(id, stops, free, edit effort) }
   }
 
@@ -149,7 +150,7 @@ fn Search.follow(edit self, id: ArrivalId, stops: Stops, free: [Int], edit effor
   section = @sections[arrival.section]
   margin = @margins[arrival.section]
   effort.spend(here.hops.size * lookup)
-  for hop in here.hops {
+  for choice, hop in here.hops {
     if arrival.passed.has(hop.to) { continue }
     to_goal = section.to_goal.get(hop.to) else continue
     resistance = arrival.resistance + hop.resistance
@@ -166,7 +167,7 @@ fn Search.follow(edit self, id: ArrivalId, stops: Stops, free: [Int], edit effor
         // To leave more than any cable needs is no advantage.
         terminals_left: min(free[hop.to] - hop.terminals, @largest_cable),
         passed: @remembered(arrival, hop.to),
-        via: (id, hop),
+        via: (id, choice),
       },
       edit effort,
     )
@@ -200,10 +201,11 @@ fn Arrival.is_as_good_as(self, other: Arrival, is_exact: Bool) -> Bool {
     and @passed.all(cabinet => other.passed.has(cabinet))
 }
 
-fn Search.hops_to(self, end: ArrivalId) -> List<Hop> {
+fn Search.hops_to(self, end: ArrivalId, stops: Stops) -> List<Hop> {
   var hops = List<Hop>(), via = @arrivals[end].via
-  while via is some((previous, hop)) {
-    hops.push(hop)
+  while via is some((previous, choice)) {
+    stop = stops.get(@arrivals[previous].cabinet) else panic("every arrival is at a stop")
+    hops.push(stop.hops[choice])
     via = @arrivals[previous].via
   }
 

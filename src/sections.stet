@@ -18,18 +18,24 @@ pub fn Section.least(self) -> Microohms { @to_goal.get(@from) else panic("it vis
 // A circuit that has no taps is one section. No section may visit a tap or an end of the circuit,
 // other than its own two.
 pub fn split(circuit: Circuit, stops: Stops) -> List<Section> {
+  tapped = Set.of(circuit.taps.map(tap => tap.cabinet))
+  var open = stops.map((cabinet, stop) => (cabinet, stop.to_goal))
+  open.retain(((at, _)) => at != circuit.from and at != circuit.to and not tapped.has(at))
+
   var sections = List<Section>(), from = circuit.from
-  called_at = Set.of([circuit.from, circuit.to] + circuit.taps.map(tap => tap.cabinet))
   for index in 0..=circuit.taps.size {
     tap = circuit.taps.get(index)
     to = tap?.cabinet else circuit.to
     var to_goal = Map<CabinetId, Microohms>()
-    to_goal.reserve(max(stops.size - circuit.taps.size, 0))
-    for cabinet, stop in stops {
-      if cabinet != from and cabinet != to and called_at.has(cabinet) { continue }
+    to_goal.reserve(open.size + 2)
+    for (cabinet, least) in open { to_goal[cabinet] = least }
+    for end in [from, to] {
+      if stops.get(end) is some(stop) { to_goal[end] = stop.to_goal }
+    }
 
-      // The survey only measured to the far end.
-      to_goal[cabinet] = if tap is none { stop.to_goal } else { 0 }
+    // The survey measured to the far end, and not to this tap.
+    if tap is not none {
+      for _, edit least in to_goal { least = 0 }
     }
 
     sections.push(Section { from, to, limit: tap?.limit() else circuit.limit(), to_goal })

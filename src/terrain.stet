@@ -1,7 +1,7 @@
 // Finds a whole route among a circuit's stops, by running the search until no sections clash.
 import ./design { CabinetId, Circuit, Design }
 import ./effort { Effort, tries_for_cheapest }
-import ./hops { Hop, cost_of }
+import ./hops { Hop, cost_of, path_of }
 import ./search { Aim, route_through }
 import ./sections { Section, long_clash, narrowed, settlements, split }
 import ./stops { Stops }
@@ -65,7 +65,7 @@ pub fn Terrain.explore(
       tries -= 1
       hops = route_through(@stops, sections, @design, @free, aim, edit effort) else continue
       if best is some(kept) and cost_of(kept) <= cost_of(hops) { continue }
-      match long_clash(sections, [sections[0].from] + hops.map(hop => hop.to)) {
+      match long_clash(sections, path_of(sections[0].from, hops)) {
         some(clash) => waiting.append(settlements(sections, clash, edit effort))
         none if aim == :sure => return hops
         none => best = hops
