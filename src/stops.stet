@@ -42,9 +42,13 @@ pub fn survey_by(
   stops
 }
 
+// Few cabinets keep more than this.
+const usual_hops = 8
+
 // Leaves out each hop that another to the same cabinet is as good as.
-fn best_hops(hops: [Hop]) -> List<Hop> {
+inline fn best_hops(hops: [Hop]) -> List<Hop> {
   var best = List<Hop>()
+  best.reserve(min(hops.size, usual_hops))
   for hop in hops {
     if best.any(other => other.is_as_good_as(hop)) { continue }
     best.retain(other => not hop.is_as_good_as(other))
