@@ -206,6 +206,33 @@ test "a circuit that was left out gets the terminals that a cable gives back by 
   expect made.unrouted.is_empty()
 }
 
+// Without that last trim, N2 would be an 8C, which has more than twice the copper.
+test "a cable is lightened after a left-out circuit's second try" {
+  made = make_plan(
+    line_with(
+      [
+        "size 10C 10 cores 22.23 ohm/km",
+        "size 8C 8 cores 7.41 ohm/km",
+        "size 5C 5 cores 14.82 ohm/km",
+        "cabinet D 92 terminals",
+        "reserved A 30-40",
+        "reserved B 20-40",
+        "reserved C 26-40",
+        "stretch B C 50 m",
+        "stretch A D 200 m",
+        "stretch C D 300 m",
+        "circuit P power B D 1 wire 21.489 ohm",
+        "circuit L lamp B A 2 wires 22.23 ohm",
+        "circuit M lamp D C 3 wires 19.266 ohm",
+        "circuit Q power D C 4 wires 18.525 ohm",
+        "circuit S signal A B 4 wires 20.748 ohm",
+      ],
+      "8%",
+    )
+  )
+  expect made.ordered() == ["N1 5C 300 m", "N2 10C 50 m", "N3 10C 300 m", "N4 8C 200 m"]
+}
+
 test "a circuit joins its own kind, and leaves an empty cable open to others" {
   made = make_plan(line_with([
     cable_ab,

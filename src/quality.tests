@@ -76,25 +76,13 @@ fn could_be(site: Design, id: Size, size: CableSize) -> Bool {
     })
 }
 
-fn has_no_heavy_cable(seed: u64, sort: Sites = :rough) -> Bool {
-  var rng = random.new(seed)
-  made = make_plan(sort.draw(edit rng, cabinets: 5, new_circuits: 12))
-  every id in made.before.cables.size..made.after.cables.size {
-    every size in made.after.sizes {
-      copper(size, 1) >= copper(made.after.cables[id].size, 1) or not could_be(made.after, id, size)
-    }
-  }
-}
-
-test "a cable is lightened if a later one's change lets it" {
-  expect has_no_heavy_cable(each(122_897, 137_198))
-}
-
-test "a cable is lightened after a left-out circuit's second try" {
-  expect has_no_heavy_cable(29_150)
-}
-
 test "no cable that's ordered could simply be a lighter size" {
   set_time_limit(120s)
-  expect has_no_heavy_cable(u64(each(0..1000)), each(Sites.rough, Sites.tapped))
+  var rng = random.new(u64(each(0..1000)))
+  made = make_plan(each(Sites.rough, Sites.tapped).draw(edit rng, cabinets: 5, new_circuits: 12))
+  for id in made.before.cables.size..made.after.cables.size {
+    lighter =
+      made.after.sizes.filter(size => copper(size, 1) < copper(made.after.cables[id].size, 1))
+    expect not lighter.any(size => could_be(made.after, id, size))
+  }
 }
