@@ -1,7 +1,36 @@
-// A slow model of where a circuit could go, which tries every route. It's written from NOTES.md,
-// and uses none of the planner's code.
+// A slow model of where a circuit could go, which tries every route. It's written from the
+// rules in NOTES.md, and uses none of the planner's code.
 import ./design { CabinetId, CableSize, Circuit, Core, Design, Stretch }
-import ./rough_sites { circuits_in, free_terminals, is_used, is_welcome }
+
+pub fn free_terminals(site: Design, cabinet: CabinetId) -> List<Int> {
+  List.filled_by(site.cabinets[cabinet].terminals, index => index + 1).filter(terminal => {
+    not site.cabinets[cabinet].reserved.has(terminal) and not site.cables.any(cable => {
+      cable.ends.any(end => end.cabinet == cabinet and end.terminals.has(terminal))
+    })
+  })
+}
+
+// Whether a circuit may join those that are in a cable. With old wires there, it's one of them.
+pub fn is_welcome(site: Design, circuit: Circuit, others: [Circuit]) -> Bool {
+  others.all(other => {
+    other.name == circuit.name
+      or site.sharing.has((other.kind, circuit.kind))
+      or (other.kind == circuit.kind and not site.kinds[circuit.kind].needs_own_cable)
+  })
+}
+
+fn has_live_core(circuit: Circuit, is_wanted: fn(Core) -> Bool) -> Bool {
+  circuit.wires.any(wire => wire.any(is_wanted))
+    or circuit.old_wires.any(wire => wire.any(is_wanted))
+}
+
+pub fn circuits_in(site: Design, cable: Int) -> List<Circuit> {
+  site.circuits.filter(circuit => has_live_core(circuit, core => core.cable == cable))
+}
+
+pub fn is_used(site: Design, core: Core) -> Bool {
+  site.circuits.any(circuit => has_live_core(circuit, live => live == core))
+}
 
 // A cable, and what it carries.
 pub data Duct { way: Stretch, size: CableSize, spare: Int, circuits: List<Circuit> = [] }

@@ -7,7 +7,7 @@ import ./effort { Allowance, Effort }
 import ./plan { Plan }
 import ./planner { make_plan }
 import ./reader { read_design }
-import ./rough_sites { Sites }
+import ./sites { Sites }
 import ./spares { spare_cores }
 
 // The design without one cable, whose circuits take spare cores of an earlier one, if it has

@@ -1,6 +1,7 @@
 import random
-import ./rough_sites { free_terminals, rough_site }
+import ./model { free_terminals }
 import ./samples { cable_ab, cable_bc, line_with }
+import ./sites { rough_site }
 
 // The cores of each circuit, with a comma between its wires.
 fn Plan.wires(self) -> List<Text> {

@@ -6,7 +6,7 @@ import ./model { Ground, Leg, copper, in_other_sizes, is_within_limit }
 import ./plan { Plan }
 import ./planner { make_plan }
 import ./reader { read_design }
-import ./rough_sites { Sites }
+import ./sites { Sites }
 
 // The finished plan without one circuit, in every choice of sizes for the new cables that it
 // shared.

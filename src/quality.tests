@@ -2,10 +2,10 @@
 import random
 import ./audit
 import ./design { CableSize, Design }
-import ./model { Score, best_score, copper }
+import ./model { Score, best_score, circuits_in, copper, free_terminals }
 import ./plan { Plan }
 import ./planner { make_plan }
-import ./rough_sites { Sites, circuits_in, free_terminals }
+import ./sites { Sites }
 
 fn score(made: Plan) -> Score {
   cables = made.new_cables()

@@ -4,7 +4,7 @@ import ./design { CabinetId, Circuit }
 import ./model { Ground, is_within_limit, limits, readings }
 import ./plan { Obstacle }
 import ./planner { make_plan }
-import ./rough_sites { Sites }
+import ./sites { Sites }
 
 // Some set of cabinets would let the circuit through if they were enlarged, but not without this
 // one.

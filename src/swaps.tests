@@ -1,7 +1,7 @@
 import random
 import ./effort { Allowance }
-import ./rough_sites { rough_site }
 import ./router { Router }
+import ./sites { rough_site }
 import ./trimming { trim_cable_order }
 
 fn route_of(site: Design, network: Network, id: CircuitId) -> List<Hop>? {

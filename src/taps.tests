@@ -6,9 +6,9 @@ import ./effort { Allowance, Effort }
 import ./network { Network }
 import ./planner { make_plan }
 import ./report { unrouted_lines }
-import ./rough_sites { tapped_site }
 import ./router { Router }
 import ./samples { line_with }
+import ./sites { tapped_site }
 
 // The cabinets that circuit S visits after its first, or why it isn't routed.
 fn outcome(statements: [Str], allowance: Allowance = Allowance {}) -> Text {

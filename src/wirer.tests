@@ -2,11 +2,12 @@
 import random
 import ./design { Cable, CableEnd, CabinetId, Circuit, Core, Design, Tap, Wire }
 import ./fields { Mistake }
+import ./model { free_terminals, is_used }
 import ./planner { make_plan }
 import ./reader { read_design }
 import ./report { report }
-import ./rough_sites { Sites, free_terminals, is_used }
 import ./samples { line_text }
+import ./sites { Sites }
 
 type Cells = List<Text>
 

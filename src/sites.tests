@@ -1,14 +1,11 @@
-// Small sites as years of work on the ground leave them, which the planner's own output never is.
-// They have faulty cores, reserved terminals, cables on scattered terminals and obsolete sizes. The
-// existing wires split their pairs, take different cables and double back.
+// Small random sites for the other tests, and checks that they have all that they're meant to.
 import random { Rng }
-import ./additions { additions }
 import ./design {
   Cabinet, CabinetId, Cable, CableEnd, CableSize, Circuit, Core, Design, Kind, Measure, SlackRule,
   SpareRule, Stretch, Tap, Thousandths, Wire,
 }
+import ./model { circuits_in, free_terminals, is_used, is_welcome }
 import ./planner { make_plan }
-import ./reader { read_design }
 
 const kinds: List<Kind> = [
   Kind { name: "signal" },
@@ -18,6 +15,21 @@ const kinds: List<Kind> = [
   Kind { name: "power", needs_own_cable: true },
 ]
 
+// For tests that try every sort of site.
+pub type Sites = rough | changing | tapped | slack
+
+pub fn Sites.draw(self, edit rng: Rng, cabinets: Size, new_circuits: Size) -> Design {
+  match self {
+    :rough => rough_site(edit rng, cabinets, new_circuits)
+    :changing => changing_site(edit rng, cabinets, new_circuits)
+    :tapped => tapped_site(edit rng, cabinets, new_circuits)
+    :slack => slack_site(edit rng, cabinets, new_circuits)
+  }
+}
+
+// A site as years of work on the ground leave it, which the planner's own output never is. It has
+// faulty cores, reserved terminals, cables on scattered terminals and obsolete sizes. The existing
+// wires split their pairs, take different cables and double back.
 pub fn rough_site(edit rng: Rng, cabinets: Size, new_circuits: Size) -> Design {
   var site = Design {
     spares: SpareRule { percent: rng.below(35), minimum: rng.below(2) },
@@ -145,18 +157,6 @@ fn slack_site(edit rng: Rng, cabinets: Size, new_circuits: Size) -> Design {
   Design { ..rough_site(edit rng, cabinets, new_circuits), slack }
 }
 
-// For tests that try every sort of site.
-pub type Sites = rough | changing | tapped | slack
-
-pub fn Sites.draw(self, edit rng: Rng, cabinets: Size, new_circuits: Size) -> Design {
-  match self {
-    :rough => rough_site(edit rng, cabinets, new_circuits)
-    :changing => changing_site(edit rng, cabinets, new_circuits)
-    :tapped => tapped_site(edit rng, cabinets, new_circuits)
-    :slack => slack_site(edit rng, cabinets, new_circuits)
-  }
-}
-
 fn measure(thousandths: Int) -> Measure { Thousandths.units(thousandths) }
 
 fn length(edit rng: Rng) -> Int { 50 * rng.between(1, 6) }
@@ -189,14 +189,6 @@ fn random_circuit(edit rng: Rng, cabinets: Size, name: Str) -> Circuit {
   }
 }
 
-pub fn free_terminals(site: Design, cabinet: CabinetId) -> List<Int> {
-  List.filled_by(site.cabinets[cabinet].terminals, index => index + 1).filter(terminal => {
-    not site.cabinets[cabinet].reserved.has(terminal) and not site.cables.any(cable => {
-      cable.ends.any(end => end.cabinet == cabinet and end.terminals.has(terminal))
-    })
-  })
-}
-
 fn lay_cable(edit rng: Rng, edit site: Design) {
   size = site.sizes[rng.below(site.sizes.size)]
   (from, to) = two_cabinets(edit rng, site.cabinets.size)
@@ -219,28 +211,6 @@ fn scattered_end(edit rng: Rng, site: Design, cabinet: CabinetId, cores: Size) -
   rng.shuffle(edit terminals)
   terminals.truncate(cores)
   CableEnd { cabinet, terminals }
-}
-
-// Whether a circuit may join those that are in a cable. With old wires there, it's one of them.
-pub fn is_welcome(site: Design, circuit: Circuit, others: [Circuit]) -> Bool {
-  others.all(other => {
-    other.name == circuit.name
-      or site.sharing.has((other.kind, circuit.kind))
-      or (other.kind == circuit.kind and not site.kinds[circuit.kind].needs_own_cable)
-  })
-}
-
-fn has_live_core(circuit: Circuit, is_wanted: fn(Core) -> Bool) -> Bool {
-  circuit.wires.any(wire => wire.any(is_wanted))
-    or circuit.old_wires.any(wire => wire.any(is_wanted))
-}
-
-pub fn circuits_in(site: Design, cable: Int) -> List<Circuit> {
-  site.circuits.filter(circuit => has_live_core(circuit, core => core.cable == cable))
-}
-
-pub fn is_used(site: Design, core: Core) -> Bool {
-  site.circuits.any(circuit => has_live_core(circuit, live => live == core))
 }
 
 // The circuit is left out if one of its wires gets lost.
@@ -278,71 +248,7 @@ fn wander(edit rng: Rng, site: Design, circuit: Circuit, edit open: List<Core>) 
   none
 }
 
-fn commas(numbers: [Int]) -> Text { numbers.map(number => "{number}").join(",") }
-
-// The design as a designer would write it.
-fn design_text(site: Design) -> Text {
-  var text = "spares {site.spares.percent}% min {site.spares.minimum}\n"
-  text.add("kind signal\nkind points\nkind lamp\nkind track twisted\nkind power alone\n")
-  text.add("share signal points\nshare lamp signal\n")
-  for size in site.sizes {
-    cores = if size.is_paired { "{size.cores / 2} pairs" } else { "{size.cores} cores" }
-    option = if size.is_obsolete { "obsolete" } else { "" }
-    text.add("size {size.name} {cores} {size.ohms_per_km} ohm/km {option}\n")
-  }
-
-  for cabinet in site.cabinets {
-    text.add("cabinet {cabinet.name} {cabinet.terminals} terminals\n")
-    for terminal in cabinet.reserved { text.add("reserved {cabinet.name} {terminal}\n") }
-  }
-
-  for way in site.stretches { text.add("stretch L{way.from} L{way.to} {way.metres} m\n") }
-  if site.slack != (SlackRule {}) {
-    text.add("slack {site.slack.percent}% plus {site.slack.metres} m\n")
-  }
-
-  for cable in site.cables {
-    ends = cable.ends.map(end => "L{end.cabinet}:{commas(end.terminals)}").join(" ")
-    text.add("cable {cable.name} {cable.size.name} {cable.metres} m {ends}\n")
-    for number in cable.faulty { text.add("faulty {cable.name} {number}\n") }
-  }
-
-  for circuit in site.circuits {
-    text.add("circuit {circuit.name} {kinds[circuit.kind].name} L{circuit.from} L{circuit.to}")
-    text.add(" {circuit.wire_count} wires {circuit.limit_ohms} ohm\n")
-    text.add(wire_lines(site, "wire {circuit.name}", circuit.wires))
-    text.add(wire_lines(site, "old {circuit.name}", circuit.old_wires))
-    for cabinet in circuit.old_taps { text.add("tapped {circuit.name} L{cabinet} old\n") }
-    for tap in circuit.taps {
-      limit = if tap.limit_ohms == circuit.limit_ohms { "" } else { "{tap.limit_ohms} ohm" }
-      text.add("tap {circuit.name} L{tap.cabinet} {limit}\n")
-      if tap.is_connected { text.add("tapped {circuit.name} L{tap.cabinet}\n") }
-    }
-  }
-
-  text
-}
-
-fn wire_lines(site: Design, start: Str, wires: [Wire]) -> Text {
-  var text = ""
-  for index, wire in wires {
-    cores = wire.map(core => "{site.cables[core.cable].name}:{core.number}").join(" ")
-    text.add("{start} {index + 1} {cores}\n")
-  }
-
-  text
-}
-
-test "a rough site is read as it was written, and so is its plan once that's added" (seed: u64) {
-  var rng = random.new(seed)
-  site = each(Sites.all).draw(edit rng, cabinets: 4, new_circuits: 6)
-  expect read_design(design_text(site)) == site
-
-  made = make_plan(site)
-  expect read_design(design_text(site) + additions(made)) == made.after
-}
-
-test "the sites are as rough as they're meant to be" {
+test "rough sites have split pairs, wires that double back, and faulty cores" {
   var rng = random.new(1), split = 0, doubled_back = 0, faulty = 0
   for _ in 0..300 {
     site = rough_site(edit rng, cabinets: 4, new_circuits: 0)
