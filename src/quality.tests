@@ -23,10 +23,10 @@ data Shortfall {
   plans: Int = 0,     // that are worse in any way, even if only in copper
 }
 
-fn shortfall(sites: Size, circuits: Size, sort: Sites = :rough) -> Shortfall {
+fn shortfall(sites: Size, circuits: Size) -> Shortfall {
   var rng = random.new(u64(circuits)), found = Shortfall {}, routed = 0
   for _ in 0..sites {
-    site = sort.draw(edit rng, cabinets: 4, new_circuits: circuits)
+    site = Sites.rough.draw(edit rng, cabinets: 4, new_circuits: circuits)
     (planned, best) = (score(make_plan(site)), best_score(site))
     expect planned >= best  // Or else the planner has broken a rule that the model keeps.
     found.left_out += planned.0 - best.0
@@ -40,7 +40,20 @@ fn shortfall(sites: Size, circuits: Size, sort: Sites = :rough) -> Shortfall {
 }
 
 test "one circuit gets the best plan there is" {
-  expect shortfall(sites: 3000, circuits: 1, sort: each(Sites.all)) == Shortfall {}
+  set_time_limit(120s)
+  sort = each(Sites.all)
+  cabinets = if sort == :built { 5 } else { 4 }
+  var rng = random.new(1), with_new_cable = 0, without_new_cable = 0
+  for _ in 0..3000 {
+    site = sort.draw(edit rng, cabinets, new_circuits: 1)
+    planned = score(make_plan(site))
+    expect planned == best_score(site)
+    (left_out, metres, _) = planned
+    if metres > 0 { with_new_cable += 1 } else if left_out == 0 { without_new_cable += 1 }
+  }
+
+  expect with_new_cable > 200 and without_new_cable > 20
+  expect with_new_cable + without_new_cable > 1000
 }
 
 // The planner is a heuristic, so these are just its results today. Lower them when it improves. If

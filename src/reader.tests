@@ -1,3 +1,6 @@
+import ./planner { make_plan }
+import ./report { report }
+
 const sample = """
   spares 20% min 2  # a comment
   kind signal
@@ -211,4 +214,13 @@ test "a stretch may come to 999999 m with its slack, but no more" {
 test "an existing cable isn't too long for the rule for slack" {
   expect read_design(sample.replace("450 m", "999999 m") + "\nslack 100%").cables[0].metres
     == 999_999
+}
+
+const junction: [u8] = embed "../examples/junction.txt"
+
+test "a damaged design is planned or refused, without a panic" (position: u16, new_byte: u8?) {
+  var input = copy junction
+  index = Int(position) % input.size
+  if new_byte is some(byte) { input[index] = byte } else { _ = input.remove(index) }
+  _ = report(make_plan(read_design(input.utf8_lossy()))) catch _ {}
 }

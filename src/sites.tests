@@ -1,8 +1,8 @@
 // Small random sites for the other tests, and checks that they have all that they're meant to.
 import random { Rng }
 import ./design {
-  Cabinet, CabinetId, Cable, CableEnd, CableSize, Circuit, Core, Design, Kind, Measure, SlackRule,
-  SpareRule, Stretch, Tap, Thousandths, Wire,
+  Cabinet, CabinetId, Cable, CableEnd, CableSize, Circuit, Core, Design, Kind, KindId, Measure,
+  SlackRule, SpareRule, Stretch, Tap, Thousandths, Wire,
 }
 import ./model { circuits_in, free_terminals, is_used, is_welcome }
 import ./planner { make_plan }
@@ -15,8 +15,11 @@ const kinds: List<Kind> = [
   Kind { name: "power", needs_own_cable: true },
 ]
 
+// Signals may share with points or with lamps, but those two may not share.
+const sharing: Set<(KindId, KindId)> = Set.of([(0, 1), (1, 0), (0, 2), (2, 0)])
+
 // For tests that try every sort of site.
-pub type Sites = rough | changing | tapped | slack
+pub type Sites = rough | changing | tapped | slack | built
 
 pub fn Sites.draw(self, edit rng: Rng, cabinets: Size, new_circuits: Size) -> Design {
   match self {
@@ -24,6 +27,7 @@ pub fn Sites.draw(self, edit rng: Rng, cabinets: Size, new_circuits: Size) -> De
     :changing => changing_site(edit rng, cabinets, new_circuits)
     :tapped => tapped_site(edit rng, cabinets, new_circuits)
     :slack => slack_site(edit rng, cabinets, new_circuits)
+    :built => built_site(edit rng, cabinets, new_circuits)
   }
 }
 
@@ -34,30 +38,19 @@ pub fn rough_site(edit rng: Rng, cabinets: Size, new_circuits: Size) -> Design {
   var site = Design {
     spares: SpareRule { percent: rng.below(35), minimum: rng.below(2) },
     kinds,
-    sharing: Set.of([(0, 1), (1, 0), (0, 2), (2, 0)]),
+    sharing,
   }
 
   for id in 0..4 { site.sizes.push(random_size(edit rng, "Z{id}")) }
-  for id in 0..cabinets {
+  for _ in 0..cabinets {
     terminals = 8 + rng.below(if rng.chance(0.7) { 30 } else { 100 })
     reserved = Set.of(List.filled_by(rng.below(4), _ => rng.between(1, terminals)))
-    site.cabinets.push(Cabinet { name: "L{id}", terminals, reserved })
-    for other in 0..id {
-      if rng.chance(0.5) {
-        site.stretches.push(Stretch { from: other, to: id, metres: length(edit rng) })
-      }
-    }
+    add_cabinet(edit rng, edit site, terminals, reserved)
   }
 
   for _ in 0..rng.below(2 * cabinets) { lay_cable(edit rng, edit site) }
   for id in 0..rng.below(6) { wire_by_hand(edit rng, edit site, "old{id}") }
-  for id in 0..new_circuits {
-    site.circuits.insert(
-      rng.below(site.circuits.size + 1),
-      random_circuit(edit rng, cabinets, "new{id}"),
-    )
-  }
-
+  add_circuits(edit rng, edit site, "new", new_circuits)
   site
 }
 
@@ -72,13 +65,7 @@ pub fn changing_site(edit rng: Rng, cabinets: Size, new_circuits: Size) -> Desig
     if not site.circuits[id].is_wired() { moving += 1 }
   }
 
-  for id in moving..new_circuits {
-    site.circuits.insert(
-      rng.below(site.circuits.size + 1),
-      random_circuit(edit rng, cabinets, "next{id}"),
-    )
-  }
-
+  add_circuits(edit rng, edit site, "next", new_circuits - moving)
   site
 }
 
@@ -97,8 +84,8 @@ fn retire(edit rng: Rng, edit site: Design, id: Size) {
   }
 }
 
-// A site of either sort, with taps. Wires are tapped in any order, in cabinets that they all pass.
-// Nothing says that a circuit with no wires can be routed through its taps.
+// A rough or a changing site, with taps. Wires are tapped in any order, in cabinets that they all
+// pass. Nothing says that a circuit with no wires can be routed through its taps.
 pub fn tapped_site(edit rng: Rng, cabinets: Size, new_circuits: Size) -> Design {
   sort: Sites = if rng.chance(0.5) { :rough } else { :changing }
   var site = sort.draw(edit rng, cabinets, new_circuits)
@@ -155,6 +142,51 @@ fn slack_site(edit rng: Rng, cabinets: Size, new_circuits: Size) -> Design {
   }
 
   Design { ..rough_site(edit rng, cabinets, new_circuits), slack }
+}
+
+// A site whose cables and wires all come from an earlier plan. Every size can be ordered, and on
+// half of these sites a cabinet may have hundreds of terminals.
+fn built_site(edit rng: Rng, cabinets: Size, new_circuits: Size) -> Design {
+  var site = Design {
+    spares: SpareRule { percent: rng.below(40), minimum: rng.below(3) },
+    kinds,
+    sharing,
+  }
+
+  for id in 0..5 {
+    site.sizes.push(CableSize { ..random_size(edit rng, "Z{id}"), is_obsolete: false })
+  }
+
+  more_terminals = if rng.chance(0.5) { 50 } else { 500 }
+  for _ in 0..cabinets {
+    terminals = 10 + rng.below(more_terminals)
+    add_cabinet(edit rng, edit site, terminals, reserved: Set.of([rng.between(1, 10)]))
+  }
+
+  add_circuits(edit rng, edit site, "old", 6)
+  site = make_plan(site).after
+  site.circuits.retain(circuit => circuit.is_wired())
+  add_circuits(edit rng, edit site, "new", new_circuits)
+  site
+}
+
+// It has a stretch to about half of the others.
+fn add_cabinet(edit rng: Rng, edit site: Design, terminals: Int, take reserved: Set<Int>) {
+  id = site.cabinets.size
+  site.cabinets.push(Cabinet { name: "L{id}", terminals, reserved })
+  for other in 0..id {
+    if rng.chance(0.5) {
+      site.stretches.push(Stretch { from: other, to: id, metres: length(edit rng) })
+    }
+  }
+}
+
+// They have no wires, and may be listed anywhere among the others.
+fn add_circuits(edit rng: Rng, edit site: Design, prefix: Str, count: Size) {
+  for id in 0..count {
+    place = rng.below(site.circuits.size + 1)
+    site.circuits.insert(place, random_circuit(edit rng, site.cabinets.size, "{prefix}{id}"))
+  }
 }
 
 fn measure(thousandths: Int) -> Measure { Thousandths.units(thousandths) }

@@ -4,6 +4,7 @@ import ./additions { additions }
 import ./design { Design, SlackRule, Wire }
 import ./planner { make_plan }
 import ./reader { read_design }
+import ./report { report }
 import ./sites { Sites }
 
 fn commas(numbers: [Int]) -> Text { numbers.map(number => "{number}").join(",") }
@@ -68,4 +69,20 @@ test "a random site is read as it was written, and so is its plan once that's ad
 
   made = make_plan(site)
   expect read_design(design_text(site) + additions(made)) == made.after
+}
+
+// `make_plan` panics if its plan breaks one of the rules in NOTES.md.
+test "a crowded site's plan passes its checks, and reads back once it's added to the design" {
+  var rng = random.new(1), unrouted = 0, ordered = 0
+  for _ in 0..300 {
+    text = design_text(Sites.built.draw(edit rng, cabinets: 5, new_circuits: 13))
+    made = make_plan(read_design(text))
+    expect read_design(text + additions(made)) == made.after
+    expect report(made).starts_with("NOT ROUTED") != made.unrouted.is_empty()
+    unrouted += made.unrouted.size
+    ordered += made.new_cables().size
+  }
+
+  // About half of the 3,900 circuits meet an obstacle, so both outcomes are well tried.
+  expect 1625 < unrouted < 2275 and ordered > 300
 }
