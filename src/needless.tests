@@ -90,7 +90,7 @@ fn cabled_yard(edit rng: Rng) -> Design {
   read_design(text)
 }
 
-test "no cable is ordered on a rough site if one beside it could take its circuits" {
+test "no cable is ordered on a small site if one beside it could take its circuits" {
   set_time_limit(120s)
   sites = each(Sites.all)
   var rng = random.new(1), refused = 0
@@ -101,7 +101,7 @@ test "no cable is ordered on a rough site if one beside it could take its circui
   expect refused > 100
 }
 
-test "nor in a yard, even if a search gives up" {
+test "no cable is ordered in a yard if one beside it could take its circuits, even if a search gives up" {
   set_time_limit(120s)
   var rng = random.new(1), refused = 0
   for _ in 0..500 {

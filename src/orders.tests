@@ -25,7 +25,7 @@ test "a new cable lies on a listed stretch, or beside another" {
   expect verdict("2C 170 m A:9-10 C:1-2") == "N lies where no cable may be laid"
 }
 
-test "it's as long as its stretch, or else the longest cable beside it" {
+test "a new cable is as long as its stretch, or else the longest cable beside it" {
   expect verdict("2C 49 m B:9-10 C:1-2") == "N is 49 m, not 50 m"
   expect verdict("2C 51 m B:9-10 C:1-2") == "N is 51 m, not 50 m"
   expect verdict("2C 100 m A:9-10 B:9-10") == "N is 100 m, not 120 m"
@@ -33,7 +33,7 @@ test "it's as long as its stretch, or else the longest cable beside it" {
   expect verdict("2C 120 m A:9-10 B:9-10", "stretch A B 90 m") == "N is 120 m, not 90 m"
 }
 
-test "it has slack on a listed stretch, but none beside a cable where there's no stretch" {
+test "a new cable has slack on a listed stretch, but none beside a cable where there's no stretch" {
   slack = "slack 5% plus 6 m"
   expect verdict("2C 59 m B:9-10 C:1-2", slack) == "fair"
   metres = each(50, 58, 60)
@@ -42,7 +42,7 @@ test "it has slack on a listed stretch, but none beside a cable where there's no
   expect verdict("2C 132 m A:9-10 B:9-10", slack) == "N is 132 m, not 120 m"
 }
 
-test "it's of a standard size that's on sale, with the resistance that's listed" {
+test "a new cable is of a standard size that's on sale, with the resistance that's listed" {
   refusal = "N isn't a cable that can be ordered"
   expect verdict("old4 50 m B:9-12 C:1-4") == refusal
 
@@ -57,7 +57,7 @@ test "it's of a standard size that's on sale, with the resistance that's listed"
   expect verdict_on(line_with([site, wanted]), after) == refusal
 }
 
-test "it has a name of its own, and something to carry" {
+test "a new cable has a name of its own, and something to carry" {
   var renamed = site_with("2C 50 m B:9-10 C:1-2")
   renamed.cables[2].name = "X"
   expect verdict_on(line_with([site, wanted]), renamed) == "two cables are named X"

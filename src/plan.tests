@@ -26,7 +26,7 @@ test "a plan can't meet a limit by making a cable shorter than its stretch" {
   expect verdict([site], [site, wired]) == "X is 450 m, not 451 m"
 }
 
-test "a plan may change nothing else" {
+test "a plan may change nothing but by adding wires and cables" {
   changed = "something that exists was changed"
   expect verdict([pair, good_wires], [pair, good_wires.replace("AB:2", "AB:3")]) == changed
   expect verdict([pair, good_wires], [pair], unrouted: [0]) == changed

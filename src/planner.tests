@@ -143,7 +143,7 @@ test "of two circuits that want the same cores, the first listed gets them" {
   expect made.unrouted.keys() == [1]
 }
 
-test "the first listed still gets them if circuits elsewhere do better in another sequence" {
+test "the first listed circuit gets the cores that another wants, even if circuits elsewhere do better in another sequence" {
   made = make_plan(line_with([
     "cabinet D 40 terminals",
     cable_ab,
@@ -378,11 +378,11 @@ test "a cable that a rival leaves gets fewer cores to make room, even if it's th
   expect favored([feed_or_far, "size 4C 4 cores 5 ohm/km"], [2, 1, 0]) == ([1], ["4C", "4C"])
 }
 
-test "but it doesn't get too thin for a circuit that's still in it" {
+test "a cable that a rival leaves doesn't get too thin for a circuit that's still in it" {
   expect favored([feed_or_far, "size 4C 4 cores 20.001 ohm/km"], [2, 1, 0]) == ([0], ["8C", "4C"])
 }
 
-test "the first listed may use the copper that a smaller cable saves, but no more" {
+test "the first listed circuit may use the copper that a smaller cable saves, but no more" {
   site = """
     size 4C 4 cores 12.1 ohm/km
     size 8C 8 cores 12.1 ohm/km

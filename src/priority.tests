@@ -90,7 +90,7 @@ fn check_places(made: Plan) -> Int {
   dearer
 }
 
-test "a circuit that's left out could only take a later one's place by adding to the order" {
+test "on a small site, a circuit that's left out could only take a later one's place by adding to the order" {
   set_time_limit(120s)
   sites = each(Sites.all)
   var rng = random.new(1), dearer = 0
@@ -101,8 +101,8 @@ test "a circuit that's left out could only take a later one's place by adding to
   expect dearer > 50
 }
 
-// Four cabinets in a line, with no cables and few terminals. Most circuits can share a cable, which
-// comes in many sizes, and some limits call for thick ones.
+// Four cabinets in a line, with no cables and few terminals. Most circuits can share a cable, whose
+// size depends on who's in it, and some limits call for thick ones.
 fn crowded_line(edit rng: Rng) -> Design {
   var text = "spares {rng.below(25)}%\nkind signal\nkind power alone\n"
   for id in 0..5 {
@@ -127,7 +127,7 @@ fn crowded_line(edit rng: Rng) -> Design {
   read_design(text)
 }
 
-test "that holds on crowded lines, where a cable's size depends on who's in it" {
+test "on a crowded line, a circuit that's left out could only take a later one's place by adding to the order" {
   set_time_limit(120s)
   var rng = random.new(1), dearer = 0
   for _ in 0..2000 { dearer += check_places(make_plan(crowded_line(edit rng))) }

@@ -75,7 +75,7 @@ test "a dearer way in is found if the cheap one fills a cabinet that the route n
   expect outcome([dearer_way_in]) == :through([3, 1, 2])
 }
 
-test "that way in is found however many other cabinets are nearly full" {
+test "a dearer way into a cabinet is found however many other cabinets are nearly full" {
   // Each siding's first cabinet has terminals for one new cable too, and is nearer than B.
   sidings = List.filled_by(each(6, 20), id => {
     "cabinet X{id} 8 terminals\ncabinet Y{id} 4 terminals\nstretch A X{id} 20 m\n"

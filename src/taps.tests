@@ -76,7 +76,7 @@ test "limits that can each be met, but not together, name the later one" {
     == "its best route to C is at least 11.000 ohm, and its limit there is 5.000 ohm"
 }
 
-test "the other reasons are about routes through the taps" {
+test "a tapped circuit is only told of a full cabinet or a missing cable that's on its way" {
   direct = "{line}\nstretch A D 100 m\ntap S B"
   expect outcome([direct, "reserved C 1-33"])
     == "C has too few free terminals for the cable that it needs"
