@@ -1,11 +1,11 @@
 #!/usr/bin/env python3
 """Plans long, busy lines on which a tapped feed is left out. That should only cost a few seconds,
 however many circuits it might have displaced."""
-import os
-import subprocess
+import tool
 
 CABINETS = 2000
 SIDE_CIRCUITS = 4000
+TIMEOUT = 40  # Each run takes a few seconds. This allows for a machine that's slow and busy.
 
 
 def line(terminals):
@@ -25,13 +25,6 @@ def feed(taps_every=10):
 def short_circuits():
     starts = [number % (CABINETS - 6) + 2 for number in range(1, 10 * CABINETS + 1)]
     return "".join(f"circuit S{number} signal L{at} L{at + 3} 2 wires 40 ohm\n" for number, at in enumerate(starts))
-
-
-def additions(design):
-    """Each run takes a few seconds. The limit allows for a machine that's slow and busy."""
-    done = subprocess.run([os.environ["PROGRAM"], "--additions", "-"], input=design, capture_output=True,
-                          text=True, timeout=40)
-    return done.returncode, done.stdout, done.stderr
 
 
 def short_of_terminals(cabinet):
@@ -98,7 +91,7 @@ def main():
     for design, left_out in (crowded_cabinet(taps_every=10), crowded_cabinet(taps_every=1), crowded_tap(),
                              thick_cable_taken(), many_rivals(), place_won_back()):
         design += short_circuits()
-        code, added, complaint = additions(design)
+        code, added, complaint = tool.run(design, "--additions", timeout=TIMEOUT)
         assert (code, complaint) == (1, f"coreplan: not routed: {left_out}\n"), complaint
         assert added.count("\nwire S") == 2 * 10 * CABINETS
 

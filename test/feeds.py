@@ -1,15 +1,17 @@
 #!/usr/bin/env python3
 """Plans feeds that are tapped all along a railway, and follows each wire through the schedules.
 To try another scale: feeds.py CABINETS"""
-import os
 import random
 import re
-import subprocess
 import sys
+
+import tool
+from schedules import cabinet_of, follow, read_report, wire_ends
 
 CABINETS = int(sys.argv[1]) if sys.argv[1:] else 200
 SIZES = {f"{cores}C-{milliohms}": (cores, milliohms)
          for cores in (4, 7, 12, 19) for milliohms in (24500, 12100, 7410, 4610)}
+TIMEOUT = CABINETS / 5
 rng = random.Random(1)
 lengths = [rng.randint(150, 900) for _ in range(CABINETS - 1)]
 
@@ -35,36 +37,32 @@ def statements(name, start, limits):
     return "\n".join(lines + [f"tap {name} {tap} {limits[tap]} ohm" for tap in taps]) + "\n"
 
 
-def run(design, *options):
-    command = [os.environ["PROGRAM"], *options, "-"]
-    return subprocess.run(command, input=design, stdout=subprocess.PIPE, text=True, check=True,
-                          timeout=CABINETS / 5).stdout
+def check_wire(report, start, limits, is_new):
+    """It has equipment at each call in turn, within the limit there."""
+    microohms, fed = 0, []
+    for terminal in follow(report.rows, start):
+        row, cabinet = report.rows[terminal], cabinet_of(terminal)
+        size, metres = report.cables[row.cable]
+        microohms += 2 * SIZES[size][1] * metres
+        if row.has_equipment:
+            fed.append(cabinet)
+            assert microohms <= limits[cabinet] * 1_000_000, terminal
+        assert ("tap" in row.work) == (is_new and is_tap(row)), terminal
+    assert fed == list(limits), start
 
 
-def check(report, feeds, new):
-    """Each wire has equipment at its start, and then at each call in turn, within the limit there."""
-    microohms = {cable: SIZES[size][1] * int(metres)
-                 for cable, size, metres in re.findall(r"(?m)^(N\d+) +(\S+) +\S+ +\S+ +(\d+) m", report)}
-    rows = {}
-    for cabinet, sheet in re.findall(r"(?s)CABINET (\S+):(.*?)(?:\n\n|$)", report):
-        for terminal, *cells in re.findall(r"(?m)^ *(\d+) +(\S+):\d+ +(\S+) +(\S+) +(\d) +(.*)", sheet):
-            rows[f"{cabinet}:{terminal}"] = cells
-    starts = {(terminal.split(":")[0], row[2], row[3]): terminal for terminal, row in rows.items()}
+def is_tap(row):
+    return row.has_equipment and row.jumper is not None
+
+
+def check_plan(design, feeds, new):
+    """Plans the design, and returns its report. Only the `new` feeds have taps to connect."""
+    report = read_report(tool.output(design, timeout=TIMEOUT))
+    ends = wire_ends(report.rows)
     for name, (start, limits) in feeds.items():
-        for wire in "12":
-            near, so_far, fed = starts[f"L{start}", name, wire], 0, []
-            while near:
-                cable, far, *label, link = rows[near]
-                assert label == rows[far][2:4] == [name, wire] and ("equipment" in link) == (so_far == 0), near
-                so_far += 2 * microohms[cable]
-                cabinet, link = far.split(":")[0], rows[far][4]
-                if "equipment" in link:
-                    fed.append(cabinet)
-                    assert so_far <= limits[cabinet] * 1_000_000, far
-                assert link.endswith("tap") == (name in new and "equipment, " in link), far
-                jumper = re.search(r"jumper to (\d+)", link)
-                near = jumper and f"{cabinet}:{jumper[1]}"
-            assert fed == list(limits), name
+        for wire in (1, 2):
+            check_wire(report, ends[name, wire, f"L{start}"], limits, is_new=name in new)
+    return report
 
 
 def main():
@@ -74,16 +72,16 @@ def main():
         calls = sorted(rng.sample(range(first, first + 15), rng.randint(2, 6)), reverse=rng.random() < 0.5)
         feeds[f"S{number}"] = feed(calls)
     design = layout() + "".join(statements(name, *rest) for name, rest in feeds.items())
-    check(run(design), feeds, new=feeds)
+    check_plan(design, feeds, new=feeds)
 
-    design += run(design, "--additions")
-    assert run(design, "--additions") == ""
-    check(run(design), feeds, new=[])
+    design += tool.output(design, "--additions", timeout=TIMEOUT)
+    assert tool.output(design, "--additions", timeout=TIMEOUT) == ""
+    check_plan(design, feeds, new=[])
 
     design = re.sub(r"(?m)^tapped PW .*", r"\g<0> old", design.replace("\nwire PW ", "\nold PW "))
-    report = run(design)
-    check(report, feeds, new=["PW"])
-    assert len(re.findall(r"old \d +equipment, jumper to \d+ +disconnect\n", report)) == 2 * (CABINETS - 2)
+    rows = check_plan(design, feeds, new=["PW"]).rows
+    old_taps = [row for row in rows.values() if row.old_wire and is_tap(row)]
+    assert [row.work for row in old_taps] == [["disconnect"]] * (2 * (CABINETS - 2))
 
 
 main()

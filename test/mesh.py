@@ -1,11 +1,11 @@
 #!/usr/bin/env python3
 """Plans feeds whose taps send them back past themselves, on four lines that are linked at every
 cabinet. There are too many routes to try, so the search has to give up, and soon."""
-import os
-import subprocess
+import tool
 
 GAVE_UP = "the search for a route through its taps gave up, so check their order"
 SIGNAL = "circuit S1 signal A1 B1 2 wires 100 ohm\n"
+TIMEOUT = 30  # Each run takes 2 or 3 seconds. This allows for a machine that's slow and busy.
 
 
 def layout(length):
@@ -21,29 +21,24 @@ def feed(length, ohms=9000):
     return f"circuit FEED power A1 A{length} 2 wires {ohms} ohm\ntap FEED A{length - 2}\ntap FEED A3\n"
 
 
-def additions(design):
-    """Each run takes 2 or 3 seconds. The limit allows for a machine that's slow and busy."""
-    done = subprocess.run([os.environ["PROGRAM"], "--additions", "-"], input=design, capture_output=True,
-                          text=True, timeout=30)
-    return done.returncode, done.stdout, done.stderr
-
-
-def without_feed(added):
-    return 1, added, f"coreplan: not routed: FEED: {GAVE_UP}\n"
+def check_gives_up(design, added):
+    """The feed is left out, and the other circuits get these additions."""
+    outcome = tool.run(design, "--additions", timeout=TIMEOUT)
+    assert outcome == (1, added, f"coreplan: not routed: FEED: {GAVE_UP}\n")
 
 
 def main():
     added = "\ncable N1 4C 20 m A1:1-4 B1:1-4\nwire S1 1 N1:1\nwire S1 2 N1:2\n"
-    assert additions(layout(50) + feed(50) + SIGNAL) == without_feed(added)
-    assert additions(layout(500) + feed(500) + SIGNAL) == without_feed(added)
+    check_gives_up(layout(50) + feed(50) + SIGNAL, added)
+    check_gives_up(layout(500) + feed(500) + SIGNAL, added)
 
     # It's plain that no route meets this limit, so it's the search for a reason that gives up.
-    assert additions(layout(50) + feed(50, ohms=1) + SIGNAL) == without_feed(added)
+    check_gives_up(layout(50) + feed(50, ohms=1) + SIGNAL, added)
 
     # These make the planner try all of its sequences, and the feed is in each of them.
     others = "".join(f"circuit S{at} signal B{1 + at % 40} C{4 + at % 43} 1 wire 100 ohm\n" for at in range(60))
-    code, added, _ = additions(layout(50) + others)
-    assert code == 0 and additions(layout(50) + feed(50) + others) == without_feed(added)
+    added = tool.output(layout(50) + others, "--additions", timeout=TIMEOUT)
+    check_gives_up(layout(50) + feed(50) + others, added)
 
 
 main()

@@ -3,11 +3,12 @@
 rules as a tester on site would: by following each wire through the printed schedules.
 To try another scale: railway.py CABINETS CIRCUITS REACH"""
 import collections
-import os
 import random
 import re
-import subprocess
 import sys
+
+import tool
+from schedules import cabinet_of, follow, read_report, wire_ends
 
 CABINETS, CIRCUITS, REACH = map(int, sys.argv[1:] or (200, 3000, 12))
 TERMINALS = 5000
@@ -20,7 +21,6 @@ MAY_SHARE = [{"signal", "points"}, {"signal", "lamp"}, {"track"}, {"power"}]
 BEST_SO_FAR = {"A": (576_434, 26_608_407), "B": (516_058, 23_475_852)}
 
 Circuit = collections.namedtuple("Circuit", "kind start end wires limit")
-Row = collections.namedtuple("Row", "cable core far circuit wire old_wire jumper work")
 rng = random.Random(1)
 lengths = [rng.randint(150, 900) for _ in range(CABINETS - 1)]
 
@@ -47,52 +47,15 @@ def new_circuit():
     return Circuit(kind, *rng.sample([f"L{first}", f"L{last}"], 2), wires, limit)
 
 
-def run(design, *options):
-    command = [os.environ["PROGRAM"], *options, "-"]
-    return subprocess.run(command, input=design, stdout=subprocess.PIPE, text=True, check=True).stdout
-
-
-def read_report(text):
-    """Returns each cable's size and length, the same for the order, and each terminal's row."""
-    cables, order, rows = {}, {}, {}
-    for section in text.split("\n\n"):
-        title, *lines = section.splitlines()
-        for line in lines[1:]:
-            cells = line.split()
-            if title in ("CABLES", "CABLE ORDER"):
-                (cables if title == "CABLES" else order)[cells[0]] = (cells[1], int(cells[4]))
-            elif title.startswith("CABINET"):
-                cabinet = title.split()[1]  # with its colon
-                assert cabinet + cells[0] not in rows and 1 <= int(cells[0]) <= TERMINALS, line
-                cable, core = cells[1].split(":")
-                old_wire = int(cells[5]) if "old" in cells else None
-                circuit, wire = cells[3], None if "(" in cells[3] or old_wire else int(cells[4])
-                jumper = cabinet + cells[cells.index("jumper") + 2] if "jumper" in cells else None
-                work = re.findall("terminate|connect|disconnect", line)
-                rows[cabinet + cells[0]] = Row(cable, int(core), cells[2], circuit, wire, old_wire, jumper, work)
-    return cables, order, rows
-
-
 def trace(rows, terminal, end):
-    """Follows a wire from its equipment to the far end's, and returns its cores."""
-    first, cores = rows[terminal], []
-    while True:
-        near = rows[terminal]
-        far = rows[near.far]
-        assert (far.cable, far.core, far.far) == (near.cable, near.core, terminal)
-        assert (near.circuit, near.wire) == (far.circuit, far.wire) == (first.circuit, first.wire)
-        assert (near.cable, near.core) not in cores
-        cores.append((near.cable, near.core))
-        if far.jumper is None:
-            assert near.far.split(":")[0] == end
-            return cores
-        assert rows[far.jumper].jumper == near.far
-        terminal = far.jumper
+    """Returns the cores of a wire, which has to lead to the cabinet `end`."""
+    arrivals = follow(rows, terminal)
+    assert cabinet_of(arrivals[-1]) == end, terminal
+    return [(rows[arrival].cable, rows[arrival].core) for arrival in arrivals]
 
 
 def check_circuits(circuits, cables, rows):
-    ends = {(row.circuit, row.wire, terminal.split(":")[0]): terminal
-            for terminal, row in rows.items() if row.wire and not row.jumper}
+    ends = wire_ends(rows)
     traced = 0
     for name, circuit in circuits.items():
         wires = [trace(rows, ends[name, wire + 1, circuit.start], circuit.end) for wire in range(circuit.wires)]
@@ -112,7 +75,8 @@ def check_circuits(circuits, cables, rows):
 
 def check_cables(circuits, cables, rows):
     labels = collections.defaultdict(dict)
-    for row in rows.values():
+    for terminal, row in rows.items():
+        assert 1 <= int(terminal.split(":")[1]) <= TERMINALS, terminal
         labels[row.cable][row.core] = row.circuit
     for cable, (size, _) in cables.items():
         cores = list(labels[cable].values())
@@ -137,7 +101,7 @@ def check_moving(design, circuits, old_rows):
     design = re.sub(r"(?m)^wire (\S+)", lambda line: f"old {line[1]}" if line[1] in moved else line[0], design)
     for cable, core in re.findall(r"(?m)^old \S+ 1 (\S+):(\d+)", design):
         design += f"faulty {cable} {core}\n"
-    cables, order, rows = read_report(run(design))
+    cables, order, rows = read_report(tool.output(design))
     check_circuits(circuits, cables, rows)
     check_cables(circuits, cables, rows)
     for terminal, row in rows.items():
@@ -157,7 +121,7 @@ def main():
         circuits |= added
         design += "".join("circuit {} {} {} {} {} wires {} ohm\n".format(name, *circuit)
                           for name, circuit in added.items())
-        cables, order, rows = read_report(run(design))
+        cables, order, rows = read_report(tool.output(design))
         check_circuits(circuits, cables, rows)
         check_cables(circuits, cables, rows)
         assert cables == old_cables | order and not old_cables.keys() & order.keys()
@@ -167,9 +131,9 @@ def main():
             now = rows[terminal]
             assert now == was._replace(work=[]) if was.wire else now[:3] == was[:3], terminal
         check_order(stage, order)
-        design += run(design, "--additions")
+        design += tool.output(design, "--additions")
         old_cables, old_rows = cables, rows
-    assert run(design, "--additions") == ""
+    assert tool.output(design, "--additions") == ""
     check_moving(design, circuits, old_rows)
 
 
