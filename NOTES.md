@@ -90,4 +90,5 @@ None.
 ### The report
 - Resistances are compared exactly, and printed rounded up to a milliohm.
 - A core whose twin is used or faulty shows as `(unpaired)`, and isn't a spare.
-- Warnings of lost feeds are in the order of the circuits, and then of each one's `tapped` lines.
+- Warnings of lost feeds come after the others. They're in the order of the circuits, and then of each
+  one's `tapped` lines.
